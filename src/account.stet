@@ -1,0 +1,126 @@
+// One promise, and the rules that say where it stands.
+import time { Date }
+import ./balance { Balance, Count, Positive }
+import ./catalog { Catalog, Day, Spot }
+import ./contract { Contract, Promise, Terms }
+import ./problem { Problem }
+import ./standing { Refund, Shortfall, SpotStanding, SpotState, Standing, Status }
+
+// A spot that runs for a promise.
+pub data Booking { spot: Spot, airs_by: Day, expected: Positive }
+
+pub type Account {
+  contract: Text,
+  sponsor: Text,
+  terms: Terms,
+  promise: Promise,
+  pub readonly bookings: List<Booking>,  // The paid spot is first.
+}
+
+// The days on which a spot's downloads count, including both ends.
+data Window { first: Day, last: Day }
+
+pub fn Account.new(contract: Contract, promise: Promise) -> Account {
+  latest_close = promise.airs_by.plus_days(contract.terms.window_days) else fail Problem.too_far
+  if latest_close.plus_days(contract.terms.make_good_days) is none { fail Problem.too_far }
+
+  paid = Booking {
+    spot: promise.spot,
+    airs_by: promise.airs_by.day_number(),
+    expected: promise.downloads,
+  }
+
+  Account {
+    contract: contract.id,
+    sponsor: contract.sponsor,
+    terms: contract.terms,
+    promise,
+    bookings: [paid],
+  }
+}
+
+pub fn Account.standing(self, catalog: Catalog, today: Day) -> Standing {
+  var balance = Balance.new(@promise.downloads), spots = List<SpotStanding>()
+  for booking in @bookings {
+    measured = @measure(booking, catalog, today)
+    credited = balance.deliver(measured.counted)
+    spots.push(SpotStanding { ..measured, credited })
+  }
+
+  for spot in spots {
+    if spot.state.is_on_its_way { balance.anticipate(max(spot.expected - spot.counted, 0)) }
+  }
+
+  refund = Refund {
+    due_on: Date.from_day_number(@deadline(catalog)),
+    amount: balance.refund_values(@promise.price).outstanding,
+  }
+
+  Standing {
+    promise: @promise.id,
+    contract: @contract,
+    sponsor: @sponsor,
+    status: @status(balance.outstanding, catalog, today),
+    balance,
+    refund: if balance.outstanding > 0 { refund } else { none },
+    spots,
+  }
+}
+
+fn Account.status(self, outstanding: Count, catalog: Catalog, today: Day) -> Status {
+  if outstanding == 0 { return :settled }
+  if today >= @deadline(catalog) { return :refund_due }
+  if today >= @paid_window_closes(catalog) { :short } else { :counting }
+}
+
+// Says how a spot has done, with nothing credited yet.
+fn Account.measure(self, booking: Booking, catalog: Catalog, today: Day) -> SpotStanding {
+  window = @window(booking, catalog)
+  state = spot_state(booking, window, catalog, today)
+  counted = catalog.downloads(booking.spot, window.first, min(window.last, today))
+  shortfall: Shortfall? = if state is :closed and counted < booking.expected {
+    Shortfall {
+      opened_on: Date.from_day_number(window.last + 1),
+      downloads: booking.expected - counted,
+    }
+  } else {
+    none
+  }
+
+  SpotStanding {
+    spot: booking.spot,
+    state,
+    first_day: Date.from_day_number(window.first),
+    last_day: Date.from_day_number(window.last),
+    expected: booking.expected,
+    counted,
+    credited: 0,
+    shortfall,
+  }
+}
+
+fn spot_state(booking: Booking, window: Window, catalog: Catalog, today: Day) -> SpotState {
+  if today > window.last { return :closed }
+  if catalog.release_day(booking.spot) is not none { return :running }
+  if today > booking.airs_by { :late } else { :upcoming }
+}
+
+fn Account.window(self, booking: Booking, catalog: Catalog) -> Window {
+  first = window_opens(booking.spot, booking.airs_by, catalog)
+  Window { first, last: first + @terms.window_days - 1 }
+}
+
+// A window doesn't wait for a late episode, or one that never came out would never fall short.
+fn window_opens(spot: Spot, airs_by: Day, catalog: Catalog) -> Day {
+  min(catalog.release_day(spot) else airs_by, airs_by)
+}
+
+// The first day after the paid spot's window, which is when its shortfall opens.
+fn Account.paid_window_closes(self, catalog: Catalog) -> Day {
+  window_opens(@promise.spot, @promise.airs_by.day_number(), catalog) + @terms.window_days
+}
+
+// The first day on which it's too late to make the shortfall good.
+fn Account.deadline(self, catalog: Catalog) -> Day {
+  @paid_window_closes(catalog) + @terms.make_good_days
+}

@@ -1,0 +1,24 @@
+// Values that the tests share.
+import time { Date }
+import ./catalog { Spot }
+import ./contract { Contract, Promise, Terms }
+
+// Day 0 is 1970-01-01, so a test's dates are the same numbers as its days.
+pub fn day(number: Int) -> Date { Date.from_day_number(number) }
+
+pub fn crime(episode: Str) -> Spot { Spot { show: "crime", episode, slot: "mid" } }
+
+// 1,000 downloads for 50.00. If the episode comes out on day 10, its window is days 10 to 14, a
+// shortfall opens on day 15, and the refund is due on day 35.
+pub fn promise() -> Promise {
+  Promise { id: "p", spot: crime("1"), airs_by: day(10), downloads: 1000, price: 50.00 }
+}
+
+pub fn acme() -> Contract {
+  Contract {
+    id: "c",
+    sponsor: "Acme",
+    terms: Terms { window_days: 5, make_good_days: 20 },
+    promises: [promise()],
+  }
+}

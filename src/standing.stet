@@ -1,0 +1,45 @@
+// Where a promise and each of its spots stand at the end of a day.
+import json { Json }
+import time { Date }
+import ./balance { Balance, Count, Money }
+import ./catalog { Spot }
+
+pub data Standing is Json {
+  promise: Text,
+  contract: Text,
+  sponsor: Text,
+  status: Status,
+  balance: Balance,
+  refund: Refund?,  // None if nothing is outstanding.
+  spots: List<SpotStanding>,
+}
+
+pub type Status =
+  | counting  // The paid spot's window hasn't closed.
+  | short     // It has, and there's still time to make the shortfall good.
+  | refund_due
+  | settled  // Nothing is outstanding.
+
+// The refund that the sponsor can claim from `due_on`, if nothing more is delivered.
+pub data Refund is Json { due_on: Date, amount: Money }
+
+pub data SpotStanding is Json {
+  spot: Spot,
+  state: SpotState,
+  first_day: Date,
+  last_day: Date,
+  expected: Count,
+  counted: Count,
+  credited: Count,  // Less than `counted` if the promise didn't need them all.
+  shortfall: Shortfall?,
+}
+
+pub table SpotState | is_on_its_way: Bool {
+  upcoming          | true
+  late              | false
+  running           | true
+  closed            | false
+}
+
+// What a spot's window closed without, of the downloads that were expected of it.
+pub data Shortfall is Json { opened_on: Date, downloads: Count }
