@@ -1,10 +1,27 @@
 // The reasons for refusing a contract or an event.
 
-pub table Problem | message: Str {
-  released_twice  | "the episode has already been released"
-  not_released    | "the episode hadn't been released by that day"
-  counted_twice   | "the episode already has downloads for that day, so this needs a recount"
-  future_day      | "a recount can't be for a later day than its own date"
-  too_large       | "the total is too large to count"
-  too_far         | "the refund would be due after the year 9999"
+pub table Problem   | message: Str {
+  released_twice    | "the episode has already been released"
+  not_released      | "the episode hadn't been released by that day"
+  counted_twice     | "the episode already has downloads for that day, so this needs a recount"
+  future_day        | "a recount can't be for a later day than its own date"
+  too_large         | "the total is too large to count"
+  too_far           | "the refund would be due after the year 9999"
+  duplicate_promise | "another promise has the same id"
+  spot_taken        | "the spot is already booked"
+  out_of_order      | "the ledger already has an event with a later date"
+}
+
+// A problem, and the part of the input that has it.
+pub data Refusal { subject: Subject, problem: Problem }
+
+pub type Subject = promise(Text) | event(position: Size)  // The first event is at position 0.
+
+Refusal is Shown {
+  fn text(self) -> Text {
+    match @subject {
+      :promise(id) => "promise {id}: {@problem.message}"
+      :event(position) => "history[{position}]: {@problem.message}"
+    }
+  }
 }

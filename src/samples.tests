@@ -2,6 +2,7 @@
 import time { Date }
 import ./catalog { Spot }
 import ./contract { Contract, Promise, Terms }
+import ./event { Downloads, Event, Release }
 
 // Day 0 is 1970-01-01, so a test's dates are the same numbers as its days.
 pub fn day(number: Int) -> Date { Date.from_day_number(number) }
@@ -21,4 +22,12 @@ pub fn acme() -> Contract {
     terms: Terms { window_days: 5, make_good_days: 20 },
     promises: [promise()],
   }
+}
+
+pub fn released(on: Int, spot: Spot) -> Event {
+  :released(Release { date: day(on), show: spot.show, episode: spot.episode })
+}
+
+pub fn downloads(on: Int, spot: Spot, count: Int) -> Event {
+  :downloads(Downloads { date: day(on), show: spot.show, episode: spot.episode, count })
 }

@@ -1,0 +1,73 @@
+// Every promise, and the history so far. Events go in one at a time, in order of date.
+import time { Date }
+import ./account { Account }
+import ./catalog { Catalog, Day, Spot }
+import ./contract { Contract, Promise }
+import ./event { Event }
+import ./problem { Problem, Refusal }
+import ./standing { Standing }
+
+pub type Ledger {
+  accounts: List<Account> = [],
+  positions: Map<Text, Size> = Map(),  // Each promise's place in `accounts`, by its id.
+  holders: Map<Spot, Size> = Map(),    // The place of the promise that each spot is booked for.
+  catalog: Catalog = Catalog.new(),
+  latest: Day? = none,
+}
+  // No spot is booked for two promises, since it has only one holder.
+  claim every position, account in @accounts {
+    every booking in account.bookings { @holders.get(booking.spot) == position }
+  }
+
+pub fn Ledger.new(contracts: [Contract]) -> Ledger {
+  var ledger = Ledger {}
+  for contract in contracts {
+    for promise in contract.promises {
+      ledger.open_account(contract, promise) catch problem {
+        fail Refusal { subject: :promise(promise.id), problem }
+      }
+    }
+  }
+
+  ledger
+}
+
+fn Ledger.open_account(edit self, contract: Contract, promise: Promise) {
+  if @positions.has(promise.id) { fail Problem.duplicate_promise }
+  if @holders.has(promise.spot) { fail Problem.spot_taken }
+
+  account = Account.new(contract, promise)
+  @positions[promise.id] = @accounts.size
+  @holders[promise.spot] = @accounts.size
+  @accounts.push(account)
+}
+
+pub fn Ledger.record(edit self, event: Event) {
+  claim if fails { identical(self, old self) }
+
+  today = @day_of(event.date())
+  match event {
+    :released(release) => @catalog.release(release.show, release.episode, today)
+    :downloads(figure) => @catalog.set_downloads(figure.show, figure.episode, today, figure.count)
+    :recount(figure) => {
+      day = figure.day.day_number()
+      if day > today { fail Problem.future_day }
+      @catalog.set_downloads(figure.show, figure.episode, day, figure.count, is_recount: true)
+    }
+  }
+
+  @latest = today
+}
+
+// Where each promise stands at the end of the day, in the contracts' order.
+pub fn Ledger.standings(self, date: Date) -> List<Standing> {
+  today = @day_of(date)
+  @accounts.map(account => account.standing(@catalog, today))
+}
+
+// The ledger keeps no earlier states, so it can't go back before its latest event.
+fn Ledger.day_of(self, date: Date) -> Day {
+  day = date.day_number()
+  if @latest is some(latest) and day < latest { fail Problem.out_of_order }
+  day
+}
