@@ -20,10 +20,15 @@ pub type Ledger {
   }
 
 pub fn Ledger.new(contracts: [Contract]) -> Ledger {
-  var ledger = Ledger {}
+  var ledger = Ledger {}, all_downloads = 0, all_cents = 0
   for contract in contracts {
     for promise in contract.promises {
-      ledger.open_account(contract, promise) catch problem {
+      {
+        // If these sums fit, so does every total in a report.
+        all_downloads = all_downloads.checked_add(promise.downloads) else fail Problem.too_large
+        all_cents = all_cents.checked_add(promise.price.units) else fail Problem.too_large
+        ledger.open_account(contract, promise)
+      } catch problem {
         fail Refusal { subject: :promise(promise.id), problem }
       }
     }

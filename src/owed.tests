@@ -1,0 +1,58 @@
+import ./contract { Promise }
+import ./samples { acme, crime, day, downloads, promise, released }
+
+// The sample contract, with these promises added.
+fn acme_with(more: [Promise]) -> Contract { Contract { ..acme(), promises: [promise()] + more } }
+
+fn promise_on(episode: Str, airs_by: Int) -> Promise {
+  Promise { ..promise(), id: episode, spot: crime(episode), airs_by: day(airs_by) }
+}
+
+test "the history is sorted, and what comes after the date is left out" {
+  history = [downloads(12, crime("1"), 5), downloads(11, crime("1"), 70), released(10, crime("1"))]
+  book = Book { contracts: [acme()], history: copy history }
+  expect report(book, day(11)).promises[0].balance.delivered == 70
+  expect report(book, day(12)).promises[0].balance.delivered == 75
+}
+
+test "a refusal gives the event's place in the history as it was listed" {
+  history: List<Event> = [released(11, crime("1")), released(10, crime("1"))]
+  expect report(Book { contracts: [acme()], history }, day(20)) fails Refusal {
+    subject: :event(0),
+    problem: :released_twice,
+  }
+}
+
+test "a sponsor's total has the refunds that are due, and the date of the next" {
+  contracts: List<Contract> = [
+    acme_with([promise_on("2", 11), promise_on("3", 30), promise_on("4", 20)]),
+    Contract { ..acme(), sponsor: "Bolt", promises: [promise_on("5", 10)] },
+  ]
+
+  expect report(Book { contracts }, day(36)).sponsors == [
+    SponsorTotal {
+      sponsor: "Acme",
+      balance: Balance.new(4000),
+      refund_due: 100.00,
+      next_refund_on: day(45),
+    },
+    SponsorTotal { sponsor: "Bolt", balance: Balance.new(1000), refund_due: 50.00 },
+  ]
+}
+
+test "contracts that are too large to add up are refused" {
+  huge = each(
+    Promise { ..promise_on("2", 10), downloads: Int.max_value() },
+    Promise { ..promise_on("2", 10), price: Money.units(Int.max_value()) },
+  )
+
+  expect report(Book { contracts: [acme_with([huge])] }, day(0)) fails Refusal {
+    subject: :promise("2"),
+    problem: :too_large,
+  }
+}
+
+test "an empty book has an empty report" {
+  expect report(Book { contracts: [] }, day(0))
+    == Report { date: day(0), sponsors: [], promises: [] }
+}
