@@ -7,7 +7,7 @@ import ./problem { Problem }
 import ./standing { Refund, Shortfall, SpotStanding, SpotState, Standing, Status }
 
 // A spot that runs for a promise.
-pub data Booking { spot: Spot, airs_by: Day, expected: Positive }
+pub data Booking { spot: Spot, airs_by: Day, expected: Positive, is_accepted: Bool = false }
 
 pub type Account {
   contract: Text,
@@ -39,6 +39,36 @@ pub fn Account.new(contract: Contract, promise: Promise) -> Account {
   }
 }
 
+pub fn Account.offer(edit self, booking: Booking, catalog: Catalog, today: Day) {
+  claim if fails { identical(self, old self) } else { @bookings == old @bookings + [booking] }
+
+  if catalog.release_day(booking.spot) is some(day) and day < today {
+    fail Problem.already_released
+  }
+
+  if booking.airs_by < today { fail Problem.air_date_passed }
+  if booking.airs_by >= @deadline(catalog) { fail Problem.airs_too_late }
+  @bookings.push(booking)
+}
+
+pub fn Account.accept(edit self, spot: Spot) {
+  claim if fails { identical(self, old self) }
+
+  position = @find_replacement(spot)
+  @bookings[position].is_accepted = true
+}
+
+fn Account.find_replacement(self, spot: Spot) -> Size {
+  if spot == @promise.spot { fail Problem.not_offered }
+  @bookings.find_where(booking => booking.spot == spot) else fail Problem.not_offered
+}
+
+// The sponsor bought this show's audience, so another show's takes its consent.
+fn Account.counts(self, booking: Booking) -> Bool {
+  booking.spot.show == @promise.spot.show or booking.is_accepted
+}
+
+// Spots are credited in the order that they were booked, each as far as the promise still needs it.
 pub fn Account.standing(self, catalog: Catalog, today: Day) -> Standing {
   var balance = Balance.new(@promise.downloads), spots = List<SpotStanding>()
   for booking in @bookings {
@@ -76,8 +106,13 @@ fn Account.status(self, outstanding: Count, catalog: Catalog, today: Day) -> Sta
 // Says how a spot has done, with nothing credited yet.
 fn Account.measure(self, booking: Booking, catalog: Catalog, today: Day) -> SpotStanding {
   window = @window(booking, catalog)
-  state = spot_state(booking, window, catalog, today)
-  counted = catalog.downloads(booking.spot, window.first, min(window.last, today))
+  state = @spot_state(booking, window, catalog, today)
+  counted = if @counts(booking) {
+    catalog.downloads(booking.spot, window.first, min(window.last, today))
+  } else {
+    0
+  }
+
   shortfall: Shortfall? = if state is :closed and counted < booking.expected {
     Shortfall {
       opened_on: Date.from_day_number(window.last + 1),
@@ -99,15 +134,25 @@ fn Account.measure(self, booking: Booking, catalog: Catalog, today: Day) -> Spot
   }
 }
 
-fn spot_state(booking: Booking, window: Window, catalog: Catalog, today: Day) -> SpotState {
+fn Account.spot_state(
+  self,
+  booking: Booking,
+  window: Window,
+  catalog: Catalog,
+  today: Day,
+) -> SpotState {
+  if not @counts(booking) { return :not_accepted }
   if today > window.last { return :closed }
   if catalog.release_day(booking.spot) is not none { return :running }
-  if today > booking.airs_by { :late } else { :upcoming }
+
+  // An early paid episode brings the deadline forward, perhaps to before a replacement is to air.
+  if today > booking.airs_by or booking.airs_by > window.last { :late } else { :upcoming }
 }
 
+// Every window ends before the deadline, so no replacement can put the refund off.
 fn Account.window(self, booking: Booking, catalog: Catalog) -> Window {
   first = window_opens(booking.spot, booking.airs_by, catalog)
-  Window { first, last: first + @terms.window_days - 1 }
+  Window { first, last: min(first + @terms.window_days, @deadline(catalog)) - 1 }
 }
 
 // A window doesn't wait for a late episode, or one that never came out would never fall short.

@@ -1,10 +1,15 @@
 // What a history records. In JSON, the field "type" names the case.
 import json { Json }
 import time { Date }
-import ./balance { Count }
-import ./catalog { Name }
+import ./balance { Count, Positive }
+import ./catalog { Name, Spot }
 
-pub type Event = released(Release) | downloads(Downloads) | recount(Recount)
+pub type Event =
+  | released(Release)
+  | downloads(Downloads)
+  | recount(Recount)
+  | offered(Offer)
+  | accepted(Answer)
 
 pub Event is Json { tag = :member("type") }
 
@@ -16,10 +21,18 @@ pub data Downloads { date: Date, show: Name, episode: Name, count: Count }
 // A new figure for the earlier `day`, which replaces any that was given before.
 pub data Recount { date: Date, show: Name, episode: Name, day: Date, count: Count }
 
+// A free spot, which is expected to make good this many of the promise's downloads.
+pub data Offer { date: Date, promise: Name, spot: Spot, airs_by: Date, downloads: Positive }
+
+// It names the promise too, so that one sponsor's answer can't be taken for another's.
+pub data Answer { date: Date, promise: Name, spot: Spot }
+
 pub fn Event.date(self) -> Date {
   match self {
     :released(release) => release.date
     :downloads(downloads) => downloads.date
     :recount(recount) => recount.date
+    :offered(offer) => offer.date
+    :accepted(answer) => answer.date
   }
 }

@@ -1,9 +1,9 @@
 // Every promise, and the history so far. Events go in one at a time, in order of date.
 import time { Date }
-import ./account { Account }
+import ./account { Account, Booking }
 import ./catalog { Catalog, Day, Spot }
 import ./contract { Contract, Promise }
-import ./event { Event }
+import ./event { Event, Offer }
 import ./problem { Problem, Refusal }
 import ./standing { Standing }
 
@@ -59,9 +59,29 @@ pub fn Ledger.record(edit self, event: Event) {
       if day > today { fail Problem.future_day }
       @catalog.set_downloads(figure.show, figure.episode, day, figure.count, is_recount: true)
     }
+    :offered(offer) => @book_replacement(offer, today)
+    :accepted(answer) => @accounts[@position_of(answer.promise)].accept(answer.spot)
   }
 
   @latest = today
+}
+
+fn Ledger.book_replacement(edit self, offer: Offer, today: Day) {
+  position = @position_of(offer.promise)
+  if @holders.has(offer.spot) { fail Problem.spot_taken }
+
+  booking = Booking {
+    spot: offer.spot,
+    airs_by: offer.airs_by.day_number(),
+    expected: offer.downloads,
+  }
+
+  @accounts[position].offer(booking, @catalog, today)
+  @holders[offer.spot] = position
+}
+
+fn Ledger.position_of(self, promise: Str) -> Size {
+  @positions.get(promise) else fail Problem.unknown_promise
 }
 
 // Where each promise stands at the end of the day, in the contracts' order.

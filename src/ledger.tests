@@ -1,5 +1,5 @@
 import ./event { Recount }
-import ./samples { acme, crime, day, downloads, promise, released }
+import ./samples { accepted, acme, crime, day, downloads, food, offered, promise, released }
 
 // The sample promise, once its episode has had 700 of the 1,000 downloads.
 fn short_by_300(contracts: [Contract] = [acme()]) -> Ledger {
@@ -10,6 +10,12 @@ fn short_by_300(contracts: [Contract] = [acme()]) -> Ledger {
 }
 
 fn Ledger.on(self, today: Int) -> Standing { @standings(day(today))[0] }
+
+// Releases the spot's episode, and gives it these downloads on its first day.
+fn Ledger.air(edit self, on: Int, spot: Spot, count: Int) {
+  @record(released(on, spot))
+  @record(downloads(on, spot, count))
+}
 
 fn recount(on: Int, of: Int, count: Int) -> Event {
   :recount(Recount { date: day(on), show: "crime", episode: "1", day: day(of), count })
@@ -52,4 +58,63 @@ test "a ledger doesn't go back in time" {
   var ledger = short_by_300()
   expect ledger.record(released(9, crime("2"))) fails :out_of_order
   expect ledger.standings(day(9)) fails :out_of_order
+}
+
+test "a shortfall is followed through a replacement that falls short itself" {
+  var ledger = short_by_300()
+  ledger.record(offered(16, crime("2"), 17, 300))
+  expect ledger.on(16).balance.on_its_way == 300
+  ledger.air(17, crime("2"), 180)
+  expect ledger.on(21).balance.on_its_way == 120
+  expect ledger.on(22).balance.on_its_way == 0
+  expect ledger.on(22).spots.map(spot => spot.shortfall?.downloads else 0) == [300, 120]
+  expect ledger.on(22).refund?.due_on == day(35)
+
+  ledger.record(offered(23, crime("3"), 24, 120))
+  ledger.air(24, crime("3"), 500)
+  expect ledger.on(24).status == :settled
+  expect ledger.on(24).spots.map(spot => spot.credited) == [700, 180, 120]
+}
+
+test "a replacement on another show counts only once it's accepted" {
+  var ledger = short_by_300()
+  ledger.record(offered(16, food("1"), 17, 300))
+  ledger.air(17, food("1"), 100)
+  expect ledger.on(17).spots[1].state == :not_accepted
+  expect ledger.on(17).balance.delivered == 700 and ledger.on(17).balance.on_its_way == 0
+  ledger.record(accepted(18, food("1")))
+  expect ledger.on(18).balance.delivered == 800 and ledger.on(18).balance.on_its_way == 200
+}
+
+test "one spot can't make two promises good, or be accepted for the wrong one" {
+  var ledger = short_by_300([acme(), bolt(crime("9"))])
+  ledger.record(offered(16, food("1"), 17, 300))
+  expect ledger.record(offered(16, food("1"), 17, 300, to: each("p", "q"))) fails :spot_taken
+  expect ledger.record(offered(16, crime("9"), 17, 300)) fails :spot_taken
+  expect ledger.record(accepted(16, food("1"), to: "q")) fails :not_offered
+  expect ledger.record(accepted(16, crime("1"))) fails :not_offered
+  expect ledger.record(accepted(16, food("1"), to: "z")) fails :unknown_promise
+}
+
+test "a replacement stops counting at the deadline" {
+  var ledger = short_by_300()
+  ledger.record(offered(30, crime("2"), 34, 300))
+  ledger.air(34, crime("2"), 100)
+  ledger.record(downloads(35, crime("2"), 200))
+  expect ledger.on(35).status == :refund_due and ledger.on(35).refund?.amount == 10.00
+}
+
+test "an offer has to air in the future, and before the deadline" {
+  var ledger = short_by_300()
+  ledger.air(11, crime("2"), 900)
+  expect ledger.record(offered(16, crime("2"), 17, 300)) fails :already_released
+  expect ledger.record(offered(16, crime("3"), 15, 300)) fails :air_date_passed
+  expect ledger.record(offered(16, crime("3"), 35, 300)) fails :airs_too_late
+}
+
+test "a replacement that an early paid episode leaves no time for isn't on its way" {
+  var ledger = Ledger.new([acme()])
+  ledger.record(offered(0, crime("2"), 34, 300))
+  ledger.air(1, crime("1"), 700)
+  expect ledger.on(6).spots[1].state == :late and ledger.on(6).balance.on_its_way == 0
 }

@@ -10,6 +10,11 @@ pub table Problem   | message: Str {
   duplicate_promise | "another promise has the same id"
   spot_taken        | "the spot is already booked"
   out_of_order      | "the ledger already has an event with a later date"
+  unknown_promise   | "no contract has that promise"
+  already_released  | "the episode is already out, so its spots can't change"
+  air_date_passed   | "the day that the spot airs by has passed"
+  airs_too_late     | "the spot would air too late, when the refund is already due"
+  not_offered       | "that spot isn't on offer for that promise"
 }
 
 // A problem, and the part of the input that has it.

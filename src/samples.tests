@@ -2,12 +2,14 @@
 import time { Date }
 import ./catalog { Spot }
 import ./contract { Contract, Promise, Terms }
-import ./event { Downloads, Event, Release }
+import ./event { Answer, Downloads, Event, Offer, Release }
 
 // Day 0 is 1970-01-01, so a test's dates are the same numbers as its days.
 pub fn day(number: Int) -> Date { Date.from_day_number(number) }
 
 pub fn crime(episode: Str) -> Spot { Spot { show: "crime", episode, slot: "mid" } }
+
+pub fn food(episode: Str) -> Spot { Spot { show: "food", episode, slot: "mid" } }
 
 // 1,000 downloads for 50.00. If the episode comes out on day 10, its window is days 10 to 14, a
 // shortfall opens on day 15, and the refund is due on day 35.
@@ -30,4 +32,12 @@ pub fn released(on: Int, spot: Spot) -> Event {
 
 pub fn downloads(on: Int, spot: Spot, count: Int) -> Event {
   :downloads(Downloads { date: day(on), show: spot.show, episode: spot.episode, count })
+}
+
+pub fn offered(on: Int, spot: Spot, airs_by: Int, count: Int, to: Str = "p") -> Event {
+  :offered(Offer { date: day(on), promise: to, spot, airs_by: day(airs_by), downloads: count })
+}
+
+pub fn accepted(on: Int, spot: Spot, to: Str = "p") -> Event {
+  :accepted(Answer { date: day(on), promise: to, spot })
 }

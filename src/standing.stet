@@ -10,8 +10,8 @@ pub data Standing is Json {
   sponsor: Text,
   status: Status,
   balance: Balance,
-  refund: Refund?,  // None if nothing is outstanding.
-  spots: List<SpotStanding>,
+  refund: Refund?,            // None if nothing is outstanding.
+  spots: List<SpotStanding>,  // The paid spot, and then its replacements as they were offered.
 }
 
 pub type Status =
@@ -35,6 +35,7 @@ pub data SpotStanding is Json {
 }
 
 pub table SpotState | is_on_its_way: Bool {
+  not_accepted      | false
   upcoming          | true
   late              | false
   running           | true
