@@ -42,6 +42,7 @@ pub fn Account.new(contract: Contract, promise: Promise) -> Account {
 pub fn Account.offer(edit self, booking: Booking, catalog: Catalog, today: Day) {
   claim if fails { identical(self, old self) } else { @bookings == old @bookings + [booking] }
 
+  if not @has_attempts_left() { fail Problem.no_attempts_left }
   if catalog.release_day(booking.spot) is some(day) and day < today {
     fail Problem.already_released
   }
@@ -55,7 +56,18 @@ pub fn Account.accept(edit self, spot: Spot) {
   claim if fails { identical(self, old self) }
 
   position = @find_replacement(spot)
+  if not @counts(@bookings[position]) and not @has_attempts_left() { fail Problem.no_attempts_left }
   @bookings[position].is_accepted = true
+}
+
+// Only a spot that isn't out or overdue can be withdrawn, so no credit or failed attempt is undone.
+pub fn Account.withdraw(edit self, spot: Spot, catalog: Catalog, today: Day) {
+  claim if fails { identical(self, old self) }
+
+  position = @find_replacement(spot)
+  if catalog.release_day(spot) is not none { fail Problem.already_released }
+  if @bookings[position].airs_by < today { fail Problem.air_date_passed }
+  @bookings.retain(booking => booking.spot != spot)
 }
 
 fn Account.find_replacement(self, spot: Spot) -> Size {
@@ -66,6 +78,12 @@ fn Account.find_replacement(self, spot: Spot) -> Size {
 // The sponsor bought this show's audience, so another show's takes its consent.
 fn Account.counts(self, booking: Booking) -> Bool {
   booking.spot.show == @promise.spot.show or booking.is_accepted
+}
+
+// An offer that doesn't count isn't an attempt.
+fn Account.has_attempts_left(self) -> Bool {
+  limit = @terms.max_replacements else return true
+  @bookings[1..].count(booking => @counts(booking)) < limit
 }
 
 // Spots are credited in the order that they were booked, each as far as the promise still needs it.
@@ -82,7 +100,7 @@ pub fn Account.standing(self, catalog: Catalog, today: Day) -> Standing {
   }
 
   refund = Refund {
-    due_on: Date.from_day_number(@deadline(catalog)),
+    due_on: Date.from_day_number(@refund_day(catalog)),
     amount: balance.refund_values(@promise.price).outstanding,
   }
 
@@ -99,7 +117,7 @@ pub fn Account.standing(self, catalog: Catalog, today: Day) -> Standing {
 
 fn Account.status(self, outstanding: Count, catalog: Catalog, today: Day) -> Status {
   if outstanding == 0 { return :settled }
-  if today >= @deadline(catalog) { return :refund_due }
+  if today >= @refund_day(catalog) { return :refund_due }
   if today >= @paid_window_closes(catalog) { :short } else { :counting }
 }
 
@@ -168,4 +186,16 @@ fn Account.paid_window_closes(self, catalog: Catalog) -> Day {
 // The first day on which it's too late to make the shortfall good.
 fn Account.deadline(self, catalog: Catalog) -> Day {
   @paid_window_closes(catalog) + @terms.make_good_days
+}
+
+// The refund is due at the deadline, or as soon as the last attempt that's allowed has closed.
+fn Account.refund_day(self, catalog: Catalog) -> Day {
+  if @has_attempts_left() { return @deadline(catalog) }
+
+  var day = @paid_window_closes(catalog)
+  for booking in @bookings {
+    if @counts(booking) { day = max(day, @window(booking, catalog).last + 1) }
+  }
+
+  day
 }

@@ -10,6 +10,7 @@ pub type Event =
   | recount(Recount)
   | offered(Offer)
   | accepted(Answer)
+  | withdrawn(Answer)
 
 pub Event is Json { tag = :member("type") }
 
@@ -33,6 +34,6 @@ pub fn Event.date(self) -> Date {
     :downloads(downloads) => downloads.date
     :recount(recount) => recount.date
     :offered(offer) => offer.date
-    :accepted(answer) => answer.date
+    :accepted(answer) | :withdrawn(answer) => answer.date
   }
 }

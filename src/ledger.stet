@@ -3,7 +3,7 @@ import time { Date }
 import ./account { Account, Booking }
 import ./catalog { Catalog, Day, Spot }
 import ./contract { Contract, Promise }
-import ./event { Event, Offer }
+import ./event { Answer, Event, Offer }
 import ./problem { Problem, Refusal }
 import ./standing { Standing }
 
@@ -61,6 +61,7 @@ pub fn Ledger.record(edit self, event: Event) {
     }
     :offered(offer) => @book_replacement(offer, today)
     :accepted(answer) => @accounts[@position_of(answer.promise)].accept(answer.spot)
+    :withdrawn(answer) => @withdraw(answer, today)
   }
 
   @latest = today
@@ -78,6 +79,11 @@ fn Ledger.book_replacement(edit self, offer: Offer, today: Day) {
 
   @accounts[position].offer(booking, @catalog, today)
   @holders[offer.spot] = position
+}
+
+fn Ledger.withdraw(edit self, answer: Answer, today: Day) {
+  @accounts[@position_of(answer.promise)].withdraw(answer.spot, @catalog, today)
+  _ = @holders.swap_remove(answer.spot)
 }
 
 fn Ledger.position_of(self, promise: Str) -> Size {

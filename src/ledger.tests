@@ -1,5 +1,8 @@
+import ./contract { Terms }
 import ./event { Recount }
-import ./samples { accepted, acme, crime, day, downloads, food, offered, promise, released }
+import ./samples {
+  accepted, acme, crime, day, downloads, food, offered, promise, released, withdrawn,
+}
 
 // The sample promise, once its episode has had 700 of the 1,000 downloads.
 fn short_by_300(contracts: [Contract] = [acme()]) -> Ledger {
@@ -29,6 +32,10 @@ fn bolt(spot: Spot) -> Contract {
     sponsor: "Bolt",
     promises: [Promise { ..promise(), id: "q", spot }],
   }
+}
+
+fn acme_allowing(max_replacements: Int) -> Contract {
+  Contract { ..acme(), terms: Terms { ..acme().terms, max_replacements } }
 }
 
 test "two spots in an episode both get its downloads" {
@@ -117,4 +124,47 @@ test "a replacement that an early paid episode leaves no time for isn't on its w
   ledger.record(offered(0, crime("2"), 34, 300))
   ledger.air(1, crime("1"), 700)
   expect ledger.on(6).spots[1].state == :late and ledger.on(6).balance.on_its_way == 0
+}
+
+test "the refund is due once the last allowed replacement falls short" {
+  var ledger = short_by_300([acme_allowing(1)])
+  expect ledger.on(15).refund?.due_on == day(35)
+  ledger.record(offered(16, crime("2"), 17, 300))
+  ledger.air(17, crime("2"), 100)
+  expect ledger.on(21).status == :short and ledger.on(22).status == :refund_due
+  expect ledger.record(offered(22, crime("3"), 23, 200)) fails :no_attempts_left
+}
+
+test "with no replacements allowed, the refund is due when the shortfall opens" {
+  expect short_by_300([acme_allowing(0)]).on(14).refund?.due_on == day(15)
+}
+
+test "an offer on another show uses an attempt when it's accepted" {
+  var ledger = short_by_300([acme_allowing(1)])
+  ledger.record(offered(16, food("1"), 17, 300))
+  ledger.record(offered(16, food("2"), 25, 300))
+  ledger.record(accepted(16, food("1")))
+  expect ledger.record(accepted(16, food("2"))) fails :no_attempts_left
+  expect ledger.on(16).refund?.due_on == day(22)
+}
+
+test "a withdrawn spot can go to another promise, without the first one's acceptance" {
+  var ledger = short_by_300([acme(), bolt(crime("9"))])
+  ledger.record(offered(16, food("1"), 17, 300))
+  ledger.record(accepted(16, food("1")))
+  ledger.record(withdrawn(16, food("1")))
+  ledger.record(offered(16, food("1"), 17, 300, to: "q"))
+  ledger.air(17, food("1"), 200)
+  expect ledger.standings(day(17)).map(standing => standing.balance.delivered) == [700, 0]
+  expect ledger.on(17).spots.size == 1
+}
+
+test "a spot that's paid for, out or overdue can't be withdrawn" {
+  var ledger = short_by_300()
+  ledger.record(offered(16, crime("2"), 17, 300))
+  ledger.record(offered(16, crime("3"), 17, 300))
+  ledger.air(17, crime("2"), 100)
+  expect ledger.record(withdrawn(17, crime("1"))) fails :not_offered
+  expect ledger.record(withdrawn(17, crime("2"))) fails :already_released
+  expect ledger.record(withdrawn(18, crime("3"))) fails :air_date_passed
 }

@@ -15,6 +15,7 @@ pub table Problem   | message: Str {
   air_date_passed   | "the day that the spot airs by has passed"
   airs_too_late     | "the spot would air too late, when the refund is already due"
   not_offered       | "that spot isn't on offer for that promise"
+  no_attempts_left  | "the contract allows no more replacements"
 }
 
 // A problem, and the part of the input that has it.

@@ -41,3 +41,7 @@ pub fn offered(on: Int, spot: Spot, airs_by: Int, count: Int, to: Str = "p") -> 
 pub fn accepted(on: Int, spot: Spot, to: Str = "p") -> Event {
   :accepted(Answer { date: day(on), promise: to, spot })
 }
+
+pub fn withdrawn(on: Int, spot: Spot, to: Str = "p") -> Event {
+  :withdrawn(Answer { date: day(on), promise: to, spot })
+}
