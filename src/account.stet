@@ -161,6 +161,7 @@ fn Account.spot_state(
 ) -> SpotState {
   if not @counts(booking) { return :not_accepted }
   if today > window.last { return :closed }
+  if catalog.is_faulty(booking.spot) { return :faulty }
   if catalog.release_day(booking.spot) is not none { return :running }
 
   // An early paid episode brings the deadline forward, perhaps to before a replacement is to air.

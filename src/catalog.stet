@@ -1,4 +1,4 @@
-// The episodes that have been released, and their downloads on each day.
+// The episodes that have been released, with their daily downloads and their faulty readings.
 import json { Json }
 import time
 import ./balance { Count }
@@ -18,7 +18,11 @@ type Episode {
   released: Day,
   daily: Map<Day, Count> = Map(),
   total: Count = 0,  // Kept so that a figure is refused before any sum of `daily` could overflow.
+  faults: Map<Text, Fault> = Map(),  // By slot.
 }
+
+// A reading is part of the recording, so a fault goes back to the release, whenever it's found.
+type Fault = unfixed | fixed_on(Day)
 
 pub type Catalog { episodes: Map<EpisodeKey, Episode> = Map() }
 
@@ -51,19 +55,42 @@ pub fn Catalog.set_downloads(
   found.daily[day] = count
 }
 
-pub fn Catalog.release_day(self, spot: Spot) -> Day? { @episode_of(spot)?.released }
+pub fn Catalog.mark_faulty(edit self, spot: Spot) {
+  claim if fails { identical(self, old self) }
 
-// Adds up the spot's downloads from the day `first` through the day `last`.
+  edit episode = @episodes.get(key_of(spot)) else fail Problem.not_released
+  episode.faults[spot.slot] = :unfixed
+}
+
+pub fn Catalog.mark_fixed(edit self, spot: Spot, day: Day) {
+  claim if fails { identical(self, old self) }
+
+  edit episode = @episodes.get(key_of(spot)) else fail Problem.not_released
+  if episode.faults.get(spot.slot) != :unfixed { fail Problem.not_faulty }
+  episode.faults[spot.slot] = :fixed_on(day)
+}
+
+pub fn Catalog.is_faulty(self, spot: Spot) -> Bool {
+  @episodes.get(key_of(spot)) is some(episode) and episode.faults.get(spot.slot) == :unfixed
+}
+
+pub fn Catalog.release_day(self, spot: Spot) -> Day? { @episodes.get(key_of(spot))?.released }
+
+// Adds up the downloads that had a proper reading of the spot, from day `first` through day `last`.
 pub fn Catalog.downloads(self, spot: Spot, first: Day, last: Day) -> Count {
-  episode = @episode_of(spot) else return 0
+  episode = @episodes.get(key_of(spot)) else return 0
+  from = match episode.faults.get(spot.slot) {
+    none => first
+    some(:fixed_on(day)) => max(first, day)
+    some(:unfixed) => return 0
+  }
+
   var sum = 0
   for day, count in episode.daily {
-    if first <= day <= last { sum += count }
+    if from <= day <= last { sum += count }
   }
 
   sum
 }
 
-fn Catalog.episode_of(self, spot: Spot) -> read Episode? {
-  @episodes.get(EpisodeKey { show: spot.show, episode: spot.episode })
-}
+fn key_of(spot: Spot) -> EpisodeKey { EpisodeKey { show: spot.show, episode: spot.episode } }

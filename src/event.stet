@@ -8,6 +8,8 @@ pub type Event =
   | released(Release)
   | downloads(Downloads)
   | recount(Recount)
+  | faulty(Reading)
+  | fixed(Reading)
   | offered(Offer)
   | accepted(Answer)
   | withdrawn(Answer)
@@ -22,6 +24,9 @@ pub data Downloads { date: Date, show: Name, episode: Name, count: Count }
 // A new figure for the earlier `day`, which replaces any that was given before.
 pub data Recount { date: Date, show: Name, episode: Name, day: Date, count: Count }
 
+// An ad that was read wrongly, or the day from which downloads have it read properly.
+pub data Reading { date: Date, spot: Spot }
+
 // A free spot, which is expected to make good this many of the promise's downloads.
 pub data Offer { date: Date, promise: Name, spot: Spot, airs_by: Date, downloads: Positive }
 
@@ -33,6 +38,7 @@ pub fn Event.date(self) -> Date {
     :released(release) => release.date
     :downloads(downloads) => downloads.date
     :recount(recount) => recount.date
+    :faulty(reading) | :fixed(reading) => reading.date
     :offered(offer) => offer.date
     :accepted(answer) | :withdrawn(answer) => answer.date
   }

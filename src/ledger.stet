@@ -59,6 +59,12 @@ pub fn Ledger.record(edit self, event: Event) {
       if day > today { fail Problem.future_day }
       @catalog.set_downloads(figure.show, figure.episode, day, figure.count, is_recount: true)
     }
+    :faulty(reading) => {
+      // A misspelled slot would otherwise leave the faulty downloads counted.
+      if not @holders.has(reading.spot) { fail Problem.not_booked }
+      @catalog.mark_faulty(reading.spot)
+    }
+    :fixed(reading) => @catalog.mark_fixed(reading.spot, today)
     :offered(offer) => @book_replacement(offer, today)
     :accepted(answer) => @accounts[@position_of(answer.promise)].accept(answer.spot)
     :withdrawn(answer) => @withdraw(answer, today)

@@ -1,7 +1,7 @@
 import ./contract { Terms }
 import ./event { Recount }
 import ./samples {
-  accepted, acme, crime, day, downloads, food, offered, promise, released, withdrawn,
+  accepted, acme, crime, day, downloads, faulty, fixed, food, offered, promise, released, withdrawn,
 }
 
 // The sample promise, once its episode has had 700 of the 1,000 downloads.
@@ -167,4 +167,31 @@ test "a spot that's paid for, out or overdue can't be withdrawn" {
   expect ledger.record(withdrawn(17, crime("1"))) fails :not_offered
   expect ledger.record(withdrawn(17, crime("2"))) fails :already_released
   expect ledger.record(withdrawn(18, crime("3"))) fails :air_date_passed
+}
+
+test "a faulty reading counts for nothing until the day that it's fixed" {
+  var ledger = short_by_300()
+  ledger.record(faulty(11, crime("1")))
+  ledger.record(downloads(11, crime("1"), 50))
+  expect ledger.on(11).spots[0].state == :faulty
+  expect ledger.on(11).balance.delivered == 0 and ledger.on(11).balance.on_its_way == 0
+  ledger.record(downloads(12, crime("1"), 40))
+  ledger.record(fixed(12, crime("1")))
+  expect ledger.on(12).balance.delivered == 40 and ledger.on(12).balance.on_its_way == 960
+  ledger.record(faulty(13, crime("1")))
+  expect ledger.on(13).balance.delivered == 0
+}
+
+test "a fault that's found late reopens a promise, and spares the episode's other spots" {
+  var ledger = short_by_300([acme(), bolt(Spot { ..crime("1"), slot: "pre" })])
+  ledger.record(downloads(11, crime("1"), 300))
+  ledger.record(faulty(40, crime("1")))
+  expect ledger.standings(day(40)).map(standing => standing.status) == [:refund_due, :settled]
+}
+
+test "a fault needs a booked spot that's out, and a fix needs a fault" {
+  var ledger = short_by_300([acme(), bolt(crime("9"))])
+  expect ledger.record(faulty(11, Spot { ..crime("1"), slot: "mdi" })) fails :not_booked
+  expect ledger.record(faulty(11, crime("9"))) fails :not_released
+  expect ledger.record(fixed(11, crime("1"))) fails :not_faulty
 }

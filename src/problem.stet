@@ -16,6 +16,8 @@ pub table Problem   | message: Str {
   airs_too_late     | "the spot would air too late, when the refund is already due"
   not_offered       | "that spot isn't on offer for that promise"
   no_attempts_left  | "the contract allows no more replacements"
+  not_booked        | "no promise has that spot"
+  not_faulty        | "the spot has no faulty reading to fix"
 }
 
 // A problem, and the part of the input that has it.

@@ -2,7 +2,7 @@
 import time { Date }
 import ./catalog { Spot }
 import ./contract { Contract, Promise, Terms }
-import ./event { Answer, Downloads, Event, Offer, Release }
+import ./event { Answer, Downloads, Event, Offer, Reading, Release }
 
 // Day 0 is 1970-01-01, so a test's dates are the same numbers as its days.
 pub fn day(number: Int) -> Date { Date.from_day_number(number) }
@@ -33,6 +33,10 @@ pub fn released(on: Int, spot: Spot) -> Event {
 pub fn downloads(on: Int, spot: Spot, count: Int) -> Event {
   :downloads(Downloads { date: day(on), show: spot.show, episode: spot.episode, count })
 }
+
+pub fn faulty(on: Int, spot: Spot) -> Event { :faulty(Reading { date: day(on), spot }) }
+
+pub fn fixed(on: Int, spot: Spot) -> Event { :fixed(Reading { date: day(on), spot }) }
 
 pub fn offered(on: Int, spot: Spot, airs_by: Int, count: Int, to: Str = "p") -> Event {
   :offered(Offer { date: day(on), promise: to, spot, airs_by: day(airs_by), downloads: count })

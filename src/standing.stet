@@ -39,6 +39,7 @@ pub table SpotState | is_on_its_way: Bool {
   upcoming          | true
   late              | false
   running           | true
+  faulty            | false
   closed            | false
 }
 
