@@ -1,6 +1,6 @@
 // One promise, and the rules that say where it stands.
 import time { Date }
-import ./balance { Balance, Count, Positive }
+import ./balance { Balance, Count, Positive, Settlement }
 import ./catalog { Catalog, Day, Spot }
 import ./contract { Contract, Promise, Terms }
 import ./problem { Problem }
@@ -15,6 +15,10 @@ pub type Account {
   terms: Terms,
   promise: Promise,
   pub readonly bookings: List<Booking>,  // The paid spot is first.
+
+  // Deliveries aren't kept here, since a recount or a fault can change them. They get whatever room
+  // the refunds and waivers leave.
+  before_delivery: Balance,
 }
 
 // The days on which a spot's downloads count, including both ends.
@@ -36,6 +40,7 @@ pub fn Account.new(contract: Contract, promise: Promise) -> Account {
     terms: contract.terms,
     promise,
     bookings: [paid],
+    before_delivery: Balance.new(promise.downloads),
   }
 }
 
@@ -70,6 +75,19 @@ pub fn Account.withdraw(edit self, spot: Spot, catalog: Catalog, today: Day) {
   @bookings.retain(booking => booking.spot != spot)
 }
 
+pub fn Account.settle(
+  edit self,
+  how: Settlement,
+  downloads: Positive,
+  catalog: Catalog,
+  today: Day,
+) {
+  claim if fails { identical(self, old self) }
+
+  if downloads > @standing(catalog, today).balance.outstanding { fail Problem.not_outstanding }
+  @before_delivery.settle(how, downloads)
+}
+
 fn Account.find_replacement(self, spot: Spot) -> Size {
   if spot == @promise.spot { fail Problem.not_offered }
   @bookings.find_where(booking => booking.spot == spot) else fail Problem.not_offered
@@ -88,7 +106,7 @@ fn Account.has_attempts_left(self) -> Bool {
 
 // Spots are credited in the order that they were booked, each as far as the promise still needs it.
 pub fn Account.standing(self, catalog: Catalog, today: Day) -> Standing {
-  var balance = Balance.new(@promise.downloads), spots = List<SpotStanding>()
+  var balance = copy @before_delivery, spots = List<SpotStanding>()
   for booking in @bookings {
     measured = @measure(booking, catalog, today)
     credited = balance.deliver(measured.counted)
@@ -99,10 +117,8 @@ pub fn Account.standing(self, catalog: Catalog, today: Day) -> Standing {
     if spot.state.is_on_its_way { balance.anticipate(max(spot.expected - spot.counted, 0)) }
   }
 
-  refund = Refund {
-    due_on: Date.from_day_number(@refund_day(catalog)),
-    amount: balance.refund_values(@promise.price).outstanding,
-  }
+  values = balance.refund_values(@promise.price)
+  refund = Refund { due_on: Date.from_day_number(@refund_day(catalog)), amount: values.outstanding }
 
   Standing {
     promise: @promise.id,
@@ -110,6 +126,7 @@ pub fn Account.standing(self, catalog: Catalog, today: Day) -> Standing {
     sponsor: @sponsor,
     status: @status(balance.outstanding, catalog, today),
     balance,
+    already_refunded: values.made,
     refund: if balance.outstanding > 0 { refund } else { none },
     spots,
   }

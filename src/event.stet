@@ -13,6 +13,8 @@ pub type Event =
   | offered(Offer)
   | accepted(Answer)
   | withdrawn(Answer)
+  | refunded(WriteOff)
+  | waived(WriteOff)
 
 pub Event is Json { tag = :member("type") }
 
@@ -33,6 +35,9 @@ pub data Offer { date: Date, promise: Name, spot: Spot, airs_by: Date, downloads
 // It names the promise too, so that one sponsor's answer can't be taken for another's.
 pub data Answer { date: Date, promise: Name, spot: Spot }
 
+// Downloads that are no longer owed, though they weren't delivered.
+pub data WriteOff { date: Date, promise: Name, downloads: Positive }
+
 pub fn Event.date(self) -> Date {
   match self {
     :released(release) => release.date
@@ -41,5 +46,6 @@ pub fn Event.date(self) -> Date {
     :faulty(reading) | :fixed(reading) => reading.date
     :offered(offer) => offer.date
     :accepted(answer) | :withdrawn(answer) => answer.date
+    :refunded(write_off) | :waived(write_off) => write_off.date
   }
 }

@@ -1,9 +1,10 @@
 // Every promise, and the history so far. Events go in one at a time, in order of date.
 import time { Date }
 import ./account { Account, Booking }
+import ./balance { Settlement }
 import ./catalog { Catalog, Day, Spot }
 import ./contract { Contract, Promise }
-import ./event { Answer, Event, Offer }
+import ./event { Answer, Event, Offer, WriteOff }
 import ./problem { Problem, Refusal }
 import ./standing { Standing }
 
@@ -68,6 +69,8 @@ pub fn Ledger.record(edit self, event: Event) {
     :offered(offer) => @book_replacement(offer, today)
     :accepted(answer) => @accounts[@position_of(answer.promise)].accept(answer.spot)
     :withdrawn(answer) => @withdraw(answer, today)
+    :refunded(write_off) => @settle(:refund, write_off, today)
+    :waived(write_off) => @settle(:waiver, write_off, today)
   }
 
   @latest = today
@@ -90,6 +93,10 @@ fn Ledger.book_replacement(edit self, offer: Offer, today: Day) {
 fn Ledger.withdraw(edit self, answer: Answer, today: Day) {
   @accounts[@position_of(answer.promise)].withdraw(answer.spot, @catalog, today)
   _ = @holders.swap_remove(answer.spot)
+}
+
+fn Ledger.settle(edit self, how: Settlement, write_off: WriteOff, today: Day) {
+  @accounts[@position_of(write_off.promise)].settle(how, write_off.downloads, @catalog, today)
 }
 
 fn Ledger.position_of(self, promise: Str) -> Size {

@@ -1,7 +1,8 @@
 import ./contract { Terms }
 import ./event { Recount }
 import ./samples {
-  accepted, acme, crime, day, downloads, faulty, fixed, food, offered, promise, released, withdrawn,
+  accepted, acme, crime, day, downloads, faulty, fixed, food, offered, promise, refunded, released,
+  waived, withdrawn,
 }
 
 // The sample promise, once its episode has had 700 of the 1,000 downloads.
@@ -194,4 +195,23 @@ test "a fault needs a booked spot that's out, and a fix needs a fault" {
   expect ledger.record(faulty(11, Spot { ..crime("1"), slot: "mdi" })) fails :not_booked
   expect ledger.record(faulty(11, crime("9"))) fails :not_released
   expect ledger.record(fixed(11, crime("1"))) fails :not_faulty
+}
+
+test "refunds and waivers settle what's outstanding, and no more" {
+  var ledger = short_by_300()
+  ledger.record(waived(20, 100))
+  expect ledger.on(35).refund?.amount == 10.00
+  expect ledger.record(each(refunded(35, 201), waived(35, 201))) fails :not_outstanding
+  ledger.record(refunded(35, 200))
+  standing = ledger.on(35)
+  expect standing.status == :settled and standing.already_refunded == 10.00
+  expect standing.balance.refunded == 200 and standing.balance.waived == 100
+}
+
+test "downloads that turn up after a refund don't undo it" {
+  var ledger = short_by_300()
+  ledger.record(refunded(20, 250))
+  ledger.record(recount(21, 11, 300))
+  balance = ledger.on(21).balance
+  expect balance.delivered == 750 and balance.refunded == 250 and balance.outstanding == 0
 }

@@ -32,7 +32,7 @@ test "the report as JSON" with scenarios {
     + `,"refund_due":0.00,"next_refund_on":"2027-02-04"}],`
     + `"promises":[{"promise":"p","contract":"c","sponsor":"Acme","status":"short",`
     + balance
-    + `,"refund":{"due_on":"2027-02-04","amount":15.00},`
+    + `,"already_refunded":0.00,"refund":{"due_on":"2027-02-04","amount":15.00},`
     + `"spots":[{"spot":{"show":"crime","episode":"1","slot":"mid"},"state":"closed",`
     + `"first_day":"2027-01-10","last_day":"2027-01-14","expected":1000,"counted":700,`
     + `"credited":700,"shortfall":{"opened_on":"2027-01-15","downloads":300}}]}]}`

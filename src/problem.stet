@@ -18,6 +18,7 @@ pub table Problem   | message: Str {
   no_attempts_left  | "the contract allows no more replacements"
   not_booked        | "no promise has that spot"
   not_faulty        | "the spot has no faulty reading to fix"
+  not_outstanding   | "that's more downloads than are outstanding"
 }
 
 // A problem, and the part of the input that has it.

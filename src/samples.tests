@@ -2,7 +2,7 @@
 import time { Date }
 import ./catalog { Spot }
 import ./contract { Contract, Promise, Terms }
-import ./event { Answer, Downloads, Event, Offer, Reading, Release }
+import ./event { Answer, Downloads, Event, Offer, Reading, Release, WriteOff }
 
 // Day 0 is 1970-01-01, so a test's dates are the same numbers as its days.
 pub fn day(number: Int) -> Date { Date.from_day_number(number) }
@@ -48,4 +48,12 @@ pub fn accepted(on: Int, spot: Spot, to: Str = "p") -> Event {
 
 pub fn withdrawn(on: Int, spot: Spot, to: Str = "p") -> Event {
   :withdrawn(Answer { date: day(on), promise: to, spot })
+}
+
+pub fn refunded(on: Int, count: Int, to: Str = "p") -> Event {
+  :refunded(WriteOff { date: day(on), promise: to, downloads: count })
+}
+
+pub fn waived(on: Int, count: Int, to: Str = "p") -> Event {
+  :waived(WriteOff { date: day(on), promise: to, downloads: count })
 }

@@ -10,6 +10,7 @@ pub data Standing is Json {
   sponsor: Text,
   status: Status,
   balance: Balance,
+  already_refunded: Money,
   refund: Refund?,            // None if nothing is outstanding.
   spots: List<SpotStanding>,  // The paid spot, and then its replacements as they were offered.
 }
