@@ -5,14 +5,16 @@ import json
 import system
 import time { Date }
 import ./owed { Book }
+import ./statement
 
 // Reports the advertising that each sponsor is still owed at the end of a day.
 data Options {
   book: cli.FileOrDash,  // the contracts and history, as JSON, or - for standard input
   date: Date,            // the day to report on, such as 2027-03-01
+  as_json: Bool,         // print the report as JSON
 }
 
-Options is cli.Cli { book as "BOOK", date as "DATE" }
+Options is cli.Cli { book as "BOOK", date as "DATE", as_json as "--json" }
 
 fn main() -> u8 {
   options = cli.read<Options>("owed") catch e { return cli.report(e) }
@@ -21,7 +23,7 @@ fn main() -> u8 {
   // An unknown field is refused, since a misspelled term would otherwise be dropped unnoticed.
   book = json.decode_strict<Book>(input) catch e { return complain(1, "{e}") }
   report = owed.report(book, options.date) catch e { return complain(1, e.text()) }
-  output = json.encode(report) + "\n"
+  output = if options.as_json { json.encode(report) + "\n" } else { statement.text(report) }
   io.write_stdout(output) catch e { return complain(3, "the output is incomplete: {e}") }
   0
 }

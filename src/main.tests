@@ -11,8 +11,16 @@ const small_book = """
     \{"type": "downloads", "date": "2027-01-10", "show": "crime", "episode": "1", "count": 700}]}
   """
 
+const demo_book: [u8] = embed "../demo/book.json"
+const demo_report: [u8] = embed "../demo/report.txt"
+
 fn with_tool(scene: fn()) {
-  scenarios.run(main, autostart: false, files: [("book.json", small_book)], scene)
+  scenarios.run(
+    main,
+    autostart: false,
+    files: [("book.json", small_book), ("demo.json", demo_book)],
+    scene,
+  )
 }
 
 // Runs the command on the small book, with one piece of its text replaced.
@@ -37,7 +45,22 @@ test "the report as JSON" with scenarios {
     + `"first_day":"2027-01-10","last_day":"2027-01-14","expected":1000,"counted":700,`
     + `"credited":700,"shortfall":{"opened_on":"2027-01-15","downloads":300}}]}]}`
   with_tool(() => {
-    expect run_command("book.json 2027-01-15") == CommandResult { stdout: expected + "\n" }
+    expect run_command("book.json 2027-01-15 --json") == CommandResult { stdout: expected + "\n" }
+  })
+}
+
+test "the report as text" with scenarios {
+  with_tool(() => {
+    expect run_command("demo.json 2027-02-15") == CommandResult { stdout: demo_report.utf8_lossy() }
+    expect run_command("demo.json 2027-02-20").stdout.contains("\n  40.00 has been refunded.\n")
+  })
+}
+
+test "a name can't forge a line of the report" with scenarios {
+  with_tool(() => {
+    run = run_altered(each("Acme", "crime"), `x\nforged`)
+    expect run.exit_code == 0
+      and not run.stdout.lines().any(line => line.trim().starts_with("forged"))
   })
 }
 
@@ -65,11 +88,12 @@ test "a damaged book is reported on or refused, without a panic or a hang" (
   position: u16,
   new_byte: u8?,
 ) {
-  var input = copy small_book.bytes
+  var input = copy demo_book
   index = Int(position) % input.size
   if new_byte is some(byte) { input[index] = byte } else { input.truncate(index) }
   tasks.isolated(limits: tasks.Limits { cpu: :total(1s), memory: 1 << 28 }, () => {
     book = json.decode_strict<Book>(input) catch _ { return }
-    _ = owed.report(book, Date.from_day_number(30_000)) catch _ { return }
+    report = owed.report(book, Date.from_day_number(30_000)) catch _ { return }
+    _ = statement.text(report)
   })
 }
