@@ -1,0 +1,321 @@
+// Compares the ledger with a slow model, written from README.md's rules. The model keeps nothing
+// but the events that it allowed, and goes through them again for every question.
+import random
+import ./balance { Money }
+import ./catalog { Spot }
+import ./contract { Contract, Promise, Terms }
+import ./event { Event, Offer, Recount }
+import ./ledger { Ledger }
+import ./owed { Book }
+import ./samples
+import ./standing { Standing, Status }
+
+data Model { terms: Terms, promises: List<Promise>, log: List<Event> = [], today: Int = 0 }
+
+// A spot that's booked for a promise.
+data Run { spot: Spot, airs_by: Int, expected: Int, counts: Bool }
+
+fn Model.released(self, show: Str, episode: Str) -> Int? {
+  for event in @log {
+    if event is :released(e) and e.show == show and e.episode == episode {
+      return e.date.day_number()
+    }
+  }
+
+  none
+}
+
+fn Model.figure(self, show: Str, episode: Str, day: Int) -> Int? {
+  for event in @log.reversed() {
+    if event is :downloads(e)
+        and e.show == show
+        and e.episode == episode
+        and e.date.day_number() == day {
+      return e.count
+    }
+
+    if event is :recount(e)
+        and e.show == show
+        and e.episode == episode
+        and e.day.day_number() == day {
+      return e.count
+    }
+  }
+
+  none
+}
+
+fn Model.is_read_properly(self, spot: Spot, day: Int) -> Bool {
+  for event in @log.reversed() {
+    if event is :faulty(e) and e.spot == spot { return false }
+    if event is :fixed(e) and e.spot == spot { return e.date.day_number() <= day }
+  }
+
+  true
+}
+
+fn Model.runs(self, promise: Promise) -> List<Run> {
+  var runs: List<Run> = [
+    Run {
+      spot: promise.spot,
+      airs_by: promise.airs_by.day_number(),
+      expected: promise.downloads,
+      counts: true,
+    },
+  ]
+
+  for event in @log {
+    if event is :offered(e) and e.promise == promise.id {
+      counts = e.spot.show == promise.spot.show
+      runs.push(Run {
+        spot: e.spot,
+        airs_by: e.airs_by.day_number(),
+        expected: e.downloads,
+        counts,
+      })
+    }
+
+    if event is :withdrawn(e) { runs.retain(run => run.spot != e.spot) }
+    if event is :accepted(e) {
+      for edit run in runs {
+        if run.spot == e.spot { run.counts = true }
+      }
+    }
+  }
+
+  runs
+}
+
+// The days of a spot's window, before the deadline cuts it short.
+fn Model.full_window(self, run: Run) -> List<Int> {
+  var first = run.airs_by
+  if @released(run.spot.show, run.spot.episode) is some(day) and day < first { first = day }
+  List.filled_by(@terms.window_days, n => first + n)
+}
+
+fn Model.shortfall_opens(self, promise: Promise) -> Int {
+  @full_window(@runs(promise)[0])[@terms.window_days - 1] + 1
+}
+
+fn Model.deadline(self, promise: Promise) -> Int {
+  @shortfall_opens(promise) + @terms.make_good_days
+}
+
+fn Model.window(self, promise: Promise, run: Run) -> List<Int> {
+  @full_window(run).filter(day => day < @deadline(promise))
+}
+
+fn Model.counted(self, promise: Promise, run: Run) -> Int {
+  @window(promise, run)
+    .filter(day => run.counts and @is_read_properly(run.spot, day))
+    .sum(day => @figure(run.spot.show, run.spot.episode, day) else 0)
+}
+
+fn Model.is_open(self, promise: Promise, run: Run, on: Int) -> Bool {
+  @window(promise, run).any(day => day >= on)
+}
+
+fn Model.still_expected(self, promise: Promise, run: Run) -> Int {
+  is_coming = if @released(run.spot.show, run.spot.episode) is none {
+    @today <= run.airs_by
+  } else {
+    @is_read_properly(run.spot, @today)
+  }
+
+  if not (run.counts and is_coming and @is_open(promise, run, @today)) { return 0 }
+  max(0, run.expected - @counted(promise, run))
+}
+
+fn Model.has_used_attempts(self, promise: Promise) -> Bool {
+  @terms.max_replacements == @runs(promise).count(run => run.counts) - 1
+}
+
+fn Model.refund_day(self, promise: Promise) -> Int {
+  for day in @shortfall_opens(promise)..@deadline(promise) {
+    is_trying = @runs(promise).any(run => run.counts and @is_open(promise, run, day))
+    if @has_used_attempts(promise) and not is_trying { return day }
+  }
+
+  @deadline(promise)
+}
+
+fn Model.refunded(self, promise: Promise) -> Int {
+  @log.sum(event => if event is :refunded(e) and e.promise == promise.id { e.downloads } else { 0 })
+}
+
+fn Model.waived(self, promise: Promise) -> Int {
+  @log.sum(event => if event is :waived(e) and e.promise == promise.id { e.downloads } else { 0 })
+}
+
+fn Model.outstanding(self, promise: Promise) -> Int {
+  counted = @runs(promise).sum(run => @counted(promise, run))
+  max(0, promise.downloads - @refunded(promise) - @waived(promise) - counted)
+}
+
+fn Model.promise(self, id: Str) -> Promise {
+  @promises.first_where(promise => promise.id == id) else panic("steps name only these promises")
+}
+
+fn Model.replacement(self, id: Str, spot: Spot) -> Run? {
+  runs = @runs(@promise(id))
+  runs[1..].first_where(run => run.spot == spot)
+}
+
+fn Model.is_booked(self, spot: Spot) -> Bool {
+  @promises.any(promise => @runs(promise).any(run => run.spot == spot))
+}
+
+fn Model.allows_offer(self, offer: Offer) -> Bool {
+  promise = @promise(offer.promise)
+  not @is_booked(offer.spot)
+    and not @has_used_attempts(promise)
+    and (@released(offer.spot.show, offer.spot.episode) else @today) == @today
+    and @today <= offer.airs_by.day_number() < @deadline(promise)
+}
+
+fn Model.allows(self, event: Event) -> Bool {
+  match event {
+    :released(e) => @released(e.show, e.episode) is none
+    :downloads(e) =>
+      @released(e.show, e.episode) is not none and @figure(e.show, e.episode, @today) is none
+    :recount(e) => @released(e.show, e.episode) is some(day) and day <= e.day.day_number() <= @today
+    :faulty(e) => @is_booked(e.spot) and @released(e.spot.show, e.spot.episode) is not none
+    :fixed(e) => not @is_read_properly(e.spot, @today)
+    :offered(e) => @allows_offer(e)
+    :accepted(e) => @replacement(e.promise, e.spot) is some(run)
+      and (run.counts or not @has_used_attempts(@promise(e.promise)))
+    :withdrawn(e) => @replacement(e.promise, e.spot) is some(run)
+      and @today <= run.airs_by
+      and @released(e.spot.show, e.spot.episode) is none
+    :refunded(e) | :waived(e) => e.downloads <= @outstanding(@promise(e.promise))
+  }
+}
+
+fn Model.check(self, promise: Promise, standing: Standing) {
+  runs = @runs(promise)
+  outstanding = @outstanding(promise)
+  expect standing.balance.outstanding == outstanding
+  expect standing.balance.refunded == @refunded(promise)
+  expect standing.balance.waived == @waived(promise)
+  expect standing.balance.on_its_way
+    == min(outstanding, runs.sum(run => @still_expected(promise, run)))
+
+  status: Status = if outstanding == 0 {
+    :settled
+  } else if @today >= @refund_day(promise) {
+    :refund_due
+  } else if @today >= @shortfall_opens(promise) {
+    :short
+  } else {
+    :counting
+  }
+
+  expect standing.status == status
+  expect (standing.refund is none) == (outstanding == 0)
+  worth = (promise.price.units * @refunded(promise)).ceil_div(promise.downloads)
+  expect standing.already_refunded.units == worth
+  if standing.refund is some(refund) {
+    in_all = (promise.price.units * (@refunded(promise) + outstanding)).ceil_div(promise.downloads)
+    expect refund.amount.units == in_all - worth
+    expect refund.due_on.day_number() == @refund_day(promise)
+  }
+
+  expect standing.spots.map(line => line.spot) == runs.map(run => run.spot)
+  var room = promise.downloads - @refunded(promise) - @waived(promise)
+  for at, run in runs {
+    line = standing.spots[at]
+    counted = @counted(promise, run)
+    expect line.counted == counted and line.credited == min(room, counted)
+    room -= line.credited
+    has_closed =
+      run.counts and @today > min(@full_window(run)[@terms.window_days - 1], @deadline(promise) - 1)
+    expect (line.shortfall?.downloads else 0)
+      == if has_closed { max(0, run.expected - counted) } else { 0 }
+  }
+}
+
+// Most events make sense only for a spot that's already booked, so most steps choose one of those.
+fn Model.random_event(self, edit rng: random.Rng) -> Event {
+  promise = @promises[rng.below(@promises.size)]
+  runs = @runs(promise)
+  episode = "{rng.below(@today / 2 + 4)}"
+  any_spot = Spot {
+    show: ["crime", "food"][rng.below(2)],
+    episode,
+    slot: ["mid", "pre"][rng.below(2)],
+  }
+
+  spot = if rng.below(8) == 0 { any_spot } else { runs[rng.below(runs.size)].spot }
+  count = 1 + rng.below(30)
+  match rng.below(20) {
+    0..=3 => samples.released(@today, spot)
+    4..=9 => samples.downloads(@today, spot, count - 1)
+    10 => {
+      day = samples.day(@today + 1 - rng.below(6))
+      :recount(Recount {
+        date: samples.day(@today),
+        show: spot.show,
+        episode: spot.episode,
+        day,
+        count,
+      })
+    }
+    11 => samples.faulty(@today, spot)
+    12 => samples.fixed(@today, spot)
+    13..=15 => samples.offered(@today, any_spot, @today + rng.below(6) - 1, count, promise.id)
+    16..=17 => samples.accepted(@today, spot, promise.id)
+    18 => samples.withdrawn(@today, spot, promise.id)
+    else => if rng.below(2) == 0 {
+      samples.refunded(@today, count, promise.id)
+    } else {
+      samples.waived(@today, count, promise.id)
+    }
+  }
+}
+
+fn random_contract(edit rng: random.Rng) -> Contract {
+  terms = Terms {
+    window_days: 1 + rng.below(5),
+    make_good_days: rng.below(14),
+    max_replacements: if rng.below(2) == 0 { none } else { rng.below(4) },
+  }
+
+  var promises = List<Promise>()
+  for id in ["mid", "pre"] {
+    promises.push(Promise {
+      id,
+      spot: Spot { show: "crime", episode: "{rng.below(2)}", slot: id },
+      airs_by: samples.day(rng.below(5)),
+      downloads: 1 + rng.below(150),
+      price: Money.units(rng.below(1000)),
+    })
+  }
+
+  Contract { id: "c", sponsor: "Acme", terms, promises }
+}
+
+test "the ledger agrees with the model after every event" (seed: u32) {
+  var rng = random.new(seed)
+  contract = random_contract(edit rng)
+  var ledger = Ledger.new([contract])
+  var model = Model { terms: contract.terms, promises: contract.promises }
+  for _ in 0..100 {
+    if rng.below(5) == 0 { model.today += 1 }
+    event = model.random_event(edit rng)
+    if model.allows(event) {
+      ledger.record(event)
+      model.log.push(event)
+    } else {
+      expect ledger.record(event) fails _
+    }
+
+    standings = ledger.standings(samples.day(model.today))
+    for at, promise in model.promises { model.check(promise, standings[at]) }
+  }
+
+  // Listing the days backward makes no difference to a report.
+  history = model.log.sorted_by(event => -event.date().day_number())
+  date = samples.day(model.today)
+  expect owed.report(Book { contracts: [contract], history }, date).promises
+    == ledger.standings(date)
+}
