@@ -294,8 +294,7 @@ fn random_contract(edit rng: random.Rng) -> Contract {
   Contract { id: "c", sponsor: "Acme", terms, promises }
 }
 
-test "the ledger agrees with the model after every event" (seed: u32) {
-  var rng = random.new(seed)
+fn check_random_history(edit rng: random.Rng) {
   contract = random_contract(edit rng)
   var ledger = Ledger.new([contract])
   var model = Model { terms: contract.terms, promises: contract.promises }
@@ -318,4 +317,11 @@ test "the ledger agrees with the model after every event" (seed: u32) {
   date = samples.day(model.today)
   expect owed.report(Book { contracts: [contract], history }, date).promises
     == ledger.standings(date)
+}
+
+// Some rules matter in only one history in hundreds, so each seed tries several.
+test "the ledger agrees with the model after every event" (seed: u32) {
+  set_time_limit(120s)
+  var rng = random.new(seed)
+  for _ in 0..40 { check_random_history(edit rng) }
 }
