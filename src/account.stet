@@ -12,14 +12,15 @@ pub data Booking { spot: Spot, airs_by: Day, expected: Positive, is_accepted: Bo
 pub type Account {
   contract: Text,
   sponsor: Text,
-  terms: Terms,
-  promise: Promise,
+  pub readonly terms: Terms,
+  pub readonly promise: Promise,
   pub readonly bookings: List<Booking>,  // The paid spot is first.
 
   // Deliveries aren't kept here, since a recount or a fault can change them. They get whatever room
   // the refunds and waivers leave.
   before_delivery: Balance,
 }
+  claim @before_delivery.promised == @promise.downloads and @before_delivery.delivered == 0
 
 // The days on which a spot's downloads count, including both ends.
 data Window { first: Day, last: Day }
@@ -83,6 +84,7 @@ pub fn Account.settle(
   today: Day,
 ) {
   claim if fails { identical(self, old self) }
+  claim fails == (downloads > (old self).standing(catalog, today).balance.outstanding)
 
   if downloads > @standing(catalog, today).balance.outstanding { fail Problem.not_outstanding }
   @before_delivery.settle(how, downloads)
@@ -106,6 +108,28 @@ fn Account.has_attempts_left(self) -> Bool {
 
 // Spots are credited in the order that they were booked, each as far as the promise still needs it.
 pub fn Account.standing(self, catalog: Catalog, today: Day) -> Standing {
+  spec settled = @before_delivery.refunded + @before_delivery.waived
+  spec latest_deadline = @promise.airs_by.day_number() + @terms.window_days + @terms.make_good_days
+
+  claim result.balance.promised == @promise.downloads
+  claim result.balance.refunded == @before_delivery.refunded
+  claim result.balance.waived == @before_delivery.waived
+
+  // What's delivered is what the spots were credited, which is all they counted that's needed.
+  claim result.balance.delivered == result.spots.sum(line => line.credited)
+  claim result.balance.delivered
+    == min(result.spots.sum(line => line.counted), @promise.downloads - settled)
+  claim result.spots.size == @bookings.size
+  claim every at, booking in @bookings { is_fairly_credited(result.spots[at], booking, @promise) }
+
+  // Nothing that's booked or left undone can put the refund off.
+  claim if result.balance.outstanding > 0 and today >= latest_deadline {
+    result.status is :refund_due
+  }
+
+  claim (result.refund is not none) == (result.balance.outstanding > 0)
+  claim result.already_refunded + (result.refund?.amount else 0) <= @promise.price
+
   var balance = copy @before_delivery, spots = List<SpotStanding>()
   for booking in @bookings {
     measured = @measure(booking, catalog, today)
@@ -130,6 +154,11 @@ pub fn Account.standing(self, catalog: Catalog, today: Day) -> Standing {
     refund: if balance.outstanding > 0 { refund } else { none },
     spots,
   }
+}
+
+pub spec fn is_fairly_credited(line: SpotStanding, booking: Booking, promise: Promise) -> Bool {
+  has_consent = booking.spot.show == promise.spot.show or booking.is_accepted
+  line.spot == booking.spot and line.credited <= line.counted and (has_consent or line.counted == 0)
 }
 
 fn Account.status(self, outstanding: Count, catalog: Catalog, today: Day) -> Status {

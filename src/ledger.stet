@@ -15,9 +15,20 @@ pub type Ledger {
   catalog: Catalog = Catalog.new(),
   latest: Day? = none,
 }
+  claim every id, position in @positions {
+    position < @accounts.size and @accounts[position].promise.id == id
+  }
+
   // No spot is booked for two promises, since it has only one holder.
   claim every position, account in @accounts {
     every booking in account.bookings { @holders.get(booking.spot) == position }
+  }
+
+  // Nor is it booked twice for the same promise.
+  claim every account in @accounts {
+    every i, booking in account.bookings {
+      every j in 0..i { account.bookings[j].spot != booking.spot }
+    }
   }
 
 pub fn Ledger.new(contracts: [Contract]) -> Ledger {
@@ -50,6 +61,18 @@ fn Ledger.open_account(edit self, contract: Contract, promise: Promise) {
 
 pub fn Ledger.record(edit self, event: Event) {
   claim if fails { identical(self, old self) }
+
+  // A spot becomes accepted only by an acceptance that names both it and its promise.
+  claim @accounts.size == old @accounts.size
+  claim every position, account in @accounts {
+    every booking in account.bookings {
+      if booking.is_accepted and not (old @accounts)[position].bookings.has(booking) {
+        event is :accepted(answer)
+          and answer.spot == booking.spot
+          and answer.promise == account.promise.id
+      }
+    }
+  }
 
   today = @day_of(event.date())
   match event {
@@ -105,6 +128,19 @@ fn Ledger.position_of(self, promise: Str) -> Size {
 
 // Where each promise stands at the end of the day, in the contracts' order.
 pub fn Ledger.standings(self, date: Date) -> List<Standing> {
+  // No spot is credited in two places.
+  claim if succeeds {
+    every p, standing in result {
+      every q, other in result {
+        every i, line in standing.spots {
+          every j, other_line in other.spots {
+            if line.spot == other_line.spot { p == q and i == j }
+          }
+        }
+      }
+    }
+  }
+
   today = @day_of(date)
   @accounts.map(account => account.standing(@catalog, today))
 }
