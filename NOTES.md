@@ -24,3 +24,28 @@ SPEC.md is a brief, so these are decided here, and the owner may want them other
    deadline.
 6. Nobody is refunded for downloads that aren't outstanding, or more than they paid.
 7. An event that is refused changes nothing.
+
+## Other rules
+- A day with no figure counts as no downloads. A second figure for a day is refused, unless it's a
+  recount.
+- A recount or a fault can reopen a settled promise. Its dates don't move, so the refund may then be
+  due at once.
+- A refund or a waiver may come before it's due. It's checked against what was outstanding on its
+  date, so give a figure that arrives after it as a recount, dated when it arrived.
+- A replacement has to be offered by the day of its episode's release. Its `airs_by` can't be before
+  the offer, and has to be before the deadline. It may be offered before a shortfall opens.
+- A replacement may be credited with more than was expected of it, if the promise needs that.
+- An acceptance that comes after the spot has aired makes its whole window count.
+- An offer on another show holds its spot at once, but uses an attempt only when it's accepted. Once
+  the attempts are used up, further offers and acceptances are refused.
+- An offer can be withdrawn until its episode is out or its `airs_by` has passed. That gives back its
+  attempt.
+- If the paid episode is early, the deadline moves forward with it. A replacement that this leaves no
+  time for is shown as late, with a window that ends before it starts.
+- A spot's shortfall is measured against what was expected of that spot, and stays in the report after
+  the promise is settled.
+- Refunds are rounded as a running total, so one of them may be a cent below its own rounded share.
+  All prices are in one currency, with two decimal places.
+- Names and ids are compared exactly as they're spelled. An unknown field in a book is refused.
+- A book is refused if an episode's downloads, all the promises, or all the prices in cents add up to
+  more than 2^63 - 1, or if a deadline could fall after the year 9999.
