@@ -40,7 +40,7 @@ SPEC.md is a brief, so these are decided here, and the owner may want them other
   the attempts are used up, further offers and acceptances are refused.
 - An offer can be withdrawn until its episode is out or its `airs_by` has passed. That gives back its
   attempt.
-- If the paid episode is early, the deadline moves forward with it. A replacement that this leaves no
+- If the paid episode is early, the deadline is that much earlier. A replacement that this leaves no
   time for is shown as late, with a window that ends before it starts.
 - A spot's shortfall is measured against what was expected of that spot, and stays in the report after
   the promise is settled.

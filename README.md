@@ -85,7 +85,7 @@ pub fn print_debts(contracts: [Contract], events: [Event], today: Date) {
 ```
 
 ## What's proved, and what's tested
-These are proved of the library, for every call that returns:
+These are proved of the ledger and its promises, for every call that returns:
 - Delivered, refunded, waived and outstanding downloads are whole numbers, none negative, that add up
   to the promise. No more is on its way than is outstanding.
 - No spot is credited twice, to one promise or to two, or with more than was counted for it. What's
@@ -98,7 +98,8 @@ These are proved of the library, for every call that returns:
 
 Counting a spot's downloads, with its window, faults and recounts, is only tested. So are the exact
 date and amount of a refund, each spot's shortfall, what's on its way, and the other refusals. Those
-have examples, and are compared with a slow model on random histories. Sponsors' totals, reading a
-book, and the text and JSON that are printed are tested by examples. Overflow is checked at run time.
+have examples, and are compared with a slow model on random histories. Reading a book, passing it
+to the ledger, sponsors' totals, and the text and JSON that are printed are only tested too. Overflow
+is checked at run time.
 
 A book of 300,000 promises and 3.5 million events (340 MB) took 3 seconds and 1.4 GB of memory.

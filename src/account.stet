@@ -26,6 +26,12 @@ pub type Account {
 data Window { first: Day, last: Day }
 
 pub fn Account.new(contract: Contract, promise: Promise) -> Account {
+  claim if succeeds {
+    result.promise == promise
+      and result.terms == contract.terms
+      and result.bookings.all(booking => booking.spot == promise.spot and not booking.is_accepted)
+  }
+
   latest_close = promise.airs_by.plus_days(contract.terms.window_days) else fail Problem.too_far
   if latest_close.plus_days(contract.terms.make_good_days) is none { fail Problem.too_far }
 

@@ -128,6 +128,12 @@ fn Ledger.position_of(self, promise: Str) -> Size {
 
 // Where each promise stands at the end of the day, in the contracts' order.
 pub fn Ledger.standings(self, date: Date) -> List<Standing> {
+  claim if succeeds {
+    result.size == @accounts.size and every position, account in @accounts {
+      result[position] == account.standing(@catalog, date.day_number())
+    }
+  }
+
   // No spot is credited in two places.
   claim if succeeds {
     every p, standing in result {

@@ -1,4 +1,4 @@
-// Compares the ledger with a slow model, written from README.md's rules. The model keeps nothing
+// Compares the ledger with a slow model of the rules in README.md. The model keeps nothing
 // but the events that it allowed, and goes through them again for every question.
 import random
 import ./balance { Money }
