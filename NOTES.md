@@ -41,7 +41,8 @@ SPEC.md is a brief, so these are decided here, and the owner may want them other
 - An offer can be withdrawn until its episode is out or its `airs_by` has passed. That gives back its
   attempt.
 - If the paid episode is early, the deadline is that much earlier. A replacement that this leaves no
-  time for is shown as late, with a window that ends before it starts.
+  time for is shown as late, with a window that ends before it starts. It may still air early, so
+  it isn't closed, and the refund waits for it until the deadline.
 - A spot's shortfall is measured against what was expected of that spot, and stays in the report after
   the promise is settled.
 - Refunds are rounded as a running total, so one of them may be a cent below its own rounded share.

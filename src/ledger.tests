@@ -127,6 +127,15 @@ test "a replacement that an early paid episode leaves no time for isn't on its w
   expect ledger.on(6).spots[1].state == :late and ledger.on(6).balance.on_its_way == 0
 }
 
+test "a last replacement that's left no time may still air early, so the refund waits for it" {
+  var ledger = Ledger.new([acme_allowing(1)])
+  ledger.record(offered(0, crime("2"), 34, 300))
+  ledger.air(1, crime("1"), 700)
+  expect ledger.on(6).status == :short and ledger.on(6).refund?.due_on == day(26)
+  ledger.air(7, crime("2"), 100)
+  expect ledger.on(7).balance.delivered == 800 and ledger.on(7).refund?.due_on == day(12)
+}
+
 test "the refund is due once the last allowed replacement falls short" {
   var ledger = short_by_300([acme_allowing(1)])
   expect ledger.on(15).refund?.due_on == day(35)

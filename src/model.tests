@@ -4,11 +4,12 @@ import random
 import ./balance { Money }
 import ./catalog { Spot }
 import ./contract { Contract, Promise, Terms }
-import ./event { Event, Offer, Recount }
+import ./event { Event, Recount }
 import ./ledger { Ledger }
 import ./owed { Book }
+import ./problem { Problem }
 import ./samples
-import ./standing { Standing, Status }
+import ./standing { Shortfall, SpotStanding, SpotState, Standing, Status }
 
 data Model { terms: Terms, promises: List<Promise>, log: List<Event> = [], today: Int = 0 }
 
@@ -26,7 +27,7 @@ fn Model.released(self, show: Str, episode: Str) -> Int? {
 }
 
 fn Model.figure(self, show: Str, episode: Str, day: Int) -> Int? {
-  for event in @log.reversed() {
+  for event in reverse @log {
     if event is :downloads(e)
         and e.show == show
         and e.episode == episode
@@ -46,7 +47,7 @@ fn Model.figure(self, show: Str, episode: Str, day: Int) -> Int? {
 }
 
 fn Model.is_read_properly(self, spot: Spot, day: Int) -> Bool {
-  for event in @log.reversed() {
+  for event in reverse @log {
     if event is :faulty(e) and e.spot == spot { return false }
     if event is :fixed(e) and e.spot == spot { return e.date.day_number() <= day }
   }
@@ -115,6 +116,11 @@ fn Model.is_open(self, promise: Promise, run: Run, on: Int) -> Bool {
   @window(promise, run).any(day => day >= on)
 }
 
+// This is before the window's first day, if the deadline leaves the spot no time.
+fn Model.last_day(self, promise: Promise, run: Run) -> Int {
+  min(@full_window(run)[@terms.window_days - 1], @deadline(promise) - 1)
+}
+
 fn Model.still_expected(self, promise: Promise, run: Run) -> Int {
   is_coming = if @released(run.spot.show, run.spot.episode) is none {
     @today <= run.airs_by
@@ -132,7 +138,7 @@ fn Model.has_used_attempts(self, promise: Promise) -> Bool {
 
 fn Model.refund_day(self, promise: Promise) -> Int {
   for day in @shortfall_opens(promise)..@deadline(promise) {
-    is_trying = @runs(promise).any(run => run.counts and @is_open(promise, run, day))
+    is_trying = @runs(promise).any(run => run.counts and day <= @last_day(promise, run))
     if @has_used_attempts(promise) and not is_trying { return day }
   }
 
@@ -152,42 +158,104 @@ fn Model.outstanding(self, promise: Promise) -> Int {
   max(0, promise.downloads - @refunded(promise) - @waived(promise) - counted)
 }
 
-fn Model.promise(self, id: Str) -> Promise {
-  @promises.first_where(promise => promise.id == id) else panic("steps name only these promises")
-}
-
-fn Model.replacement(self, id: Str, spot: Spot) -> Run? {
-  runs = @runs(@promise(id))
-  runs[1..].first_where(run => run.spot == spot)
-}
-
 fn Model.is_booked(self, spot: Spot) -> Bool {
   @promises.any(promise => @runs(promise).any(run => run.spot == spot))
 }
 
-fn Model.allows_offer(self, offer: Offer) -> Bool {
-  promise = @promise(offer.promise)
-  not @is_booked(offer.spot)
-    and not @has_used_attempts(promise)
-    and (@released(offer.spot.show, offer.spot.episode) else @today) == @today
-    and @today <= offer.airs_by.day_number() < @deadline(promise)
+fn Model.is_out(self, spot: Spot) -> Bool { @released(spot.show, spot.episode) is not none }
+
+// The problems whose conditions hold.
+fn those(conditions: [(Problem, Bool)]) -> List<Problem> {
+  conditions.filter(((_, holds)) => holds).map(((problem, _)) => problem)
 }
 
-fn Model.allows(self, event: Event) -> Bool {
+fn Model.promise(self, id: Str) -> Promise? { @promises.first_where(promise => promise.id == id) }
+
+fn Model.replacement(self, promise: Promise, spot: Spot) -> Run? {
+  runs = @runs(promise)
+  runs[1..].first_where(run => run.spot == spot)
+}
+
+// All that's wrong with an event. The rules don't say which of several problems a refusal names.
+fn Model.problems(self, event: Event) -> List<Problem> {
+  today = event.date().day_number()
+  if @log.last() is some(latest) and event.date() < latest.date() { return [:out_of_order] }
+
   match event {
-    :released(e) => @released(e.show, e.episode) is none
-    :downloads(e) =>
-      @released(e.show, e.episode) is not none and @figure(e.show, e.episode, @today) is none
-    :recount(e) => @released(e.show, e.episode) is some(day) and day <= e.day.day_number() <= @today
-    :faulty(e) => @is_booked(e.spot) and @released(e.spot.show, e.spot.episode) is not none
-    :fixed(e) => not @is_read_properly(e.spot, @today)
-    :offered(e) => @allows_offer(e)
-    :accepted(e) => @replacement(e.promise, e.spot) is some(run)
-      and (run.counts or not @has_used_attempts(@promise(e.promise)))
-    :withdrawn(e) => @replacement(e.promise, e.spot) is some(run)
-      and @today <= run.airs_by
-      and @released(e.spot.show, e.spot.episode) is none
-    :refunded(e) | :waived(e) => e.downloads <= @outstanding(@promise(e.promise))
+    :released(e) => those([(:released_twice, @released(e.show, e.episode) is not none)])
+    :downloads(e) => those([
+      (:not_released, @released(e.show, e.episode) is none),
+      (:counted_twice, @figure(e.show, e.episode, today) is not none),
+    ])
+    :recount(e) => those([
+      (
+        :not_released,
+        not (@released(e.show, e.episode) is some(day) and day <= e.day.day_number()),
+      ),
+      (:future_day, e.day > e.date),
+    ])
+    :faulty(e) =>
+      those([(:not_booked, not @is_booked(e.spot)), (:not_released, not @is_out(e.spot))])
+    :fixed(e) => those([
+      (:not_released, not @is_out(e.spot)),
+      (:not_faulty, @is_out(e.spot) and @is_read_properly(e.spot, today)),
+    ])
+    :offered(e) => {
+      promise = @promise(e.promise) else return [:unknown_promise]
+      those([
+        (:spot_taken, @is_booked(e.spot)),
+        (:no_attempts_left, @has_used_attempts(promise)),
+        (:already_released, (@released(e.spot.show, e.spot.episode) else today) != today),
+        (:air_date_passed, e.airs_by < e.date),
+        (:airs_too_late, e.airs_by.day_number() >= @deadline(promise)),
+      ])
+    }
+    :accepted(e) => {
+      promise = @promise(e.promise) else return [:unknown_promise]
+      run = @replacement(promise, e.spot) else return [:not_offered]
+      those([(:no_attempts_left, not run.counts and @has_used_attempts(promise))])
+    }
+    :withdrawn(e) => {
+      promise = @promise(e.promise) else return [:unknown_promise]
+      run = @replacement(promise, e.spot) else return [:not_offered]
+      those([(:already_released, @is_out(e.spot)), (:air_date_passed, run.airs_by < today)])
+    }
+    :refunded(e) | :waived(e) => {
+      promise = @promise(e.promise) else return [:unknown_promise]
+      those([(:not_outstanding, e.downloads > @outstanding(promise))])
+    }
+  }
+}
+
+// A spot's line of the report, when the spots before it have left this much of the promise.
+fn Model.line(self, promise: Promise, run: Run, room: Int) -> SpotStanding {
+  last = @last_day(promise, run)
+  counted = @counted(promise, run)
+  state: SpotState = if not run.counts {
+    :not_accepted
+  } else if @today > last {
+    :closed
+  } else if @is_out(run.spot) {
+    if @is_read_properly(run.spot, @today) { :running } else { :faulty }
+  } else if @today <= run.airs_by < @deadline(promise) {
+    :upcoming
+  } else {
+    :late
+  }
+
+  SpotStanding {
+    spot: run.spot,
+    state,
+    first_day: samples.day(@full_window(run)[0]),
+    last_day: samples.day(last),
+    expected: run.expected,
+    counted,
+    credited: min(room, counted),
+    shortfall: if state is :closed and counted < run.expected {
+      Shortfall { opened_on: samples.day(last + 1), downloads: run.expected - counted }
+    } else {
+      none
+    },
   }
 }
 
@@ -220,17 +288,11 @@ fn Model.check(self, promise: Promise, standing: Standing) {
     expect refund.due_on.day_number() == @refund_day(promise)
   }
 
-  expect standing.spots.map(line => line.spot) == runs.map(run => run.spot)
+  expect standing.spots.size == runs.size
   var room = promise.downloads - @refunded(promise) - @waived(promise)
   for at, run in runs {
-    line = standing.spots[at]
-    counted = @counted(promise, run)
-    expect line.counted == counted and line.credited == min(room, counted)
-    room -= line.credited
-    has_closed =
-      run.counts and @today > min(@full_window(run)[@terms.window_days - 1], @deadline(promise) - 1)
-    expect (line.shortfall?.downloads else 0)
-      == if has_closed { max(0, run.expected - counted) } else { 0 }
+    expect standing.spots[at] == @line(promise, run, room)
+    room -= standing.spots[at].credited
   }
 }
 
@@ -247,6 +309,8 @@ fn Model.random_event(self, edit rng: random.Rng) -> Event {
 
   spot = if rng.below(8) == 0 { any_spot } else { runs[rng.below(runs.size)].spot }
   count = 1 + rng.below(30)
+  if rng.below(50) == 0 { return @stray_event(spot, edit rng) }
+
   match rng.below(20) {
     0..=3 => samples.released(@today, spot)
     4..=9 => samples.downloads(@today, spot, count - 1)
@@ -273,6 +337,21 @@ fn Model.random_event(self, edit rng: random.Rng) -> Event {
   }
 }
 
+// An event that names no promise, or is dated before the latest one.
+fn Model.stray_event(self, spot: Spot, edit rng: random.Rng) -> Event {
+  if @log.last() is some(latest) and rng.below(2) == 0 {
+    return samples.downloads(latest.date().day_number() - 1, spot, 1)
+  }
+
+  match rng.below(5) {
+    0 => samples.offered(@today, spot, @today, 1, "nobody's")
+    1 => samples.accepted(@today, spot, "nobody's")
+    2 => samples.withdrawn(@today, spot, "nobody's")
+    3 => samples.refunded(@today, 1, "nobody's")
+    else => samples.waived(@today, 1, "nobody's")
+  }
+}
+
 fn random_contract(edit rng: random.Rng) -> Contract {
   terms = Terms {
     window_days: 1 + rng.below(5),
@@ -294,6 +373,12 @@ fn random_contract(edit rng: random.Rng) -> Contract {
   Contract { id: "c", sponsor: "Acme", terms, promises }
 }
 
+// Records the event, or says why it was refused.
+fn try_record(edit ledger: Ledger, event: Event) -> Problem? {
+  ledger.record(event) catch problem { return problem }
+  none
+}
+
 fn check_random_history(edit rng: random.Rng) {
   contract = random_contract(edit rng)
   var ledger = Ledger.new([contract])
@@ -301,11 +386,12 @@ fn check_random_history(edit rng: random.Rng) {
   for _ in 0..100 {
     if rng.below(5) == 0 { model.today += 1 }
     event = model.random_event(edit rng)
-    if model.allows(event) {
-      ledger.record(event)
-      model.log.push(event)
+    problems = model.problems(event)
+    if try_record(edit ledger, event) is some(problem) {
+      expect problems.has(problem)
     } else {
-      expect ledger.record(event) fails _
+      expect problems.is_empty()
+      model.log.push(event)
     }
 
     standings = ledger.standings(samples.day(model.today))
