@@ -6,15 +6,24 @@ import ./catalog { Spot }
 import ./contract { Contract, Promise, Terms }
 import ./event { Event, Recount }
 import ./ledger { Ledger }
-import ./owed { Book }
+import ./owed { Book, Report }
 import ./problem { Problem }
 import ./samples
 import ./standing { Shortfall, SpotStanding, SpotState, Standing, Status }
 
-data Model { terms: Terms, promises: List<Promise>, log: List<Event> = [], today: Int = 0 }
+data Model { contracts: List<Contract>, log: List<Event> = [], today: Int = 0 }
 
 // A spot that's booked for a promise.
 data Run { spot: Spot, airs_by: Int, expected: Int, counts: Bool }
+
+fn Model.promises(self) -> List<Promise> { @contracts.flat_map(contract => contract.promises) }
+
+fn Model.contract(self, promise: Promise) -> read Contract {
+  @contracts.first_where(contract => contract.promises.any(each => each.id == promise.id))
+    else panic("each promise comes from a contract")
+}
+
+fn Model.terms(self, promise: Promise) -> Terms { @contract(promise).terms }
 
 fn Model.released(self, show: Str, episode: Str) -> Int? {
   for event in @log {
@@ -88,22 +97,22 @@ fn Model.runs(self, promise: Promise) -> List<Run> {
 }
 
 // The days of a spot's window, before the deadline cuts it short.
-fn Model.full_window(self, run: Run) -> List<Int> {
+fn Model.full_window(self, promise: Promise, run: Run) -> List<Int> {
   var first = run.airs_by
   if @released(run.spot.show, run.spot.episode) is some(day) and day < first { first = day }
-  List.filled_by(@terms.window_days, n => first + n)
+  List.filled_by(@terms(promise).window_days, n => first + n)
 }
 
 fn Model.shortfall_opens(self, promise: Promise) -> Int {
-  @full_window(@runs(promise)[0])[@terms.window_days - 1] + 1
+  @full_window(promise, @runs(promise)[0])[@terms(promise).window_days - 1] + 1
 }
 
 fn Model.deadline(self, promise: Promise) -> Int {
-  @shortfall_opens(promise) + @terms.make_good_days
+  @shortfall_opens(promise) + @terms(promise).make_good_days
 }
 
 fn Model.window(self, promise: Promise, run: Run) -> List<Int> {
-  @full_window(run).filter(day => day < @deadline(promise))
+  @full_window(promise, run).filter(day => day < @deadline(promise))
 }
 
 fn Model.counted(self, promise: Promise, run: Run) -> Int {
@@ -118,7 +127,7 @@ fn Model.is_open(self, promise: Promise, run: Run, on: Int) -> Bool {
 
 // This is before the window's first day, if the deadline leaves the spot no time.
 fn Model.last_day(self, promise: Promise, run: Run) -> Int {
-  min(@full_window(run)[@terms.window_days - 1], @deadline(promise) - 1)
+  min(@full_window(promise, run)[@terms(promise).window_days - 1], @deadline(promise) - 1)
 }
 
 fn Model.still_expected(self, promise: Promise, run: Run) -> Int {
@@ -133,7 +142,7 @@ fn Model.still_expected(self, promise: Promise, run: Run) -> Int {
 }
 
 fn Model.has_used_attempts(self, promise: Promise) -> Bool {
-  @terms.max_replacements == @runs(promise).count(run => run.counts) - 1
+  @terms(promise).max_replacements == @runs(promise).count(run => run.counts) - 1
 }
 
 fn Model.refund_day(self, promise: Promise) -> Int {
@@ -159,7 +168,7 @@ fn Model.outstanding(self, promise: Promise) -> Int {
 }
 
 fn Model.is_booked(self, spot: Spot) -> Bool {
-  @promises.any(promise => @runs(promise).any(run => run.spot == spot))
+  @promises().any(promise => @runs(promise).any(run => run.spot == spot))
 }
 
 fn Model.is_out(self, spot: Spot) -> Bool { @released(spot.show, spot.episode) is not none }
@@ -169,7 +178,7 @@ fn those(conditions: [(Problem, Bool)]) -> List<Problem> {
   conditions.filter(((_, holds)) => holds).map(((problem, _)) => problem)
 }
 
-fn Model.promise(self, id: Str) -> Promise? { @promises.first_where(promise => promise.id == id) }
+fn Model.promise(self, id: Str) -> Promise? { @promises().first_where(promise => promise.id == id) }
 
 fn Model.replacement(self, promise: Promise, spot: Spot) -> Run? {
   runs = @runs(promise)
@@ -246,7 +255,7 @@ fn Model.line(self, promise: Promise, run: Run, room: Int) -> SpotStanding {
   SpotStanding {
     spot: run.spot,
     state,
-    first_day: samples.day(@full_window(run)[0]),
+    first_day: samples.day(@full_window(promise, run)[0]),
     last_day: samples.day(last),
     expected: run.expected,
     counted,
@@ -262,6 +271,9 @@ fn Model.line(self, promise: Promise, run: Run, room: Int) -> SpotStanding {
 fn Model.check(self, promise: Promise, standing: Standing) {
   runs = @runs(promise)
   outstanding = @outstanding(promise)
+  expect standing.promise == promise.id and standing.balance.promised == promise.downloads
+  expect standing.contract == @contract(promise).id
+  expect standing.sponsor == @contract(promise).sponsor
   expect standing.balance.outstanding == outstanding
   expect standing.balance.refunded == @refunded(promise)
   expect standing.balance.waived == @waived(promise)
@@ -296,9 +308,53 @@ fn Model.check(self, promise: Promise, standing: Standing) {
   }
 }
 
+fn Model.check_all(self, standings: [Standing]) {
+  promises = @promises()
+  expect standings.size == promises.size
+  for at, promise in promises { @check(promise, standings[at]) }
+}
+
+// The totals are compared with the report's own promises, which `Model.check` has been through.
+fn check_totals(report: Report) {
+  var sponsors = List<Text>()
+  for standing in report.promises { sponsors.push_unique(standing.sponsor) }
+  expect report.sponsors.map(total => total.sponsor) == sponsors
+
+  for total in report.sponsors {
+    own = report.promises.filter(standing => standing.sponsor == total.sponsor)
+    expect total.balance.promised == own.sum(standing => standing.balance.promised)
+    expect total.balance.delivered == own.sum(standing => standing.balance.delivered)
+    expect total.balance.refunded == own.sum(standing => standing.balance.refunded)
+    expect total.balance.waived == own.sum(standing => standing.balance.waived)
+    expect total.balance.on_its_way == own.sum(standing => standing.balance.on_its_way)
+
+    refunds = own.filter_map(standing => standing.refund)
+    due = refunds.filter(refund => refund.due_on <= report.date)
+    later = refunds.filter(refund => refund.due_on > report.date)
+    expect total.refund_due.units == due.sum(refund => refund.amount.units)
+    expect total.next_refund_on == later.map(refund => refund.due_on).min()
+  }
+}
+
+// Reports on any day, from the whole history with its days in any order.
+fn Model.check_report(self, edit rng: random.Rng) {
+  var days = List.filled_by(@today + 1, day => day)
+  rng.shuffle(edit days)
+  history = @log.sorted_by(event => days[event.date().day_number()])
+
+  today = rng.below(@today + 10)
+  date = samples.day(today)
+  report = owed.report(Book { contracts: @contracts, history }, date)
+  earlier = Model { contracts: @contracts, log: @log.filter(event => event.date() <= date), today }
+  expect report.date == date
+  earlier.check_all(report.promises)
+  check_totals(report)
+}
+
 // Most events make sense only for a spot that's already booked, so most steps choose one of those.
 fn Model.random_event(self, edit rng: random.Rng) -> Event {
-  promise = @promises[rng.below(@promises.size)]
+  promises = @promises()
+  promise = promises[rng.below(promises.size)]
   runs = @runs(promise)
   episode = "{rng.below(@today / 2 + 4)}"
   any_spot = Spot {
@@ -352,25 +408,39 @@ fn Model.stray_event(self, spot: Spot, edit rng: random.Rng) -> Event {
   }
 }
 
-fn random_contract(edit rng: random.Rng) -> Contract {
-  terms = Terms {
-    window_days: 1 + rng.below(5),
-    make_good_days: rng.below(14),
-    max_replacements: if rng.below(2) == 0 { none } else { rng.below(4) },
+// Up to three contracts share two to four promises, so one may have none. Sponsors may repeat.
+fn random_contracts(edit rng: random.Rng) -> List<Contract> {
+  var contracts = List<Contract>()
+  for number in 0..=rng.below(3) {
+    terms = Terms {
+      window_days: 1 + rng.below(5),
+      make_good_days: rng.below(14),
+      max_replacements: if rng.below(2) == 0 { none } else { rng.below(4) },
+    }
+
+    sponsor = ["Acme", "Bolt"][rng.below(2)]
+    contracts.push(Contract { id: "c{number}", sponsor, terms, promises: [] })
   }
 
-  var promises = List<Promise>()
-  for id in ["mid", "pre"] {
-    promises.push(Promise {
-      id,
-      spot: Spot { show: "crime", episode: "{rng.below(2)}", slot: id },
+  var places: List<(Text, Text)> = [
+    ("crime", "mid"),
+    ("crime", "pre"),
+    ("food", "mid"),
+    ("food", "pre"),
+  ]
+  rng.shuffle(edit places)
+  for number, (show, slot) in places[..2 + rng.below(3)] {
+    buyer = rng.below(contracts.size)
+    contracts[buyer].promises.push(Promise {
+      id: "p{number}",
+      spot: Spot { show, episode: "{rng.below(2)}", slot },
       airs_by: samples.day(rng.below(5)),
       downloads: 1 + rng.below(150),
       price: Money.units(rng.below(1000)),
     })
   }
 
-  Contract { id: "c", sponsor: "Acme", terms, promises }
+  contracts
 }
 
 // Records the event, or says why it was refused.
@@ -379,35 +449,49 @@ fn try_record(edit ledger: Ledger, event: Event) -> Problem? {
   none
 }
 
-fn check_random_history(edit rng: random.Rng) {
-  contract = random_contract(edit rng)
-  var ledger = Ledger.new([contract])
-  var model = Model { terms: contract.terms, promises: contract.promises }
+// Returns the names of the refusals, statuses and spots' states that it met.
+fn check_random_history(edit rng: random.Rng) -> Set<Text> {
+  contracts = random_contracts(edit rng)
+  var ledger = Ledger.new(contracts), model = Model { contracts }, met = Set<Text>()
   for _ in 0..100 {
     if rng.below(5) == 0 { model.today += 1 }
     event = model.random_event(edit rng)
     problems = model.problems(event)
     if try_record(edit ledger, event) is some(problem) {
       expect problems.has(problem)
+      met.add(problem.name)
     } else {
       expect problems.is_empty()
       model.log.push(event)
     }
 
     standings = ledger.standings(samples.day(model.today))
-    for at, promise in model.promises { model.check(promise, standings[at]) }
+    model.check_all(standings)
+    for standing in standings {
+      met.add(standing.status.name)
+      for line in standing.spots { met.add(line.state.name) }
+    }
   }
 
-  // Listing the days backward makes no difference to a report.
-  history = model.log.sorted_by(event => -event.date().day_number())
-  date = samples.day(model.today)
-  expect owed.report(Book { contracts: [contract], history }, date).promises
-    == ledger.standings(date)
+  for _ in 0..3 { model.check_report(edit rng) }
+  met
 }
 
 // Some rules matter in only one history in hundreds, so each seed tries several.
 test "the ledger agrees with the model after every event" (seed: u32) {
   set_time_limit(120s)
   var rng = random.new(seed)
-  for _ in 0..40 { check_random_history(edit rng) }
+  for _ in 0..40 { _ = check_random_history(edit rng) }
+}
+
+test "random histories reach every status, every spot's state and every refusal of an event" {
+  var rng = random.new(1), met = Set<Text>()
+  for _ in 0..100 { met.add_all(check_random_history(edit rng)) }
+
+  expect Status.all.all(status => met.has(status.name))
+  expect SpotState.all.all(state => met.has(state.name))
+
+  // These take a faulty contract or a huge number, and have examples of their own.
+  expect Problem.all.filter(problem => not met.has(problem.name))
+    == [:too_large, :too_far, :duplicate_promise]
 }
