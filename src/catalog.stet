@@ -76,8 +76,34 @@ pub fn Catalog.is_faulty(self, spot: Spot) -> Bool {
 
 pub fn Catalog.release_day(self, spot: Spot) -> Day? { @episodes.get(key_of(spot))?.released }
 
+// The downloads that the spot's episode had on that day.
+pub spec fn Catalog.figure(self, spot: Spot, day: Int) -> Int {
+  claim result >= 0
+
+  episode = @episodes.get(key_of(spot)) else return 0
+  episode.daily.get(day) else 0
+}
+
+pub spec fn Catalog.is_read_properly(self, spot: Spot, day: Int) -> Bool {
+  episode = @episodes.get(key_of(spot)) else return true
+  match episode.faults.get(spot.slot) {
+    none => true
+    some(:fixed_on(fixed)) => day >= fixed
+    some(:unfixed) => false
+  }
+}
+
+// The downloads from day `first` through day `last` that had the ad read properly, day by day.
+pub spec fn Catalog.proper_downloads(self, spot: Spot, first: Int, last: Int) -> Int {
+  range_list(first, last + 1).sum(day => {
+    if @is_read_properly(spot, day) { @figure(spot, day) } else { 0 }
+  })
+}
+
 // Adds up the downloads that had a proper reading of the spot, from day `first` through day `last`.
 pub fn Catalog.downloads(self, spot: Spot, first: Day, last: Day) -> Count {
+  claim result == @proper_downloads(spot, first, last)
+
   episode = @episodes.get(key_of(spot)) else return 0
   from = match episode.faults.get(spot.slot) {
     none => first
@@ -90,7 +116,30 @@ pub fn Catalog.downloads(self, spot: Spot, first: Day, last: Day) -> Count {
     if from <= day <= last { sum += count }
   }
 
+  prove sum == total_between(episode.daily, from, last)
+  proof total_is_day_by_day(episode.daily, first, from, last)
   sum
+}
+
+spec fn total_between(daily: Map<Day, Count>, from: Int, last: Int) -> Int {
+  daily.entry_list().sum(entry => if from <= entry.key <= last { entry.value } else { 0 })
+}
+
+// Going through the figures gives the same total as going through the days.
+proof fn total_is_day_by_day(daily: Map<Day, Count>, first: Int, from: Int, last: Int) {
+  require first <= from
+  decreases last + 1 - first
+  claim total_between(daily, from, last)
+    == range_list(first, last + 1).sum(day => if day >= from { daily.get(day) else 0 } else { 0 })
+
+  if last >= first {
+    total_is_day_by_day(daily, first, from, last - 1)
+    prove total_between(daily, last, last) == (daily.get(last) else 0)
+    prove if last >= from {
+      total_between(daily, from, last)
+        == total_between(daily, from, last - 1) + total_between(daily, last, last)
+    }
+  }
 }
 
 fn key_of(spot: Spot) -> EpisodeKey { EpisodeKey { show: spot.show, episode: spot.episode } }
