@@ -4,6 +4,7 @@ import ./balance { Balance, Count, Positive, Settlement }
 import ./catalog { Catalog, Day, Spot }
 import ./contract { Contract, Promise, Terms }
 import ./problem { Problem }
+import ./rules
 import ./standing { Refund, Shortfall, SpotStanding, SpotState, Standing, Status }
 
 // A spot that runs for a promise.
@@ -21,6 +22,7 @@ pub type Account {
   before_delivery: Balance,
 }
   claim @before_delivery.promised == @promise.downloads and @before_delivery.delivered == 0
+  claim @bookings.size > 0 and @bookings[0] == rules.paid_booking(@promise)
 
 // The days on which a spot's downloads count, including both ends.
 data Window { first: Day, last: Day }
@@ -128,6 +130,25 @@ pub fn Account.standing(self, catalog: Catalog, today: Day) -> Standing {
   claim result.spots.size == @bookings.size
   claim every at, booking in @bookings { is_fairly_credited(result.spots[at], booking, @promise) }
 
+  // A spot counts exactly the downloads so far in its window that had the ad read properly.
+  claim every at, booking in @bookings {
+    rules.is_line_of(result.spots[at], booking, @promise, catalog.release_day(booking.spot))
+  }
+
+  claim rules.has_right_windows(result, @terms)
+  claim every line in result.spots {
+    last = min(line.last_day.day_number(), today)
+    proper = catalog.proper_downloads(line.spot, line.first_day.day_number(), last)
+    line.counted == if line.state is :not_accepted { 0 } else { proper }
+  }
+
+  claim every line in result.spots { rules.has_right_shortfall(line, today) }
+
+  // Nobody pays for an ad that hasn't aired, or that's still read wrongly.
+  claim every line in result.spots {
+    if catalog.release_day(line.spot) is none or catalog.is_faulty(line.spot) { line.credited == 0 }
+  }
+
   // Nothing that's booked or left undone can put the refund off.
   claim if result.balance.outstanding > 0 and today >= latest_deadline {
     result.status is :refund_due
@@ -141,6 +162,13 @@ pub fn Account.standing(self, catalog: Catalog, today: Day) -> Standing {
     measured = @measure(booking, catalog, today)
     credited = balance.deliver(measured.counted)
     spots.push(SpotStanding { ..measured, credited })
+  }
+
+  // The rules count every date from the paid spot's line. Saying so here keeps their proofs quick.
+  prove spots[0].first_day.day_number() + @terms.window_days == @paid_window_closes(catalog)
+  prove every line in spots {
+    line.last_day.day_number() + 1
+      == min(line.first_day.day_number() + @terms.window_days, @deadline(catalog))
   }
 
   for spot in spots {

@@ -1,0 +1,58 @@
+// What a promise's standing has to say, as README.md gives it. Only claims use these, and they
+// share nothing with the code that works a standing out, so one slip can't change both.
+import ./account { Booking }
+import ./catalog { Day }
+import ./contract { Promise, Terms }
+import ./standing { SpotStanding, Standing }
+
+pub spec fn paid_booking(promise: Promise) -> Booking {
+  Booking { spot: promise.spot, airs_by: promise.airs_by.day_number(), expected: promise.downloads }
+}
+
+pub spec fn has_consent(booking: Booking, promise: Promise) -> Bool {
+  booking.spot.show == promise.spot.show or booking.is_accepted
+}
+
+// The line is this booking's, and its window starts at the release, or on `airs_by` if that's
+// first.
+pub spec fn is_line_of(
+  line: SpotStanding,
+  booking: Booking,
+  promise: Promise,
+  released: Day?,
+) -> Bool {
+  start = if released is some(day) and day < booking.airs_by { day } else { booking.airs_by }
+  line.spot == booking.spot
+    and line.expected == booking.expected
+    and line.first_day.day_number() == start
+    and (line.state is :not_accepted) == not has_consent(booking, promise)
+}
+
+// The day after the paid spot's window. Every standing has that spot.
+spec fn shortfall_opens(standing: Standing, terms: Terms) -> Int {
+  paid = standing.spots.first() else return 0
+  paid.first_day.day_number() + terms.window_days
+}
+
+spec fn deadline(standing: Standing, terms: Terms) -> Int {
+  shortfall_opens(standing, terms) + terms.make_good_days
+}
+
+// A window has `window_days` days, unless the deadline cuts it short.
+pub spec fn has_right_windows(standing: Standing, terms: Terms) -> Bool {
+  every line in standing.spots {
+    line.last_day.day_number() + 1
+      == min(line.first_day.day_number() + terms.window_days, deadline(standing, terms))
+  }
+}
+
+// A shortfall opens the day after a window, for what was expected of the spot and didn't come.
+pub spec fn has_right_shortfall(line: SpotStanding, today: Day) -> Bool {
+  has_closed = line.state is not :not_accepted and today > line.last_day.day_number()
+  match line.shortfall {
+    none => not has_closed or line.counted >= line.expected
+    some(shortfall) => has_closed
+      and shortfall.opened_on.day_number() == line.last_day.day_number() + 1
+      and shortfall.downloads == line.expected - line.counted > 0
+  }
+}
