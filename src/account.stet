@@ -7,6 +7,8 @@ import ./problem { Problem }
 import ./rules
 import ./standing { Refund, Shortfall, SpotStanding, SpotState, Standing, Status }
 
+const last_day_of_9999 = 2_932_896
+
 // A spot that runs for a promise.
 pub data Booking { spot: Spot, airs_by: Day, expected: Positive, is_accepted: Bool = false }
 
@@ -23,6 +25,9 @@ pub type Account {
 }
   claim @before_delivery.promised == @promise.downloads and @before_delivery.delivered == 0
   claim @bookings.size > 0 and @bookings[0] == rules.paid_booking(@promise)
+
+  // Every date that's worked out for it is in the calendar.
+  claim rules.latest_deadline(@promise, @terms) <= last_day_of_9999
 
 // The days on which a spot's downloads count, including both ends.
 data Window { first: Day, last: Day }
@@ -117,7 +122,7 @@ fn Account.has_attempts_left(self) -> Bool {
 // Spots are credited in the order that they were booked, each as far as the promise still needs it.
 pub fn Account.standing(self, catalog: Catalog, today: Day) -> Standing {
   spec settled = @before_delivery.refunded + @before_delivery.waived
-  spec latest_deadline = @promise.airs_by.day_number() + @terms.window_days + @terms.make_good_days
+  spec latest_deadline = rules.latest_deadline(@promise, @terms)
 
   claim result.balance.promised == @promise.downloads
   claim result.balance.refunded == @before_delivery.refunded
@@ -149,7 +154,17 @@ pub fn Account.standing(self, catalog: Catalog, today: Day) -> Standing {
     if catalog.release_day(line.spot) is none or catalog.is_faulty(line.spot) { line.credited == 0 }
   }
 
+  claim if result.refund is some(due) { rules.is_refund_date(due.due_on, result, @terms) }
+  claim rules.has_right_status(result, @terms, today)
+  claim rules.are_refund_values(
+    result.already_refunded,
+    result.refund?.amount else 0,
+    result.balance,
+    @promise.price,
+  )
+
   // Nothing that's booked or left undone can put the refund off.
+  claim if result.refund is some(due) { due.due_on.day_number() <= latest_deadline }
   claim if result.balance.outstanding > 0 and today >= latest_deadline {
     result.status is :refund_due
   }
@@ -170,6 +185,15 @@ pub fn Account.standing(self, catalog: Catalog, today: Day) -> Standing {
     line.last_day.day_number() + 1
       == min(line.first_day.day_number() + @terms.window_days, @deadline(catalog))
   }
+
+  prove every at, line in spots {
+    (line.state is not :not_accepted) == @counts(@bookings[at])
+      and line.last_day.day_number() == @window(@bookings[at], catalog).last
+  }
+
+  prove spots.count(line => rules.is_agreed(line)) == @bookings.count(booking => @counts(booking))
+  prove @bookings.count(booking => @counts(booking))
+    == 1 + @bookings[1..].count(booking => @counts(booking))
 
   for spot in spots {
     if spot.state.is_on_its_way { balance.anticipate(max(spot.expected - spot.counted, 0)) }
@@ -250,6 +274,8 @@ fn Account.spot_state(
 
 // Every window ends before the deadline, so no replacement can put the refund off.
 fn Account.window(self, booking: Booking, catalog: Catalog) -> Window {
+  claim never panics
+
   first = window_opens(booking.spot, booking.airs_by, catalog)
   Window { first, last: min(first + @terms.window_days, @deadline(catalog)) - 1 }
 }
@@ -266,15 +292,35 @@ fn Account.paid_window_closes(self, catalog: Catalog) -> Day {
 
 // The first day on which it's too late to make the shortfall good.
 fn Account.deadline(self, catalog: Catalog) -> Day {
+  claim never panics
+
   @paid_window_closes(catalog) + @terms.make_good_days
 }
 
 // The refund is due at the deadline, or as soon as the last attempt that's allowed has closed.
 fn Account.refund_day(self, catalog: Catalog) -> Day {
+  claim @paid_window_closes(catalog) <= result <= @deadline(catalog)
+  claim if @has_attempts_left() {
+    result == @deadline(catalog)
+  } else {
+    @bookings.all(booking => not @counts(booking) or @window(booking, catalog).last < result)
+      and @bookings.any(
+        booking => @counts(booking) and @window(booking, catalog).last + 1 == result
+      )
+  }
+
   if @has_attempts_left() { return @deadline(catalog) }
 
   var day = @paid_window_closes(catalog)
-  for booking in @bookings {
+  prove @counts(@bookings[0]) and @window(@bookings[0], catalog).last + 1 == day
+  for at, booking in @bookings {
+    invariant @paid_window_closes(catalog) <= day <= @deadline(catalog)
+    invariant every done in @bookings[..at] {
+      not @counts(done) or @window(done, catalog).last < day
+    }
+
+    invariant any each in @bookings { @counts(each) and @window(each, catalog).last + 1 == day }
+
     if @counts(booking) { day = max(day, @window(booking, catalog).last + 1) }
   }
 

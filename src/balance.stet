@@ -1,5 +1,6 @@
 // How the downloads of a promise divide up, and what they're worth in money.
 import json { Json }
+import ./rules
 
 pub type Count = Int where it >= 0, "can't be negative"
 pub type Positive = Int where it >= 1, "must be at least 1"
@@ -81,6 +82,7 @@ pub data RefundValues { made: Money, outstanding: Money }
 // The running total is rounded, and not each refund, so many small ones cost the same as one.
 pub fn Balance.refund_values(self, price: Money) -> RefundValues {
   require @promised >= 1
+  claim rules.are_refund_values(result.made, result.outstanding, self, price)
   claim result.made + result.outstanding <= price
   claim if @delivered == 0 and @waived == 0 { result.made + result.outstanding == price }
   claim if @outstanding == 0 { result.outstanding == 0 }

@@ -1,6 +1,8 @@
 // What a promise's standing has to say, as README.md gives it. Only claims use these, and they
 // share nothing with the code that works a standing out, so one slip can't change both.
+import time { Date }
 import ./account { Booking }
+import ./balance { Balance, Money }
 import ./catalog { Day }
 import ./contract { Promise, Terms }
 import ./standing { SpotStanding, Standing }
@@ -28,6 +30,8 @@ pub spec fn is_line_of(
     and (line.state is :not_accepted) == not has_consent(booking, promise)
 }
 
+pub spec fn is_agreed(line: SpotStanding) -> Bool { line.state is not :not_accepted }
+
 // The day after the paid spot's window. Every standing has that spot.
 spec fn shortfall_opens(standing: Standing, terms: Terms) -> Int {
   paid = standing.spots.first() else return 0
@@ -36,6 +40,11 @@ spec fn shortfall_opens(standing: Standing, terms: Terms) -> Int {
 
 spec fn deadline(standing: Standing, terms: Terms) -> Int {
   shortfall_opens(standing, terms) + terms.make_good_days
+}
+
+// The deadline if the paid episode isn't early. It takes nothing from the history.
+pub spec fn latest_deadline(promise: Promise, terms: Terms) -> Int {
+  promise.airs_by.day_number() + terms.window_days + terms.make_good_days
 }
 
 // A window has `window_days` days, unless the deadline cuts it short.
@@ -48,11 +57,50 @@ pub spec fn has_right_windows(standing: Standing, terms: Terms) -> Bool {
 
 // A shortfall opens the day after a window, for what was expected of the spot and didn't come.
 pub spec fn has_right_shortfall(line: SpotStanding, today: Day) -> Bool {
-  has_closed = line.state is not :not_accepted and today > line.last_day.day_number()
+  has_closed = is_agreed(line) and today > line.last_day.day_number()
   match line.shortfall {
     none => not has_closed or line.counted >= line.expected
     some(shortfall) => has_closed
       and shortfall.opened_on.day_number() == line.last_day.day_number() + 1
       and shortfall.downloads == line.expected - line.counted > 0
   }
+}
+
+// The refund is due on the deadline, or once all the replacements that are allowed have closed.
+pub spec fn is_refund_date(date: Date, standing: Standing, terms: Terms) -> Bool {
+  day = date.day_number()
+  attempts = standing.spots.count(line => is_agreed(line)) - 1  // The paid spot isn't one.
+  if terms.max_replacements is some(limit) and attempts >= limit {
+    standing.spots.all(line => not is_agreed(line) or line.last_day.day_number() < day)
+      and standing.spots.any(line => is_agreed(line) and line.last_day.day_number() + 1 == day)
+  } else {
+    day == deadline(standing, terms)
+  }
+}
+
+pub spec fn has_right_status(standing: Standing, terms: Terms, today: Day) -> Bool {
+  refund = standing.refund else return standing.status is :settled
+  match standing.status {
+    :counting => today < shortfall_opens(standing, terms)
+    :short => shortfall_opens(standing, terms) <= today < refund.due_on.day_number()
+    :refund_due => refund.due_on.day_number() <= today
+    :settled => false
+  }
+}
+
+// The refunds that were made are their share of the price, rounded up to a cent. So are those and
+// the one that's due, taken together.
+pub spec fn are_refund_values(made: Money, due: Money, balance: Balance, price: Money) -> Bool {
+  opaque
+  is_share(made.units, price, balance.refunded, balance.promised)
+    and is_share(
+      made.units + due.units,
+      price,
+      balance.refunded + balance.outstanding,
+      balance.promised,
+    )
+}
+
+spec fn is_share(cents: Int, price: Money, part: Int, whole: Int) -> Bool {
+  (cents - 1) * whole < price.units * part <= cents * whole
 }
