@@ -4,7 +4,7 @@ import ./balance { Balance, Count, Positive, Settlement }
 import ./catalog { Catalog, Day, Spot }
 import ./contract { Contract, Promise, Terms }
 import ./problem { Problem }
-import ./rules
+import ./rules { Sale }
 import ./standing { Refund, Shortfall, SpotStanding, SpotState, Standing, Status }
 
 const last_day_of_9999 = 2_932_896
@@ -32,7 +32,13 @@ pub type Account {
 // The days on which a spot's downloads count, including both ends.
 data Window { first: Day, last: Day }
 
+pub spec fn Account.sale(self) -> Sale {
+  Sale { contract: @contract, sponsor: @sponsor, terms: @terms, promise: @promise }
+}
+
 pub fn Account.new(contract: Contract, promise: Promise) -> Account {
+  claim fails == (rules.latest_deadline(promise, contract.terms) > last_day_of_9999)
+  claim if succeeds { result.sale() == rules.sale(contract, promise) }
   claim if succeeds {
     result.promise == promise
       and result.terms == contract.terms
@@ -124,7 +130,7 @@ pub fn Account.standing(self, catalog: Catalog, today: Day) -> Standing {
   spec settled = @before_delivery.refunded + @before_delivery.waived
   spec latest_deadline = rules.latest_deadline(@promise, @terms)
 
-  claim result.balance.promised == @promise.downloads
+  claim rules.is_standing_of(result, @sale())
   claim result.balance.refunded == @before_delivery.refunded
   claim result.balance.waived == @before_delivery.waived
 

@@ -6,6 +6,7 @@ import ./catalog { Catalog, Day, Spot }
 import ./contract { Contract, Promise }
 import ./event { Answer, Event, Offer, WriteOff }
 import ./problem { Problem, Refusal }
+import ./rules { Sale }
 import ./standing { Standing }
 
 pub type Ledger {
@@ -31,10 +32,21 @@ pub type Ledger {
     }
   }
 
+pub spec fn Ledger.sales(self) -> [Sale] { @accounts.map(account => account.sale()) }
+
 pub fn Ledger.new(contracts: [Contract]) -> Ledger {
+  // There's an account for each promise of each contract, and no other.
+  claim if succeeds { result.sales() == rules.sales(contracts) }
+
   var ledger = Ledger {}, all_downloads = 0, all_cents = 0
-  for contract in contracts {
-    for promise in contract.promises {
+  for at, contract in contracts {
+    invariant ledger.sales() == rules.sales(contracts[..at])
+
+    for next, promise in contract.promises {
+      invariant ledger.sales()
+        == rules.sales(contracts[..at])
+          + contract.promises[..next].map(each => rules.sale(contract, each))
+
       {
         // If these sums fit, so does every total in a report.
         all_downloads = all_downloads.checked_add(promise.downloads) else fail Problem.too_large
@@ -50,6 +62,10 @@ pub fn Ledger.new(contracts: [Contract]) -> Ledger {
 }
 
 fn Ledger.open_account(edit self, contract: Contract, promise: Promise) {
+  claim if succeeds {
+    @sales() == (old self).sales() + [rules.sale(contract, promise)]
+  }
+
   if @positions.has(promise.id) { fail Problem.duplicate_promise }
   if @holders.has(promise.spot) { fail Problem.spot_taken }
 
@@ -61,6 +77,9 @@ fn Ledger.open_account(edit self, contract: Contract, promise: Promise) {
 
 pub fn Ledger.record(edit self, event: Event) {
   claim if fails { identical(self, old self) }
+
+  // No event changes what was sold, to whom, or on what terms.
+  claim @sales() == (old self).sales()
 
   // A spot becomes accepted only by an acceptance that names both it and its promise.
   claim @accounts.size == old @accounts.size

@@ -4,8 +4,27 @@ import time { Date }
 import ./account { Booking }
 import ./balance { Balance, Money }
 import ./catalog { Day }
-import ./contract { Promise, Terms }
+import ./contract { Contract, Promise, Terms }
 import ./standing { SpotStanding, Standing }
+
+// A promise, with all that its contract says about it.
+pub spec data Sale { contract: Text, sponsor: Text, terms: Terms, promise: Promise }
+
+pub spec fn sale(contract: Contract, promise: Promise) -> Sale {
+  Sale { contract: contract.id, sponsor: contract.sponsor, terms: contract.terms, promise }
+}
+
+// Each promise of each contract, in order.
+pub spec fn sales(contracts: [Contract]) -> [Sale] {
+  contracts.flat_map(contract => contract.promises.map(promise => sale(contract, promise)))
+}
+
+pub spec fn is_standing_of(standing: Standing, sold: Sale) -> Bool {
+  standing.promise == sold.promise.id
+    and standing.contract == sold.contract
+    and standing.sponsor == sold.sponsor
+    and standing.balance.promised == sold.promise.downloads
+}
 
 pub spec fn paid_booking(promise: Promise) -> Booking {
   Booking { spot: promise.spot, airs_by: promise.airs_by.day_number(), expected: promise.downloads }
