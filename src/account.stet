@@ -36,14 +36,15 @@ pub spec fn Account.sale(self) -> Sale {
   Sale { contract: @contract, sponsor: @sponsor, terms: @terms, promise: @promise }
 }
 
+pub spec fn Account.refunded(self) -> Int { @before_delivery.refunded }
+
+pub spec fn Account.waived(self) -> Int { @before_delivery.waived }
+
 pub fn Account.new(contract: Contract, promise: Promise) -> Account {
   claim fails == (rules.latest_deadline(promise, contract.terms) > last_day_of_9999)
   claim if succeeds { result.sale() == rules.sale(contract, promise) }
-  claim if succeeds {
-    result.promise == promise
-      and result.terms == contract.terms
-      and result.bookings.all(booking => booking.spot == promise.spot and not booking.is_accepted)
-  }
+  claim if succeeds { result.bookings == [rules.paid_booking(promise)] }
+  claim if succeeds { result.refunded() == 0 and result.waived() == 0 }
 
   latest_close = promise.airs_by.plus_days(contract.terms.window_days) else fail Problem.too_far
   if latest_close.plus_days(contract.terms.make_good_days) is none { fail Problem.too_far }

@@ -5,6 +5,7 @@ import ./balance { Settlement }
 import ./catalog { Catalog, Day, Spot }
 import ./contract { Contract, Promise }
 import ./event { Answer, Event, Offer, WriteOff }
+import ./history
 import ./problem { Problem, Refusal }
 import ./rules { Sale }
 import ./standing { Standing }
@@ -19,6 +20,9 @@ pub type Ledger {
   claim every id, position in @positions {
     position < @accounts.size and @accounts[position].promise.id == id
   }
+
+  // So no two promises have the same id.
+  claim every position, account in @accounts { @positions.get(account.promise.id) == position }
 
   // No spot is booked for two promises, since it has only one holder.
   claim every position, account in @accounts {
@@ -80,6 +84,26 @@ pub fn Ledger.record(edit self, event: Event) {
 
   // No event changes what was sold, to whom, or on what terms.
   claim @sales() == (old self).sales()
+
+  // A refund or a waiver is added in full, as that kind, to the promise that it names. Nothing else
+  // changes those amounts.
+  claim if succeeds {
+    every position, account in @accounts {
+      before = (old @accounts)[position]
+      account.refunded() == before.refunded() + history.refunded_by(event, account.promise.id)
+        and account.waived() == before.waived() + history.waived_by(event, account.promise.id)
+    }
+  }
+
+  // It's taken just if it's in order, and the promise has that many outstanding on its date.
+  claim if event is :refunded(write_off) | :waived(write_off) {
+    day = write_off.date.day_number()
+    succeeds
+      == (day >= (old @latest else day) and any account in old @accounts {
+        account.promise.id == write_off.promise
+          and write_off.downloads <= account.standing(old @catalog, day).balance.outstanding
+      })
+  }
 
   // A spot becomes accepted only by an acceptance that names both it and its promise.
   claim @accounts.size == old @accounts.size
