@@ -3,6 +3,8 @@ import time { Date }
 import ./balance { Balance, Count, Positive, Settlement }
 import ./catalog { Catalog, Day, Spot }
 import ./contract { Contract, Promise, Terms }
+import ./event { Event }
+import ./history
 import ./problem { Problem }
 import ./rules { Sale }
 import ./standing { Refund, Shortfall, SpotStanding, SpotState, Standing, Status }
@@ -39,6 +41,13 @@ pub spec fn Account.sale(self) -> Sale {
 pub spec fn Account.refunded(self) -> Int { @before_delivery.refunded }
 
 pub spec fn Account.waived(self) -> Int { @before_delivery.waived }
+
+// The account has the spots, refunds and waivers that these events give it, and no others.
+pub spec fn Account.follows(self, events: [Event]) -> Bool {
+  @bookings == history.bookings(events, @promise)
+    and @refunded() == events.sum(event => history.refunded_by(event, @promise.id))
+    and @waived() == events.sum(event => history.waived_by(event, @promise.id))
+}
 
 pub fn Account.new(contract: Contract, promise: Promise) -> Account {
   claim fails == (rules.latest_deadline(promise, contract.terms) > last_day_of_9999)

@@ -2,6 +2,8 @@
 import json { Json }
 import time
 import ./balance { Count }
+import ./event { Event }
+import ./history
 import ./problem { Problem }
 
 pub type Name = Text where not it.is_blank(), "can't be blank"
@@ -27,6 +29,16 @@ type Fault = unfixed | fixed_on(Day)
 pub type Catalog { episodes: Map<EpisodeKey, Episode> = Map() }
 
 pub fn Catalog.new() -> Catalog { Catalog {} }
+
+// The catalog has the releases, figures and faults that these events give, and no others.
+pub spec fn Catalog.follows(self, events: [Event]) -> Bool {
+  every spot: Spot {
+    @release_day(spot) == history.release_day(events, spot) and every day: Day {
+      @figure(spot, day) == history.figure(events, spot, day)
+        and @is_read_properly(spot, day) == history.is_read_properly(events, spot, day)
+    }
+  }
+}
 
 pub fn Catalog.release(edit self, show: Str, episode: Str, day: Day) {
   claim if fails { identical(self, old self) }

@@ -1,6 +1,62 @@
 // What events say, read straight from them. Only claims use these, to tie what the ledger keeps to
 // what it was told.
+import ./account { Booking }
+import ./catalog { Day, Spot }
+import ./contract { Promise }
 import ./event { Event }
+import ./rules
+
+spec fn is_in(spot: Spot, show: Str, episode: Str) -> Bool {
+  spot.show == show and spot.episode == episode
+}
+
+pub spec fn release_day(events: [Event], spot: Spot) -> Day? {
+  last = try events.last()
+  match last {
+    :released(e) if is_in(spot, e.show, e.episode) => e.date.day_number()
+    else => release_day(events[..events.size - 1], spot)
+  }
+}
+
+// The latest figure that was given for the spot's episode on that day, or 0.
+pub spec fn figure(events: [Event], spot: Spot, day: Int) -> Int {
+  last = events.last() else return 0
+  match last {
+    :downloads(e) if is_in(spot, e.show, e.episode) and e.date.day_number() == day => e.count
+    :recount(e) if is_in(spot, e.show, e.episode) and e.day.day_number() == day => e.count
+    else => figure(events[..events.size - 1], spot, day)
+  }
+}
+
+// A fault spoils every day, and a fix mends the days from its own on.
+pub spec fn is_read_properly(events: [Event], spot: Spot, day: Int) -> Bool {
+  last = events.last() else return true
+  match last {
+    :faulty(e) if e.spot == spot => false
+    :fixed(e) if e.spot == spot => day >= e.date.day_number()
+    else => is_read_properly(events[..events.size - 1], spot, day)
+  }
+}
+
+// The paid spot, and then the offers that haven't been withdrawn.
+pub spec fn bookings(events: [Event], promise: Promise) -> [Booking] {
+  last = events.last() else return [rules.paid_booking(promise)]
+  bookings_after(last, bookings(events[..events.size - 1], promise), promise.id)
+}
+
+pub spec fn bookings_after(event: Event, before: [Booking], promise: Str) -> [Booking] {
+  match event {
+    :offered(e) if e.promise == promise =>
+      before + [Booking { spot: e.spot, airs_by: e.airs_by.day_number(), expected: e.downloads }]
+    :accepted(e) if e.promise == promise => before.map(booking => if booking.spot == e.spot {
+      Booking { ..booking, is_accepted: true }
+    } else {
+      booking
+    })
+    :withdrawn(e) if e.promise == promise => before.filter(booking => booking.spot != e.spot)
+    else => before
+  }
+}
 
 // The downloads that the event refunds for this promise.
 pub spec fn refunded_by(event: Event, promise: Str) -> Int {

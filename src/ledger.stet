@@ -38,9 +38,15 @@ pub type Ledger {
 
 pub spec fn Ledger.sales(self) -> [Sale] { @accounts.map(account => account.sale()) }
 
+// The ledger holds just what these events say.
+pub spec fn Ledger.follows(self, events: [Event]) -> Bool {
+  @catalog.follows(events) and every account in @accounts { account.follows(events) }
+}
+
 pub fn Ledger.new(contracts: [Contract]) -> Ledger {
   // There's an account for each promise of each contract, and no other.
   claim if succeeds { result.sales() == rules.sales(contracts) }
+  claim if succeeds { result.follows([]) }
 
   var ledger = Ledger {}, all_downloads = 0, all_cents = 0
   for at, contract in contracts {
@@ -81,6 +87,20 @@ fn Ledger.open_account(edit self, contract: Contract, promise: Promise) {
 
 pub fn Ledger.record(edit self, event: Event) {
   claim if fails { identical(self, old self) }
+
+  // Each event that's taken is kept, and nothing else changes.
+  claim if succeeds {
+    every earlier: List<Event> {
+      if (old self).follows(earlier) { @follows(earlier + [event]) }
+    }
+  }
+
+  claim if succeeds {
+    every position, account in @accounts {
+      account.bookings
+        == history.bookings_after(event, (old @accounts)[position].bookings, account.promise.id)
+    }
+  }
 
   // No event changes what was sold, to whom, or on what terms.
   claim @sales() == (old self).sales()
