@@ -230,6 +230,21 @@ pub fn Account.standing(self, catalog: Catalog, today: Day) -> Standing {
   }
 }
 
+// The catalog and the account stand in for the events, so the standing is right for those too.
+pub proof fn stands_after_events(account: Account, catalog: Catalog, today: Day, events: [Event]) {
+  require account.follows(events), catalog.follows(events)
+  claim history.is_standing_after(events, account.standing(catalog, today), account.sale(), today)
+
+  standing = account.standing(catalog, today)
+  prove rules.keeps_terms(standing, account.sale(), today)
+  prove every line in standing.spots { history.has_right_count(line, events, today) } by {
+    first = line.first_day.day_number()
+    last = min(line.last_day.day_number(), today)
+    prove catalog.proper_downloads(line.spot, first, last)
+      == history.proper_downloads(events, line.spot, first, last)
+  }
+}
+
 pub spec fn is_fairly_credited(line: SpotStanding, booking: Booking, promise: Promise) -> Bool {
   has_consent = booking.spot.show == promise.spot.show or booking.is_accepted
   line.spot == booking.spot and line.credited <= line.counted and (has_consent or line.counted == 0)

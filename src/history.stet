@@ -4,7 +4,8 @@ import ./account { Booking }
 import ./catalog { Day, Spot }
 import ./contract { Promise }
 import ./event { Event }
-import ./rules
+import ./rules { Sale }
+import ./standing { SpotStanding, Standing }
 
 spec fn is_in(spot: Spot, show: Str, episode: Str) -> Bool {
   spot.show == show and spot.episode == episode
@@ -65,4 +66,30 @@ pub spec fn refunded_by(event: Event, promise: Str) -> Int {
 
 pub spec fn waived_by(event: Event, promise: Str) -> Int {
   if event is :waived(waiver) and waiver.promise == promise { waiver.downloads } else { 0 }
+}
+
+pub spec fn proper_downloads(events: [Event], spot: Spot, first: Int, last: Int) -> Int {
+  range_list(first, last + 1).sum(day => {
+    if is_read_properly(events, spot, day) { figure(events, spot, day) } else { 0 }
+  })
+}
+
+// A spot counts the downloads so far in its window that had the ad read properly, given consent.
+pub spec fn has_right_count(line: SpotStanding, events: [Event], today: Day) -> Bool {
+  last = min(line.last_day.day_number(), today)
+  proper = proper_downloads(events, line.spot, line.first_day.day_number(), last)
+  line.counted == if rules.is_agreed(line) { proper } else { 0 }
+}
+
+// This is where the promise stands after these events, at the end of the day.
+pub spec fn is_standing_after(events: [Event], standing: Standing, sold: Sale, today: Day) -> Bool {
+  booked = bookings(events, sold.promise)
+  rules.keeps_terms(standing, sold, today)
+    and standing.balance.refunded == events.sum(event => refunded_by(event, sold.promise.id))
+    and standing.balance.waived == events.sum(event => waived_by(event, sold.promise.id))
+    and standing.spots.size == booked.size
+    and every at, line in standing.spots {
+      rules.is_line_of(line, booked[at], sold.promise, release_day(events, line.spot))
+        and has_right_count(line, events, today)
+    }
 }

@@ -1,6 +1,6 @@
 // Every promise, and the history so far. Events go in one at a time, in order of date.
 import time { Date }
-import ./account { Account, Booking }
+import ./account { Account, Booking, stands_after_events }
 import ./balance { Settlement }
 import ./catalog { Catalog, Day, Spot }
 import ./contract { Contract, Promise }
@@ -197,6 +197,17 @@ pub fn Ledger.standings(self, date: Date) -> List<Standing> {
     }
   }
 
+  // Each is right for its contract, and for the events that the ledger has taken.
+  claim if succeeds {
+    every events: List<Event> {
+      if @follows(events) {
+        every position, sold in @sales() {
+          history.is_standing_after(events, result[position], sold, date.day_number())
+        }
+      }
+    }
+  }
+
   // No spot is credited in two places.
   claim if succeeds {
     every p, standing in result {
@@ -211,7 +222,22 @@ pub fn Ledger.standings(self, date: Date) -> List<Standing> {
   }
 
   today = @day_of(date)
-  @accounts.map(account => account.standing(@catalog, today))
+  standings = @accounts.map(account => account.standing(@catalog, today))
+  prove every events: List<Event> {
+    if @follows(events) {
+      every position, each in @accounts {
+        history.is_standing_after(events, standings[position], each.sale(), today)
+      }
+    }
+  } by {
+    prove every position, each in @accounts {
+      history.is_standing_after(events, standings[position], each.sale(), today)
+    } by {
+      stands_after_events(each, @catalog, today, events)
+    }
+  }
+
+  standings
 }
 
 // The ledger keeps no earlier states, so it can't go back before its latest event.

@@ -19,6 +19,24 @@ pub spec fn sales(contracts: [Contract]) -> [Sale] {
   contracts.flat_map(contract => contract.promises.map(promise => sale(contract, promise)))
 }
 
+// All the rules that can be checked from a standing and its contract, without the history.
+pub spec fn keeps_terms(standing: Standing, sold: Sale, today: Day) -> Bool {
+  opaque
+  due = standing.refund?.amount else 0
+  is_standing_of(standing, sold)
+    and has_right_windows(standing, sold.terms)
+    and has_right_credits(standing)
+    and standing.spots.all(line => has_right_shortfall(line, today))
+    and has_right_status(standing, sold.terms, today)
+    and (standing.refund is not none) == (standing.balance.outstanding > 0)
+    and if standing.refund is some(refund) {
+      is_refund_date(refund.due_on, standing, sold.terms)
+    } else {
+      true
+    }
+    and are_refund_values(standing.already_refunded, due, standing.balance, sold.promise.price)
+}
+
 pub spec fn is_standing_of(standing: Standing, sold: Sale) -> Bool {
   standing.promise == sold.promise.id
     and standing.contract == sold.contract
@@ -72,6 +90,15 @@ pub spec fn has_right_windows(standing: Standing, terms: Terms) -> Bool {
     line.last_day.day_number() + 1
       == min(line.first_day.day_number() + terms.window_days, deadline(standing, terms))
   }
+}
+
+// What's delivered is what the spots were credited, which is all they counted that's needed.
+pub spec fn has_right_credits(standing: Standing) -> Bool {
+  balance = standing.balance
+  room = balance.promised - balance.refunded - balance.waived
+  balance.delivered == standing.spots.sum(line => line.credited)
+    and balance.delivered == min(standing.spots.sum(line => line.counted), room)
+    and standing.spots.all(line => line.credited <= line.counted)
 }
 
 // A shortfall opens the day after a window, for what was expected of the spot and didn't come.
