@@ -39,6 +39,9 @@ pub data Answer { date: Date, promise: Name, spot: Spot }
 pub data WriteOff { date: Date, promise: Name, downloads: Positive }
 
 pub fn Event.date(self) -> Date {
+  // A recount is taken on the date that it arrives, and not on the day that it's for.
+  claim if self is :recount(recount) { result == recount.date }
+
   match self {
     :released(release) => release.date
     :downloads(downloads) => downloads.date

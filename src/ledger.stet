@@ -208,18 +208,7 @@ pub fn Ledger.standings(self, date: Date) -> List<Standing> {
     }
   }
 
-  // No spot is credited in two places.
-  claim if succeeds {
-    every p, standing in result {
-      every q, other in result {
-        every i, line in standing.spots {
-          every j, other_line in other.spots {
-            if line.spot == other_line.spot { p == q and i == j }
-          }
-        }
-      }
-    }
-  }
+  claim if succeeds { rules.credits_each_spot_once(result) }
 
   today = @day_of(date)
   standings = @accounts.map(account => account.standing(@catalog, today))

@@ -4,8 +4,10 @@ import time { Date }
 import ./balance { Balance, Money }
 import ./contract { Contract }
 import ./event { Event }
+import ./history
 import ./ledger { Ledger }
 import ./problem { Refusal }
+import ./rules
 import ./standing { Standing }
 
 pub data Book is Json { contracts: List<Contract>, history: List<Event> = [] }
@@ -22,17 +24,62 @@ pub data SponsorTotal is Json {
 // Reports on the end of `date`, as if nothing later had happened yet. The history may be in any
 // order, and events of the same date are taken as they're listed.
 pub fn report(book: Book, date: Date) -> Report fails Refusal {
+  spec events = events_through(book.history, date)
+  spec sales = rules.sales(book.contracts)
+
+  // Each promise of each contract is reported once, as the events up to that day leave it.
+  claim if succeeds {
+    result.date == date and result.promises.size == sales.size and every at, sold in sales {
+      history.is_standing_after(events, result.promises[at], sold, date.day_number())
+    }
+  }
+
+  claim if succeeds { rules.credits_each_spot_once(result.promises) }
+
   var ledger = Ledger.new(book.contracts)
-  var positions = List.filled_by(book.history.size, position => position)
-  positions.sort_by_int(position => book.history[position].date().day_number())
-  for position in positions {
+  positions = positions_by_date(book.history)
+  spec listed = positions.map(position => book.history[position])
+  spec var taken = 0
+  for at, position in positions {
+    invariant taken == at and ledger.sales() == sales
+    invariant ledger.follows(listed[..at])
+    invariant every event in listed[..at] { event.date() <= date }
+
     event = book.history[position]
     if event.date() > date { break }
     ledger.record(event) catch problem { fail Refusal { subject: :event(position), problem } }
+    prove listed[..at + 1] == listed[..at] + [event]
+    spec taken += 1
   }
 
+  prove every event in listed[taken..] { event.date() > date }
+  prove listed == listed[..taken] + listed[taken..]
+  prove listed[..taken].filter(event => event.date() <= date) == listed[..taken]
+  prove listed[taken..].filter(event => event.date() <= date) == []
+  prove events == listed[..taken]
   promises = ledger.standings(date) catch _ { panic("no later event was recorded") }
   Report { date, sponsors: sponsor_totals(promises), promises }
+}
+
+// The events of that day and before, in the order that they're taken.
+spec fn events_through(events: [Event], date: Date) -> [Event] {
+  positions_by_date(events).map(position => events[position]).filter(event => event.date() <= date)
+}
+
+fn positions_by_date(events: [Event]) -> List<Int> {
+  // Each event is there once, by date, and those of one date are as they were listed.
+  claim is_permutation(result, range_list(0, events.size))
+  claim every position in result { 0 <= position < events.size }
+  claim every j, later in result {
+    every earlier in result[..j] {
+      events[earlier].date() < events[later].date()
+        or (events[earlier].date() == events[later].date() and earlier < later)
+    }
+  }
+
+  var positions = List.filled_by(events.size, position => position)
+  positions.sort_by_int(position => events[position].date().day_number())
+  positions
 }
 
 // Adds up the promises of each sponsor, in the order that the sponsors first appear.

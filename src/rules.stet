@@ -150,3 +150,16 @@ pub spec fn are_refund_values(made: Money, due: Money, balance: Balance, price: 
 spec fn is_share(cents: Int, price: Money, part: Int, whole: Int) -> Bool {
   (cents - 1) * whole < price.units * part <= cents * whole
 }
+
+// No spot is credited in two places.
+pub spec fn credits_each_spot_once(standings: [Standing]) -> Bool {
+  every p, standing in standings {
+    every q, other in standings {
+      every i, line in standing.spots {
+        every j, other_line in other.spots {
+          if line.spot == other_line.spot { p == q and i == j }
+        }
+      }
+    }
+  }
+}
