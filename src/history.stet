@@ -21,6 +21,8 @@ pub spec fn release_day(events: [Event], spot: Spot) -> Day? {
 
 // The latest figure that was given for the spot's episode on that day, or 0.
 pub spec fn figure(events: [Event], spot: Spot, day: Int) -> Int {
+  claim result >= 0
+
   last = events.last() else return 0
   match last {
     :downloads(e) if is_in(spot, e.show, e.episode) and e.date.day_number() == day => e.count

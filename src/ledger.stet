@@ -5,6 +5,7 @@ import ./balance { Settlement }
 import ./catalog { Catalog, Day, Spot }
 import ./contract { Contract, Promise }
 import ./event { Answer, Event, Offer, WriteOff }
+import ./harm
 import ./history
 import ./problem { Problem, Refusal }
 import ./rules { Sale }
@@ -206,6 +207,10 @@ pub fn Ledger.standings(self, date: Date) -> List<Standing> {
         }
       }
     }
+  }
+
+  claim if succeeds {
+    every position, sold in @sales() { harm.refunds_in_time(result[position], sold) }
   }
 
   claim if succeeds { rules.credits_each_spot_once(result) }

@@ -4,6 +4,7 @@ import time { Date }
 import ./balance { Balance, Money }
 import ./contract { Contract }
 import ./event { Event }
+import ./harm
 import ./history
 import ./ledger { Ledger }
 import ./problem { Refusal }
@@ -36,6 +37,12 @@ pub fn report(book: Book, date: Date) -> Report fails Refusal {
 
   claim if succeeds { rules.credits_each_spot_once(result.promises) }
 
+  claim if succeeds {
+    every at, sold in sales {
+      harm.is_harmless(result.promises[at], sold, book.history, date)
+    }
+  }
+
   var ledger = Ledger.new(book.contracts)
   positions = positions_by_date(book.history)
   spec listed = positions.map(position => book.history[position])
@@ -58,6 +65,14 @@ pub fn report(book: Book, date: Date) -> Report fails Refusal {
   prove listed[taken..].filter(event => event.date() <= date) == []
   prove events == listed[..taken]
   promises = ledger.standings(date) catch _ { panic("no later event was recorded") }
+  prove is_permutation(listed, book.history) by {
+    permutation_of_positions(positions, book.history)
+  }
+
+  prove every at, sold in sales { harm.is_harmless(promises[at], sold, book.history, date) } by {
+    harm.right_is_harmless(promises[at], sold, book.history, listed, date)
+  }
+
   Report { date, sponsors: sponsor_totals(promises), promises }
 }
 
@@ -101,4 +116,10 @@ fn SponsorTotal.add(edit self, standing: Standing) {
   } else {
     @next_refund_on = min(@next_refund_on else refund.due_on, refund.due_on)
   }
+}
+
+proof fn permutation_of_positions(positions: [Int], events: [Event]) {
+  require is_permutation(positions, range_list(0, events.size))
+  require every position in positions { 0 <= position < events.size }
+  claim is_permutation(positions.map(position => events[position]), events)
 }

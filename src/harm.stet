@@ -1,0 +1,135 @@
+// What must never happen to a sponsor. These are worded from the book as it was given, without the
+// windows or the order of events, so they'd catch a mistake in the rules themselves.
+import time { Date }
+import ./catalog { Spot }
+import ./contract { Promise }
+import ./event { Event }
+import ./history
+import ./rules { Sale }
+import ./standing { Standing }
+
+pub spec fn is_harmless(standing: Standing, sold: Sale, events: [Event], date: Date) -> Bool {
+  opaque
+  known = events.filter(event => event.date() <= date)
+  credits_only_real_downloads(standing, known)
+    and credits_only_with_consent(standing, sold.promise, known)
+    and writes_off_only_as_told(standing, sold.promise, known)
+    and refunds_in_time(standing, sold)
+}
+
+// No spot is credited with more than all the figures that were given for its episode.
+spec fn credits_only_real_downloads(standing: Standing, events: [Event]) -> Bool {
+  every line in standing.spots {
+    line.credited <= events.sum(event => reported(event, line.spot))
+  }
+}
+
+spec fn reported(event: Event, spot: Spot) -> Int {
+  claim result >= 0
+
+  match event {
+    :downloads(e) if e.show == spot.show and e.episode == spot.episode => e.count
+    :recount(e) if e.show == spot.show and e.episode == spot.episode => e.count
+    else => 0
+  }
+}
+
+spec fn credits_only_with_consent(standing: Standing, promise: Promise, events: [Event]) -> Bool {
+  every line in standing.spots {
+    if line.credited > 0 and line.spot.show != promise.spot.show {
+      accepts(events, promise, line.spot)
+    }
+  }
+}
+
+spec fn accepts(events: [Event], promise: Promise, spot: Spot) -> Bool {
+  any event in events {
+    event is :accepted(e) and e.promise == promise.id and e.spot == spot
+  }
+}
+
+// No refund or waiver is lost, taken twice or made up.
+spec fn writes_off_only_as_told(standing: Standing, promise: Promise, events: [Event]) -> Bool {
+  standing.balance.refunded == events.sum(event => history.refunded_by(event, promise.id))
+    and standing.balance.waived == events.sum(event => history.waived_by(event, promise.id))
+}
+
+// Whatever is outstanding has a refund, on a date that nothing in the history can put off.
+pub spec fn refunds_in_time(standing: Standing, sold: Sale) -> Bool {
+  refund = standing.refund else return standing.balance.outstanding == 0
+  refund.due_on.day_number() <= rules.latest_deadline(sold.promise, sold.terms)
+}
+
+// A standing that keeps the rules does none of that harm, in whatever order the events are taken.
+pub proof fn right_is_harmless(
+  standing: Standing,
+  sold: Sale,
+  given: [Event],
+  ordered: [Event],
+  date: Date,
+) {
+  require is_permutation(ordered, given)
+  require history.is_standing_after(
+    ordered.filter(event => event.date() <= date),
+    standing,
+    sold,
+    date.day_number(),
+  )
+  require refunds_in_time(standing, sold)
+  claim is_harmless(standing, sold, given, date)
+
+  taken = ordered.filter(event => event.date() <= date)
+  known = given.filter(event => event.date() <= date)
+  prove is_permutation(taken, known)
+  prove rules.has_right_credits(standing) and rules.has_right_windows(standing, sold.terms)
+  prove credits_only_real_downloads(standing, known) by {
+    prove every line in standing.spots {
+      line.credited <= known.sum(event => reported(event, line.spot))
+    } by {
+      no_more_than_reported(
+        taken,
+        line.spot,
+        line.first_day.day_number(),
+        min(line.last_day.day_number(), date.day_number()),
+      )
+      permutation_sum(taken, known, event => reported(event, line.spot))
+    }
+  }
+
+  consent_is_given(taken, sold.promise)
+  prove credits_only_with_consent(standing, sold.promise, taken)
+  prove credits_only_with_consent(standing, sold.promise, known)
+  prove writes_off_only_as_told(standing, sold.promise, known)
+}
+
+proof fn consent_is_given(events: [Event], promise: Promise) {
+  claim every booking in history.bookings(events, promise) {
+    if booking.is_accepted { accepts(events, promise, booking.spot) }
+  }
+}
+
+proof fn no_more_than_reported(events: [Event], spot: Spot, first: Int, last: Int) {
+  claim history.proper_downloads(events, spot, first, last)
+    <= events.sum(event => reported(event, spot))
+
+  figures_are_reported(events, spot, first, last)
+}
+
+proof fn figures_are_reported(events: [Event], spot: Spot, first: Int, last: Int) {
+  claim range_list(first, last + 1).sum(day => history.figure(events, spot, day))
+    <= events.sum(event => reported(event, spot))
+
+  if events.last() is some(event) {
+    earlier = events[..events.size - 1]
+    figures_are_reported(earlier, spot, first, last)
+    changed = if event is :recount(e) { e.day.day_number() } else { event.date().day_number() }
+    if first <= changed <= last {
+      sum_differs_at(
+        range_list(first, last + 1),
+        changed - first,
+        day => history.figure(events, spot, day),
+        day => history.figure(earlier, spot, day),
+      )
+    }
+  }
+}
