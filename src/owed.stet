@@ -36,6 +36,7 @@ pub fn report(book: Book, date: Date) -> Report fails Refusal {
   }
 
   claim if succeeds { rules.credits_each_spot_once(result.promises) }
+  claim if succeeds { rules.are_totals_of(result.sponsors, result.promises) }
 
   claim if succeeds {
     every at, sold in sales {
@@ -99,8 +100,20 @@ fn positions_by_date(events: [Event]) -> List<Int> {
 
 // Adds up the promises of each sponsor, in the order that the sponsors first appear.
 pub fn sponsor_totals(promises: [Standing]) -> List<SponsorTotal> {
+  claim rules.are_totals_of(result, promises)
+
   var totals = Map<Text, SponsorTotal>()
-  for standing in promises {
+  for at, standing in promises {
+    invariant every done in promises[..at] { totals.has(done.sponsor) }
+    invariant every sponsor, total in totals {
+      total.sponsor == sponsor and rules.is_total_of(total, promises[..at])
+    }
+
+    prove promises[..at + 1] == promises[..at] + [standing]
+    prove if not totals.has(standing.sponsor) {
+      promises[..at].filter(done => done.sponsor == standing.sponsor) == []
+    }
+
     empty = SponsorTotal { sponsor: standing.sponsor, balance: Balance.new(0) }
     totals.get_or_insert(standing.sponsor, empty).add(standing)
   }
@@ -109,6 +122,11 @@ pub fn sponsor_totals(promises: [Standing]) -> List<SponsorTotal> {
 }
 
 fn SponsorTotal.add(edit self, standing: Standing) {
+  claim @sponsor == old @sponsor
+  claim every earlier: List<Standing> {
+    if rules.adds_up(old self, earlier) { rules.adds_up(self, earlier + [standing]) }
+  }
+
   @balance = @balance.plus(standing.balance)
   refund = standing.refund else return
   if standing.status is :refund_due {

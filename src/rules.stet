@@ -5,6 +5,7 @@ import ./account { Booking }
 import ./balance { Balance, Money }
 import ./catalog { Day }
 import ./contract { Contract, Promise, Terms }
+import ./owed { SponsorTotal }
 import ./standing { SpotStanding, Standing }
 
 // A promise, with all that its contract says about it.
@@ -162,4 +163,49 @@ pub spec fn credits_each_spot_once(standings: [Standing]) -> Bool {
       }
     }
   }
+}
+
+// Each sponsor that has a promise has one total, which is of its own promises.
+pub spec fn are_totals_of(totals: [SponsorTotal], standings: [Standing]) -> Bool {
+  opaque
+  standings.all(standing => totals.any(total => total.sponsor == standing.sponsor))
+    and totals.all(total => is_total_of(total, standings))
+    and every j, total in totals {
+      every earlier in totals[..j] { earlier.sponsor != total.sponsor }
+    }
+}
+
+pub spec fn is_total_of(total: SponsorTotal, standings: [Standing]) -> Bool {
+  own = standings.filter(standing => standing.sponsor == total.sponsor)
+  own.size > 0 and adds_up(total, own)
+}
+
+pub spec fn adds_up(total: SponsorTotal, own: [Standing]) -> Bool {
+  total.balance.promised == own.sum(standing => standing.balance.promised)
+    and total.balance.delivered == own.sum(standing => standing.balance.delivered)
+    and total.balance.refunded == own.sum(standing => standing.balance.refunded)
+    and total.balance.waived == own.sum(standing => standing.balance.waived)
+    and total.balance.outstanding == own.sum(standing => standing.balance.outstanding)
+    and total.balance.on_its_way == own.sum(standing => standing.balance.on_its_way)
+    and total.refund_due.units == own.sum(standing => cents_due(standing))
+    and is_next_refund(total.next_refund_on, own)
+}
+
+spec fn cents_due(standing: Standing) -> Int {
+  if standing.status is :refund_due and standing.refund is some(refund) {
+    refund.amount.units
+  } else {
+    0
+  }
+}
+
+// The date of a refund that isn't due yet.
+spec fn coming_refund(standing: Standing) -> Date? {
+  if standing.status is :refund_due { none } else { standing.refund?.due_on }
+}
+
+spec fn is_next_refund(next: Date?, standings: [Standing]) -> Bool {
+  date = next else return standings.all(standing => coming_refund(standing) is none)
+  standings.any(standing => coming_refund(standing) == date)
+    and standings.all(standing => date <= (coming_refund(standing) else date))
 }
