@@ -56,6 +56,31 @@ test "the report as text" with scenarios {
   })
 }
 
+test "a refund that's due is shown with its amount and its date" with scenarios {
+  with_tool(() => {
+    lines = run_command("book.json 2027-02-10").stdout.lines()
+    expect lines[3].words().list() == ["Acme", "1,000", "300", "0", "15.00", "-"]
+    expect lines[5] == "Acme, contract c, promise p: refund due"
+    expect lines[7] == "  A refund of 15.00 has been due since 2027-02-04."
+  })
+}
+
+// The demo has every other type of event.
+test "a recount and a withdrawal are read from a book" with scenarios {
+  spot = `"promise": "p", "spot": {"show": "crime", "episode": "2", "slot": "mid"}`
+  more = [
+    `"type": "recount", "show": "crime", "episode": "1", "day": "2027-01-10", "count": 650`,
+    `"type": "offered", "airs_by": "2027-01-20", "downloads": 350, ` + spot,
+    `"type": "withdrawn", ` + spot,
+  ].map(fields => `, {"date": "2027-01-15", ` + fields + "}")
+
+  with_tool(() => {
+    report = run_altered("700}", "700}" + more.join("")).stdout
+    expect report.contains("650 delivered + 0 refunded + 0 waived + 350 outstanding")
+    expect report.contains("\n  0 on its way, 350 still to arrange.\n")
+  })
+}
+
 test "a name can't forge a line of the report" with scenarios {
   with_tool(() => {
     run = run_altered(each("Acme", "crime"), `x\nforged`)
@@ -70,6 +95,8 @@ test "a mistake in the book is named, and nothing is reported" with scenarios {
     expect run_altered("700", "0.5").exit_code == 1
     expect run_altered("50.00", "50.001").exit_code == 1
     expect run_altered(`"history"`, `"histroy"`).exit_code == 1
+    expect run_altered(`"make_good_days": 20`, `"make_good_days": 3000000`)
+      == refused("promise p: the refund would be due after the year 9999")
     expect run_altered(`"1", "count"`, `"2", "count"`)
       == refused("history[1]: the episode hadn't been released by that day")
   })

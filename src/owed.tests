@@ -1,5 +1,5 @@
 import ./contract { Promise }
-import ./samples { acme, crime, day, downloads, promise, released }
+import ./samples { acme, crime, day, downloads, offered, promise, released }
 
 // The sample contract, with these promises added.
 fn acme_with(more: [Promise]) -> Contract { Contract { ..acme(), promises: [promise()] + more } }
@@ -50,6 +50,23 @@ test "contracts that are too large to add up are refused" {
     subject: :promise("2"),
     problem: :too_large,
   }
+}
+
+test "a promise can run from the calendar's first day, or until its last" {
+  first = -719_528
+  last = 2_932_896
+  start = each(first, last - 25)
+  contract = Contract { ..acme(), promises: [promise_on("1", start)] }
+  history: List<Event> = [
+    released(start, crime("1")),
+    downloads(start, crime("1"), 700),
+    offered(start, crime("2"), start + 24, 300, to: "1"),
+  ]
+
+  standing = report(Book { contracts: [contract], history }, day(last)).promises[0]
+  expect standing.status == :refund_due and standing.balance.delivered == 700
+  expect standing.refund?.due_on == day(start + 25)
+  expect standing.spots[1].shortfall?.opened_on == day(start + 25)
 }
 
 test "an empty book has an empty report" {

@@ -22,6 +22,10 @@ echo '{"contracts": []}' > empty.json
 expect_exit 0 "$PROGRAM" empty.json 2027-01-01
 expect_text out 2027-01-01
 
+# A report that couldn't be written mustn't pass for a whole one.
+expect_exit 3 sh -c '"$PROGRAM" empty.json 2027-01-01 > /dev/full'
+expect_text err 'the output is incomplete'
+
 echo '{' > broken.json
 expect_exit 1 "$PROGRAM" broken.json 2027-01-01
 
