@@ -22,6 +22,7 @@ type Episode {
   total: Count = 0,  // Kept so that a figure is refused before any sum of `daily` could overflow.
   faults: Map<Text, Fault> = Map(),  // By slot.
 }
+  claim @total == @daily.values().sum()
 
 // A reading is part of the recording, so a fault goes back to the release, whenever it's found.
 type Fault = unfixed | fixed_on(Day)
@@ -115,6 +116,7 @@ pub spec fn Catalog.proper_downloads(self, spot: Spot, first: Int, last: Int) ->
 // Adds up the downloads that had a proper reading of the spot, from day `first` through day `last`.
 pub fn Catalog.downloads(self, spot: Spot, first: Day, last: Day) -> Count {
   claim result == @proper_downloads(spot, first, last)
+  claim never panics
 
   episode = @episodes.get(key_of(spot)) else return 0
   from = match episode.faults.get(spot.slot) {
@@ -125,6 +127,8 @@ pub fn Catalog.downloads(self, spot: Spot, first: Day, last: Day) -> Count {
 
   var sum = 0
   for day, count in episode.daily {
+    invariant 0 <= sum <= episode.total - _rest.entry_list().sum(entry => entry.value)
+
     if from <= day <= last { sum += count }
   }
 
