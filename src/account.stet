@@ -343,7 +343,6 @@ fn Account.refund_day(self, catalog: Catalog) -> Day {
   if @has_attempts_left() { return @deadline(catalog) }
 
   var day = @paid_window_closes(catalog)
-  prove @counts(@bookings[0]) and @window(@bookings[0], catalog).last + 1 == day
   for at, booking in @bookings {
     invariant @paid_window_closes(catalog) <= day <= @deadline(catalog)
     invariant every done in @bookings[..at] {

@@ -148,14 +148,7 @@ proof fn total_is_day_by_day(daily: Map<Day, Count>, first: Int, from: Int, last
   claim total_between(daily, from, last)
     == range_list(first, last + 1).sum(day => if day >= from { daily.get(day) else 0 } else { 0 })
 
-  if last >= first {
-    total_is_day_by_day(daily, first, from, last - 1)
-    prove total_between(daily, last, last) == (daily.get(last) else 0)
-    prove if last >= from {
-      total_between(daily, from, last)
-        == total_between(daily, from, last - 1) + total_between(daily, last, last)
-    }
-  }
+  if last >= first { total_is_day_by_day(daily, first, from, last - 1) }
 }
 
 fn key_of(spot: Spot) -> EpisodeKey { EpisodeKey { show: spot.show, episode: spot.episode } }

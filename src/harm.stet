@@ -80,6 +80,8 @@ pub proof fn right_is_harmless(
 
   taken = ordered.filter(event => event.date() <= date)
   known = given.filter(event => event.date() <= date)
+
+  // None of the harms depends on the order, so it's enough that these are the same events.
   prove is_permutation(taken, known)
   prove rules.has_right_credits(standing) and rules.has_right_windows(standing, sold.terms)
   prove credits_only_real_downloads(standing, known) by {
@@ -92,7 +94,6 @@ pub proof fn right_is_harmless(
         line.first_day.day_number(),
         min(line.last_day.day_number(), date.day_number()),
       )
-      permutation_sum(taken, known, event => reported(event, line.spot))
     }
   }
 

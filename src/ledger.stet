@@ -218,17 +218,13 @@ pub fn Ledger.standings(self, date: Date) -> List<Standing> {
   today = @day_of(date)
   standings = @accounts.map(account => account.standing(@catalog, today))
   prove every events: List<Event> {
-    if @follows(events) {
-      every position, each in @accounts {
+    every position, each in @accounts {
+      if @follows(events) {
         history.is_standing_after(events, standings[position], each.sale(), today)
       }
     }
   } by {
-    prove every position, each in @accounts {
-      history.is_standing_after(events, standings[position], each.sale(), today)
-    } by {
-      stands_after_events(each, @catalog, today, events)
-    }
+    stands_after_events(each, @catalog, today, events)
   }
 
   standings

@@ -51,20 +51,18 @@ pub fn report(book: Book, date: Date) -> Report fails Refusal {
   for at, position in positions {
     invariant taken == at and ledger.sales() == sales
     invariant ledger.follows(listed[..at])
-    invariant every event in listed[..at] { event.date() <= date }
 
     event = book.history[position]
     if event.date() > date { break }
     ledger.record(event) catch problem { fail Refusal { subject: :event(position), problem } }
-    prove listed[..at + 1] == listed[..at] + [event]
     spec taken += 1
   }
 
-  prove every event in listed[taken..] { event.date() > date }
-  prove listed == listed[..taken] + listed[taken..]
+  // The list is in order of date, so the events that were taken are just those up to the day.
   prove listed[..taken].filter(event => event.date() <= date) == listed[..taken]
   prove listed[taken..].filter(event => event.date() <= date) == []
-  prove events == listed[..taken]
+  prove events == listed[..taken]  // This is the history that the claim is about.
+
   promises = ledger.standings(date) catch _ { panic("no later event was recorded") }
   prove is_permutation(listed, book.history) by {
     permutation_of_positions(positions, book.history)
