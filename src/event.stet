@@ -39,8 +39,9 @@ pub data Answer { date: Date, promise: Name, spot: Spot }
 pub data WriteOff { date: Date, promise: Name, downloads: Positive }
 
 pub fn Event.date(self) -> Date {
-  // A recount is taken on the date that it arrives, and not on the day that it's for.
+  // These have a second date, but they're taken on the date that they happened.
   claim if self is :recount(recount) { result == recount.date }
+  claim if self is :offered(offer) { result == offer.date }
 
   match self {
     :released(release) => release.date

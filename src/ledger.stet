@@ -89,6 +89,12 @@ fn Ledger.open_account(edit self, contract: Contract, promise: Promise) {
 pub fn Ledger.record(edit self, event: Event) {
   claim if fails { identical(self, old self) }
 
+  // Events are taken only in order of date.
+  claim if succeeds {
+    day = event.date().day_number()
+    @latest == day and day >= (old @latest else day)
+  }
+
   // Each event that's taken is kept, and nothing else changes.
   claim if succeeds {
     every earlier: List<Event> {
