@@ -65,6 +65,13 @@ test "a refund that's due is shown with its amount and its date" with scenarios 
   })
 }
 
+test "a refund of even one download is shown" with scenarios {
+  refund = `{"type": "refunded", "date": "2027-01-15", "promise": "p", "downloads": 1}`
+  with_tool(() => {
+    expect run_altered("700}", "700}, " + refund).stdout.contains("\n  0.05 has been refunded.\n")
+  })
+}
+
 // The demo has every other type of event.
 test "a recount and a withdrawal are read from a book" with scenarios {
   spot = `"promise": "p", "spot": {"show": "crime", "episode": "2", "slot": "mid"}`
