@@ -85,21 +85,44 @@ pub fn print_debts(contracts: [Contract], events: [Event], today: Date) {
 ```
 
 ## What's proved, and what's tested
-These are proved of the ledger and its promises, for every call that returns:
+These are proved of every report that `report` returns, against the book that it was given:
+- Each promise of each contract is there once, on its contract's terms, as the events up to that day
+  leave it. Those are taken by date, and then as they're listed.
 - Delivered, refunded, waived and outstanding downloads are whole numbers, none negative, that add up
   to the promise. No more is on its way than is outstanding.
+- A promise's spots are its paid one and the offers that weren't withdrawn. Each has the window and
+  the shortfall that "How it counts" gives.
+- A spot counts exactly the downloads so far in its window that had the ad read properly, by each
+  day's latest figure. One on another show counts for nothing unless an acceptance named that spot and
+  that promise.
 - No spot is credited twice, to one promise or to two, or with more than was counted for it. What's
   delivered is the sum of those credits, and takes in all that was counted until the promise is met.
-- A spot on another show counts for nothing unless an acceptance named that spot and that promise.
-- Whatever is outstanding has a refund due by `airs_by` + `window_days` + `make_good_days`.
-- A refund or waiver is refused if it's for more than is outstanding. A promise's refunds, made and
-  due, never come to more than its price.
+- A promise's refunded and waived downloads are exactly those of the refunds and waivers that name it.
+- Whatever is outstanding has a refund, with the date and the amount that "How it counts" gives. That
+  date is never after `airs_by` + `window_days` + `make_good_days`, and the status agrees with it.
+- Each sponsor has one total, which adds up its own promises and the refunds that are due, and has the
+  date of its next refund.
+
+The same holds of a `Ledger`'s standings, against the events that it has taken, though it has no
+sponsors' totals. These are proved of the ledger too:
+- A refund or waiver is taken if it's in order of date and its promise has that many outstanding, and
+  is refused otherwise. A promise's refunds, made and due, never come to more than its price.
 - An event that's refused leaves the ledger as it was.
 
-Counting a spot's downloads, with its window, faults and recounts, is only tested. So are the exact
-date and amount of a refund, each spot's shortfall, what's on its way, and the other refusals. Those
-have examples, and are compared with a slow model on random histories. Reading a book, passing it
-to the ledger, sponsors' totals, and the text and JSON that are printed are only tested too. Overflow
-is checked at run time.
+The claims' terms are in src/rules.stet (the rules), src/history.stet (what events say) and
+src/harm.stet (what must never happen to a sponsor).
+
+The proofs stop there, and don't say that a good book is accepted. These are only tested:
+
+| What | How |
+|-|-|
+| Which other events are refused, and the reason for any refusal | Examples, and a slow model on random histories |
+| What's on its way, and a spot's state, apart from "not accepted" | The same |
+| Which spots get the credit when they counted more than the promise needs | The same |
+| The order of the sponsors | The same |
+| Which contracts are refused, and the place that a refusal names | Examples |
+| Reading a book, the text and JSON that are printed, and the exit codes | Examples, and damaged books |
+
+Adding up an episode's downloads is proved not to overflow. Other overflow is checked at run time.
 
 A book of 300,000 promises and 3.5 million events (340 MB) took 3 seconds and 1.4 GB of memory.

@@ -1,5 +1,5 @@
-// What a promise's standing has to say, as README.md gives it. Only claims use these, and they
-// share nothing with the code that works a standing out, so one slip can't change both.
+// What a promise's standing has to say, as README.md gives it. Only claims use these. They call
+// none of the code that works a standing out, so one slip can't change both.
 import time { Date }
 import ./account { Booking }
 import ./balance { Balance, Money }
