@@ -73,3 +73,18 @@ test "an empty book has an empty report" {
   expect report(Book { contracts: [] }, day(0))
     == Report { date: day(0), sponsors: [], promises: [] }
 }
+
+test "at the end of a window's last day, nothing more is on its way" {
+  history: List<Event> = [released(10, crime("1")), downloads(10, crime("1"), 700)]
+  book = Book { contracts: [acme()], history }
+  expect report(book, day(13)).sponsors[0].balance.on_its_way == 300
+  expect report(book, day(14)).sponsors[0].balance.on_its_way == 0
+}
+
+test "an episode that isn't out by the end of its day is late, and isn't on its way" {
+  book = Book { contracts: [acme()] }
+  expect report(book, day(9)).promises[0].spots[0].state == :upcoming
+  expect report(book, day(9)).sponsors[0].balance.on_its_way == 1000
+  expect report(book, day(10)).promises[0].spots[0].state == :late
+  expect report(book, day(10)).sponsors[0].balance.on_its_way == 0
+}
