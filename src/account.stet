@@ -26,6 +26,7 @@ pub type Account {
   before_delivery: Balance,
 }
   claim @before_delivery.promised == @promise.downloads and @before_delivery.delivered == 0
+  claim @before_delivery.on_its_way == 0
   claim @bookings.size > 0 and @bookings[0] == rules.paid_booking(@promise)
 
   // Every date that's worked out for it is in the calendar.
@@ -165,6 +166,12 @@ pub fn Account.standing(self, catalog: Catalog, today: Day) -> Standing {
 
   claim every line in result.spots { rules.has_right_shortfall(line, today) }
 
+  claim rules.has_right_forecast(result, today)
+  claim every line in result.spots {
+    is_out = catalog.release_day(line.spot) is not none
+    rules.has_right_state(line, is_out, catalog.is_faulty(line.spot), today)
+  }
+
   // Nobody pays for an ad that hasn't aired, or that's still read wrongly.
   claim every line in result.spots {
     if catalog.release_day(line.spot) is none or catalog.is_faulty(line.spot) { line.credited == 0 }
@@ -211,10 +218,7 @@ pub fn Account.standing(self, catalog: Catalog, today: Day) -> Standing {
   prove @bookings.count(booking => @counts(booking))
     == 1 + @bookings[1..].count(booking => @counts(booking))
 
-  for spot in spots {
-    if spot.state.is_on_its_way { balance.anticipate(max(spot.expected - spot.counted, 0)) }
-  }
-
+  anticipate_spots(edit balance, spots, today)
   values = balance.refund_values(@promise.price)
   refund = Refund { due_on: Date.from_day_number(@refund_day(catalog)), amount: values.outstanding }
 
@@ -227,6 +231,18 @@ pub fn Account.standing(self, catalog: Catalog, today: Day) -> Standing {
     already_refunded: values.made,
     refund: if balance.outstanding > 0 { refund } else { none },
     spots,
+  }
+}
+
+// Notes what the spots are still expected to bring.
+fn anticipate_spots(edit balance: Balance, spots: [SpotStanding], today: Day) {
+  spec expected = spots.sum(line => rules.still_expected(line, today))
+  claim balance.on_its_way == min(old balance.on_its_way + expected, balance.outstanding)
+  claim balance.promised == old balance.promised and balance.delivered == old balance.delivered
+  claim balance.refunded == old balance.refunded and balance.waived == old balance.waived
+
+  for spot in spots {
+    if spot.state.is_on_its_way { balance.anticipate(max(spot.expected - spot.counted, 0)) }
   }
 }
 

@@ -34,10 +34,12 @@ pub fn Catalog.new() -> Catalog { Catalog {} }
 // The catalog has the releases, figures and faults that these events give, and no others.
 pub spec fn Catalog.follows(self, events: [Event]) -> Bool {
   every spot: Spot {
-    @release_day(spot) == history.release_day(events, spot) and every day: Day {
-      @figure(spot, day) == history.figure(events, spot, day)
-        and @is_read_properly(spot, day) == history.is_read_properly(events, spot, day)
-    }
+    @release_day(spot) == history.release_day(events, spot)
+      and @is_faulty(spot) == history.is_faulty(events, spot)
+      and every day: Day {
+        @figure(spot, day) == history.figure(events, spot, day)
+          and @is_read_properly(spot, day) == history.is_read_properly(events, spot, day)
+      }
   }
 }
 

@@ -15,6 +15,7 @@ pub spec fn is_harmless(standing: Standing, sold: Sale, events: [Event], date: D
     and credits_only_with_consent(standing, sold.promise, known)
     and writes_off_only_as_told(standing, sold.promise, known)
     and refunds_in_time(standing, sold)
+    and gives_no_false_hope(standing, known, date)
 }
 
 // No spot is credited with more than all the figures that were given for its episode.
@@ -60,6 +61,23 @@ pub spec fn refunds_in_time(standing: Standing, sold: Sale) -> Bool {
   refund.due_on.day_number() <= rules.latest_deadline(sold.promise, sold.terms)
 }
 
+// If a sponsor is told that downloads are on their way, there's a whole day left for them before
+// the refund is due, and a spot for them that has aired or hasn't yet missed its date.
+spec fn gives_no_false_hope(standing: Standing, events: [Event], date: Date) -> Bool {
+  standing.balance.on_its_way == 0
+    or (standing.refund is some(refund)
+      and refund.due_on.day_number() > date.day_number() + 1
+      and standing.spots.any(line => {
+        line.last_day > date and (line.first_day > date or releases(events, line.spot))
+      }))
+}
+
+spec fn releases(events: [Event], spot: Spot) -> Bool {
+  any event in events {
+    event is :released(e) and e.show == spot.show and e.episode == spot.episode
+  }
+}
+
 // A standing that keeps the rules does none of that harm, in whatever order the events are taken.
 pub proof fn right_is_harmless(
   standing: Standing,
@@ -101,6 +119,32 @@ pub proof fn right_is_harmless(
   prove credits_only_with_consent(standing, sold.promise, taken)
   prove credits_only_with_consent(standing, sold.promise, known)
   prove writes_off_only_as_told(standing, sold.promise, known)
+  hope_is_founded(standing, sold, taken, date)
+  prove gives_no_false_hope(standing, known, date)
+}
+
+proof fn hope_is_founded(standing: Standing, sold: Sale, events: [Event], date: Date) {
+  require history.is_standing_after(events, standing, sold, date.day_number())
+  claim gives_no_false_hope(standing, events, date)
+
+  today = date.day_number()
+  prove rules.has_right_forecast(standing, today) and rules.has_right_windows(standing, sold.terms)
+  if standing.balance.on_its_way > 0 {
+    prove standing.spots.any(line => rules.still_expected(line, today) > 0)
+    prove standing.refund is some(refund)
+      and rules.is_refund_date(refund.due_on, standing, sold.terms)
+    prove every line in standing.spots {
+      if rules.still_expected(line, today) > 0 {
+        line.first_day > date or releases(events, line.spot)
+      }
+    } by {
+      release_is_given(events, line.spot)
+    }
+  }
+}
+
+proof fn release_is_given(events: [Event], spot: Spot) {
+  claim if history.release_day(events, spot) is not none { releases(events, spot) }
 }
 
 proof fn consent_is_given(events: [Event], promise: Promise) {

@@ -41,6 +41,16 @@ pub spec fn is_read_properly(events: [Event], spot: Spot, day: Int) -> Bool {
   }
 }
 
+// The spot has a fault that hasn't been fixed.
+pub spec fn is_faulty(events: [Event], spot: Spot) -> Bool {
+  last = events.last() else return false
+  match last {
+    :faulty(e) if e.spot == spot => true
+    :fixed(e) if e.spot == spot => false
+    else => is_faulty(events[..events.size - 1], spot)
+  }
+}
+
 // The paid spot, and then the offers that haven't been withdrawn.
 pub spec fn bookings(events: [Event], promise: Promise) -> [Booking] {
   last = events.last() else return [rules.paid_booking(promise)]
@@ -91,7 +101,9 @@ pub spec fn is_standing_after(events: [Event], standing: Standing, sold: Sale, t
     and standing.balance.waived == events.sum(event => waived_by(event, sold.promise.id))
     and standing.spots.size == booked.size
     and every at, line in standing.spots {
-      rules.is_line_of(line, booked[at], sold.promise, release_day(events, line.spot))
+      released = release_day(events, line.spot)
+      rules.is_line_of(line, booked[at], sold.promise, released)
+        and rules.has_right_state(line, released is not none, is_faulty(events, line.spot), today)
         and has_right_count(line, events, today)
     }
 }

@@ -28,6 +28,7 @@ pub spec fn keeps_terms(standing: Standing, sold: Sale, today: Day) -> Bool {
     and has_right_windows(standing, sold.terms)
     and has_right_credits(standing)
     and standing.spots.all(line => has_right_shortfall(line, today))
+    and has_right_forecast(standing, today)
     and has_right_status(standing, sold.terms, today)
     and (standing.refund is not none) == (standing.balance.outstanding > 0)
     and if standing.refund is some(refund) {
@@ -111,6 +112,33 @@ pub spec fn has_right_shortfall(line: SpotStanding, today: Day) -> Bool {
       and shortfall.opened_on.day_number() == line.last_day.day_number() + 1
       and shortfall.downloads == line.expected - line.counted > 0
   }
+}
+
+// What a spot's state says of it at the end of the day. Until its episode is out, its window starts
+// on `airs_by`. `is_line_of` says which spots aren't accepted.
+pub spec fn has_right_state(line: SpotStanding, is_out: Bool, is_faulty: Bool, today: Day) -> Bool {
+  is_open = today <= line.last_day.day_number()
+  can_air_in_time = today < line.first_day.day_number() <= line.last_day.day_number()
+  match line.state {
+    :not_accepted => true
+    :upcoming => not is_out and can_air_in_time
+    :late => is_open and not is_out and not can_air_in_time
+    :running => is_open and is_out and not is_faulty
+    :faulty => is_open and is_faulty
+    :closed => not is_open
+  }
+}
+
+// On its way is what the spots are still expected to bring, up to what's outstanding.
+pub spec fn has_right_forecast(standing: Standing, today: Day) -> Bool {
+  standing.balance.on_its_way
+    == min(standing.spots.sum(line => still_expected(line, today)), standing.balance.outstanding)
+}
+
+// Today is over, so a spot needs a later day of its window to bring any more.
+pub spec fn still_expected(line: SpotStanding, today: Day) -> Int {
+  is_coming = line.state is :upcoming | :running and line.last_day.day_number() > today
+  if is_coming { max(line.expected - line.counted, 0) } else { 0 }
 }
 
 // The refund is due on the deadline, or once all the replacements that are allowed have closed.
