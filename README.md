@@ -57,8 +57,10 @@ they're listed.
 - **A replacement** counts if it's on the paid spot's show, or the sponsor has accepted it. Its window
   ends before the deadline. Spots are credited in the order that they were booked, until the promise
   is met.
-- **On its way** is what open spots are still expected to bring, up to what's outstanding. That leaves
-  out a spot that's late, faulty or not accepted.
+- **A spot that counts** is upcoming until its episode is out, or late if that hasn't happened by the
+  end of `airs_by`. It's then running or faulty, and it's closed from the day after its window.
+- **On its way** is what upcoming and running spots are still expected to bring, up to what's
+  outstanding. A report is of the end of a day, so a spot on its window's last day brings no more.
 - **A refund** is due on the deadline, or once all the replacements that are allowed have closed, if
   that's sooner. It's the outstanding share of the price, rounded up to a cent.
 
@@ -89,9 +91,11 @@ These are proved of every report that `report` returns, against the book that it
 - Each promise of each contract is there once, on its contract's terms, as the events up to that day
   leave it. Those are taken by date, and then as they're listed.
 - Delivered, refunded, waived and outstanding downloads are whole numbers, none negative, that add up
-  to the promise. No more is on its way than is outstanding.
-- A promise's spots are its paid one and the offers that weren't withdrawn. Each has the window and
-  the shortfall that "How it counts" gives.
+  to the promise.
+- What's on its way is the amount that "How it counts" gives. If there's any, a whole day is left for
+  it before the refund is due.
+- A promise's spots are its paid one and the offers that weren't withdrawn. Each has the window, the
+  state and the shortfall that "How it counts" gives.
 - A spot counts exactly the downloads so far in its window that had the ad read properly, by each
   day's latest figure. One on another show counts for nothing unless an acceptance named that spot and
   that promise.
@@ -117,7 +121,6 @@ The proofs stop there, and don't say that a good book is accepted. These are onl
 | What | How |
 |-|-|
 | Which other events are refused, and the reason for any refusal | Examples, and a slow model on random histories |
-| What's on its way, and a spot's state, apart from "not accepted" | The same |
 | Which spots get the credit when they counted more than the promise needs | The same |
 | The order of the sponsors | The same |
 | Which contracts are refused, and the place that a refusal names | Examples |

@@ -242,7 +242,10 @@ fn anticipate_spots(edit balance: Balance, spots: [SpotStanding], today: Day) {
   claim balance.refunded == old balance.refunded and balance.waived == old balance.waived
 
   for spot in spots {
-    if spot.state.is_on_its_way { balance.anticipate(max(spot.expected - spot.counted, 0)) }
+    // Today is over, so a spot that's on its last day has nothing more to bring.
+    if spot.state.is_on_its_way and spot.last_day.day_number() > today {
+      balance.anticipate(max(spot.expected - spot.counted, 0))
+    }
   }
 }
 
@@ -316,7 +319,7 @@ fn Account.spot_state(
   if catalog.release_day(booking.spot) is not none { return :running }
 
   // An early paid episode brings the deadline forward, perhaps to before a replacement is to air.
-  if today > booking.airs_by or booking.airs_by > window.last { :late } else { :upcoming }
+  if today >= booking.airs_by or booking.airs_by > window.last { :late } else { :upcoming }
 }
 
 // Every window ends before the deadline, so no replacement can put the refund off.

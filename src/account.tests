@@ -8,10 +8,11 @@ fn standing_on(today: Int, released: Int?, downloads: [(Int, Int)] = []) -> Stan
   Account.new(acme(), promise()).standing(catalog, today)
 }
 
-test "while the window is open, the rest is on its way" {
+test "while the window has a day left, the rest is on its way" {
+  expect standing_on(13, 10, [(10, 500), (13, 200)]).balance.on_its_way == 300
   standing = standing_on(14, 10, [(10, 500), (14, 200)])
   expect standing.status == :counting and standing.spots[0].shortfall is none
-  expect standing.balance.delivered == 700 and standing.balance.on_its_way == 300
+  expect standing.balance.delivered == 700 and standing.balance.on_its_way == 0
 }
 
 test "a shortfall opens the day after the window, and later downloads don't count" {
@@ -39,9 +40,9 @@ test "an early episode moves its window, and a late one doesn't" {
 }
 
 test "an episode that never comes out is late, and then short by everything" {
-  expect standing_on(10, none).balance.on_its_way == 1000
-  expect standing_on(11, none).spots[0].state == :late
-  expect standing_on(11, none).balance.on_its_way == 0
+  expect standing_on(9, none).balance.on_its_way == 1000
+  missed = standing_on(each(10, 11), none)
+  expect missed.spots[0].state == :late and missed.balance.on_its_way == 0
   expect standing_on(15, none).spots[0].shortfall?.downloads == 1000
   expect standing_on(35, none).refund == Refund { due_on: day(35), amount: 50.00 }
 }

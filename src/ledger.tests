@@ -73,8 +73,8 @@ test "a shortfall is followed through a replacement that falls short itself" {
   ledger.record(offered(16, crime("2"), 17, 300))
   expect ledger.on(16).balance.on_its_way == 300
   ledger.air(17, crime("2"), 180)
-  expect ledger.on(21).balance.on_its_way == 120
-  expect ledger.on(22).balance.on_its_way == 0
+  expect ledger.on(20).balance.on_its_way == 120
+  expect ledger.on(each(21, 22)).balance.on_its_way == 0
   expect ledger.on(22).spots.map(spot => spot.shortfall?.downloads else 0) == [300, 120]
   expect ledger.on(22).refund?.due_on == day(35)
 

@@ -132,12 +132,12 @@ fn Model.last_day(self, promise: Promise, run: Run) -> Int {
 
 fn Model.still_expected(self, promise: Promise, run: Run) -> Int {
   is_coming = if @released(run.spot.show, run.spot.episode) is none {
-    @today <= run.airs_by
+    @today < run.airs_by
   } else {
     @is_read_properly(run.spot, @today)
   }
 
-  if not (run.counts and is_coming and @is_open(promise, run, @today)) { return 0 }
+  if not (run.counts and is_coming and @is_open(promise, run, @today + 1)) { return 0 }
   max(0, run.expected - @counted(promise, run))
 }
 
@@ -246,7 +246,7 @@ fn Model.line(self, promise: Promise, run: Run, room: Int) -> SpotStanding {
     :closed
   } else if @is_out(run.spot) {
     if @is_read_properly(run.spot, @today) { :running } else { :faulty }
-  } else if @today <= run.airs_by < @deadline(promise) {
+  } else if @today < run.airs_by < @deadline(promise) {
     :upcoming
   } else {
     :late
