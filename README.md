@@ -111,6 +111,8 @@ The same holds of a `Ledger`'s standings, against the events that it has taken, 
 sponsors' totals. These are proved of the ledger too:
 - A refund or waiver is taken if it's in order of date and its promise has that many outstanding, and
   is refused otherwise. A promise's refunds, made and due, never come to more than its price.
+- No event takes a spot from its promise once it's out or overdue, or books one in an episode that
+  came out on an earlier day. No more replacements count than the contract allows.
 - An event that's refused leaves the ledger as it was.
 
 The claims' terms are in src/rules.stet (the rules), src/history.stet (what events say) and

@@ -29,6 +29,11 @@ pub type Account {
   claim @before_delivery.on_its_way == 0
   claim @bookings.size > 0 and @bookings[0] == rules.paid_booking(@promise)
 
+  // No more replacements are tried than the contract allows.
+  claim if @terms.max_replacements is some(limit) {
+    @bookings[1..].count(booking => rules.has_consent(booking, @promise)) <= limit
+  }
+
   // Every date that's worked out for it is in the calendar.
   claim rules.latest_deadline(@promise, @terms) <= last_day_of_9999
 

@@ -1,7 +1,8 @@
 // What must never happen to a sponsor. These are worded from the book as it was given, without the
 // windows or the order of events, so they'd catch a mistake in the rules themselves.
 import time { Date }
-import ./catalog { Spot }
+import ./account { Booking }
+import ./catalog { Catalog, Day, Spot }
 import ./contract { Promise }
 import ./event { Event }
 import ./history
@@ -76,6 +77,27 @@ spec fn releases(events: [Event], spot: Spot) -> Bool {
   any event in events {
     event is :released(e) and e.show == spot.show and e.episode == spot.episode
   }
+}
+
+// One event takes no spot from a promise that's out or overdue, and gives it none that aired on an
+// earlier day. Each report could be right by itself, and still hide either of those.
+pub spec fn leaves_past_spots(
+  before: [Booking],
+  after: [Booking],
+  catalog: Catalog,
+  today: Day,
+) -> Bool {
+  before.all(booking => {
+    has_spot(after, booking.spot)
+      or (catalog.release_day(booking.spot) is none and booking.airs_by >= today)
+  })
+    and after.all(booking => {
+      has_spot(before, booking.spot) or (catalog.release_day(booking.spot) else today) >= today
+    })
+}
+
+spec fn has_spot(bookings: [Booking], spot: Spot) -> Bool {
+  bookings.any(booking => booking.spot == spot)
 }
 
 // A standing that keeps the rules does none of that harm, in whatever order the events are taken.

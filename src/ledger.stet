@@ -144,6 +144,12 @@ pub fn Ledger.record(edit self, event: Event) {
     }
   }
 
+  // Downloads can't be moved to another promise, or borrowed from before a spot was offered.
+  claim every position, account in @accounts {
+    before = (old @accounts)[position].bookings
+    harm.leaves_past_spots(before, account.bookings, old @catalog, event.date().day_number())
+  }
+
   today = @day_of(event.date())
   match event {
     :released(release) => @catalog.release(release.show, release.episode, today)
