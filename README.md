@@ -113,6 +113,9 @@ sponsors' totals. These are proved of the ledger too:
   is refused otherwise. A promise's refunds, made and due, never come to more than its price.
 - No event takes a spot from its promise once it's out or overdue, or books one in an episode that
   came out on an earlier day. No more replacements count than the contract allows.
+- Only a recount changes downloads that were given, only a fault spoils a day that was read properly,
+  and nothing moves a release.
+- It gives standings for the day of its latest event or any later one, and refuses an earlier day.
 - An event that's refused leaves the ledger as it was.
 
 The claims' terms are in src/rules.stet (the rules), src/history.stet (what events say) and

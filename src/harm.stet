@@ -2,7 +2,7 @@
 // windows or the order of events, so they'd catch a mistake in the rules themselves.
 import time { Date }
 import ./account { Booking }
-import ./catalog { Catalog, Day, Spot }
+import ./catalog { Catalog, Day, Name, Spot }
 import ./contract { Promise }
 import ./event { Event }
 import ./history
@@ -87,6 +87,7 @@ pub spec fn leaves_past_spots(
   catalog: Catalog,
   today: Day,
 ) -> Bool {
+  opaque
   before.all(booking => {
     has_spot(after, booking.spot)
       or (catalog.release_day(booking.spot) is none and booking.airs_by >= today)
@@ -94,6 +95,22 @@ pub spec fn leaves_past_spots(
     and after.all(booking => {
       has_spot(before, booking.spot) or (catalog.release_day(booking.spot) else today) >= today
     })
+}
+
+// A second release would move a window, a second figure would replace downloads that were given,
+// and a fix with no fault would spoil the days before it.
+pub spec fn overwrites_nothing(event: Event, catalog: Catalog) -> Bool {
+  opaque
+  match event {
+    :released(e) => every slot: Name {
+      catalog.release_day(Spot { show: e.show, episode: e.episode, slot }) is none
+    }
+    :downloads(e) => every slot: Name {
+      catalog.figure(Spot { show: e.show, episode: e.episode, slot }, e.date.day_number()) == 0
+    }
+    :fixed(e) => catalog.is_faulty(e.spot)
+    else => true
+  }
 }
 
 spec fn has_spot(bookings: [Booking], spot: Spot) -> Bool {

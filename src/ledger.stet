@@ -150,6 +150,8 @@ pub fn Ledger.record(edit self, event: Event) {
     harm.leaves_past_spots(before, account.bookings, old @catalog, event.date().day_number())
   }
 
+  claim if succeeds { harm.overwrites_nothing(event, old @catalog) }
+
   today = @day_of(event.date())
   match event {
     :released(release) => @catalog.release(release.show, release.episode, today)
@@ -173,6 +175,13 @@ pub fn Ledger.record(edit self, event: Event) {
   }
 
   @latest = today
+
+  // Taking the catalog by itself, one type of event at a time, keeps the proof short.
+  prove every earlier: List<Event> {
+    if (old @catalog).follows(earlier) { @catalog.follows(earlier + [event]) }
+  } by {
+    cases event
+  }
 }
 
 fn Ledger.book_replacement(edit self, offer: Offer, today: Day) {
@@ -204,6 +213,9 @@ fn Ledger.position_of(self, promise: Str) -> Size {
 
 // Where each promise stands at the end of the day, in the contracts' order.
 pub fn Ledger.standings(self, date: Date) -> List<Standing> {
+  // It answers for any day but one before its latest event, since it keeps no earlier states.
+  claim fails == (@latest is some(latest) and date.day_number() < latest)
+
   claim if succeeds {
     result.size == @accounts.size and every position, account in @accounts {
       result[position] == account.standing(@catalog, date.day_number())
