@@ -100,7 +100,8 @@ These are proved of every report that `report` returns, against the book that it
   day's latest figure. One on another show counts for nothing unless an acceptance named that spot and
   that promise.
 - No spot is credited twice, to one promise or to two, or with more than was counted for it. What's
-  delivered is the sum of those credits, and takes in all that was counted until the promise is met.
+  delivered is the sum of those credits, and takes in all that was counted until the promise is met,
+  in the order that the spots were booked.
 - A promise's refunded and waived downloads are exactly those of the refunds and waivers that name it.
 - Whatever is outstanding has a refund, with the date and the amount that "How it counts" gives. That
   date is never after `airs_by` + `window_days` + `make_good_days`, and the status agrees with it.
@@ -126,7 +127,6 @@ The proofs stop there, and don't say that a good book is accepted. These are onl
 | What | How |
 |-|-|
 | Which other events are refused, and the reason for any refusal | Examples, and a slow model on random histories |
-| Which spots get the credit when they counted more than the promise needs | The same |
 | The order of the sponsors | The same |
 | Which contracts are refused, and the place that a refusal names | Examples |
 | Reading a book, the text and JSON that are printed, and the exit codes | Examples, and damaged books |

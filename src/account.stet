@@ -154,6 +154,7 @@ pub fn Account.standing(self, catalog: Catalog, today: Day) -> Standing {
   claim result.balance.delivered == result.spots.sum(line => line.credited)
   claim result.balance.delivered
     == min(result.spots.sum(line => line.counted), @promise.downloads - settled)
+  claim rules.credits_in_order(result.spots)
   claim result.spots.size == @bookings.size
   claim every at, booking in @bookings { is_fairly_credited(result.spots[at], booking, @promise) }
 
@@ -202,6 +203,9 @@ pub fn Account.standing(self, catalog: Catalog, today: Day) -> Standing {
 
   var balance = copy @before_delivery, spots = List<SpotStanding>()
   for booking in @bookings {
+    invariant rules.credits_in_order(spots)
+    invariant balance.outstanding == 0 or spots.all(line => line.credited == line.counted)
+
     measured = @measure(booking, catalog, today)
     credited = balance.deliver(measured.counted)
     spots.push(SpotStanding { ..measured, credited })

@@ -27,6 +27,7 @@ pub spec fn keeps_terms(standing: Standing, sold: Sale, today: Day) -> Bool {
   is_standing_of(standing, sold)
     and has_right_windows(standing, sold.terms)
     and has_right_credits(standing)
+    and credits_in_order(standing.spots)
     and standing.spots.all(line => has_right_shortfall(line, today))
     and has_right_forecast(standing, today)
     and has_right_status(standing, sold.terms, today)
@@ -101,6 +102,13 @@ pub spec fn has_right_credits(standing: Standing) -> Bool {
   balance.delivered == standing.spots.sum(line => line.credited)
     and balance.delivered == min(standing.spots.sum(line => line.counted), room)
     and standing.spots.all(line => line.credited <= line.counted)
+}
+
+// A spot gets credit only when all that the earlier ones counted has been credited.
+pub spec fn credits_in_order(spots: [SpotStanding]) -> Bool {
+  every at, line in spots {
+    line.credited == 0 or every earlier in spots[..at] { earlier.credited == earlier.counted }
+  }
 }
 
 // A shortfall opens the day after a window, for what was expected of the spot and didn't come.
