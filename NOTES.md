@@ -13,6 +13,22 @@ SPEC.md is a brief, so these are decided here, and the owner may want them other
   the shortfall and the refund aren't delayed.
 - **What if downloads turn up after a refund or a waiver?** The refund or waiver stands, and the
   downloads that no longer fit in the promise are credited to nobody.
+- **Should "on its way" be a forecast?** It's all that a running spot hasn't yet brought of what was
+  expected, however little time is left, and it includes what a fixed fault cost. So 10 of 1,000 with
+  a day to go shows 990 on its way. It could leave out the spoiled downloads, or go by the pace so far.
+- **What does a second fault on a spot spoil?** Everything since the release, including the days after
+  the first fix. So a fault that's reported again after its fix wipes out good downloads. It could
+  start on its own date, or be refused.
+- **May a replacement be in the paid episode?** It may, in another slot, if it's offered by the day of
+  the release. The same downloads then count once for each spot, so 700 can settle a promise of 1,000
+  without the sponsor's consent. It could need an acceptance, as another show does.
+- **Should a refund wait for a replacement that's left no time?** If the paid episode is early, the
+  deadline is that much earlier, perhaps before a replacement is to air. That spot is shown as late,
+  with a window that ends before it starts. It may still air early, so the refund waits until the
+  deadline even if it's the last one allowed. The refund could be due at once.
+- **Can an offer that was never accepted lapse?** No. Once its `airs_by` has passed it can't be
+  withdrawn, so its spot can't go to another promise, even if the episode is still to come. It could
+  be withdrawn until the episode is out.
 
 ## Rules that must always hold
 1. Delivered, refunded, waived and outstanding downloads add up to the promise, and none is negative.
@@ -24,29 +40,31 @@ SPEC.md is a brief, so these are decided here, and the owner may want them other
    deadline.
 6. Nobody is refunded for downloads that aren't outstanding, or more than they paid.
 7. An event that is refused changes nothing.
+8. Nothing is said to be on its way unless a later day is left for it to arrive on.
 
 ## Other rules
 - A day with no figure counts as no downloads. A second figure for a day is refused, unless it's a
   recount.
 - A recount or a fault can reopen a settled promise. Its dates don't move, so the refund may then be
   due at once.
-- A refund or a waiver may come before it's due. It's checked against what was outstanding on its
-  date, so give a figure that arrives after it as a recount, dated when it arrived.
+- A refund or a waiver may come before it's due. It's checked against what the events before it left
+  outstanding, so list it after its own day's downloads. Give a figure that arrives after it as a
+  recount, dated when it arrived.
 - A replacement has to be offered by the day of its episode's release. Its `airs_by` can't be before
   the offer, and has to be before the deadline. It may be offered before a shortfall opens.
 - A replacement may be credited with more than was expected of it, if the promise needs that.
-- An acceptance that comes after the spot has aired makes its whole window count.
+- An acceptance that comes after the spot has aired makes its whole window count. If that uses the
+  last attempt, the refund is due from the close of the windows, which may be before the acceptance.
 - An offer on another show holds its spot at once, but uses an attempt only when it's accepted. Once
   the attempts are used up, further offers and acceptances are refused.
 - An offer can be withdrawn until its episode is out or its `airs_by` has passed. That gives back its
   attempt.
-- If the paid episode is early, the deadline is that much earlier. A replacement that this leaves no
-  time for is shown as late, with a window that ends before it starts. It may still air early, so
-  it isn't closed, and the refund waits for it until the deadline.
+- "Still to arrange" is what's outstanding and not on its way, even if no attempts are left.
 - A spot's shortfall is measured against what was expected of that spot, and stays in the report after
   the promise is settled.
 - Refunds are rounded as a running total, so one of them may be a cent below its own rounded share.
   All prices are in one currency, with two decimal places.
 - Names and ids are compared exactly as they're spelled. An unknown field in a book is refused.
+- A contract's id is only a label, so two may share one. A sponsor with no promises isn't reported.
 - A book is refused if an episode's downloads, all the promises, or all the prices in cents add up to
   more than 2^63 - 1, or if a deadline could fall after the year 9999.

@@ -105,8 +105,8 @@ These are proved of every report that `report` returns, against the book that it
 - A promise's refunded and waived downloads are exactly those of the refunds and waivers that name it.
 - Whatever is outstanding has a refund, with the date and the amount that "How it counts" gives. That
   date is never after `airs_by` + `window_days` + `make_good_days`, and the status agrees with it.
-- Each sponsor has one total, which adds up its own promises and the refunds that are due, and has the
-  date of its next refund.
+- Each sponsor with a promise has one total, which adds up its own promises and the refunds that are
+  due, and has the date of its next refund.
 
 The same holds of a `Ledger`'s standings, against the events that it has taken, though it has no
 sponsors' totals. These are proved of the ledger too:
@@ -133,4 +133,6 @@ The proofs stop there, and don't say that a good book is accepted. These are onl
 
 Adding up an episode's downloads is proved not to overflow. Other overflow is checked at run time.
 
-A book of 300,000 promises and 3.5 million events (340 MB) took 3 seconds and 1.4 GB of memory.
+A book of 300,000 promises and 3.5 million events (340 MB) took 3 seconds and 1.4 GB of memory. Each
+refund or waiver goes through all of its promise's spots, so a single promise with 8,000
+replacements and as many waivers takes 9 seconds.

@@ -9,7 +9,7 @@ pub data Contract is Json { id: Name, sponsor: Name, terms: Terms, promises: Lis
 pub data Terms is Json {
   window_days: Positive,  // How long a spot is counted for, including the day of its release.
   make_good_days: Count,  // How long after a shortfall opens its refund is due.
-  max_replacements: Count? = none,  // If this many have fallen short, the refund is due at once.
+  max_replacements: Count? = none,  // Once this many have closed, what's outstanding is due.
 }
 
 // A paid spot, and the downloads that it's guaranteed to get.
