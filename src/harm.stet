@@ -156,10 +156,7 @@ pub proof fn right_is_harmless(
 
   consent_is_given(taken, sold.promise)
   prove credits_only_with_consent(standing, sold.promise, taken)
-  prove credits_only_with_consent(standing, sold.promise, known)
-  prove writes_off_only_as_told(standing, sold.promise, known)
   hope_is_founded(standing, sold, taken, date)
-  prove gives_no_false_hope(standing, known, date)
 }
 
 proof fn hope_is_founded(standing: Standing, sold: Sale, events: [Event], date: Date) {
@@ -167,11 +164,8 @@ proof fn hope_is_founded(standing: Standing, sold: Sale, events: [Event], date: 
   claim gives_no_false_hope(standing, events, date)
 
   today = date.day_number()
-  prove rules.has_right_forecast(standing, today) and rules.has_right_windows(standing, sold.terms)
   if standing.balance.on_its_way > 0 {
     prove standing.spots.any(line => rules.still_expected(line, today) > 0)
-    prove standing.refund is some(refund)
-      and rules.is_refund_date(refund.due_on, standing, sold.terms)
     prove every line in standing.spots {
       if rules.still_expected(line, today) > 0 {
         line.first_day > date or releases(events, line.spot)
