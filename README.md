@@ -57,8 +57,9 @@ they're listed.
 - **A replacement** counts if it's on the paid spot's show, or the sponsor has accepted it. Its window
   ends before the deadline. Spots are credited in the order that they were booked, until the promise
   is met.
-- **A spot that counts** is upcoming until its episode is out, or late if that hasn't happened by the
-  end of `airs_by`. It's then running or faulty, and it's closed from the day after its window.
+- **A spot that counts** is upcoming until its episode is out. It's late instead once `airs_by` has
+  ended, or if that's not before the deadline. When it's out it's running or faulty, and from the day
+  after its window it's closed.
 - **On its way** is what upcoming and running spots are still expected to bring, up to what's
   outstanding. A report is of the end of a day, so a spot on its window's last day brings no more.
 - **A refund** is due on the deadline, or once all the replacements that are allowed have closed, if
