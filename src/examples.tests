@@ -1,0 +1,57 @@
+// The owner's worked examples. Each has one promise of 1,000 downloads for 50.00, whose episode
+// comes out on March 1, 2027. Its window is 14 days, and its deadline is April 14.
+import ./contract { Contract, Promise, Terms }
+import ./event { Event }
+import ./owed { Book, Report }
+import ./samples { acme, crime, day, downloads, faulty, fixed, promise, released }
+import ./standing { Refund, Standing }
+
+fn march(date: Int) -> Int { 20_877 + date }
+
+fn april(date: Int) -> Int { march(31) + date }
+
+expect "{day(march(1))} {day(april(14))}" == "2027-03-01 2027-04-14"
+
+fn report_on(today: Int, events: [Event], limit: Int? = none) -> Report {
+  contract = Contract {
+    ..acme(),
+    terms: Terms { window_days: 14, make_good_days: 30, max_replacements: limit },
+    promises: [Promise { ..promise(), airs_by: day(march(1)) }],
+  }
+
+  history = [released(march(1), crime("1"))] + events
+  owed.report(Book { contracts: [contract], history }, day(today))
+}
+
+fn standing_on(today: Int, events: [Event], limit: Int? = none) -> Standing {
+  report_on(today, events, limit).promises[0]
+}
+
+// Five days' downloads, and a fault on March 1 that's fixed on the 2nd.
+fn fixed_once() -> List<Event> {
+  figures = [(1, 200), (2, 600), (3, 100), (10, 20), (11, 30)]
+  figures.map(((date, count)) => downloads(march(date), crime("1"), count))
+    + [faulty(march(1), crime("1")), fixed(march(2), crime("1"))]
+}
+
+test "a second fault spoils only the days from its date until its fix" {
+  events = fixed_once() + [faulty(march(10), crime("1")), fixed(march(11), crime("1"))]
+  standing = standing_on(april(14), events)
+  expect standing.balance.delivered == 730 and standing.status == :refund_due
+  expect standing.refund == Refund { due_on: day(april(14)), amount: 13.50 }
+}
+
+test "a second fault that's reported twice and not fixed spoils every day from the first report" {
+  events = fixed_once() + [faulty(march(10), crime("1")), faulty(march(12), crime("1"))]
+  standing = standing_on(march(12), events)
+  expect standing.spots[0].state == :faulty
+  expect standing.spots[0].counted == 700 and standing.spots[0].credited == 700
+  expect standing.balance.outstanding == 300 and standing.balance.on_its_way == 0
+}
+
+test "a fault on a fix's date, listed after it, says that the fix never worked" {
+  events = fixed_once() + [faulty(march(2), crime("1")), fixed(march(11), crime("1"))]
+  standing = standing_on(april(14), events)
+  expect standing.balance.delivered == 30 and standing.status == :refund_due
+  expect standing.refund == Refund { due_on: day(april(14)), amount: 48.50 }
+}
