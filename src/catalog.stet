@@ -36,6 +36,7 @@ pub spec fn Catalog.follows(self, events: [Event]) -> Bool {
   every spot: Spot {
     @release_day(spot) == history.release_day(events, spot)
       and @is_faulty(spot) == history.is_faulty(events, spot)
+      and @has_had_fault(spot) == history.has_had_fault(events, spot)
       and every day: Day {
         @figure(spot, day) == history.figure(events, spot, day)
           and @is_read_properly(spot, day) == history.is_read_properly(events, spot, day)
@@ -87,6 +88,10 @@ pub fn Catalog.mark_fixed(edit self, spot: Spot, day: Day) {
 
 pub fn Catalog.is_faulty(self, spot: Spot) -> Bool {
   @episodes.get(key_of(spot)) is some(episode) and episode.faults.get(spot.slot) == :unfixed
+}
+
+pub spec fn Catalog.has_had_fault(self, spot: Spot) -> Bool {
+  @episodes.get(key_of(spot)) is some(episode) and episode.faults.has(spot.slot)
 }
 
 pub fn Catalog.release_day(self, spot: Spot) -> Day? { @episodes.get(key_of(spot))?.released }

@@ -113,6 +113,19 @@ pub spec fn overwrites_nothing(event: Event, catalog: Catalog) -> Bool {
   }
 }
 
+// Only a spot's first fault can spoil a day before its own date.
+pub spec fn spares_earlier_days(event: Event, before: Catalog, after: Catalog) -> Bool {
+  opaque
+  every spot: Spot {
+    is_first_fault = event is :faulty(e) and e.spot == spot and not before.has_had_fault(spot)
+    is_first_fault or every day: Day {
+      if day < event.date().day_number() and before.is_read_properly(spot, day) {
+        after.is_read_properly(spot, day)
+      }
+    }
+  }
+}
+
 spec fn has_spot(bookings: [Booking], spot: Spot) -> Bool {
   bookings.any(booking => booking.spot == spot)
 }

@@ -31,14 +31,22 @@ pub spec fn figure(events: [Event], spot: Spot, day: Int) -> Int {
   }
 }
 
-// A fault spoils every day, and a fix mends the days from its own on.
+// A first fault spoils every day, and one that follows a fix spoils the days from its own on. A fix
+// mends the days from its own on.
 pub spec fn is_read_properly(events: [Event], spot: Spot, day: Int) -> Bool {
   last = events.last() else return true
+  earlier = events[..events.size - 1]
+  was_proper = is_read_properly(earlier, spot, day)
   match last {
-    :faulty(e) if e.spot == spot => false
-    :fixed(e) if e.spot == spot => day >= e.date.day_number()
-    else => is_read_properly(events[..events.size - 1], spot, day)
+    :faulty(e) if e.spot == spot and not is_faulty(earlier, spot) =>
+      has_had_fault(earlier, spot) and day < e.date.day_number() and was_proper
+    :fixed(e) if e.spot == spot => day >= e.date.day_number() or was_proper
+    else => was_proper
   }
+}
+
+pub spec fn has_had_fault(events: [Event], spot: Spot) -> Bool {
+  events.any(event => event is :faulty(e) and e.spot == spot)
 }
 
 // The spot has a fault that hasn't been fixed.

@@ -151,6 +151,7 @@ pub fn Ledger.record(edit self, event: Event) {
   }
 
   claim if succeeds { harm.overwrites_nothing(event, old @catalog) }
+  claim harm.spares_earlier_days(event, old @catalog, @catalog)
 
   today = @day_of(event.date())
   match event {

@@ -56,12 +56,20 @@ fn Model.figure(self, show: Str, episode: Str, day: Int) -> Int? {
 }
 
 fn Model.is_read_properly(self, spot: Spot, day: Int) -> Bool {
-  for event in reverse @log {
-    if event is :faulty(e) and e.spot == spot { return false }
-    if event is :fixed(e) and e.spot == spot { return e.date.day_number() <= day }
+  var spoiled_from: Int? = none, was_fixed = false
+  for event in @log {
+    if event is :faulty(e) and e.spot == spot and spoiled_from is none {
+      spoiled_from = if was_fixed { e.date.day_number() } else { Int.min_value() }
+    }
+
+    if event is :fixed(e) and e.spot == spot {
+      if spoiled_from is some(first) and first <= day < e.date.day_number() { return false }
+      spoiled_from = none
+      was_fixed = true
+    }
   }
 
-  true
+  not (spoiled_from is some(first) and first <= day)
 }
 
 fn Model.runs(self, promise: Promise) -> List<Run> {
