@@ -16,9 +16,6 @@ SPEC.md is a brief, so these are decided here, and the owner may want them other
 - **Should "on its way" be a forecast?** It's all that a running spot hasn't yet brought of what was
   expected, however little time is left, and it includes what a fixed fault cost. So 10 of 1,000 with
   a day to go shows 990 on its way. It could leave out the spoiled downloads, or go by the pace so far.
-- **What does a second fault on a spot spoil?** Everything since the release, including the days after
-  the first fix. So a fault that's reported again after its fix wipes out good downloads. It could
-  start on its own date, or be refused.
 - **May a replacement be in the paid episode?** It may, in another slot, if it's offered by the day of
   the release. The same downloads then count once for each spot, so 700 can settle a promise of 1,000
   without the sponsor's consent. It could need an acceptance, as another show does.
@@ -41,6 +38,7 @@ SPEC.md is a brief, so these are decided here, and the owner may want them other
 6. Nobody is refunded for downloads that aren't outstanding, or more than they paid.
 7. An event that is refused changes nothing.
 8. Nothing is said to be on its way unless a later day is left for it to arrive on.
+9. A later fault never takes away downloads from before its own date.
 
 ## Other rules
 - A day with no figure counts as no downloads. A second figure for a day is refused, unless it's a

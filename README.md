@@ -44,16 +44,22 @@ they're listed.
 | `released` | `show`, `episode` | The episode came out |
 | `downloads` | `show`, `episode`, `count` | Its downloads on that one day |
 | `recount` | `show`, `episode`, `day`, `count` | A late or corrected figure for `day` |
-| `faulty` | `spot` | The ad has been read wrongly since the release |
+| `faulty` | `spot` | The ad has been read wrongly since the release, or since this day if it had been fixed |
 | `fixed` | `spot` | It's read properly from this day on |
 | `offered` | `promise`, `spot`, `airs_by`, `downloads` | A free spot, and what it's expected to bring |
 | `accepted` | `promise`, `spot` | The sponsor accepted the offer |
 | `withdrawn` | `promise`, `spot` | The offer is off, and the spot is free again |
 | `refunded`, `waived` | `promise`, `downloads` | That many are no longer owed |
 
+Date a later fault on the day that it began. If a fix never worked, date the fault on that fix's
+date, and list it after the fix.
+
 ## How it counts
 - **A window** starts on the day of the release, or on `airs_by` if that's earlier. The day after it
   ends, a shortfall opens for what the spot was expected to bring and didn't.
+- **A faulty reading** is worth nothing. A spot's first fault goes back to the release, and one that
+  follows a fix starts on its own date. Each lasts through the day before the next fix. A fault on a
+  spot that's still faulty changes nothing.
 - **A replacement** counts if it's on the paid spot's show, or the sponsor has accepted it. Its window
   ends before the deadline. Spots are credited in the order that they were booked, until the promise
   is met.
@@ -116,7 +122,7 @@ sponsors' totals. These are proved of the ledger too:
 - No event takes a spot from its promise once it's out or overdue, or books one in an episode that
   came out on an earlier day. No more replacements count than the contract allows.
 - Only a recount changes downloads that were given, only a fault spoils a day that was read properly,
-  and nothing moves a release.
+  and nothing moves a release. Only a spot's first fault spoils a day before its own date.
 - It gives standings for the day of its latest event or any later one, and refuses an earlier day.
 - An event that's refused leaves the ledger as it was.
 

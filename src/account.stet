@@ -178,9 +178,11 @@ pub fn Account.standing(self, catalog: Catalog, today: Day) -> Standing {
     rules.has_right_state(line, is_out, catalog.is_faulty(line.spot), today)
   }
 
-  // Nobody pays for an ad that hasn't aired, or that's still read wrongly.
+  // Nobody pays for an ad that hasn't aired, or that has never been read properly.
   claim every line in result.spots {
-    if catalog.release_day(line.spot) is none or catalog.is_faulty(line.spot) { line.credited == 0 }
+    if catalog.release_day(line.spot) is none or catalog.awaits_first_fix(line.spot) {
+      line.credited == 0
+    }
   }
 
   claim if result.refund is some(due) { rules.is_refund_date(due.due_on, result, @terms) }
@@ -203,7 +205,7 @@ pub fn Account.standing(self, catalog: Catalog, today: Day) -> Standing {
 
   var balance = copy @before_delivery, spots = List<SpotStanding>()
   for booking in @bookings {
-    invariant rules.credits_in_order(spots)
+    invariant rules.credits_in_order(spots) and balance.on_its_way == 0
     invariant balance.outstanding == 0 or spots.all(line => line.credited == line.counted)
 
     measured = @measure(booking, catalog, today)

@@ -20,12 +20,40 @@ type Episode {
   released: Day,
   daily: Map<Day, Count> = Map(),
   total: Count = 0,  // Kept so that a figure is refused before any sum of `daily` could overflow.
-  faults: Map<Text, Fault> = Map(),  // By slot.
+  faults: Map<Text, Faults> = Map(),  // By slot, for those that have had any.
 }
   claim @total == @daily.values().sum()
 
-// A reading is part of the recording, so a fault goes back to the release, whenever it's found.
-type Fault = unfixed | fixed_on(Day)
+// A reading is part of the recording, so its first fault goes back to the release, whenever it's
+// found. These are the fixes and the faults since.
+type Faults { changes: List<Change> = [] }
+  claim every j, later in @changes {
+    every earlier in @changes[..j] { earlier.day <= later.day }
+  }
+
+// From this day on the ad is read properly, or wrongly again.
+data Change { day: Day, is_fix: Bool }
+
+fn Faults.add(edit self, change: Change) {
+  require @changes.last() is not some(last) or last.day <= change.day
+
+  @changes.push(change)
+}
+
+fn Faults.is_fixed(self) -> Bool { @changes.last()?.is_fix else false }
+
+fn Faults.is_fixed_on(self, day: Day) -> Bool {
+  claim result == is_fixed_by(@changes, day)
+
+  so_far = @changes.partition_point(change => change.day <= day)
+  so_far > 0 and @changes[so_far - 1].is_fix
+}
+
+// The latest change by the end of that day is a fix.
+spec fn is_fixed_by(changes: [Change], day: Int) -> Bool {
+  last = changes.last() else return false
+  if last.day <= day { last.is_fix } else { is_fixed_by(changes[..changes.size - 1], day) }
+}
 
 pub type Catalog { episodes: Map<EpisodeKey, Episode> = Map() }
 
@@ -71,27 +99,35 @@ pub fn Catalog.set_downloads(
   found.daily[day] = count
 }
 
-pub fn Catalog.mark_faulty(edit self, spot: Spot) {
+pub fn Catalog.mark_faulty(edit self, spot: Spot, day: Day) {
   claim if fails { identical(self, old self) }
 
   edit episode = @episodes.get(key_of(spot)) else fail Problem.not_released
-  episode.faults[spot.slot] = :unfixed
+  edit faults = episode.faults.get_or_insert(spot.slot, Faults {})
+  if faults.is_fixed() { faults.add(Change { day, is_fix: false }) }
 }
 
 pub fn Catalog.mark_fixed(edit self, spot: Spot, day: Day) {
   claim if fails { identical(self, old self) }
 
   edit episode = @episodes.get(key_of(spot)) else fail Problem.not_released
-  if episode.faults.get(spot.slot) != :unfixed { fail Problem.not_faulty }
-  episode.faults[spot.slot] = :fixed_on(day)
+  edit faults = episode.faults.get(spot.slot) else fail Problem.not_faulty
+  if faults.is_fixed() { fail Problem.not_faulty }
+  faults.add(Change { day, is_fix: true })
 }
 
 pub fn Catalog.is_faulty(self, spot: Spot) -> Bool {
-  @episodes.get(key_of(spot)) is some(episode) and episode.faults.get(spot.slot) == :unfixed
+  episode = @episodes.get(key_of(spot)) else return false
+  episode.faults.get(spot.slot) is some(faults) and not faults.is_fixed()
 }
 
 pub spec fn Catalog.has_had_fault(self, spot: Spot) -> Bool {
   @episodes.get(key_of(spot)) is some(episode) and episode.faults.has(spot.slot)
+}
+
+pub spec fn Catalog.awaits_first_fix(self, spot: Spot) -> Bool {
+  episode = @episodes.get(key_of(spot)) else return false
+  episode.faults.get(spot.slot) is some(faults) and faults.changes.is_empty()
 }
 
 pub fn Catalog.release_day(self, spot: Spot) -> Day? { @episodes.get(key_of(spot))?.released }
@@ -106,11 +142,8 @@ pub spec fn Catalog.figure(self, spot: Spot, day: Int) -> Int {
 
 pub spec fn Catalog.is_read_properly(self, spot: Spot, day: Int) -> Bool {
   episode = @episodes.get(key_of(spot)) else return true
-  match episode.faults.get(spot.slot) {
-    none => true
-    some(:fixed_on(fixed)) => day >= fixed
-    some(:unfixed) => false
-  }
+  faults = episode.faults.get(spot.slot) else return true
+  is_fixed_by(faults.changes, day)
 }
 
 // The downloads from day `first` through day `last` that had the ad read properly, day by day.
@@ -123,39 +156,49 @@ pub spec fn Catalog.proper_downloads(self, spot: Spot, first: Int, last: Int) ->
 // Adds up the downloads that had a proper reading of the spot, from day `first` through day `last`.
 pub fn Catalog.downloads(self, spot: Spot, first: Day, last: Day) -> Count {
   claim result == @proper_downloads(spot, first, last)
+  claim if @awaits_first_fix(spot) { result == 0 }
   claim never panics
 
   episode = @episodes.get(key_of(spot)) else return 0
-  from = match episode.faults.get(spot.slot) {
-    none => first
-    some(:fixed_on(day)) => max(first, day)
-    some(:unfixed) => return 0
-  }
-
+  faults = episode.faults.get(spot.slot)
   var sum = 0
   for day, count in episode.daily {
     invariant 0 <= sum <= episode.total - _rest.entry_list().sum(entry => entry.value)
 
-    if from <= day <= last { sum += count }
+    if first <= day <= last and (faults?.is_fixed_on(day) else true) { sum += count }
   }
 
-  prove sum == total_between(episode.daily, from, last)
-  proof total_is_day_by_day(episode.daily, first, from, last)
+  prove sum == @total_between(episode.daily, spot, first, last)
+  proof total_is_day_by_day(self, episode.daily, spot, first, last)
   sum
 }
 
-spec fn total_between(daily: Map<Day, Count>, from: Int, last: Int) -> Int {
-  daily.entry_list().sum(entry => if from <= entry.key <= last { entry.value } else { 0 })
+spec fn Catalog.total_between(
+  self,
+  daily: Map<Day, Count>,
+  spot: Spot,
+  first: Int,
+  last: Int,
+) -> Int {
+  daily.entry_list().sum(entry => {
+    if first <= entry.key <= last and @is_read_properly(spot, entry.key) { entry.value } else { 0 }
+  })
 }
 
 // Going through the figures gives the same total as going through the days.
-proof fn total_is_day_by_day(daily: Map<Day, Count>, first: Int, from: Int, last: Int) {
-  require first <= from
+proof fn total_is_day_by_day(
+  catalog: Catalog,
+  daily: Map<Day, Count>,
+  spot: Spot,
+  first: Int,
+  last: Int,
+) {
   decreases last + 1 - first
-  claim total_between(daily, from, last)
-    == range_list(first, last + 1).sum(day => if day >= from { daily.get(day) else 0 } else { 0 })
+  claim catalog.total_between(daily, spot, first, last)
+    == range_list(first, last + 1)
+      .sum(day => if catalog.is_read_properly(spot, day) { daily.get(day) else 0 } else { 0 })
 
-  if last >= first { total_is_day_by_day(daily, first, from, last - 1) }
+  if last >= first { total_is_day_by_day(catalog, daily, spot, first, last - 1) }
 }
 
 fn key_of(spot: Spot) -> EpisodeKey { EpisodeKey { show: spot.show, episode: spot.episode } }

@@ -40,3 +40,25 @@ test "an episode's downloads can reach the largest number, but not pass it" {
   catalog.set_downloads("crime", "1", 12, Int.max_value() - 21, is_recount: true)
   expect catalog.downloads(spot, 10, 13) == Int.max_value()
 }
+
+test "a reading can go wrong and be fixed any number of times" {
+  var catalog = sample()
+  for at, count in [4_000, 50_000, 600_000] { catalog.set_downloads("crime", "1", 13 + at, count) }
+  for day in [11, 13, 15] {
+    catalog.mark_faulty(spot, day - 1)
+    catalog.mark_faulty(spot, day)
+    catalog.mark_fixed(spot, day)
+  }
+
+  expect catalog.downloads(spot, 10, 15) == 604_020
+}
+
+test "a later fault that's fixed on its own day spoils nothing" {
+  var catalog = sample()
+  for day in [11, 12] {
+    catalog.mark_faulty(spot, day)
+    catalog.mark_fixed(spot, day)
+  }
+
+  expect catalog.downloads(spot, 10, 12) == 320 and not catalog.is_faulty(spot)
+}

@@ -26,7 +26,8 @@ pub data Downloads { date: Date, show: Name, episode: Name, count: Count }
 // A new figure for the earlier `day`, which replaces any that was given before.
 pub data Recount { date: Date, show: Name, episode: Name, day: Date, count: Count }
 
-// An ad that was read wrongly, or the day from which downloads have it read properly.
+// The day from which an ad is read wrongly, or properly again. A first fault goes back to the
+// release, whatever its date.
 pub data Reading { date: Date, spot: Spot }
 
 // A free spot, which is expected to make good this many of the promise's downloads.

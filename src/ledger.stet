@@ -95,13 +95,6 @@ pub fn Ledger.record(edit self, event: Event) {
     @latest == day and day >= (old @latest else day)
   }
 
-  // Each event that's taken is kept, and nothing else changes.
-  claim if succeeds {
-    every earlier: List<Event> {
-      if (old self).follows(earlier) { @follows(earlier + [event]) }
-    }
-  }
-
   claim if succeeds {
     every position, account in @accounts {
       account.bookings
@@ -119,6 +112,13 @@ pub fn Ledger.record(edit self, event: Event) {
       before = (old @accounts)[position]
       account.refunded() == before.refunded() + history.refunded_by(event, account.promise.id)
         and account.waived() == before.waived() + history.waived_by(event, account.promise.id)
+    }
+  }
+
+  // Each event that's taken is kept, and nothing else changes.
+  claim if succeeds {
+    every earlier: List<Event> {
+      if (old self).follows(earlier) { @follows(earlier + [event]) }
     }
   }
 
@@ -165,7 +165,7 @@ pub fn Ledger.record(edit self, event: Event) {
     :faulty(reading) => {
       // A misspelled slot would otherwise leave the faulty downloads counted.
       if not @holders.has(reading.spot) { fail Problem.not_booked }
-      @catalog.mark_faulty(reading.spot)
+      @catalog.mark_faulty(reading.spot, today)
     }
     :fixed(reading) => @catalog.mark_fixed(reading.spot, today)
     :offered(offer) => @book_replacement(offer, today)

@@ -188,8 +188,9 @@ test "a faulty reading counts for nothing until the day that it's fixed" {
   ledger.record(downloads(12, crime("1"), 40))
   ledger.record(fixed(12, crime("1")))
   expect ledger.on(12).balance.delivered == 40 and ledger.on(12).balance.on_its_way == 960
+  ledger.record(downloads(13, crime("1"), 5))
   ledger.record(faulty(13, crime("1")))
-  expect ledger.on(13).balance.delivered == 0
+  expect ledger.on(13).balance.delivered == 40
 }
 
 test "a fault that's found late reopens a promise, and spares the episode's other spots" {
