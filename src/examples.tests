@@ -1,9 +1,12 @@
 // The owner's worked examples. Each has one promise of 1,000 downloads for 50.00, whose episode
 // comes out on March 1, 2027. Its window is 14 days, and its deadline is April 14.
+import ./catalog { Spot }
 import ./contract { Contract, Promise, Terms }
 import ./event { Event }
 import ./owed { Book, Report }
-import ./samples { acme, crime, day, downloads, faulty, fixed, promise, released }
+import ./samples {
+  accepted, acme, crime, day, downloads, faulty, fixed, offered, promise, released,
+}
 import ./standing { Refund, Standing }
 
 fn march(date: Int) -> Int { 20_877 + date }
@@ -54,4 +57,40 @@ test "a fault on a fix's date, listed after it, says that the fix never worked" 
   standing = standing_on(april(14), events)
   expect standing.balance.delivered == 30 and standing.status == :refund_due
   expect standing.refund == Refund { due_on: day(april(14)), amount: 48.50 }
+}
+
+// The paid episode has 700 downloads on March 1, and then come these events.
+fn short_by_300(events: [Event]) -> List<Event> { [downloads(march(1), crime("1"), 700)] + events }
+
+test "a second slot in the paid episode counts only if it's accepted" {
+  post = Spot { ..crime("1"), slot: "post" }
+  events = short_by_300([offered(march(1), post, march(1), 300)])
+  unanswered = standing_on(april(14), events)
+  expect unanswered.spots[1].state == :not_accepted and unanswered.spots[1].counted == 0
+  expect unanswered.balance.delivered == 700 and unanswered.status == :refund_due
+  expect unanswered.refund == Refund { due_on: day(april(14)), amount: 15.00 }
+
+  agreed = standing_on(april(14), events + [accepted(march(5), post)])
+  expect agreed.spots[1].counted == 700 and agreed.spots[1].credited == 300
+  expect agreed.status == :settled
+}
+
+test "a second slot in a replacement's episode counts and uses an attempt only if it's accepted" {
+  pre = Spot { ..crime("4"), slot: "pre" }
+  post = Spot { ..crime("4"), slot: "post" }
+  events = short_by_300([
+    offered(march(15), pre, march(22), 150),
+    offered(march(15), post, march(22), 150),
+    released(march(22), pre),
+    downloads(march(22), pre, 100),
+  ])
+
+  unanswered = standing_on(april(5), events, limit: 2)
+  expect unanswered.status == :short and unanswered.balance.delivered == 800
+  expect unanswered.spots[2].state == :not_accepted
+  expect unanswered.refund == Refund { due_on: day(april(14)), amount: 10.00 }
+
+  agreed = standing_on(april(5), events + [accepted(march(16), post)], limit: 2)
+  expect agreed.status == :refund_due and agreed.balance.delivered == 900
+  expect agreed.refund == Refund { due_on: day(april(5)), amount: 5.00 }
 }

@@ -94,6 +94,31 @@ test "a replacement on another show counts only once it's accepted" {
   expect ledger.on(18).balance.delivered == 800 and ledger.on(18).balance.on_its_way == 200
 }
 
+test "whether a second slot needs an acceptance is decided when it's offered" {
+  post = Spot { ..crime("2"), slot: "post" }
+  var ledger = short_by_300()
+  ledger.record(offered(16, crime("2"), 17, 300))
+  ledger.record(offered(16, post, 17, 300))
+  ledger.record(withdrawn(16, crime("2")))
+  expect ledger.on(16).spots.map(line => line.state) == [:closed, :not_accepted]
+
+  // An offer that's waiting for its acceptance is a spot in the episode too.
+  ledger.record(offered(16, crime("2"), 17, 300))
+  expect ledger.on(16).spots[2].state == :not_accepted
+
+  ledger.record(withdrawn(16, crime("2")))
+  ledger.record(withdrawn(16, post))
+  ledger.record(offered(16, post, 17, 300))
+  expect ledger.on(16).spots.map(line => line.state) == [:closed, :upcoming]
+}
+
+test "a spot of another promise, or in another show's episode of that name, isn't a first slot" {
+  var ledger = short_by_300([acme(), bolt(Spot { ..crime("2"), slot: "pre" })])
+  ledger.record(offered(16, food("2"), 17, 300))
+  ledger.record(offered(16, crime("2"), 17, 300))
+  expect ledger.on(16).spots[2].state == :upcoming
+}
+
 test "one spot can't make two promises good, or be accepted for the wrong one" {
   var ledger = short_by_300([acme(), bolt(crime("9"))])
   ledger.record(offered(16, food("1"), 17, 300))
