@@ -14,6 +14,7 @@ pub spec fn is_harmless(standing: Standing, sold: Sale, events: [Event], date: D
   known = events.filter(event => event.date() <= date)
   credits_only_real_downloads(standing, known)
     and credits_only_with_consent(standing, sold.promise, known)
+    and repeats_only_with_consent(standing, sold.promise, known)
     and writes_off_only_as_told(standing, sold.promise, known)
     and refunds_in_time(standing, sold)
     and gives_no_false_hope(standing, known, date)
@@ -40,6 +41,16 @@ spec fn credits_only_with_consent(standing: Standing, promise: Promise, events: 
   every line in standing.spots {
     if line.credited > 0 and line.spot.show != promise.spot.show {
       accepts(events, promise, line.spot)
+    }
+  }
+}
+
+// An episode's downloads aren't credited to a promise again, unless the sponsor accepted that.
+spec fn repeats_only_with_consent(standing: Standing, promise: Promise, events: [Event]) -> Bool {
+  every at, line in standing.spots {
+    every earlier in standing.spots[..at] {
+      is_repeat = line.spot.show == earlier.spot.show and line.spot.episode == earlier.spot.episode
+      if is_repeat and line.credited > 0 { accepts(events, promise, line.spot) }
     }
   }
 }

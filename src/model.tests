@@ -84,7 +84,8 @@ fn Model.runs(self, promise: Promise) -> List<Run> {
 
   for event in @log {
     if event is :offered(e) and e.promise == promise.id {
-      counts = e.spot.show == promise.spot.show
+      episodes = runs.map(run => (run.spot.show, run.spot.episode))
+      counts = e.spot.show == promise.spot.show and not episodes.has((e.spot.show, e.spot.episode))
       runs.push(Run {
         spot: e.spot,
         airs_by: e.airs_by.day_number(),
