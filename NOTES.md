@@ -16,9 +16,6 @@ SPEC.md is a brief, so these are decided here, and the owner may want them other
 - **Should "on its way" be a forecast?** It's all that a running spot hasn't yet brought of what was
   expected, however little time is left, and it includes what a fixed fault cost. So 10 of 1,000 with
   a day to go shows 990 on its way. It could leave out the spoiled downloads, or go by the pace so far.
-- **May a replacement be in the paid episode?** It may, in another slot, if it's offered by the day of
-  the release. The same downloads then count once for each spot, so 700 can settle a promise of 1,000
-  without the sponsor's consent. It could need an acceptance, as another show does.
 - **Should a refund wait for a replacement that's left no time?** If the paid episode is early, the
   deadline is that much earlier, perhaps before a replacement is to air. That spot is shown as late,
   with a window that ends before it starts. It may still air early, so the refund waits until the
@@ -39,6 +36,8 @@ SPEC.md is a brief, so these are decided here, and the owner may want them other
 7. An event that is refused changes nothing.
 8. Nothing is said to be on its way unless a later day is left for it to arrive on.
 9. A later fault never takes away downloads from before its own date.
+10. No promise is credited from two spots in one episode, unless the sponsor accepted the one that was
+    offered later.
 
 ## Other rules
 - A day with no figure counts as no downloads. A second figure for a day is refused, unless it's a
@@ -53,8 +52,8 @@ SPEC.md is a brief, so these are decided here, and the owner may want them other
 - A replacement may be credited with more than was expected of it, if the promise needs that.
 - An acceptance that comes after the spot has aired makes its whole window count. If that uses the
   last attempt, the refund is due from the close of the windows, which may be before the acceptance.
-- An offer on another show holds its spot at once, but uses an attempt only when it's accepted. Once
-  the attempts are used up, further offers and acceptances are refused.
+- An offer that needs an acceptance holds its spot at once, but uses an attempt only when it's
+  accepted. Once the attempts are used up, further offers and acceptances are refused.
 - An offer can be withdrawn until its episode is out or its `airs_by` has passed. That gives back its
   attempt.
 - "Still to arrange" is what's outstanding and not on its way, even if no attempts are left.

@@ -60,9 +60,11 @@ date, and list it after the fix.
 - **A faulty reading** is worth nothing. A spot's first fault goes back to the release, and one that
   follows a fix starts on its own date. Each lasts through the day before the next fix. A fault on a
   spot that's still faulty changes nothing.
-- **A replacement** counts if it's on the paid spot's show, or the sponsor has accepted it. Its window
-  ends before the deadline. Spots are credited in the order that they were booked, until the promise
-  is met.
+- **An offer needs an acceptance** if it's on another show than the paid spot, or in an episode where
+  that promise already has a spot: its paid one, or any offer that hasn't been withdrawn. That's
+  decided when it's offered, so withdrawing the other spot later doesn't change it.
+- **A replacement** counts unless it's waiting for an acceptance that it needs. Its window ends before
+  the deadline. Spots are credited in the order that they were booked, until the promise is met.
 - **A spot that counts** is upcoming until its episode is out. It's late instead once `airs_by` has
   ended, or if that's not before the deadline. When it's out it's running or faulty, and from the day
   after its window it's closed.
@@ -104,8 +106,8 @@ These are proved of every report that `report` returns, against the book that it
 - A promise's spots are its paid one and the offers that weren't withdrawn. Each has the window, the
   state and the shortfall that "How it counts" gives.
 - A spot counts exactly the downloads so far in its window that had the ad read properly, by each
-  day's latest figure. One on another show counts for nothing unless an acceptance named that spot and
-  that promise.
+  day's latest figure. One that needs an acceptance counts for nothing unless one named that spot and
+  that promise. So no promise is credited from two spots in an episode unless the later was accepted.
 - No spot is credited twice, to one promise or to two, or with more than was counted for it. What's
   delivered is the sum of those credits, and takes in all that was counted until the promise is met,
   in the order that the spots were booked.

@@ -3,7 +3,7 @@ import time { Date }
 import ./balance { Balance, Count, Positive, Settlement }
 import ./catalog { Catalog, Day, Spot }
 import ./contract { Contract, Promise, Terms }
-import ./event { Event }
+import ./event { Event, Offer }
 import ./history
 import ./problem { Problem }
 import ./rules { Sale }
@@ -12,7 +12,13 @@ import ./standing { Refund, Shortfall, SpotStanding, SpotState, Standing, Status
 const last_day_of_9999 = 2_932_896
 
 // A spot that runs for a promise.
-pub data Booking { spot: Spot, airs_by: Day, expected: Positive, is_accepted: Bool = false }
+pub data Booking {
+  spot: Spot,
+  airs_by: Day,
+  expected: Positive,
+  is_second_slot: Bool = false,  // When it was offered, the promise had a spot in its episode.
+  is_accepted: Bool = false,
+}
 
 pub type Account {
   contract: Text,
@@ -80,8 +86,19 @@ pub fn Account.new(contract: Contract, promise: Promise) -> Account {
   }
 }
 
-pub fn Account.offer(edit self, booking: Booking, catalog: Catalog, today: Day) {
-  claim if fails { identical(self, old self) } else { @bookings == old @bookings + [booking] }
+pub fn Account.offer(edit self, offer: Offer, catalog: Catalog, today: Day) {
+  claim if fails {
+    identical(self, old self)
+  } else {
+    @bookings == old @bookings + [history.booking_for(offer, old @bookings)]
+  }
+
+  booking = Booking {
+    spot: offer.spot,
+    airs_by: offer.airs_by.day_number(),
+    expected: offer.downloads,
+    is_second_slot: @has_spot_in(offer.spot.show, offer.spot.episode),
+  }
 
   if not @has_attempts_left() { fail Problem.no_attempts_left }
   if catalog.release_day(booking.spot) is some(day) and day < today {
@@ -130,9 +147,14 @@ fn Account.find_replacement(self, spot: Spot) -> Size {
   @bookings.find_where(booking => booking.spot == spot) else fail Problem.not_offered
 }
 
-// The sponsor bought this show's audience, so another show's takes its consent.
+fn Account.has_spot_in(self, show: Str, episode: Str) -> Bool {
+  @bookings.any(booking => booking.spot.episode == episode and booking.spot.show == show)
+}
+
+// The sponsor bought this show's audience, so another show's takes its consent. So does a second
+// slot in an episode, which gets the same downloads again.
 fn Account.counts(self, booking: Booking) -> Bool {
-  booking.spot.show == @promise.spot.show or booking.is_accepted
+  (booking.spot.show == @promise.spot.show and not booking.is_second_slot) or booking.is_accepted
 }
 
 // An offer that doesn't count isn't an attempt.
@@ -276,7 +298,7 @@ pub proof fn stands_after_events(account: Account, catalog: Catalog, today: Day,
 }
 
 pub spec fn is_fairly_credited(line: SpotStanding, booking: Booking, promise: Promise) -> Bool {
-  has_consent = booking.spot.show == promise.spot.show or booking.is_accepted
+  has_consent = rules.has_consent(booking, promise)
   line.spot == booking.spot and line.credited <= line.counted and (has_consent or line.counted == 0)
 }
 

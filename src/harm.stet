@@ -180,6 +180,8 @@ pub proof fn right_is_harmless(
 
   consent_is_given(taken, sold.promise)
   prove credits_only_with_consent(standing, sold.promise, taken)
+  second_slots_are_marked(taken, sold.promise)
+  prove repeats_only_with_consent(standing, sold.promise, taken)
   hope_is_founded(standing, sold, taken, date)
 }
 
@@ -207,6 +209,21 @@ proof fn release_is_given(events: [Event], spot: Spot) {
 proof fn consent_is_given(events: [Event], promise: Promise) {
   claim every booking in history.bookings(events, promise) {
     if booking.is_accepted { accepts(events, promise, booking.spot) }
+  }
+}
+
+proof fn second_slots_are_marked(events: [Event], promise: Promise) {
+  claim marks_second_slots(history.bookings(events, promise))
+}
+
+spec fn marks_second_slots(bookings: [Booking]) -> Bool {
+  every j, later in bookings {
+    every i in 0..j {
+      spot = bookings[i].spot
+      if spot.show == later.spot.show and spot.episode == later.spot.episode {
+        later.is_second_slot
+      }
+    }
   }
 }
 

@@ -3,7 +3,7 @@
 import ./account { Booking }
 import ./catalog { Day, Spot }
 import ./contract { Promise }
-import ./event { Event }
+import ./event { Event, Offer }
 import ./rules { Sale }
 import ./standing { SpotStanding, Standing }
 
@@ -67,8 +67,7 @@ pub spec fn bookings(events: [Event], promise: Promise) -> [Booking] {
 
 pub spec fn bookings_after(event: Event, before: [Booking], promise: Str) -> [Booking] {
   match event {
-    :offered(e) if e.promise == promise =>
-      before + [Booking { spot: e.spot, airs_by: e.airs_by.day_number(), expected: e.downloads }]
+    :offered(e) if e.promise == promise => before + [booking_for(e, before)]
     :accepted(e) if e.promise == promise => before.map(booking => if booking.spot == e.spot {
       Booking { ..booking, is_accepted: true }
     } else {
@@ -76,6 +75,16 @@ pub spec fn bookings_after(event: Event, before: [Booking], promise: Str) -> [Bo
     })
     :withdrawn(e) if e.promise == promise => before.filter(booking => booking.spot != e.spot)
     else => before
+  }
+}
+
+// What an offer books, for a promise that has these spots already.
+pub spec fn booking_for(offer: Offer, before: [Booking]) -> Booking {
+  Booking {
+    spot: offer.spot,
+    airs_by: offer.airs_by.day_number(),
+    expected: offer.downloads,
+    is_second_slot: before.any(other => is_in(other.spot, offer.spot.show, offer.spot.episode)),
   }
 }
 

@@ -1,6 +1,6 @@
 // Every promise, and the history so far. Events go in one at a time, in order of date.
 import time { Date }
-import ./account { Account, Booking, stands_after_events }
+import ./account { Account, stands_after_events }
 import ./balance { Settlement }
 import ./catalog { Catalog, Day, Spot }
 import ./contract { Contract, Promise }
@@ -189,13 +189,7 @@ fn Ledger.book_replacement(edit self, offer: Offer, today: Day) {
   position = @position_of(offer.promise)
   if @holders.has(offer.spot) { fail Problem.spot_taken }
 
-  booking = Booking {
-    spot: offer.spot,
-    airs_by: offer.airs_by.day_number(),
-    expected: offer.downloads,
-  }
-
-  @accounts[position].offer(booking, @catalog, today)
+  @accounts[position].offer(offer, @catalog, today)
   @holders[offer.spot] = position
 }
 

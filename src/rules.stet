@@ -52,7 +52,8 @@ pub spec fn paid_booking(promise: Promise) -> Booking {
 }
 
 pub spec fn has_consent(booking: Booking, promise: Promise) -> Bool {
-  booking.spot.show == promise.spot.show or booking.is_accepted
+  needs_acceptance = booking.spot.show != promise.spot.show or booking.is_second_slot
+  booking.is_accepted or not needs_acceptance
 }
 
 // The line is this booking's, and its window starts at the release, or on `airs_by` if that's

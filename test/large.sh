@@ -1,6 +1,6 @@
 #!/bin/sh
 # Reports on a large network's history: each show has 250 weekly episodes with three sponsors each,
-# and each episode has 28 days of downloads. Every promise falls short, and gets a replacement in
+# and each episode has 28 days of downloads. Every promise falls short, and accepts a replacement in
 # the same episode, which falls short too.
 set -eu
 
@@ -9,9 +9,8 @@ awk -v shows="${SHOWS:-40}" '
   function date(n) { return sprintf("%d-%02d-%02d", 2020 + int(n / 336), int(n / 28) % 12 + 1, n % 28 + 1) }
   function episode() { return sprintf("\"show\":\"s%d\",\"episode\":\"%d\"", s, e) }
   function id() { return sprintf("\"%d-%d-%d\"", s, e, k) }
-  function spot(kind) {
-    return sprintf("\"spot\":{%s,\"slot\":\"%s%d\"},\"airs_by\":\"%s\"", episode(), kind, k, date(7 * e))
-  }
+  function slot(kind) { return sprintf("\"spot\":{%s,\"slot\":\"%s%d\"}", episode(), kind, k) }
+  function spot(kind) { return sprintf("%s,\"airs_by\":\"%s\"", slot(kind), date(7 * e)) }
   function event(type, day, rest) {
     printf "%s{\"type\":\"%s\",\"date\":\"%s\",%s}\n", (events++ ? "," : ""), type, date(day), rest
   }
@@ -30,6 +29,7 @@ awk -v shows="${SHOWS:-40}" '
       for (d = 0; d < 28; d++) event("downloads", 7 * e + d, episode() ",\"count\":10")
       for (k = 0; k < 3; k++) {
         event("offered", 7 * e, "\"promise\":" id() "," spot("free") ",\"downloads\":720")
+        event("accepted", 7 * e, "\"promise\":" id() "," slot("free"))
         event("waived", 7 * e + 50, "\"promise\":" id() ",\"downloads\":40")
       }
     }
