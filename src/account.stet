@@ -1,7 +1,7 @@
 // One promise, and the rules that say where it stands.
 import time { Date }
 import ./balance { Balance, Count, Positive, Settlement }
-import ./catalog { Catalog, Day, Spot }
+import ./catalog { Catalog, Day, EpisodeKey, Spot, key_of }
 import ./contract { Contract, Promise, Terms }
 import ./event { Event, Offer }
 import ./history
@@ -26,6 +26,7 @@ pub type Account {
   pub readonly terms: Terms,
   pub readonly promise: Promise,
   pub readonly bookings: List<Booking>,  // The paid spot is first.
+  offered_in: Set<EpisodeKey> = Set(),   // So that an offer needn't go through the bookings.
 
   // Deliveries aren't kept here, since a recount or a fault can change them. They get whatever room
   // the refunds and waivers leave.
@@ -34,6 +35,10 @@ pub type Account {
   claim @before_delivery.promised == @promise.downloads and @before_delivery.delivered == 0
   claim @before_delivery.on_its_way == 0
   claim @bookings.size > 0 and @bookings[0] == rules.paid_booking(@promise)
+  claim every episode: EpisodeKey {
+    (episode == key_of(@promise.spot) or @offered_in.has(episode))
+      == @bookings.any(booking => key_of(booking.spot) == episode)
+  }
 
   // No more replacements are tried than the contract allows.
   claim if @terms.max_replacements is some(limit) {
@@ -93,11 +98,12 @@ pub fn Account.offer(edit self, offer: Offer, catalog: Catalog, today: Day) {
     @bookings == old @bookings + [history.booking_for(offer, old @bookings)]
   }
 
+  episode = key_of(offer.spot)
   booking = Booking {
     spot: offer.spot,
     airs_by: offer.airs_by.day_number(),
     expected: offer.downloads,
-    is_second_slot: @has_spot_in(offer.spot.show, offer.spot.episode),
+    is_second_slot: episode == key_of(@promise.spot) or @offered_in.has(episode),
   }
 
   if not @has_attempts_left() { fail Problem.no_attempts_left }
@@ -108,6 +114,7 @@ pub fn Account.offer(edit self, offer: Offer, catalog: Catalog, today: Day) {
   if booking.airs_by < today { fail Problem.air_date_passed }
   if booking.airs_by >= @deadline(catalog) { fail Problem.airs_too_late }
   @bookings.push(booking)
+  @offered_in.add(episode)
 }
 
 pub fn Account.accept(edit self, spot: Spot) {
@@ -126,6 +133,11 @@ pub fn Account.withdraw(edit self, spot: Spot, catalog: Catalog, today: Day) {
   if catalog.release_day(spot) is not none { fail Problem.already_released }
   if @bookings[position].airs_by < today { fail Problem.air_date_passed }
   @bookings.retain(booking => booking.spot != spot)
+  if not @bookings.any(
+    booking => booking.spot.episode == spot.episode and booking.spot.show == spot.show
+  ) {
+    _ = @offered_in.swap_remove(key_of(spot))
+  }
 }
 
 pub fn Account.settle(
@@ -145,10 +157,6 @@ pub fn Account.settle(
 fn Account.find_replacement(self, spot: Spot) -> Size {
   if spot == @promise.spot { fail Problem.not_offered }
   @bookings.find_where(booking => booking.spot == spot) else fail Problem.not_offered
-}
-
-fn Account.has_spot_in(self, show: Str, episode: Str) -> Bool {
-  @bookings.any(booking => booking.spot.episode == episode and booking.spot.show == show)
 }
 
 // The sponsor bought this show's audience, so another show's takes its consent. So does a second

@@ -14,7 +14,7 @@ pub data Spot is Json { show: Name, episode: Name, slot: Name }
 // A date as a number of days since 1970, which is easier to count with.
 pub type Day = time.DayNumber
 
-data EpisodeKey { show: Text, episode: Text }
+pub data EpisodeKey { show: Text, episode: Text }
 
 type Episode {
   released: Day,
@@ -201,4 +201,4 @@ proof fn total_is_day_by_day(
   if last >= first { total_is_day_by_day(catalog, daily, spot, first, last - 1) }
 }
 
-fn key_of(spot: Spot) -> EpisodeKey { EpisodeKey { show: spot.show, episode: spot.episode } }
+pub fn key_of(spot: Spot) -> EpisodeKey { EpisodeKey { show: spot.show, episode: spot.episode } }
