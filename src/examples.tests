@@ -4,8 +4,9 @@ import ./catalog { Spot }
 import ./contract { Contract, Promise, Terms }
 import ./event { Event }
 import ./owed { Book, Report }
+import ./problem { Refusal }
 import ./samples {
-  accepted, acme, crime, day, downloads, faulty, fixed, offered, promise, released,
+  accepted, acme, crime, day, downloads, faulty, fixed, food, offered, promise, released, withdrawn,
 }
 import ./standing { Refund, Standing }
 
@@ -93,4 +94,18 @@ test "a second slot in a replacement's episode counts and uses an attempt only i
   agreed = standing_on(april(5), events + [accepted(march(16), post)], limit: 2)
   expect agreed.status == :refund_due and agreed.balance.delivered == 900
   expect agreed.refund == Refund { due_on: day(april(5)), amount: 5.00 }
+}
+
+test "an overdue offer can be withdrawn and offered again, unless it was accepted" {
+  events =
+    short_by_300([offered(march(15), food("7"), march(20), 300), withdrawn(march(22), food("7"))])
+
+  expect standing_on(march(22), events).spots.map(line => line.spot) == [crime("1")]
+  again = standing_on(march(22), events + [offered(march(22), food("7"), march(25), 300)])
+  expect again.spots[1].spot == food("7") and again.spots[1].first_day == day(march(25))
+
+  expect standing_on(march(22), events + [accepted(march(16), food("7"))]) fails Refusal {
+    subject: :event(3),
+    problem: :air_date_passed,
+  }
 }

@@ -204,6 +204,19 @@ test "a spot that's paid for, out or overdue can't be withdrawn" {
   expect ledger.record(withdrawn(18, crime("3"))) fails :air_date_passed
 }
 
+test "an unanswered offer can go to another promise until its episode is out" {
+  spot = each(food("2"), Spot { ..crime("2"), slot: "post" })
+  var ledger = short_by_300([acme(), bolt(crime("9"))])
+  ledger.record(offered(16, crime("2"), 17, 300))
+  ledger.record(offered(16, spot, 17, 300))
+  ledger.record(withdrawn(30, spot))
+  ledger.record(offered(30, spot, 31, 300, to: "q"))
+  expect ledger.standings(day(30)).map(standing => standing.spots.size) == [2, 2]
+
+  ledger.record(released(32, spot))
+  expect ledger.record(withdrawn(32, spot, to: "q")) fails :already_released
+}
+
 test "a faulty reading counts for nothing until the day that it's fixed" {
   var ledger = short_by_300()
   ledger.record(faulty(11, crime("1")))
