@@ -132,6 +132,19 @@ pub fn Ledger.record(edit self, event: Event) {
       })
   }
 
+  // A withdrawal is taken just if it's in order, and its offer can still be withdrawn on its date.
+  claim if event is :withdrawn(answer) {
+    day = answer.date.day_number()
+    released = (old @catalog).release_day(answer.spot)
+    succeeds
+      == (day >= (old @latest else day) and any account in old @accounts {
+        account.promise.id == answer.promise and account.bookings.any(booking => {
+          booking.spot == answer.spot
+            and rules.can_withdraw(booking, account.promise, released, day)
+        })
+      })
+  }
+
   // A spot becomes accepted only by an acceptance that names both it and its promise.
   claim @accounts.size == old @accounts.size
   claim every position, account in @accounts {

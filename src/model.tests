@@ -236,7 +236,10 @@ fn Model.problems(self, event: Event) -> List<Problem> {
     :withdrawn(e) => {
       promise = @promise(e.promise) else return [:unknown_promise]
       run = @replacement(promise, e.spot) else return [:not_offered]
-      those([(:already_released, @is_out(e.spot)), (:air_date_passed, run.airs_by < today)])
+      those([
+        (:already_released, @is_out(e.spot)),
+        (:air_date_passed, run.counts and run.airs_by < today),
+      ])
     }
     :refunded(e) | :waived(e) => {
       promise = @promise(e.promise) else return [:unknown_promise]

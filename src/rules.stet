@@ -56,6 +56,12 @@ pub spec fn has_consent(booking: Booking, promise: Promise) -> Bool {
   booking.is_accepted or not needs_acceptance
 }
 
+// An offer can be withdrawn until its episode is out, unless it counts and is overdue.
+pub spec fn can_withdraw(booking: Booking, promise: Promise, released: Day?, today: Day) -> Bool {
+  is_overdue = has_consent(booking, promise) and booking.airs_by < today
+  booking.spot != promise.spot and released is none and not is_overdue
+}
+
 // The line is this booking's, and its window starts at the release, or on `airs_by` if that's
 // first.
 pub spec fn is_line_of(
