@@ -20,9 +20,6 @@ SPEC.md is a brief, so these are decided here, and the owner may want them other
   deadline is that much earlier, perhaps before a replacement is to air. That spot is shown as late,
   with a window that ends before it starts. It may still air early, so the refund waits until the
   deadline even if it's the last one allowed. The refund could be due at once.
-- **Can an offer that was never accepted lapse?** No. Once its `airs_by` has passed it can't be
-  withdrawn, so its spot can't go to another promise, even if the episode is still to come. It could
-  be withdrawn until the episode is out.
 
 ## Rules that must always hold
 1. Delivered, refunded, waived and outstanding downloads add up to the promise, and none is negative.
@@ -38,6 +35,7 @@ SPEC.md is a brief, so these are decided here, and the owner may want them other
 9. A later fault never takes away downloads from before its own date.
 10. No promise is credited from two spots in one episode, unless the sponsor accepted the one that was
     offered later.
+11. A spot that has aired, or that counts and is overdue, is never taken from its promise.
 
 ## Other rules
 - A day with no figure counts as no downloads. A second figure for a day is refused, unless it's a
@@ -54,8 +52,7 @@ SPEC.md is a brief, so these are decided here, and the owner may want them other
   last attempt, the refund is due from the close of the windows, which may be before the acceptance.
 - An offer that needs an acceptance holds its spot at once, but uses an attempt only when it's
   accepted. Once the attempts are used up, further offers and acceptances are refused.
-- An offer can be withdrawn until its episode is out or its `airs_by` has passed. That gives back its
-  attempt.
+- Withdrawing an offer that counts gives back its attempt.
 - "Still to arrange" is what's outstanding and not on its way, even if no attempts are left.
 - A spot's shortfall is measured against what was expected of that spot, and stays in the report after
   the promise is settled.

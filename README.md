@@ -65,6 +65,8 @@ date, and list it after the fix.
   decided when it's offered, so withdrawing the other spot later doesn't change it.
 - **A replacement** counts unless it's waiting for an acceptance that it needs. Its window ends before
   the deadline. Spots are credited in the order that they were booked, until the promise is met.
+- **An offer can be withdrawn** until its episode is out, unless it counts and its `airs_by` has
+  passed.
 - **A spot that counts** is upcoming until its episode is out. It's late instead once `airs_by` has
   ended, or if that's not before the deadline. When it's out it's running or faulty, and from the day
   after its window it's closed.
@@ -121,8 +123,11 @@ The same holds of a `Ledger`'s standings, against the events that it has taken, 
 sponsors' totals. These are proved of the ledger too:
 - A refund or waiver is taken if it's in order of date and its promise has that many outstanding, and
   is refused otherwise. A promise's refunds, made and due, never come to more than its price.
-- No event takes a spot from its promise once it's out or overdue, or books one in an episode that
-  came out on an earlier day. No more replacements count than the contract allows.
+- A withdrawal is taken if it's in order of date and "How it counts" allows it, and is refused
+  otherwise.
+- No event takes a spot from its promise once it's out, or once it counts and is overdue. None books
+  one in an episode that came out on an earlier day. No more replacements count than the contract
+  allows.
 - Only a recount changes downloads that were given, only a fault spoils a day that was read properly,
   and nothing moves a release. Only a spot's first fault spoils a day before its own date.
 - It gives standings for the day of its latest event or any later one, and refuses an earlier day.

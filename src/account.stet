@@ -125,13 +125,14 @@ pub fn Account.accept(edit self, spot: Spot) {
   @bookings[position].is_accepted = true
 }
 
-// Only a spot that isn't out or overdue can be withdrawn, so no credit or failed attempt is undone.
+// A spot that's out, or that counts and is overdue, stays, so no credit or failed attempt is
+// undone.
 pub fn Account.withdraw(edit self, spot: Spot, catalog: Catalog, today: Day) {
   claim if fails { identical(self, old self) }
 
-  position = @find_replacement(spot)
+  offered = @bookings[@find_replacement(spot)]
   if catalog.release_day(spot) is not none { fail Problem.already_released }
-  if @bookings[position].airs_by < today { fail Problem.air_date_passed }
+  if @counts(offered) and offered.airs_by < today { fail Problem.air_date_passed }
   @bookings.retain(booking => booking.spot != spot)
   if not @bookings.any(
     booking => booking.spot.episode == spot.episode and booking.spot.show == spot.show

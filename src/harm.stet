@@ -90,18 +90,19 @@ spec fn releases(events: [Event], spot: Spot) -> Bool {
   }
 }
 
-// One event takes no spot from a promise that's out or overdue, and gives it none that aired on an
-// earlier day. Each report could be right by itself, and still hide either of those.
+// One event takes no spot from a promise that's out, or that counts and is overdue, and gives it
+// none that aired on an earlier day. Each report could be right by itself, and still hide those.
 pub spec fn leaves_past_spots(
   before: [Booking],
   after: [Booking],
+  promise: Promise,
   catalog: Catalog,
   today: Day,
 ) -> Bool {
   opaque
   before.all(booking => {
-    has_spot(after, booking.spot)
-      or (catalog.release_day(booking.spot) is none and booking.airs_by >= today)
+    is_overdue = rules.has_consent(booking, promise) and booking.airs_by < today
+    has_spot(after, booking.spot) or (catalog.release_day(booking.spot) is none and not is_overdue)
   })
     and after.all(booking => {
       has_spot(before, booking.spot) or (catalog.release_day(booking.spot) else today) >= today

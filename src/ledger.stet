@@ -160,7 +160,8 @@ pub fn Ledger.record(edit self, event: Event) {
   // Downloads can't be moved to another promise, or borrowed from before a spot was offered.
   claim every position, account in @accounts {
     before = (old @accounts)[position].bookings
-    harm.leaves_past_spots(before, account.bookings, old @catalog, event.date().day_number())
+    day = event.date().day_number()
+    harm.leaves_past_spots(before, account.bookings, account.promise, old @catalog, day)
   }
 
   claim if succeeds { harm.overwrites_nothing(event, old @catalog) }

@@ -194,7 +194,7 @@ test "a withdrawn spot can go to another promise, without the first one's accept
   expect ledger.on(17).spots.size == 1
 }
 
-test "a spot that's paid for, out or overdue can't be withdrawn" {
+test "a spot that's paid for or out, or that counts and is overdue, can't be withdrawn" {
   var ledger = short_by_300()
   ledger.record(offered(16, crime("2"), 17, 300))
   ledger.record(offered(16, crime("3"), 17, 300))
