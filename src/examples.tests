@@ -9,6 +9,7 @@ import ./samples {
   accepted, acme, crime, day, downloads, faulty, fixed, food, offered, promise, released, withdrawn,
 }
 import ./standing { Refund, Standing }
+import ./statement
 
 fn march(date: Int) -> Int { 20_877 + date }
 
@@ -108,4 +109,22 @@ test "an overdue offer can be withdrawn and offered again, unless it was accepte
     subject: :event(3),
     problem: :air_date_passed,
   }
+}
+
+test "the text doesn't ask for a replacement once no more are allowed" {
+  events = short_by_300([offered(march(15), crime("4"), march(22), 100)])
+  expect statement.text(report_on(march(16), events, limit: 1)).lines()[7..9] == [
+    "  100 on its way, 200 not covered. No more replacements are allowed.",
+    "  If no more arrive, a refund of 15.00 is due on 2027-04-05.",
+  ]
+
+  expect statement.text(report_on(march(16), events, limit: 2)).lines()[7..9] == [
+    "  100 on its way, 200 still to arrange.",
+    "  If no more arrive, a refund of 15.00 is due on 2027-04-14.",
+  ]
+}
+
+test "it says that none are allowed even if all that's outstanding is on its way" {
+  expect statement.text(report_on(march(1), [], limit: 0)).lines()[7]
+    == "  1,000 on its way, 0 not covered. No more replacements are allowed."
 }
