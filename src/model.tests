@@ -10,6 +10,7 @@ import ./owed { Book, Report }
 import ./problem { Problem }
 import ./samples
 import ./standing { Shortfall, SpotStanding, SpotState, Standing, Status }
+import ./statement
 
 data Model { contracts: List<Contract>, log: List<Event> = [], today: Int = 0 }
 
@@ -348,6 +349,27 @@ fn check_totals(report: Report) {
   }
 }
 
+// The text asks for a replacement just where the contract allows another.
+fn Model.check_advice(self, report: Report) {
+  var expected = List<Text>()
+  for promise in @promises() {
+    outstanding = @outstanding(promise)
+    if outstanding == 0 or @today >= @refund_day(promise) { continue }
+
+    coming = min(outstanding, @runs(promise).sum(run => @still_expected(promise, run)))
+    advice = if @has_used_attempts(promise) {
+      "not covered. No more replacements are allowed."
+    } else {
+      "still to arrange."
+    }
+
+    expected.push("  {coming} on its way, {outstanding - coming} {advice}")
+  }
+
+  text = statement.text(report)
+  expect text.lines().filter(line => line.contains("on its way")).map(line => copy line) == expected
+}
+
 // Reports on any day, from the whole history with its days in any order.
 fn Model.check_report(self, edit rng: random.Rng) {
   var days = List.filled_by(@today + 1, day => day)
@@ -360,6 +382,7 @@ fn Model.check_report(self, edit rng: random.Rng) {
   earlier = Model { contracts: @contracts, log: @log.filter(event => event.date() <= date), today }
   expect report.date == date
   earlier.check_all(report.promises)
+  earlier.check_advice(report)
   check_totals(report)
 }
 
