@@ -53,7 +53,7 @@ SPEC.md is a brief, so these are decided here, and the owner may want them other
 - An offer that needs an acceptance holds its spot at once, but uses an attempt only when it's
   accepted. Once the attempts are used up, further offers and acceptances are refused.
 - Withdrawing an offer that counts gives back its attempt.
-- "Still to arrange" is what's outstanding and not on its way, even if no attempts are left.
+- "Still to arrange" or "not covered" is what's outstanding and not on its way, even if that's 0.
 - A spot's shortfall is measured against what was expected of that spot, and stays in the report after
   the promise is settled.
 - Refunds are rounded as a running total, so one of them may be a cent below its own rounded share.

@@ -72,6 +72,9 @@ date, and list it after the fix.
   after its window it's closed.
 - **On its way** is what upcoming and running spots are still expected to bring, up to what's
   outstanding. A report is of the end of a day, so a spot on its window's last day brings no more.
+- **The replacements left** are `max_replacements` less those that count. A standing and its JSON give
+  them as `replacements_left`, unless there's no limit. With none left, the text says "200 not covered.
+  No more replacements are allowed." in place of "200 still to arrange."
 - **A refund** is due on the deadline, or once all the replacements that are allowed have closed, if
   that's sooner. It's the outstanding share of the price, rounded up to a cent.
 
@@ -113,6 +116,7 @@ These are proved of every report that `report` returns, against the book that it
 - No spot is credited twice, to one promise or to two, or with more than was counted for it. What's
   delivered is the sum of those credits, and takes in all that was counted until the promise is met,
   in the order that the spots were booked.
+- `replacements_left` is the number that "How it counts" gives, and is there just if there's a limit.
 - A promise's refunded and waived downloads are exactly those of the refunds and waivers that name it.
 - Whatever is outstanding has a refund, with the date and the amount that "How it counts" gives. That
   date is never after `airs_by` + `window_days` + `make_good_days`, and the status agrees with it.
@@ -141,7 +145,7 @@ The proofs stop there, and don't say that a good book is accepted. These are onl
 | What | How |
 |-|-|
 | Which other events are refused, and the reason for any refusal | Examples, and a slow model on random histories |
-| The order of the sponsors | The same |
+| The order of the sponsors, and when the text says that no more replacements are allowed | The same |
 | Which contracts are refused, and the place that a refusal names | Examples |
 | Reading a book, the text and JSON that are printed, and the exit codes | Examples, and damaged books |
 

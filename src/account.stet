@@ -167,10 +167,12 @@ fn Account.counts(self, booking: Booking) -> Bool {
 }
 
 // An offer that doesn't count isn't an attempt.
-fn Account.has_attempts_left(self) -> Bool {
-  limit = @terms.max_replacements else return true
-  @bookings[1..].count(booking => @counts(booking)) < limit
+fn Account.replacements_left(self) -> Count? {
+  limit = try @terms.max_replacements
+  limit - @bookings[1..].count(booking => @counts(booking))
 }
+
+fn Account.has_attempts_left(self) -> Bool { @replacements_left() != 0 }
 
 // Spots are credited in the order that they were booked, each as far as the promise still needs it.
 pub fn Account.standing(self, catalog: Catalog, today: Day) -> Standing {
@@ -217,6 +219,7 @@ pub fn Account.standing(self, catalog: Catalog, today: Day) -> Standing {
   }
 
   claim if result.refund is some(due) { rules.is_refund_date(due.due_on, result, @terms) }
+  claim rules.has_right_replacements_left(result, @terms)
   claim rules.has_right_status(result, @terms, today)
   claim rules.are_refund_values(
     result.already_refunded,
@@ -272,6 +275,7 @@ pub fn Account.standing(self, catalog: Catalog, today: Day) -> Standing {
     balance,
     already_refunded: values.made,
     refund: if balance.outstanding > 0 { refund } else { none },
+    replacements_left: @replacements_left(),
     spots,
   }
 }

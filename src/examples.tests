@@ -89,11 +89,12 @@ test "a second slot in a replacement's episode counts and uses an attempt only i
 
   unanswered = standing_on(april(5), events, limit: 2)
   expect unanswered.status == :short and unanswered.balance.delivered == 800
-  expect unanswered.spots[2].state == :not_accepted
+  expect unanswered.spots[2].state == :not_accepted and unanswered.replacements_left == 1
   expect unanswered.refund == Refund { due_on: day(april(14)), amount: 10.00 }
 
   agreed = standing_on(april(5), events + [accepted(march(16), post)], limit: 2)
   expect agreed.status == :refund_due and agreed.balance.delivered == 900
+  expect agreed.replacements_left == 0
   expect agreed.refund == Refund { due_on: day(april(5)), amount: 5.00 }
 }
 
@@ -122,6 +123,9 @@ test "the text doesn't ask for a replacement once no more are allowed" {
     "  100 on its way, 200 still to arrange.",
     "  If no more arrive, a refund of 15.00 is due on 2027-04-14.",
   ]
+
+  expect standing_on(march(16), events, limit: 1).replacements_left == 0
+  expect standing_on(march(16), events, limit: 2).replacements_left == 1
 }
 
 test "it says that none are allowed even if all that's outstanding is on its way" {

@@ -49,6 +49,15 @@ test "the report as JSON" with scenarios {
   })
 }
 
+test "the JSON gives the replacements that are left, if the contract has a limit" with scenarios {
+  limit = each(0, 2)
+  book = small_book.replace(`"window_days"`, "\"max_replacements\": {limit}, \"window_days\"")
+  with_tool(() => {
+    report = run_command("- 2027-01-15 --json", input: book).stdout
+    expect report.contains(",\"replacements_left\":{limit},")
+  })
+}
+
 test "the report as text" with scenarios {
   with_tool(() => {
     expect run_command("demo.json 2027-02-15") == CommandResult { stdout: demo_report.utf8_lossy() }

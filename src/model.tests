@@ -313,6 +313,9 @@ fn Model.check(self, promise: Promise, standing: Standing) {
     expect refund.due_on.day_number() == @refund_day(promise)
   }
 
+  attempts = runs[1..].count(run => run.counts)
+  expect standing.replacements_left
+    == @terms(promise).max_replacements.map(limit => limit - attempts)
   expect standing.spots.size == runs.size
   var room = promise.downloads - @refunded(promise) - @waived(promise)
   for at, run in runs {

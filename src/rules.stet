@@ -30,6 +30,7 @@ pub spec fn keeps_terms(standing: Standing, sold: Sale, today: Day) -> Bool {
     and credits_in_order(standing.spots)
     and standing.spots.all(line => has_right_shortfall(line, today))
     and has_right_forecast(standing, today)
+    and has_right_replacements_left(standing, sold.terms)
     and has_right_status(standing, sold.terms, today)
     and (standing.refund is not none) == (standing.balance.outstanding > 0)
     and if standing.refund is some(refund) {
@@ -156,11 +157,18 @@ pub spec fn still_expected(line: SpotStanding, today: Day) -> Int {
   if is_coming { max(line.expected - line.counted, 0) } else { 0 }
 }
 
+// The replacements that count. The paid spot isn't one.
+spec fn attempts(standing: Standing) -> Int { standing.spots.count(line => is_agreed(line)) - 1 }
+
+pub spec fn has_right_replacements_left(standing: Standing, terms: Terms) -> Bool {
+  limit = terms.max_replacements else return standing.replacements_left is none
+  standing.replacements_left is some(left) and left == limit - attempts(standing)
+}
+
 // The refund is due on the deadline, or once all the replacements that are allowed have closed.
 pub spec fn is_refund_date(date: Date, standing: Standing, terms: Terms) -> Bool {
   day = date.day_number()
-  attempts = standing.spots.count(line => is_agreed(line)) - 1  // The paid spot isn't one.
-  if terms.max_replacements is some(limit) and attempts >= limit {
+  if terms.max_replacements is some(limit) and attempts(standing) >= limit {
     standing.spots.all(line => not is_agreed(line) or line.last_day.day_number() < day)
       and standing.spots.any(line => is_agreed(line) and line.last_day.day_number() + 1 == day)
   } else {

@@ -12,6 +12,7 @@ pub data Standing is Json {
   balance: Balance,
   already_refunded: Money,
   refund: Refund?,            // None if nothing is outstanding.
+  replacements_left: Count?,  // None if the contract has no limit.
   spots: List<SpotStanding>,  // The paid spot, and then its replacements as they were offered.
 }
 

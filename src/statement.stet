@@ -56,9 +56,13 @@ fn summary(standing: Standing) -> List<Text> {
     lines.push("A refund of {money(refund.amount)} has been due since {refund.due_on}.")
   } else {
     uncovered = balance.outstanding - balance.on_its_way
-    lines.push(
-      "{balance.on_its_way.with_commas()} on its way, {uncovered.with_commas()} still to arrange."
-    )
+    advice = if standing.replacements_left == 0 {
+      "not covered. No more replacements are allowed."
+    } else {
+      "still to arrange."
+    }
+
+    lines.push("{balance.on_its_way.with_commas()} on its way, {uncovered.with_commas()} {advice}")
     lines.push("If no more arrive, a refund of {money(refund.amount)} is due on {refund.due_on}.")
   }
 
