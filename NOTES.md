@@ -1,25 +1,11 @@
 # Notes
 
 ## Open questions
-SPEC.md is a brief, so these are decided here, and the owner may want them otherwise.
-
-- **When does a refund become due?** A contract gives a number of days to make a shortfall good,
-  counted from the close of the paid spot's window. It may also limit the number of replacements.
-  The refund is due when either runs out. A replacement that is still running at the deadline stops
-  counting there, since otherwise the network could put a refund off for ever.
-- **What is a faulty reading worth?** Nothing, from the episode's release until the day that it's
-  fixed. A sponsor who is content with part of it can waive that part.
-- **What if an episode is late, or never comes out?** Its window starts on the agreed day anyway, so
-  the shortfall and the refund aren't delayed.
-- **What if downloads turn up after a refund or a waiver?** The refund or waiver stands, and the
-  downloads that no longer fit in the promise are credited to nobody.
-- **Should "on its way" be a forecast?** It's all that a running spot hasn't yet brought of what was
-  expected, however little time is left, and it includes what a fixed fault cost. So 10 of 1,000 with
-  a day to go shows 990 on its way. It could leave out the spoiled downloads, or go by the pace so far.
-- **Should a refund wait for a replacement that's left no time?** If the paid episode is early, the
-  deadline is that much earlier, perhaps before a replacement is to air. That spot is shown as late,
-  with a window that ends before it starts. It may still air early, so the refund waits until the
-  deadline even if it's the last one allowed. The refund could be due at once.
+- **What if too much was already refunded or waived for a second fault?** The days between a fix and
+  the next fault count, so a book that wrote them off has a refund or waiver for more than was
+  outstanding. That's refused by rule 6, and there's no report until the book is corrected: either cut
+  the entry to what was outstanding, or add a fault on the fix's date so that those days stay spoiled.
+  The ledger could instead record the excess as overpaid.
 
 ## Rules that must always hold
 1. Delivered, refunded, waived and outstanding downloads add up to the promise, and none is negative.
@@ -38,6 +24,16 @@ SPEC.md is a brief, so these are decided here, and the owner may want them other
 11. A spot that has aired, or that counts and is overdue, is never taken from its promise.
 
 ## Other rules
+- The deadline is hard. A replacement that's still running stops counting there, and an episode that's
+  late or never comes out doesn't move it.
+- A refund or waiver is never undone. Downloads that turn up after it, and no longer fit in the
+  promise, are credited to nobody.
+- Downloads with a faulty reading are worth nothing. A sponsor who is content with part of them can
+  waive that part.
+- "On its way" is what's still expected, and isn't a forecast. It includes what a fixed fault cost, and
+  10 of 1,000 with a day to go shows 990.
+- A refund waits for a last replacement that an early paid episode left no time, since that may still
+  air early. Its spot is shown as late, with a window that ends before it starts.
 - A day with no figure counts as no downloads. A second figure for a day is refused, unless it's a
   recount.
 - A recount or a fault can reopen a settled promise. Its dates don't move, so the refund may then be

@@ -6,7 +6,8 @@ import ./event { Event }
 import ./owed { Book, Report }
 import ./problem { Refusal }
 import ./samples {
-  accepted, acme, crime, day, downloads, faulty, fixed, food, offered, promise, released, withdrawn,
+  accepted, acme, crime, day, downloads, faulty, fixed, food, offered, promise, refunded, released,
+  withdrawn,
 }
 import ./standing { Refund, Standing }
 import ./statement
@@ -59,6 +60,15 @@ test "a fault on a fix's date, listed after it, says that the fix never worked" 
   standing = standing_on(april(14), events)
   expect standing.balance.delivered == 30 and standing.status == :refund_due
   expect standing.refund == Refund { due_on: day(april(14)), amount: 48.50 }
+}
+
+test "the good days between two faults can't be refunded" {
+  events = fixed_once() + [faulty(march(10), crime("1")), fixed(march(11), crime("1"))]
+  expect standing_on(april(14), events + [refunded(april(14), 270)]).already_refunded == 13.50
+  expect standing_on(april(14), events + [refunded(april(14), 970)]) fails Refusal {
+    problem: :not_outstanding,
+    ..,
+  }
 }
 
 // The paid episode has 700 downloads on March 1, and then come these events.
