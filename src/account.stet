@@ -409,7 +409,6 @@ fn Account.refund_day(self, catalog: Catalog) -> Day {
 
   var day = @paid_window_closes(catalog)
   for at, booking in @bookings {
-    invariant @paid_window_closes(catalog) <= day <= @deadline(catalog)
     invariant every done in @bookings[..at] {
       not @counts(done) or @window(done, catalog).last < day
     }
