@@ -125,8 +125,7 @@ pub fn Account.accept(edit self, spot: Spot) {
   @bookings[position].is_accepted = true
 }
 
-// A spot that's out, or that counts and is overdue, stays, so no credit or failed attempt is
-// undone.
+// A spot stays once it's out, or counts and is overdue, so no credit or failed attempt is undone.
 pub fn Account.withdraw(edit self, spot: Spot, catalog: Catalog, today: Day) {
   claim if fails { identical(self, old self) }
 
@@ -134,11 +133,11 @@ pub fn Account.withdraw(edit self, spot: Spot, catalog: Catalog, today: Day) {
   if catalog.release_day(spot) is not none { fail Problem.already_released }
   if @counts(offered) and offered.airs_by < today { fail Problem.air_date_passed }
   @bookings.retain(booking => booking.spot != spot)
-  if not @bookings.any(
-    booking => booking.spot.episode == spot.episode and booking.spot.show == spot.show
-  ) {
-    _ = @offered_in.swap_remove(key_of(spot))
-  }
+  has_another_slot = @bookings.any(booking => {
+    booking.spot.episode == spot.episode and booking.spot.show == spot.show
+  })
+
+  if not has_another_slot { _ = @offered_in.swap_remove(key_of(spot)) }
 }
 
 pub fn Account.settle(
