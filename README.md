@@ -52,7 +52,7 @@ they're listed.
 | `refunded`, `waived` | `promise`, `downloads` | That many are no longer owed |
 
 Date a later fault on the day that it began. If a fix never worked, date the fault on that fix's
-date, and list it after the fix.
+date, and list it after the fix. A `Ledger` that has taken later events has to be built again for that.
 
 ## How it counts
 - **A window** starts on the day of the release, or on `airs_by` if that's earlier. The day after it
@@ -151,6 +151,6 @@ The proofs stop there, and don't say that a good book is accepted. These are onl
 
 Adding up an episode's downloads is proved not to overflow. Other overflow is checked at run time.
 
-A book of 300,000 promises and 3.5 million events (340 MB) took 3 seconds and 1.4 GB of memory. Each
+A book of 300,000 promises and 3.8 million events (380 MB) took 3 seconds and 1.5 GB of memory. Each
 refund or waiver goes through all of its promise's spots, so a single promise with 8,000
 replacements and as many waivers takes 9 seconds.
