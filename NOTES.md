@@ -1,17 +1,14 @@
 # Notes
 
 ## Open questions
-- **What if too much was already refunded or waived for a second fault?** The days between a fix and
-  the next fault count, so a book that wrote them off has a refund or waiver for more than was
-  outstanding. That's refused by rule 6, and there's no report until the book is corrected: either cut
-  the entry to what was outstanding, or add a fault on the fix's date so that those days stay spoiled.
-  The ledger could instead record the excess as overpaid.
+None.
 
 ## Rules that must always hold
 1. Delivered, refunded, waived and outstanding downloads add up to the promise, and none is negative.
 2. A spot's downloads are credited to only one promise, in whole numbers, and never more of them
    than it had.
-3. A replacement on another show counts only if the sponsor accepted it.
+3. A replacement on a show that none of the promise's paid spots is on counts only if the sponsor
+   accepted it.
 4. Only downloads inside a spot's window, with the ad read properly, count.
 5. However many replacements are tried, a refund for what's outstanding is due by the contract's
    deadline.
@@ -22,12 +19,21 @@
 10. No promise is credited from two spots in one episode, unless the sponsor accepted the one that was
     offered later.
 11. A spot that has aired, or that counts and is overdue, is never taken from its promise.
+12. What a paid spot lacks of its minimum stays outstanding until replacements, refunds or waivers
+    cover it, however well the other paid spots do.
+13. A campaign whose paid spots count its total between them, each with its minimum, owes nothing.
+14. No refund is due on a campaign while one of its paid windows is still open or yet to start.
 
 ## Other rules
 - The deadline is hard. A replacement that's still running stops counting there, and an episode that's
   late or never comes out doesn't move it.
 - A refund or waiver is never undone. Downloads that turn up after it, and no longer fit in the
   promise, are credited to nobody.
+- A refund or waiver for more than was outstanding is refused, and nothing is recorded as overpaid.
+- A replacement, a refund or a waiver names no paid spot, so it goes toward whatever a campaign's
+  spots lack of their minimums, even if it was meant for another spot's shortfall.
+- A promise that gives `spots` is a campaign even if it lists only one, and its line then says "of 1
+  paid spots". Only a campaign's spots can have a minimum, and they needn't be in order of date.
 - Downloads with a faulty reading are worth nothing. A sponsor who is content with part of them can
   waive that part.
 - "On its way" is what's still expected, and isn't a forecast. It includes what a fixed fault cost, and
