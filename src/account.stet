@@ -16,9 +16,11 @@ pub data Booking {
   spot: Spot,
   airs_by: Day,
   expected: Positive,
-  is_second_slot: Bool = false,  // When it was offered, the promise had a spot in its episode.
+  needs_acceptance: Bool = false,  // This is decided when it's offered.
   is_accepted: Bool = false,
 }
+
+fn Booking.counts(self) -> Bool { not @needs_acceptance or @is_accepted }
 
 pub type Account {
   contract: Text,
@@ -42,7 +44,7 @@ pub type Account {
 
   // No more replacements are tried than the contract allows.
   claim if @terms.max_replacements is some(limit) {
-    @bookings[1..].count(booking => rules.has_consent(booking, @promise)) <= limit
+    @bookings[1..].count(booking => rules.has_consent(booking)) <= limit
   }
 
   // Every date that's worked out for it is in the calendar.
@@ -95,15 +97,14 @@ pub fn Account.offer(edit self, offer: Offer, catalog: Catalog, today: Day) {
   claim if fails {
     identical(self, old self)
   } else {
-    @bookings == old @bookings + [history.booking_for(offer, old @bookings)]
+    @bookings == old @bookings + [history.booking_for(offer, old @bookings, @promise)]
   }
 
-  episode = key_of(offer.spot)
   booking = Booking {
     spot: offer.spot,
     airs_by: offer.airs_by.day_number(),
     expected: offer.downloads,
-    is_second_slot: episode == key_of(@promise.spot) or @offered_in.has(episode),
+    needs_acceptance: @needs_acceptance(offer.spot),
   }
 
   if not @has_attempts_left() { fail Problem.no_attempts_left }
@@ -114,14 +115,14 @@ pub fn Account.offer(edit self, offer: Offer, catalog: Catalog, today: Day) {
   if booking.airs_by < today { fail Problem.air_date_passed }
   if booking.airs_by >= @deadline(catalog) { fail Problem.airs_too_late }
   @bookings.push(booking)
-  @offered_in.add(episode)
+  @offered_in.add(key_of(offer.spot))
 }
 
 pub fn Account.accept(edit self, spot: Spot) {
   claim if fails { identical(self, old self) }
 
   position = @find_replacement(spot)
-  if not @counts(@bookings[position]) and not @has_attempts_left() { fail Problem.no_attempts_left }
+  if not @bookings[position].counts() and not @has_attempts_left() { fail Problem.no_attempts_left }
   @bookings[position].is_accepted = true
 }
 
@@ -131,7 +132,7 @@ pub fn Account.withdraw(edit self, spot: Spot, catalog: Catalog, today: Day) {
 
   offered = @bookings[@find_replacement(spot)]
   if catalog.release_day(spot) is not none { fail Problem.already_released }
-  if @counts(offered) and offered.airs_by < today { fail Problem.air_date_passed }
+  if offered.counts() and offered.airs_by < today { fail Problem.air_date_passed }
   @bookings.retain(booking => booking.spot != spot)
   has_another_slot = @bookings.any(booking => {
     booking.spot.episode == spot.episode and booking.spot.show == spot.show
@@ -161,14 +162,15 @@ fn Account.find_replacement(self, spot: Spot) -> Size {
 
 // The sponsor bought this show's audience, so another show's takes its consent. So does a second
 // slot in an episode, which gets the same downloads again.
-fn Account.counts(self, booking: Booking) -> Bool {
-  (booking.spot.show == @promise.spot.show and not booking.is_second_slot) or booking.is_accepted
+fn Account.needs_acceptance(self, spot: Spot) -> Bool {
+  episode = key_of(spot)
+  spot.show != @promise.spot.show or episode == key_of(@promise.spot) or @offered_in.has(episode)
 }
 
 // An offer that doesn't count isn't an attempt.
 fn Account.replacements_left(self) -> Count? {
   limit = try @terms.max_replacements
-  limit - @bookings[1..].count(booking => @counts(booking))
+  limit - @bookings[1..].count(booking => booking.counts())
 }
 
 fn Account.has_attempts_left(self) -> Bool { @replacements_left() != 0 }
@@ -188,11 +190,11 @@ pub fn Account.standing(self, catalog: Catalog, today: Day) -> Standing {
     == min(result.spots.sum(line => line.counted), @promise.downloads - settled)
   claim rules.credits_in_order(result.spots)
   claim result.spots.size == @bookings.size
-  claim every at, booking in @bookings { is_fairly_credited(result.spots[at], booking, @promise) }
+  claim every at, booking in @bookings { is_fairly_credited(result.spots[at], booking) }
 
   // A spot counts exactly the downloads so far in its window that had the ad read properly.
   claim every at, booking in @bookings {
-    rules.is_line_of(result.spots[at], booking, @promise, catalog.release_day(booking.spot))
+    rules.is_line_of(result.spots[at], booking, catalog.release_day(booking.spot))
   }
 
   claim rules.has_right_windows(result, @terms)
@@ -254,13 +256,13 @@ pub fn Account.standing(self, catalog: Catalog, today: Day) -> Standing {
   }
 
   prove every at, line in spots {
-    (line.state is not :not_accepted) == @counts(@bookings[at])
+    (line.state is not :not_accepted) == @bookings[at].counts()
       and line.last_day.day_number() == @window(@bookings[at], catalog).last
   }
 
-  prove spots.count(line => rules.is_agreed(line)) == @bookings.count(booking => @counts(booking))
-  prove @bookings.count(booking => @counts(booking))
-    == 1 + @bookings[1..].count(booking => @counts(booking))
+  prove spots.count(line => rules.is_agreed(line)) == @bookings.count(booking => booking.counts())
+  prove @bookings.count(booking => booking.counts())
+    == 1 + @bookings[1..].count(booking => booking.counts())
 
   anticipate_spots(edit balance, spots, today)
   values = balance.refund_values(@promise.price)
@@ -309,8 +311,8 @@ pub proof fn stands_after_events(account: Account, catalog: Catalog, today: Day,
   }
 }
 
-pub spec fn is_fairly_credited(line: SpotStanding, booking: Booking, promise: Promise) -> Bool {
-  has_consent = rules.has_consent(booking, promise)
+pub spec fn is_fairly_credited(line: SpotStanding, booking: Booking) -> Bool {
+  has_consent = rules.has_consent(booking)
   line.spot == booking.spot and line.credited <= line.counted and (has_consent or line.counted == 0)
 }
 
@@ -324,7 +326,7 @@ fn Account.status(self, outstanding: Count, catalog: Catalog, today: Day) -> Sta
 fn Account.measure(self, booking: Booking, catalog: Catalog, today: Day) -> SpotStanding {
   window = @window(booking, catalog)
   state = @spot_state(booking, window, catalog, today)
-  counted = if @counts(booking) {
+  counted = if booking.counts() {
     catalog.downloads(booking.spot, window.first, min(window.last, today))
   } else {
     0
@@ -358,7 +360,7 @@ fn Account.spot_state(
   catalog: Catalog,
   today: Day,
 ) -> SpotState {
-  if not @counts(booking) { return :not_accepted }
+  if not booking.counts() { return :not_accepted }
   if today > window.last { return :closed }
   if catalog.is_faulty(booking.spot) { return :faulty }
   if catalog.release_day(booking.spot) is not none { return :running }
@@ -398,9 +400,9 @@ fn Account.refund_day(self, catalog: Catalog) -> Day {
   claim if @has_attempts_left() {
     result == @deadline(catalog)
   } else {
-    @bookings.all(booking => not @counts(booking) or @window(booking, catalog).last < result)
+    @bookings.all(booking => not booking.counts() or @window(booking, catalog).last < result)
       and @bookings.any(
-        booking => @counts(booking) and @window(booking, catalog).last + 1 == result
+        booking => booking.counts() and @window(booking, catalog).last + 1 == result
       )
   }
 
@@ -409,12 +411,12 @@ fn Account.refund_day(self, catalog: Catalog) -> Day {
   var day = @paid_window_closes(catalog)
   for at, booking in @bookings {
     invariant every done in @bookings[..at] {
-      not @counts(done) or @window(done, catalog).last < day
+      not done.counts() or @window(done, catalog).last < day
     }
 
-    invariant any each in @bookings { @counts(each) and @window(each, catalog).last + 1 == day }
+    invariant any each in @bookings { each.counts() and @window(each, catalog).last + 1 == day }
 
-    if @counts(booking) { day = max(day, @window(booking, catalog).last + 1) }
+    if booking.counts() { day = max(day, @window(booking, catalog).last + 1) }
   }
 
   day

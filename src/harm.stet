@@ -95,13 +95,12 @@ spec fn releases(events: [Event], spot: Spot) -> Bool {
 pub spec fn leaves_past_spots(
   before: [Booking],
   after: [Booking],
-  promise: Promise,
   catalog: Catalog,
   today: Day,
 ) -> Bool {
   opaque
   before.all(booking => {
-    is_overdue = rules.has_consent(booking, promise) and booking.airs_by < today
+    is_overdue = rules.has_consent(booking) and booking.airs_by < today
     has_spot(after, booking.spot) or (catalog.release_day(booking.spot) is none and not is_overdue)
   })
     and after.all(booking => {
@@ -211,6 +210,10 @@ proof fn consent_is_given(events: [Event], promise: Promise) {
   claim every booking in history.bookings(events, promise) {
     if booking.is_accepted { accepts(events, promise, booking.spot) }
   }
+
+  claim every booking in history.bookings(events, promise) {
+    booking.needs_acceptance or booking.spot.show == promise.spot.show
+  }
 }
 
 proof fn second_slots_are_marked(events: [Event], promise: Promise) {
@@ -222,7 +225,7 @@ spec fn marks_second_slots(bookings: [Booking]) -> Bool {
     every i in 0..j {
       spot = bookings[i].spot
       if spot.show == later.spot.show and spot.episode == later.spot.episode {
-        later.is_second_slot
+        later.needs_acceptance
       }
     }
   }

@@ -62,29 +62,31 @@ pub spec fn is_faulty(events: [Event], spot: Spot) -> Bool {
 // The paid spot, and then the offers that haven't been withdrawn.
 pub spec fn bookings(events: [Event], promise: Promise) -> [Booking] {
   last = events.last() else return [rules.paid_booking(promise)]
-  bookings_after(last, bookings(events[..events.size - 1], promise), promise.id)
+  bookings_after(last, bookings(events[..events.size - 1], promise), promise)
 }
 
-pub spec fn bookings_after(event: Event, before: [Booking], promise: Str) -> [Booking] {
+pub spec fn bookings_after(event: Event, before: [Booking], promise: Promise) -> [Booking] {
   match event {
-    :offered(e) if e.promise == promise => before + [booking_for(e, before)]
-    :accepted(e) if e.promise == promise => before.map(booking => if booking.spot == e.spot {
+    :offered(e) if e.promise == promise.id => before + [booking_for(e, before, promise)]
+    :accepted(e) if e.promise == promise.id => before.map(booking => if booking.spot == e.spot {
       Booking { ..booking, is_accepted: true }
     } else {
       booking
     })
-    :withdrawn(e) if e.promise == promise => before.filter(booking => booking.spot != e.spot)
+    :withdrawn(e) if e.promise == promise.id => before.filter(booking => booking.spot != e.spot)
     else => before
   }
 }
 
 // What an offer books, for a promise that has these spots already.
-pub spec fn booking_for(offer: Offer, before: [Booking]) -> Booking {
+pub spec fn booking_for(offer: Offer, before: [Booking], promise: Promise) -> Booking {
+  is_on_paid_show = offer.spot.show == promise.spot.show
+  is_second_slot = before.any(other => is_in(other.spot, offer.spot.show, offer.spot.episode))
   Booking {
     spot: offer.spot,
     airs_by: offer.airs_by.day_number(),
     expected: offer.downloads,
-    is_second_slot: before.any(other => is_in(other.spot, offer.spot.show, offer.spot.episode)),
+    needs_acceptance: is_second_slot or not is_on_paid_show,
   }
 }
 
@@ -119,7 +121,7 @@ pub spec fn is_standing_after(events: [Event], standing: Standing, sold: Sale, t
     and standing.spots.size == booked.size
     and every at, line in standing.spots {
       released = release_day(events, line.spot)
-      rules.is_line_of(line, booked[at], sold.promise, released)
+      rules.is_line_of(line, booked[at], released)
         and rules.has_right_state(line, released is not none, is_faulty(events, line.spot), today)
         and has_right_count(line, events, today)
     }

@@ -98,7 +98,7 @@ pub fn Ledger.record(edit self, event: Event) {
   claim if succeeds {
     every position, account in @accounts {
       account.bookings
-        == history.bookings_after(event, (old @accounts)[position].bookings, account.promise.id)
+        == history.bookings_after(event, (old @accounts)[position].bookings, account.promise)
     }
   }
 
@@ -161,7 +161,7 @@ pub fn Ledger.record(edit self, event: Event) {
   claim every position, account in @accounts {
     before = (old @accounts)[position].bookings
     day = event.date().day_number()
-    harm.leaves_past_spots(before, account.bookings, account.promise, old @catalog, day)
+    harm.leaves_past_spots(before, account.bookings, old @catalog, day)
   }
 
   claim if succeeds { harm.overwrites_nothing(event, old @catalog) }

@@ -52,30 +52,24 @@ pub spec fn paid_booking(promise: Promise) -> Booking {
   Booking { spot: promise.spot, airs_by: promise.airs_by.day_number(), expected: promise.downloads }
 }
 
-pub spec fn has_consent(booking: Booking, promise: Promise) -> Bool {
-  needs_acceptance = booking.spot.show != promise.spot.show or booking.is_second_slot
-  booking.is_accepted or not needs_acceptance
+pub spec fn has_consent(booking: Booking) -> Bool {
+  booking.is_accepted or not booking.needs_acceptance
 }
 
 // An offer can be withdrawn until its episode is out, unless it counts and is overdue.
 pub spec fn can_withdraw(booking: Booking, promise: Promise, released: Day?, today: Day) -> Bool {
-  is_overdue = has_consent(booking, promise) and booking.airs_by < today
+  is_overdue = has_consent(booking) and booking.airs_by < today
   booking.spot != promise.spot and released is none and not is_overdue
 }
 
 // The line is this booking's, and its window starts at the release, or on `airs_by` if that's
 // first.
-pub spec fn is_line_of(
-  line: SpotStanding,
-  booking: Booking,
-  promise: Promise,
-  released: Day?,
-) -> Bool {
+pub spec fn is_line_of(line: SpotStanding, booking: Booking, released: Day?) -> Bool {
   start = if released is some(day) and day < booking.airs_by { day } else { booking.airs_by }
   line.spot == booking.spot
     and line.expected == booking.expected
     and line.first_day.day_number() == start
-    and (line.state is :not_accepted) == not has_consent(booking, promise)
+    and (line.state is :not_accepted) == not has_consent(booking)
 }
 
 pub spec fn is_agreed(line: SpotStanding) -> Bool { line.state is not :not_accepted }
