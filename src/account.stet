@@ -5,7 +5,7 @@ import ./catalog { Catalog, Day, EpisodeKey, Spot, key_of }
 import ./contract { Contract, Promise, Terms }
 import ./event { Event, Offer }
 import ./history
-import ./problem { Problem }
+import ./problem { Problem, Refusal }
 import ./rules { Sale }
 import ./standing { Refund, Shortfall, SpotStanding, SpotState, Standing, Status }
 
@@ -27,24 +27,30 @@ pub type Account {
   sponsor: Text,
   pub readonly terms: Terms,
   pub readonly promise: Promise,
-  pub readonly bookings: List<Booking>,  // The paid spot is first.
-  offered_in: Set<EpisodeKey> = Set(),   // So that an offer needn't go through the bookings.
+  pub readonly bookings: List<Booking>,  // The paid spots, and then the replacements.
+  paid_count: Size,
+
+  // The episodes that it has spots in, so that an offer needn't go through the bookings. The first
+  // spot's is left out, which spares most promises an allocation.
+  other_episodes: Set<EpisodeKey>,
 
   // Deliveries aren't kept here, since a recount or a fault can change them. They get whatever room
   // the refunds and waivers leave.
   before_delivery: Balance,
 }
-  claim @before_delivery.promised == @promise.downloads and @before_delivery.delivered == 0
+  claim @before_delivery.promised == rules.total(@promise) and @before_delivery.delivered == 0
   claim @before_delivery.on_its_way == 0
-  claim @bookings.size > 0 and @bookings[0] == rules.paid_booking(@promise)
+  claim 0 < @paid_count <= @bookings.size
+  claim @bookings[..@paid_count] == rules.paid_bookings(@promise)
+  claim rules.has_separate_episodes(@promise)
   claim every episode: EpisodeKey {
-    (episode == key_of(@promise.spot) or @offered_in.has(episode))
+    (episode == key_of(@bookings[0].spot) or @other_episodes.has(episode))
       == @bookings.any(booking => key_of(booking.spot) == episode)
   }
 
   // No more replacements are tried than the contract allows.
   claim if @terms.max_replacements is some(limit) {
-    @bookings[1..].count(booking => rules.has_consent(booking)) <= limit
+    @bookings[@paid_count..].count(booking => rules.has_consent(booking)) <= limit
   }
 
   // Every date that's worked out for it is in the calendar.
@@ -52,6 +58,12 @@ pub type Account {
 
 // The days on which a spot's downloads count, including both ends.
 data Window { first: Day, last: Day }
+
+// The dates that the paid spots set for the whole promise.
+data Schedule {
+  closes: Day,    // The first day after all of their windows.
+  deadline: Day,  // The first day on which it's too late to make a shortfall good.
+}
 
 pub spec fn Account.sale(self) -> Sale {
   Sale { contract: @contract, sponsor: @sponsor, terms: @terms, promise: @promise }
@@ -69,18 +81,28 @@ pub spec fn Account.follows(self, events: [Event]) -> Bool {
 }
 
 pub fn Account.new(contract: Contract, promise: Promise) -> Account {
-  claim fails == (rules.latest_deadline(promise, contract.terms) > last_day_of_9999)
+  claim succeeds
+    == (rules.latest_deadline(promise, contract.terms) <= last_day_of_9999
+      and rules.total(promise) <= Int.max_value()
+      and rules.has_separate_episodes(promise))
   claim if succeeds { result.sale() == rules.sale(contract, promise) }
-  claim if succeeds { result.bookings == [rules.paid_booking(promise)] }
+  claim if succeeds { result.bookings == rules.paid_bookings(promise) }
   claim if succeeds { result.refunded() == 0 and result.waived() == 0 }
 
-  latest_close = promise.airs_by.plus_days(contract.terms.window_days) else fail Problem.too_far
-  if latest_close.plus_days(contract.terms.make_good_days) is none { fail Problem.too_far }
+  paid_spots = promise.paid_spots()
+  var total = 0, other_episodes = Set<EpisodeKey>()
+  for at, paid in paid_spots {
+    total = total.checked_add(paid.downloads) else fail Problem.too_large
+    latest_close = paid.airs_by.plus_days(contract.terms.window_days) else fail Problem.too_far
+    if latest_close.plus_days(contract.terms.make_good_days) is none { fail Problem.too_far }
+    if at == 0 { continue }
 
-  paid = Booking {
-    spot: promise.spot,
-    airs_by: promise.airs_by.day_number(),
-    expected: promise.downloads,
+    episode = key_of(paid.spot)
+    if episode == key_of(paid_spots[0].spot) or other_episodes.has(episode) {
+      fail Refusal { subject: promise.subject_at(at), problem: :same_episode }
+    }
+
+    other_episodes.add(episode)
   }
 
   Account {
@@ -88,8 +110,14 @@ pub fn Account.new(contract: Contract, promise: Promise) -> Account {
     sponsor: contract.sponsor,
     terms: contract.terms,
     promise,
-    bookings: [paid],
-    before_delivery: Balance.new(promise.downloads),
+    bookings: paid_spots.map(paid => Booking {
+      spot: paid.spot,
+      airs_by: paid.airs_by.day_number(),
+      expected: paid.downloads,
+    }),
+    paid_count: paid_spots.size,
+    other_episodes,
+    before_delivery: Balance.new(total),
   }
 }
 
@@ -113,9 +141,9 @@ pub fn Account.offer(edit self, offer: Offer, catalog: Catalog, today: Day) {
   }
 
   if booking.airs_by < today { fail Problem.air_date_passed }
-  if booking.airs_by >= @deadline(catalog) { fail Problem.airs_too_late }
+  if booking.airs_by >= @schedule(catalog).deadline { fail Problem.airs_too_late }
   @bookings.push(booking)
-  @offered_in.add(key_of(offer.spot))
+  @other_episodes.add(key_of(offer.spot))
 }
 
 pub fn Account.accept(edit self, spot: Spot) {
@@ -138,7 +166,7 @@ pub fn Account.withdraw(edit self, spot: Spot, catalog: Catalog, today: Day) {
     booking.spot.episode == spot.episode and booking.spot.show == spot.show
   })
 
-  if not has_another_slot { _ = @offered_in.swap_remove(key_of(spot)) }
+  if not has_another_slot { _ = @other_episodes.swap_remove(key_of(spot)) }
 }
 
 pub fn Account.settle(
@@ -156,21 +184,23 @@ pub fn Account.settle(
 }
 
 fn Account.find_replacement(self, spot: Spot) -> Size {
-  if spot == @promise.spot { fail Problem.not_offered }
-  @bookings.find_where(booking => booking.spot == spot) else fail Problem.not_offered
+  position = @bookings.find_where(booking => booking.spot == spot) else fail Problem.not_offered
+  if position < @paid_count { fail Problem.not_offered }
+  position
 }
 
-// The sponsor bought this show's audience, so another show's takes its consent. So does a second
-// slot in an episode, which gets the same downloads again.
+// The sponsor bought the audiences of the paid spots' shows, so another show's takes its consent.
+// So does a second slot in an episode, which gets the same downloads again.
 fn Account.needs_acceptance(self, spot: Spot) -> Bool {
   episode = key_of(spot)
-  spot.show != @promise.spot.show or episode == key_of(@promise.spot) or @offered_in.has(episode)
+  is_second_slot = episode == key_of(@bookings[0].spot) or @other_episodes.has(episode)
+  is_second_slot or not @bookings[..@paid_count].any(paid => paid.spot.show == spot.show)
 }
 
 // An offer that doesn't count isn't an attempt.
 fn Account.replacements_left(self) -> Count? {
   limit = try @terms.max_replacements
-  limit - @bookings[1..].count(booking => booking.counts())
+  limit - @bookings[@paid_count..].count(booking => booking.counts())
 }
 
 fn Account.has_attempts_left(self) -> Bool { @replacements_left() != 0 }
@@ -187,7 +217,7 @@ pub fn Account.standing(self, catalog: Catalog, today: Day) -> Standing {
   // What's delivered is what the spots were credited, which is all they counted that's needed.
   claim result.balance.delivered == result.spots.sum(line => line.credited)
   claim result.balance.delivered
-    == min(result.spots.sum(line => line.counted), @promise.downloads - settled)
+    == min(result.spots.sum(line => line.counted), rules.total(@promise) - settled)
   claim rules.credits_in_order(result.spots)
   claim result.spots.size == @bookings.size
   claim every at, booking in @bookings { is_fairly_credited(result.spots[at], booking) }
@@ -197,7 +227,7 @@ pub fn Account.standing(self, catalog: Catalog, today: Day) -> Standing {
     rules.is_line_of(result.spots[at], booking, catalog.release_day(booking.spot))
   }
 
-  claim rules.has_right_windows(result, @terms)
+  claim rules.has_right_windows(result, @sale())
   claim every line in result.spots {
     last = min(line.last_day.day_number(), today)
     proper = catalog.proper_downloads(line.spot, line.first_day.day_number(), last)
@@ -219,9 +249,9 @@ pub fn Account.standing(self, catalog: Catalog, today: Day) -> Standing {
     }
   }
 
-  claim if result.refund is some(due) { rules.is_refund_date(due.due_on, result, @terms) }
-  claim rules.has_right_replacements_left(result, @terms)
-  claim rules.has_right_status(result, @terms, today)
+  claim if result.refund is some(due) { rules.is_refund_date(due.due_on, result, @sale()) }
+  claim rules.has_right_replacements_left(result, @sale())
+  claim rules.has_right_status(result, @sale(), today)
   claim rules.are_refund_values(
     result.already_refunded,
     result.refund?.amount else 0,
@@ -238,41 +268,27 @@ pub fn Account.standing(self, catalog: Catalog, today: Day) -> Standing {
   claim (result.refund is not none) == (result.balance.outstanding > 0)
   claim result.already_refunded + (result.refund?.amount else 0) <= @promise.price
 
+  schedule = @schedule(catalog)
   var balance = copy @before_delivery, spots = List<SpotStanding>()
   for booking in @bookings {
     invariant rules.credits_in_order(spots) and balance.on_its_way == 0
     invariant balance.outstanding == 0 or spots.all(line => line.credited == line.counted)
 
-    measured = @measure(booking, catalog, today)
+    measured = @measure(booking, schedule.deadline, catalog, today)
     credited = balance.deliver(measured.counted)
     spots.push(SpotStanding { ..measured, credited })
   }
 
-  // The rules count every date from the paid spot's line. Saying so here keeps their proofs quick.
-  prove spots[0].first_day.day_number() + @terms.window_days == @paid_window_closes(catalog)
-  prove every line in spots {
-    line.last_day.day_number() + 1
-      == min(line.first_day.day_number() + @terms.window_days, @deadline(catalog))
-  }
-
-  prove every at, line in spots {
-    (line.state is not :not_accepted) == @bookings[at].counts()
-      and line.last_day.day_number() == @window(@bookings[at], catalog).last
-  }
-
-  prove spots.count(line => rules.is_agreed(line)) == @bookings.count(booking => booking.counts())
-  prove @bookings.count(booking => booking.counts())
-    == 1 + @bookings[1..].count(booking => booking.counts())
-
   anticipate_spots(edit balance, spots, today)
   values = balance.refund_values(@promise.price)
-  refund = Refund { due_on: Date.from_day_number(@refund_day(catalog)), amount: values.outstanding }
+  refund_day = @refund_day(spots, schedule)
+  refund = Refund { due_on: Date.from_day_number(refund_day), amount: values.outstanding }
 
   Standing {
     promise: @promise.id,
     contract: @contract,
     sponsor: @sponsor,
-    status: @status(balance.outstanding, catalog, today),
+    status: status(balance.outstanding, schedule.closes, refund_day, today),
     balance,
     already_refunded: values.made,
     refund: if balance.outstanding > 0 { refund } else { none },
@@ -316,15 +332,21 @@ pub spec fn is_fairly_credited(line: SpotStanding, booking: Booking) -> Bool {
   line.spot == booking.spot and line.credited <= line.counted and (has_consent or line.counted == 0)
 }
 
-fn Account.status(self, outstanding: Count, catalog: Catalog, today: Day) -> Status {
+fn status(outstanding: Count, closes: Day, refund_day: Day, today: Day) -> Status {
   if outstanding == 0 { return :settled }
-  if today >= @refund_day(catalog) { return :refund_due }
-  if today >= @paid_window_closes(catalog) { :short } else { :counting }
+  if today >= refund_day { return :refund_due }
+  if today >= closes { :short } else { :counting }
 }
 
 // Says how a spot has done, with nothing credited yet.
-fn Account.measure(self, booking: Booking, catalog: Catalog, today: Day) -> SpotStanding {
-  window = @window(booking, catalog)
+fn Account.measure(
+  self,
+  booking: Booking,
+  deadline: Day,
+  catalog: Catalog,
+  today: Day,
+) -> SpotStanding {
+  window = @window(booking, deadline, catalog)
   state = @spot_state(booking, window, catalog, today)
   counted = if booking.counts() {
     catalog.downloads(booking.spot, window.first, min(window.last, today))
@@ -370,53 +392,41 @@ fn Account.spot_state(
 }
 
 // Every window ends before the deadline, so no replacement can put the refund off.
-fn Account.window(self, booking: Booking, catalog: Catalog) -> Window {
-  claim never panics
-
-  first = window_opens(booking.spot, booking.airs_by, catalog)
-  Window { first, last: min(first + @terms.window_days, @deadline(catalog)) - 1 }
+fn Account.window(self, booking: Booking, deadline: Day, catalog: Catalog) -> Window {
+  first = window_opens(booking, catalog)
+  Window { first, last: min(first + @terms.window_days, deadline) - 1 }
 }
 
 // A window doesn't wait for a late episode, or one that never came out would never fall short.
-fn window_opens(spot: Spot, airs_by: Day, catalog: Catalog) -> Day {
-  min(catalog.release_day(spot) else airs_by, airs_by)
+fn window_opens(booking: Booking, catalog: Catalog) -> Day {
+  min(catalog.release_day(booking.spot) else booking.airs_by, booking.airs_by)
 }
 
-// The first day after the paid spot's window, which is when its shortfall opens.
-fn Account.paid_window_closes(self, catalog: Catalog) -> Day {
-  window_opens(@promise.spot, @promise.airs_by.day_number(), catalog) + @terms.window_days
-}
-
-// The first day on which it's too late to make the shortfall good.
-fn Account.deadline(self, catalog: Catalog) -> Day {
+// Any paid window may be the last to end, since an episode can come out early.
+fn Account.schedule(self, catalog: Catalog) -> Schedule {
   claim never panics
 
-  @paid_window_closes(catalog) + @terms.make_good_days
-}
-
-// The refund is due at the deadline, or as soon as the last attempt that's allowed has closed.
-fn Account.refund_day(self, catalog: Catalog) -> Day {
-  claim @paid_window_closes(catalog) <= result <= @deadline(catalog)
-  claim if @has_attempts_left() {
-    result == @deadline(catalog)
-  } else {
-    @bookings.all(booking => not booking.counts() or @window(booking, catalog).last < result)
-      and @bookings.any(
-        booking => booking.counts() and @window(booking, catalog).last + 1 == result
-      )
+  // Each offer asks for this. No window opens after its `airs_by`, so starting with the latest of
+  // those usually leaves no other episode to look up.
+  paid = @bookings[..@paid_count]
+  latest = paid.max_by(booking => booking.airs_by) else panic("a promise has a paid spot")
+  var last_opens = window_opens(latest, catalog)
+  for booking in paid {
+    if booking.airs_by > last_opens { last_opens = max(last_opens, window_opens(booking, catalog)) }
   }
 
-  if @has_attempts_left() { return @deadline(catalog) }
+  closes = last_opens + @terms.window_days
+  Schedule { closes, deadline: closes + @terms.make_good_days }
+}
 
-  var day = @paid_window_closes(catalog)
-  for at, booking in @bookings {
-    invariant every done in @bookings[..at] {
-      not done.counts() or @window(done, catalog).last < day
-    }
+// The refund is due at the deadline. With no attempts left, it's due as soon as all the spots that
+// count have closed.
+fn Account.refund_day(self, spots: [SpotStanding], schedule: Schedule) -> Day {
+  if @has_attempts_left() { return schedule.deadline }
 
-    invariant any each in @bookings { each.counts() and @window(each, catalog).last + 1 == day }
-
-    if booking.counts() { day = max(day, @window(booking, catalog).last + 1) }
+  var day = schedule.closes
+  for line in spots {
+    if line.state is not :not_accepted { day = max(day, line.last_day.day_number() + 1) }
   }
 
   day

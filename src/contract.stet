@@ -3,6 +3,8 @@ import json { Json }
 import time { Date }
 import ./balance { Count, Money, Positive }
 import ./catalog { Name, Spot }
+import ./problem { Subject }
+import ./rules
 
 pub data Contract is Json { id: Name, sponsor: Name, terms: Terms, promises: List<Promise> }
 
@@ -12,5 +14,43 @@ pub data Terms is Json {
   max_replacements: Count? = none,  // Once this many have closed, what's outstanding is due.
 }
 
-// A paid spot, and the downloads that it's guaranteed to get.
-pub data Promise is Json { id: Name, spot: Spot, airs_by: Date, downloads: Positive, price: Money }
+// Downloads that are guaranteed for a price. A promise has one paid spot, or else it's a campaign,
+// which lists its `spots` and is for the sum of their downloads.
+pub data Promise {
+  id: Name,
+  spot: Spot? = none,
+  airs_by: Date? = none,
+  downloads: Positive? = none,
+  spots: PaidSpots? = none,
+  price: Money,
+}
+  where spots is none or (spot is none and airs_by is none and downloads is none),
+    "can't have a spot, airs_by or downloads as well as spots",
+    spots is not none or (spot is not none and airs_by is not none and downloads is not none),
+    "needs a spot, airs_by and downloads, or else spots"
+
+pub Promise is Json { null_is_none = false }
+
+pub type PaidSpots = List<PaidSpot> where it.size > 0, "can't be empty"
+
+// A spot that a sponsor bought, and the downloads that are expected of it.
+pub data PaidSpot is Json { spot: Spot, airs_by: Date, downloads: Positive }
+
+pub fn Promise.is_campaign(self) -> Bool { @spots is not none }
+
+// The spots that were paid for, in whichever form they were given.
+pub fn Promise.paid_spots(self) -> PaidSpots {
+  claim result == rules.paid_spots(self)
+
+  if @spots is some(spots) { return spots }
+  (some(spot), some(airs_by), some(downloads)) = (@spot, @airs_by, @downloads) else {
+    panic("a promise has one form or the other")
+  }
+
+  [PaidSpot { spot, airs_by, downloads }]
+}
+
+// Names one of the paid spots in a refusal.
+pub fn Promise.subject_at(self, position: Size) -> Subject {
+  if @is_campaign() { :paid_spot(@id, position) } else { :promise(@id) }
+}

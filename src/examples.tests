@@ -6,15 +6,11 @@ import ./event { Event }
 import ./owed { Book, Report }
 import ./problem { Refusal }
 import ./samples {
-  accepted, acme, crime, day, downloads, faulty, fixed, food, offered, promise, refunded, released,
-  withdrawn,
+  accepted, acme, april, crime, day, downloads, faulty, fixed, food, march, offered, promise,
+  refunded, released, withdrawn,
 }
 import ./standing { Refund, Standing }
 import ./statement
-
-fn march(date: Int) -> Int { 20_877 + date }
-
-fn april(date: Int) -> Int { march(31) + date }
 
 expect "{day(march(1))} {day(april(14))}" == "2027-03-01 2027-04-14"
 

@@ -39,7 +39,7 @@ spec fn reported(event: Event, spot: Spot) -> Int {
 
 spec fn credits_only_with_consent(standing: Standing, promise: Promise, events: [Event]) -> Bool {
   every line in standing.spots {
-    if line.credited > 0 and line.spot.show != promise.spot.show {
+    if line.credited > 0 and not rules.is_paid_show(line.spot.show, promise) {
       accepts(events, promise, line.spot)
     }
   }
@@ -164,7 +164,7 @@ pub proof fn right_is_harmless(
 
   // None of the harms depends on the order, so it's enough that these are the same events.
   prove is_permutation(taken, known)
-  prove rules.has_right_credits(standing) and rules.has_right_windows(standing, sold.terms)
+  prove rules.has_right_credits(standing) and rules.has_right_windows(standing, sold)
   prove credits_only_real_downloads(standing, known) by {
     prove every line in standing.spots {
       line.credited <= known.sum(event => reported(event, line.spot))
@@ -212,11 +212,12 @@ proof fn consent_is_given(events: [Event], promise: Promise) {
   }
 
   claim every booking in history.bookings(events, promise) {
-    booking.needs_acceptance or booking.spot.show == promise.spot.show
+    booking.needs_acceptance or rules.is_paid_show(booking.spot.show, promise)
   }
 }
 
 proof fn second_slots_are_marked(events: [Event], promise: Promise) {
+  require rules.has_separate_episodes(promise)
   claim marks_second_slots(history.bookings(events, promise))
 }
 

@@ -59,9 +59,9 @@ pub spec fn is_faulty(events: [Event], spot: Spot) -> Bool {
   }
 }
 
-// The paid spot, and then the offers that haven't been withdrawn.
+// The paid spots, and then the offers that haven't been withdrawn.
 pub spec fn bookings(events: [Event], promise: Promise) -> [Booking] {
-  last = events.last() else return [rules.paid_booking(promise)]
+  last = events.last() else return rules.paid_bookings(promise)
   bookings_after(last, bookings(events[..events.size - 1], promise), promise)
 }
 
@@ -80,7 +80,7 @@ pub spec fn bookings_after(event: Event, before: [Booking], promise: Promise) ->
 
 // What an offer books, for a promise that has these spots already.
 pub spec fn booking_for(offer: Offer, before: [Booking], promise: Promise) -> Booking {
-  is_on_paid_show = offer.spot.show == promise.spot.show
+  is_on_paid_show = rules.is_paid_show(offer.spot.show, promise)
   is_second_slot = before.any(other => is_in(other.spot, offer.spot.show, offer.spot.episode))
   Booking {
     spot: offer.spot,

@@ -60,10 +60,13 @@ pub fn Ledger.new(contracts: [Contract]) -> Ledger {
 
       {
         // If these sums fit, so does every total in a report.
-        all_downloads = all_downloads.checked_add(promise.downloads) else fail Problem.too_large
+        for paid in promise.paid_spots() {
+          all_downloads = all_downloads.checked_add(paid.downloads) else fail Problem.too_large
+        }
+
         all_cents = all_cents.checked_add(promise.price.units) else fail Problem.too_large
         ledger.open_account(contract, promise)
-      } catch problem {
+      } catch Problem(problem) {
         fail Refusal { subject: :promise(promise.id), problem }
       }
     }
@@ -78,11 +81,13 @@ fn Ledger.open_account(edit self, contract: Contract, promise: Promise) {
   }
 
   if @positions.has(promise.id) { fail Problem.duplicate_promise }
-  if @holders.has(promise.spot) { fail Problem.spot_taken }
+  if promise.paid_spots().find_where(paid => @holders.has(paid.spot)) is some(at) {
+    fail Refusal { subject: promise.subject_at(at), problem: :spot_taken }
+  }
 
   account = Account.new(contract, promise)
   @positions[promise.id] = @accounts.size
-  @holders[promise.spot] = @accounts.size
+  for paid in account.bookings { @holders[paid.spot] = @accounts.size }
   @accounts.push(account)
 }
 

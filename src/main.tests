@@ -11,6 +11,22 @@ const small_book = """
     \{"type": "downloads", "date": "2027-01-10", "show": "crime", "episode": "1", "count": 700}]}
   """
 
+const campaign_book = """
+  \{"contracts": [\{"id": "c", "sponsor": "Acme", "terms": \{"window_days": 14, "make_good_days": 30},
+    "promises": [\{"id": "p", "price": 150.00, "spots": [
+      \{"spot": \{"show": "crime", "episode": "1", "slot": "mid"}, "airs_by": "2027-03-01",
+        "downloads": 1000},
+      \{"spot": \{"show": "crime", "episode": "2", "slot": "mid"}, "airs_by": "2027-03-08",
+        "downloads": 1000},
+      \{"spot": \{"show": "food", "episode": "3", "slot": "mid"}, "airs_by": "2027-03-15",
+        "downloads": 1000}]}]}],
+   "history": [
+    \{"type": "released", "date": "2027-03-01", "show": "crime", "episode": "1"},
+    \{"type": "downloads", "date": "2027-03-01", "show": "crime", "episode": "1", "count": 2500},
+    \{"type": "released", "date": "2027-03-15", "show": "food", "episode": "3"},
+    \{"type": "downloads", "date": "2027-03-15", "show": "food", "episode": "3", "count": 1000}]}
+  """
+
 const demo_book: [u8] = embed "../demo/book.json"
 const demo_report: [u8] = embed "../demo/report.txt"
 
@@ -26,6 +42,10 @@ fn with_tool(scene: fn()) {
 // Runs the command on the small book, with one piece of its text replaced.
 fn run_altered(from: Str, to: Str) -> CommandResult {
   run_command("- 2027-01-15", input: small_book.replace(from, to))
+}
+
+fn run_altered_campaign(from: Str, to: Str) -> CommandResult {
+  run_command("- 2027-04-28", input: campaign_book.replace(from, to))
 }
 
 fn refused(message: Str) -> CommandResult {
@@ -115,6 +135,36 @@ test "a mistake in the book is named, and nothing is reported" with scenarios {
       == refused("promise p: the refund would be due after the year 9999")
     expect run_altered(`"1", "count"`, `"2", "count"`)
       == refused("history[1]: the episode hadn't been released by that day")
+  })
+}
+
+test "a promise has to have one form or the other, and a campaign needs a spot" with scenarios {
+  field = each(
+    `"spot": {"show": "crime", "episode": "9", "slot": "mid"},`,
+    `"airs_by": "2027-01-10",`,
+    `"downloads": 1000,`,
+  )
+
+  single = `"spot": {"show": "crime", "episode": "1", "slot": "mid"},`
+  place = `"contracts[0].promises[0]`
+  with_tool(() => {
+    expect run_altered_campaign(`"price"`, field + `"price"`)
+      == refused(place + `": can't have a spot, airs_by or downloads as well as spots`)
+    expect run_altered(field.replace("9", "1"), "")
+      == refused(place + `": needs a spot, airs_by and downloads, or else spots`)
+    expect run_altered(single, `"spots": [],`) == refused(place + `.spots": can't be empty`)
+    expect run_altered(single, single + `"spots": null,`).exit_code == 1
+  })
+}
+
+test "a refusal says which of a campaign's spots is wrong" with scenarios {
+  other = `{"id": "q", "spot": {"show": "food", "episode": "3", "slot": "mid"},`
+    + `"airs_by": "2027-03-15", "downloads": 1000, "price": 50.00},`
+  with_tool(() => {
+    expect run_altered_campaign(`"2", "slot": "mid"`, `"1", "slot": "pre"`)
+      == refused("promise p, spots[1]: the campaign has another paid spot in that episode")
+    expect run_altered_campaign(`"promises": [`, `"promises": [` + other)
+      == refused("promise p, spots[2]: the spot is already booked")
   })
 }
 

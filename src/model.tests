@@ -3,7 +3,7 @@
 import random
 import ./balance { Money }
 import ./catalog { Spot }
-import ./contract { Contract, Promise, Terms }
+import ./contract { Contract, PaidSpot, Promise, Terms }
 import ./event { Event, Recount }
 import ./ledger { Ledger }
 import ./owed { Book, Report }
@@ -73,20 +73,24 @@ fn Model.is_read_properly(self, spot: Spot, day: Int) -> Bool {
   not (spoiled_from is some(first) and first <= day)
 }
 
-fn Model.runs(self, promise: Promise) -> List<Run> {
-  var runs: List<Run> = [
-    Run {
-      spot: promise.spot,
-      airs_by: promise.airs_by.day_number(),
-      expected: promise.downloads,
-      counts: true,
-    },
-  ]
+fn paid_runs(promise: Promise) -> List<Run> {
+  promise.paid_spots().map(paid => Run {
+    spot: paid.spot,
+    airs_by: paid.airs_by.day_number(),
+    expected: paid.downloads,
+    counts: true,
+  })
+}
 
+fn total(promise: Promise) -> Int { paid_runs(promise).sum(run => run.expected) }
+
+fn Model.runs(self, promise: Promise) -> List<Run> {
+  var runs = paid_runs(promise)
   for event in @log {
     if event is :offered(e) and e.promise == promise.id {
       episodes = runs.map(run => (run.spot.show, run.spot.episode))
-      counts = e.spot.show == promise.spot.show and not episodes.has((e.spot.show, e.spot.episode))
+      is_paid_show = paid_runs(promise).any(run => run.spot.show == e.spot.show)
+      counts = is_paid_show and not episodes.has((e.spot.show, e.spot.episode))
       runs.push(Run {
         spot: e.spot,
         airs_by: e.airs_by.day_number(),
@@ -106,6 +110,11 @@ fn Model.runs(self, promise: Promise) -> List<Run> {
   runs
 }
 
+fn Model.replacements(self, promise: Promise) -> List<Run> {
+  var runs = @runs(promise)
+  runs.split_off(paid_runs(promise).size)
+}
+
 // The days of a spot's window, before the deadline cuts it short.
 fn Model.full_window(self, promise: Promise, run: Run) -> List<Int> {
   var first = run.airs_by
@@ -114,7 +123,8 @@ fn Model.full_window(self, promise: Promise, run: Run) -> List<Int> {
 }
 
 fn Model.shortfall_opens(self, promise: Promise) -> Int {
-  @full_window(promise, @runs(promise)[0])[@terms(promise).window_days - 1] + 1
+  days = paid_runs(promise).flat_map(run => @full_window(promise, run))
+  (days.max() else panic("a paid window has a day")) + 1
 }
 
 fn Model.deadline(self, promise: Promise) -> Int {
@@ -152,7 +162,7 @@ fn Model.still_expected(self, promise: Promise, run: Run) -> Int {
 }
 
 fn Model.has_used_attempts(self, promise: Promise) -> Bool {
-  @terms(promise).max_replacements == @runs(promise).count(run => run.counts) - 1
+  @terms(promise).max_replacements == @replacements(promise).count(run => run.counts)
 }
 
 fn Model.refund_day(self, promise: Promise) -> Int {
@@ -174,7 +184,7 @@ fn Model.waived(self, promise: Promise) -> Int {
 
 fn Model.outstanding(self, promise: Promise) -> Int {
   counted = @runs(promise).sum(run => @counted(promise, run))
-  max(0, promise.downloads - @refunded(promise) - @waived(promise) - counted)
+  max(0, total(promise) - @refunded(promise) - @waived(promise) - counted)
 }
 
 fn Model.is_booked(self, spot: Spot) -> Bool {
@@ -191,8 +201,7 @@ fn those(conditions: [(Problem, Bool)]) -> List<Problem> {
 fn Model.promise(self, id: Str) -> Promise? { @promises().first_where(promise => promise.id == id) }
 
 fn Model.replacement(self, promise: Promise, spot: Spot) -> Run? {
-  runs = @runs(promise)
-  runs[1..].first_where(run => run.spot == spot)
+  @replacements(promise).first_where(run => run.spot == spot)
 }
 
 // All that's wrong with an event. The rules don't say which of several problems a refusal names.
@@ -284,7 +293,7 @@ fn Model.line(self, promise: Promise, run: Run, room: Int) -> SpotStanding {
 fn Model.check(self, promise: Promise, standing: Standing) {
   runs = @runs(promise)
   outstanding = @outstanding(promise)
-  expect standing.promise == promise.id and standing.balance.promised == promise.downloads
+  expect standing.promise == promise.id and standing.balance.promised == total(promise)
   expect standing.contract == @contract(promise).id
   expect standing.sponsor == @contract(promise).sponsor
   expect standing.balance.outstanding == outstanding
@@ -305,19 +314,19 @@ fn Model.check(self, promise: Promise, standing: Standing) {
 
   expect standing.status == status
   expect (standing.refund is none) == (outstanding == 0)
-  worth = (promise.price.units * @refunded(promise)).ceil_div(promise.downloads)
+  worth = (promise.price.units * @refunded(promise)).ceil_div(total(promise))
   expect standing.already_refunded.units == worth
   if standing.refund is some(refund) {
-    in_all = (promise.price.units * (@refunded(promise) + outstanding)).ceil_div(promise.downloads)
+    in_all = (promise.price.units * (@refunded(promise) + outstanding)).ceil_div(total(promise))
     expect refund.amount.units == in_all - worth
     expect refund.due_on.day_number() == @refund_day(promise)
   }
 
-  attempts = runs[1..].count(run => run.counts)
+  attempts = @replacements(promise).count(run => run.counts)
   expect standing.replacements_left
     == @terms(promise).max_replacements.map(limit => limit - attempts)
   expect standing.spots.size == runs.size
-  var room = promise.downloads - @refunded(promise) - @waived(promise)
+  var room = total(promise) - @refunded(promise) - @waived(promise)
   for at, run in runs {
     expect standing.spots[at] == @line(promise, run, room)
     room -= standing.spots[at].credited
@@ -531,5 +540,5 @@ test "random histories reach every status, every spot's state and every refusal 
 
   // These take a faulty contract or a huge number, and have examples of their own.
   expect Problem.all.filter(problem => not met.has(problem.name))
-    == [:too_large, :too_far, :duplicate_promise]
+    == [:too_large, :too_far, :duplicate_promise, :same_episode]
 }

@@ -9,6 +9,7 @@ pub table Problem   | message: Str {
   too_far           | "the refund would be due after the year 9999"
   duplicate_promise | "another promise has the same id"
   spot_taken        | "the spot is already booked"
+  same_episode      | "the campaign has another paid spot in that episode"
   out_of_order      | "the ledger already has an event with a later date"
   unknown_promise   | "no contract has that promise"
   already_released  | "the episode is already out, so its spots can't change"
@@ -24,12 +25,14 @@ pub table Problem   | message: Str {
 // A problem, and the part of the input that has it.
 pub data Refusal { subject: Subject, problem: Problem }
 
-pub type Subject = promise(Text) | event(position: Size)  // The first event is at position 0.
+// The first event, and a campaign's first paid spot, are at position 0.
+pub type Subject = promise(Text) | paid_spot(promise: Text, position: Size) | event(position: Size)
 
 Refusal is Shown {
   fn text(self) -> Text {
     match @subject {
       :promise(id) => "promise {id}: {@problem.message}"
+      :paid_spot(id, position) => "promise {id}, spots[{position}]: {@problem.message}"
       :event(position) => "history[{position}]: {@problem.message}"
     }
   }

@@ -4,7 +4,7 @@ import time { Date }
 import ./account { Booking }
 import ./balance { Balance, Money }
 import ./catalog { Day }
-import ./contract { Contract, Promise, Terms }
+import ./contract { Contract, PaidSpot, Promise, Terms }
 import ./owed { SponsorTotal }
 import ./standing { SpotStanding, Standing }
 
@@ -25,16 +25,16 @@ pub spec fn keeps_terms(standing: Standing, sold: Sale, today: Day) -> Bool {
   opaque
   due = standing.refund?.amount else 0
   is_standing_of(standing, sold)
-    and has_right_windows(standing, sold.terms)
+    and has_right_windows(standing, sold)
     and has_right_credits(standing)
     and credits_in_order(standing.spots)
     and standing.spots.all(line => has_right_shortfall(line, today))
     and has_right_forecast(standing, today)
-    and has_right_replacements_left(standing, sold.terms)
-    and has_right_status(standing, sold.terms, today)
+    and has_right_replacements_left(standing, sold)
+    and has_right_status(standing, sold, today)
     and (standing.refund is not none) == (standing.balance.outstanding > 0)
     and if standing.refund is some(refund) {
-      is_refund_date(refund.due_on, standing, sold.terms)
+      is_refund_date(refund.due_on, standing, sold)
     } else {
       true
     }
@@ -45,11 +45,56 @@ pub spec fn is_standing_of(standing: Standing, sold: Sale) -> Bool {
   standing.promise == sold.promise.id
     and standing.contract == sold.contract
     and standing.sponsor == sold.sponsor
-    and standing.balance.promised == sold.promise.downloads
+    and standing.balance.promised == total(sold.promise)
+    and lists_paid_spots(standing.spots, sold.promise)
+    and has_separate_episodes(sold.promise)
 }
 
-pub spec fn paid_booking(promise: Promise) -> Booking {
-  Booking { spot: promise.spot, airs_by: promise.airs_by.day_number(), expected: promise.downloads }
+pub spec fn paid_spots(promise: Promise) -> [PaidSpot] {
+  claim result.size > 0
+
+  match (promise.spot, promise.airs_by, promise.downloads) {
+    (some(spot), some(airs_by), some(downloads)) => [PaidSpot { spot, airs_by, downloads }]
+    else => promise.spots else []
+  }
+}
+
+pub spec fn total(promise: Promise) -> Int { paid_spots(promise).sum(paid => paid.downloads) }
+
+pub spec fn has_separate_episodes(promise: Promise) -> Bool {
+  paid = paid_spots(promise)
+  every j, later in paid {
+    every i in 0..j {
+      paid[i].spot.show != later.spot.show or paid[i].spot.episode != later.spot.episode
+    }
+  }
+}
+
+pub spec fn paid_bookings(promise: Promise) -> [Booking] {
+  paid_spots(promise).map(paid => Booking {
+    spot: paid.spot,
+    airs_by: paid.airs_by.day_number(),
+    expected: paid.downloads,
+  })
+}
+
+// The first lines are the paid spots, as they were given.
+pub spec fn lists_paid_spots(lines: [SpotStanding], promise: Promise) -> Bool {
+  lines.size >= paid_spots(promise).size and every at, paid in paid_spots(promise) {
+    lines[at].spot == paid.spot and lines[at].expected == paid.downloads and is_agreed(lines[at])
+  }
+}
+
+pub spec fn paid_lines(standing: Standing, promise: Promise) -> [SpotStanding] {
+  standing.spots[..min(paid_spots(promise).size, standing.spots.size)]
+}
+
+pub spec fn replacement_lines(standing: Standing, promise: Promise) -> [SpotStanding] {
+  standing.spots[min(paid_spots(promise).size, standing.spots.size)..]
+}
+
+pub spec fn is_paid_show(show: Str, promise: Promise) -> Bool {
+  paid_spots(promise).any(paid => paid.spot.show == show)
 }
 
 pub spec fn has_consent(booking: Booking) -> Bool {
@@ -59,7 +104,8 @@ pub spec fn has_consent(booking: Booking) -> Bool {
 // An offer can be withdrawn until its episode is out, unless it counts and is overdue.
 pub spec fn can_withdraw(booking: Booking, promise: Promise, released: Day?, today: Day) -> Bool {
   is_overdue = has_consent(booking) and booking.airs_by < today
-  booking.spot != promise.spot and released is none and not is_overdue
+  is_paid = paid_spots(promise).any(paid => paid.spot == booking.spot)
+  not is_paid and released is none and not is_overdue
 }
 
 // The line is this booking's, and its window starts at the release, or on `airs_by` if that's
@@ -74,26 +120,36 @@ pub spec fn is_line_of(line: SpotStanding, booking: Booking, released: Day?) -> 
 
 pub spec fn is_agreed(line: SpotStanding) -> Bool { line.state is not :not_accepted }
 
-// The day after the paid spot's window. Every standing has that spot.
-spec fn shortfall_opens(standing: Standing, terms: Terms) -> Int {
-  paid = standing.spots.first() else return 0
-  paid.first_day.day_number() + terms.window_days
+// The greatest of some days, or 0 if there are none.
+pub spec fn latest(days: [Int]) -> Int {
+  claim every day in days { day <= result }
+  claim days.size == 0 or any day in days { day == result }
+
+  last = days.last() else return 0
+  if days.size == 1 { last } else { max(latest(days[..days.size - 1]), last) }
 }
 
-spec fn deadline(standing: Standing, terms: Terms) -> Int {
-  shortfall_opens(standing, terms) + terms.make_good_days
+// The day after the paid window that ends last.
+pub spec fn shortfall_opens(standing: Standing, sold: Sale) -> Int {
+  first_days = paid_lines(standing, sold.promise).map(line => line.first_day.day_number())
+  latest(first_days) + sold.terms.window_days
 }
 
-// The deadline if the paid episode isn't early. It takes nothing from the history.
+spec fn deadline(standing: Standing, sold: Sale) -> Int {
+  shortfall_opens(standing, sold) + sold.terms.make_good_days
+}
+
+// The deadline if no paid episode is early. It takes nothing from the history.
 pub spec fn latest_deadline(promise: Promise, terms: Terms) -> Int {
-  promise.airs_by.day_number() + terms.window_days + terms.make_good_days
+  last_airs_by = latest(paid_spots(promise).map(paid => paid.airs_by.day_number()))
+  last_airs_by + terms.window_days + terms.make_good_days
 }
 
 // A window has `window_days` days, unless the deadline cuts it short.
-pub spec fn has_right_windows(standing: Standing, terms: Terms) -> Bool {
+pub spec fn has_right_windows(standing: Standing, sold: Sale) -> Bool {
   every line in standing.spots {
     line.last_day.day_number() + 1
-      == min(line.first_day.day_number() + terms.window_days, deadline(standing, terms))
+      == min(line.first_day.day_number() + sold.terms.window_days, deadline(standing, sold))
   }
 }
 
@@ -151,30 +207,33 @@ pub spec fn still_expected(line: SpotStanding, today: Day) -> Int {
   if is_coming { max(line.expected - line.counted, 0) } else { 0 }
 }
 
-// The replacements that count. The paid spot isn't one.
-spec fn attempts(standing: Standing) -> Int { standing.spots.count(line => is_agreed(line)) - 1 }
-
-pub spec fn has_right_replacements_left(standing: Standing, terms: Terms) -> Bool {
-  limit = terms.max_replacements else return standing.replacements_left is none
-  standing.replacements_left is some(left) and left == limit - attempts(standing)
+// The replacements that count.
+spec fn attempts(standing: Standing, promise: Promise) -> Int {
+  replacement_lines(standing, promise).count(line => is_agreed(line))
 }
 
-// The refund is due on the deadline, or once all the replacements that are allowed have closed.
-pub spec fn is_refund_date(date: Date, standing: Standing, terms: Terms) -> Bool {
+pub spec fn has_right_replacements_left(standing: Standing, sold: Sale) -> Bool {
+  limit = sold.terms.max_replacements else return standing.replacements_left is none
+  standing.replacements_left is some(left) and left == limit - attempts(standing, sold.promise)
+}
+
+// The refund is due on the deadline. With no replacements left, it's due once every spot that
+// counts has closed.
+pub spec fn is_refund_date(date: Date, standing: Standing, sold: Sale) -> Bool {
   day = date.day_number()
-  if terms.max_replacements is some(limit) and attempts(standing) >= limit {
+  if sold.terms.max_replacements is some(limit) and attempts(standing, sold.promise) >= limit {
     standing.spots.all(line => not is_agreed(line) or line.last_day.day_number() < day)
       and standing.spots.any(line => is_agreed(line) and line.last_day.day_number() + 1 == day)
   } else {
-    day == deadline(standing, terms)
+    day == deadline(standing, sold)
   }
 }
 
-pub spec fn has_right_status(standing: Standing, terms: Terms, today: Day) -> Bool {
+pub spec fn has_right_status(standing: Standing, sold: Sale, today: Day) -> Bool {
   refund = standing.refund else return standing.status is :settled
   match standing.status {
-    :counting => today < shortfall_opens(standing, terms)
-    :short => shortfall_opens(standing, terms) <= today < refund.due_on.day_number()
+    :counting => today < shortfall_opens(standing, sold)
+    :short => shortfall_opens(standing, sold) <= today < refund.due_on.day_number()
     :refund_due => refund.due_on.day_number() <= today
     :settled => false
   }

@@ -7,6 +7,11 @@ import ./event { Answer, Downloads, Event, Offer, Reading, Release, WriteOff }
 // Day 0 is 1970-01-01, so a test's dates are the same numbers as its days.
 pub fn day(number: Int) -> Date { Date.from_day_number(number) }
 
+// The owner's examples are in the spring of 2027.
+pub fn march(date: Int) -> Int { 20_877 + date }
+
+pub fn april(date: Int) -> Int { march(31) + date }
+
 pub fn crime(episode: Str) -> Spot { Spot { show: "crime", episode, slot: "mid" } }
 
 pub fn food(episode: Str) -> Spot { Spot { show: "food", episode, slot: "mid" } }

@@ -13,12 +13,12 @@ pub data Standing is Json {
   already_refunded: Money,
   refund: Refund?,            // None if nothing is outstanding.
   replacements_left: Count?,  // None if the contract has no limit.
-  spots: List<SpotStanding>,  // The paid spot, and then its replacements as they were offered.
+  spots: List<SpotStanding>,  // The paid spots as given, and then the replacements as offered.
 }
 
 pub type Status =
-  | counting  // The paid spot's window hasn't closed.
-  | short     // It has, and there's still time to make the shortfall good.
+  | counting  // A paid spot's window hasn't closed.
+  | short     // They all have, and there's still time to make the shortfall good.
   | refund_due
   | settled  // Nothing is outstanding.
 

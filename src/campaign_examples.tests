@@ -1,0 +1,127 @@
+// The owner's worked examples of a campaign. It's for 150.00, and has three paid spots of 1,000
+// downloads each. Their windows are 14 days, and its deadline is April 28, 2027.
+import ./catalog { Spot }
+import ./contract { Contract, PaidSpot, Promise, Terms }
+import ./event { Event }
+import ./owed { Book, Report }
+import ./problem { Refusal }
+import ./samples {
+  accepted, acme, april, crime, day, downloads, food, march, offered, promise, released, withdrawn,
+}
+import ./standing { Refund, Standing }
+
+fn paid(spot: Spot, airs_by: Int) -> PaidSpot {
+  PaidSpot { spot, airs_by: day(airs_by), downloads: 1000 }
+}
+
+fn three_spots() -> List<PaidSpot> {
+  [paid(crime("1"), march(1)), paid(crime("2"), march(8)), paid(food("3"), march(15))]
+}
+
+fn campaign(spots: [PaidSpot] = three_spots(), limit: Int? = none) -> Contract {
+  Contract {
+    ..acme(),
+    terms: Terms { window_days: 14, make_good_days: 30, max_replacements: limit },
+    promises: [Promise { id: "p", spots: copy spots, price: 150.00 }],
+  }
+}
+
+fn report_on(today: Int, history: [Event], contract: Contract = campaign()) -> Report {
+  owed.report(Book { contracts: [contract], history }, day(today))
+}
+
+fn standing_on(today: Int, history: [Event], contract: Contract = campaign()) -> Standing {
+  report_on(today, history, contract).promises[0]
+}
+
+// The spot's episode is released, and has all of its downloads on that day.
+fn aired(on: Int, spot: Spot, count: Int) -> List<Event> {
+  [released(on, spot), downloads(on, spot, count)]
+}
+
+fn all_aired(first: Int, second: Int, third: Int, third_on: Int = march(15)) -> List<Event> {
+  aired(march(1), crime("1"), first)
+    + aired(march(8), crime("2"), second)
+    + aired(third_on, food("3"), third)
+}
+
+fn short_by_300() -> List<Event> { all_aired(700, 1100, 900) }
+
+test "a campaign is counting until its last paid window has ended" {
+  expect standing_on(march(each(22, 28)), short_by_300()).status == :counting
+  expect standing_on(each(march(29), april(27)), short_by_300()).status == :short
+  standing = standing_on(april(28), short_by_300())
+  expect standing.status == :refund_due and standing.balance.promised == 3000
+  expect standing.refund == Refund { due_on: day(april(28)), amount: 15.00 }
+}
+
+test "an early release can leave another paid window as the last to end" {
+  history = all_aired(700, 1100, 900, third_on: march(5))
+  expect standing_on(march(21), history).status == :counting
+  standing = standing_on(march(22), history)
+  expect standing.status == :short and standing.refund?.due_on == day(april(21))
+}
+
+test "the paid spots are reported as they were given, and their order moves no date" {
+  standing = standing_on(march(28), short_by_300(), campaign(three_spots().reversed()))
+  expect standing.spots.map(line => line.spot) == [food("3"), crime("2"), crime("1")]
+  expect standing.status == :counting and standing.refund?.due_on == day(april(28))
+}
+
+test "with no replacements left, the refund still waits for the paid spots" {
+  history = short_by_300()
+    + [offered(march(2), crime("9"), march(3), 100)]
+    + aired(march(3), crime("9"), 100)
+  running = standing_on(march(17), history, campaign(limit: 1))
+  expect running.spots[3].state == :closed and running.replacements_left == 0
+  expect running.status == :counting
+
+  ended = standing_on(march(29), history, campaign(limit: 1))
+  expect ended.status == :refund_due
+  expect ended.refund == Refund { due_on: day(march(29)), amount: 10.00 }
+}
+
+test "a replacement needs an acceptance off the paid shows, or in one of the campaign's episodes" {
+  spots = [food("5"), Spot { ..crime("1"), show: "news" }, Spot { ..food("3"), slot: "pre" }]
+  history = short_by_300() + spots.map(spot => offered(march(10), spot, march(15), 100))
+  expect standing_on(march(10), history).spots[3..].map(line => line.state)
+    == [:upcoming, :not_accepted, :not_accepted]
+}
+
+test "a paid spot can't be withdrawn or accepted" {
+  answer = each(withdrawn(march(10), food("3")), accepted(march(10), food("3")))
+  expect standing_on(march(10), short_by_300() + [answer]) fails Refusal {
+    subject: :event(6),
+    problem: :not_offered,
+  }
+}
+
+test "two of a campaign's paid spots can't be in one episode" {
+  spot = Spot { ..crime(each("1", "2")), slot: each("mid", "pre") }
+  expect standing_on(
+    march(1),
+    [],
+    campaign(three_spots() + [paid(spot, march(22))]),
+  ) fails Refusal { subject: :paid_spot("p", 3), problem: :same_episode }
+}
+
+test "a campaign and another promise can't have the same spot" {
+  other = Contract { ..acme(), promises: [Promise { ..promise(), id: "q", spot: food("3") }] }
+  expect owed.report(Book { contracts: [other, campaign()] }, day(0)) fails Refusal {
+    subject: :paid_spot("p", 2),
+    problem: :spot_taken,
+  }
+
+  expect owed.report(Book { contracts: [campaign(), other] }, day(0)) fails Refusal {
+    subject: :promise("q"),
+    problem: :spot_taken,
+  }
+}
+
+test "a campaign is refused if its total is too large, or any of its spots too late" {
+  var huge = three_spots(), late = three_spots()
+  huge[1].downloads = Int.max_value()
+  late[1].airs_by = day(2_932_896 - 43)
+  expect standing_on(0, [], campaign(huge)) fails Refusal { problem: :too_large, .. }
+  expect standing_on(0, [], campaign(late)) fails Refusal { problem: :too_far, .. }
+}
