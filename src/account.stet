@@ -3,6 +3,7 @@ import time { Date }
 import ./balance { Balance, Count, Positive, Settlement }
 import ./catalog { Catalog, Day, EpisodeKey, Spot, key_of }
 import ./contract { Contract, Promise, Terms }
+import ./credit { anticipate_spots, credit_spots }
 import ./event { Event, Offer }
 import ./history
 import ./problem { Problem, Refusal }
@@ -205,7 +206,7 @@ fn Account.replacements_left(self) -> Count? {
 
 fn Account.has_attempts_left(self) -> Bool { @replacements_left() != 0 }
 
-// Spots are credited in the order that they were booked, each as far as the promise still needs it.
+// Where the promise stands at the end of the day.
 pub fn Account.standing(self, catalog: Catalog, today: Day) -> Standing {
   spec settled = @before_delivery.refunded + @before_delivery.waived
   spec latest_deadline = rules.latest_deadline(@promise, @terms)
@@ -218,7 +219,7 @@ pub fn Account.standing(self, catalog: Catalog, today: Day) -> Standing {
   claim result.balance.delivered == result.spots.sum(line => line.credited)
   claim result.balance.delivered
     == min(result.spots.sum(line => line.counted), rules.total(@promise) - settled)
-  claim rules.credits_in_order(result.spots)
+  claim rules.credits_in_rounds(result.spots[..@paid_count], result.spots[@paid_count..])
   claim result.spots.size == @bookings.size
   claim every at, booking in @bookings { is_fairly_credited(result.spots[at], booking) }
 
@@ -269,16 +270,9 @@ pub fn Account.standing(self, catalog: Catalog, today: Day) -> Standing {
   claim result.already_refunded + (result.refund?.amount else 0) <= @promise.price
 
   schedule = @schedule(catalog)
-  var balance = copy @before_delivery, spots = List<SpotStanding>()
-  for booking in @bookings {
-    invariant rules.credits_in_order(spots) and balance.on_its_way == 0
-    invariant balance.outstanding == 0 or spots.all(line => line.credited == line.counted)
-
-    measured = @measure(booking, schedule.deadline, catalog, today)
-    credited = balance.deliver(measured.counted)
-    spots.push(SpotStanding { ..measured, credited })
-  }
-
+  var balance = copy @before_delivery
+  var spots = @bookings.map(booking => @measure(booking, schedule.deadline, catalog, today))
+  credit_spots(edit balance, edit spots, @paid_count)
   anticipate_spots(edit balance, spots, today)
   values = balance.refund_values(@promise.price)
   refund_day = @refund_day(spots, schedule)
@@ -294,21 +288,6 @@ pub fn Account.standing(self, catalog: Catalog, today: Day) -> Standing {
     refund: if balance.outstanding > 0 { refund } else { none },
     replacements_left: @replacements_left(),
     spots,
-  }
-}
-
-// Notes what the spots are still expected to bring.
-fn anticipate_spots(edit balance: Balance, spots: [SpotStanding], today: Day) {
-  spec expected = spots.sum(line => rules.still_expected(line, today))
-  claim balance.on_its_way == min(old balance.on_its_way + expected, balance.outstanding)
-  claim balance.promised == old balance.promised and balance.delivered == old balance.delivered
-  claim balance.refunded == old balance.refunded and balance.waived == old balance.waived
-
-  for spot in spots {
-    // Today is over, so a spot that's on its last day has nothing more to bring.
-    if spot.state.is_on_its_way and spot.last_day.day_number() > today {
-      balance.anticipate(max(spot.expected - spot.counted, 0))
-    }
   }
 }
 

@@ -2,7 +2,7 @@
 // downloads each. Their windows are 14 days, and its deadline is April 28, 2027.
 import ./catalog { Spot }
 import ./contract { Contract, PaidSpot, Promise, Terms }
-import ./event { Event }
+import ./event { Event, Recount }
 import ./owed { Book, Report }
 import ./problem { Refusal }
 import ./samples {
@@ -46,6 +46,36 @@ fn all_aired(first: Int, second: Int, third: Int, third_on: Int = march(15)) -> 
 }
 
 fn short_by_300() -> List<Event> { all_aired(700, 1100, 900) }
+
+fn credits(standing: Standing) -> List<Int> { standing.spots.map(line => line.credited) }
+
+test "a strong episode covers the weak ones, until a recount cuts it" {
+  recount = Recount {
+    date: day(april(33)),
+    show: "crime",
+    episode: "1",
+    day: day(march(1)),
+    count: 1100,
+  }
+
+  history = all_aired(1300, 800, 950) + [:recount(recount)]
+  settled = standing_on(april(28), history)
+  expect settled.status == :settled and credits(settled) == [1250, 800, 950]
+  expect settled.spots.map(line => line.shortfall?.downloads else 0) == [0, 200, 50]
+
+  expect "{recount.date}" == "2027-05-03"
+  reopened = standing_on(april(33), history)
+  expect reopened.status == :refund_due and reopened.balance.outstanding == 150
+  expect reopened.refund == Refund { due_on: day(april(28)), amount: 7.50 }
+}
+
+test "what paid spots counted beyond their own is credited as listed, and before replacements" {
+  replacement = [offered(march(2), crime("9"), march(3), 100)] + aired(march(3), crime("9"), 900)
+  expect credits(standing_on(april(28), all_aired(1200, 500, 1400) + replacement))
+    == [1200, 500, 1300, 0]
+  expect credits(standing_on(april(28), all_aired(1200, 500, 1100) + replacement))
+    == [1200, 500, 1100, 200]
+}
 
 test "a campaign is counting until its last paid window has ended" {
   expect standing_on(march(each(22, 28)), short_by_300()).status == :counting

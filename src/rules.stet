@@ -27,7 +27,10 @@ pub spec fn keeps_terms(standing: Standing, sold: Sale, today: Day) -> Bool {
   is_standing_of(standing, sold)
     and has_right_windows(standing, sold)
     and has_right_credits(standing)
-    and credits_in_order(standing.spots)
+    and credits_in_rounds(
+      paid_lines(standing, sold.promise),
+      replacement_lines(standing, sold.promise),
+    )
     and standing.spots.all(line => has_right_shortfall(line, today))
     and has_right_forecast(standing, today)
     and has_right_replacements_left(standing, sold)
@@ -162,12 +165,34 @@ pub spec fn has_right_credits(standing: Standing) -> Bool {
     and standing.spots.all(line => line.credited <= line.counted)
 }
 
+// First each paid spot is credited up to its own downloads, then with the rest of what it counted,
+// and then come the replacements. Each round is in order, and starts once the last is complete.
+pub spec fn credits_in_rounds(paid: [SpotStanding], replacements: [SpotStanding]) -> Bool {
+  credits_paid_in_order(paid)
+    and credits_in_order(replacements)
+    and (replacements.all(line => line.credited == 0) or paid.all(line => has_all(line)))
+}
+
+pub spec fn credits_paid_in_order(paid: [SpotStanding]) -> Bool {
+  every at, line in paid {
+    (line.credited == 0 or paid[..at].all(earlier => has_its_own(earlier)))
+      and (line.credited <= line.expected
+        or (paid.all(other => has_its_own(other)) and paid[..at].all(earlier => has_all(earlier))))
+  }
+}
+
 // A spot gets credit only when all that the earlier ones counted has been credited.
 pub spec fn credits_in_order(spots: [SpotStanding]) -> Bool {
   every at, line in spots {
-    line.credited == 0 or every earlier in spots[..at] { earlier.credited == earlier.counted }
+    line.credited == 0 or spots[..at].all(earlier => has_all(earlier))
   }
 }
+
+pub spec fn has_its_own(line: SpotStanding) -> Bool {
+  line.credited >= min(line.counted, line.expected)
+}
+
+pub spec fn has_all(line: SpotStanding) -> Bool { line.credited == line.counted }
 
 // A shortfall opens the day after a window, for what was expected of the spot and didn't come.
 pub spec fn has_right_shortfall(line: SpotStanding, today: Day) -> Bool {
