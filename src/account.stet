@@ -17,6 +17,7 @@ pub data Booking {
   spot: Spot,
   airs_by: Day,
   expected: Positive,
+  minimum: Count = 0,
   needs_acceptance: Bool = false,  // This is decided when it's offered.
   is_accepted: Bool = false,
 }
@@ -115,6 +116,7 @@ pub fn Account.new(contract: Contract, promise: Promise) -> Account {
       spot: paid.spot,
       airs_by: paid.airs_by.day_number(),
       expected: paid.downloads,
+      minimum: paid.minimum,
     }),
     paid_count: paid_spots.size,
     other_episodes,
@@ -208,19 +210,16 @@ fn Account.has_attempts_left(self) -> Bool { @replacements_left() != 0 }
 
 // Where the promise stands at the end of the day.
 pub fn Account.standing(self, catalog: Catalog, today: Day) -> Standing {
-  spec settled = @before_delivery.refunded + @before_delivery.waived
+  spec paid = result.spots[..@paid_count]
+  spec replacements = result.spots[@paid_count..]
   spec latest_deadline = rules.latest_deadline(@promise, @terms)
 
   claim rules.is_standing_of(result, @sale())
   claim result.balance.refunded == @before_delivery.refunded
   claim result.balance.waived == @before_delivery.waived
 
-  // What's delivered is what the spots were credited, which is all they counted that's needed.
-  claim result.balance.delivered == result.spots.sum(line => line.credited)
-  claim result.balance.delivered
-    == min(result.spots.sum(line => line.counted), rules.total(@promise) - settled)
-  claim rules.credits_in_rounds(result.spots[..@paid_count], result.spots[@paid_count..])
   claim result.spots.size == @bookings.size
+  claim rules.has_right_credits(result.balance, paid, replacements)
   claim every at, booking in @bookings { is_fairly_credited(result.spots[at], booking) }
 
   // A spot counts exactly the downloads so far in its window that had the ad read properly.
@@ -237,7 +236,7 @@ pub fn Account.standing(self, catalog: Catalog, today: Day) -> Standing {
 
   claim every line in result.spots { rules.has_right_shortfall(line, today) }
 
-  claim rules.has_right_forecast(result, today)
+  claim rules.has_right_forecast(result.balance, paid, replacements, today)
   claim every line in result.spots {
     is_out = catalog.release_day(line.spot) is not none
     rules.has_right_state(line, is_out, catalog.is_faulty(line.spot), today)
@@ -273,7 +272,7 @@ pub fn Account.standing(self, catalog: Catalog, today: Day) -> Standing {
   var balance = copy @before_delivery
   var spots = @bookings.map(booking => @measure(booking, schedule.deadline, catalog, today))
   credit_spots(edit balance, edit spots, @paid_count)
-  anticipate_spots(edit balance, spots, today)
+  anticipate_spots(edit balance, spots, @paid_count, today)
   values = balance.refund_values(@promise.price)
   refund_day = @refund_day(spots, schedule)
   refund = Refund { due_on: Date.from_day_number(refund_day), amount: values.outstanding }
@@ -348,6 +347,7 @@ fn Account.measure(
     first_day: Date.from_day_number(window.first),
     last_day: Date.from_day_number(window.last),
     expected: booking.expected,
+    minimum: booking.minimum,
     counted,
     credited: 0,
     shortfall,

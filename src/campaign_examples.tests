@@ -6,7 +6,8 @@ import ./event { Event, Recount }
 import ./owed { Book, Report }
 import ./problem { Refusal }
 import ./samples {
-  accepted, acme, april, crime, day, downloads, food, march, offered, promise, released, withdrawn,
+  accepted, acme, april, crime, day, downloads, food, march, offered, promise, refunded, released,
+  waived, withdrawn,
 }
 import ./standing { Refund, Standing }
 
@@ -116,6 +117,54 @@ test "a replacement needs an acceptance off the paid shows, or in one of the cam
   history = short_by_300() + spots.map(spot => offered(march(10), spot, march(15), 100))
   expect standing_on(march(10), history).spots[3..].map(line => line.state)
     == [:upcoming, :not_accepted, :not_accepted]
+}
+
+fn with_minimums() -> Contract {
+  campaign(three_spots().map(paid => PaidSpot { ..paid, minimum: 600 }))
+}
+
+// The first episode is a hit, and the second is never released.
+fn hit_and_miss() -> List<Event> {
+  aired(march(1), crime("1"), 2500) + aired(march(15), food("3"), 1000)
+}
+
+test "a hit doesn't cover what another spot lacks of its minimum" {
+  held = standing_on(april(28), hit_and_miss(), with_minimums())
+  expect credits(held) == [1400, 0, 1000] and held.balance.outstanding == 600
+  expect held.status == :refund_due and held.refund?.amount == 30.00
+
+  covered = standing_on(april(28), hit_and_miss())
+  expect covered.status == :settled and credits(covered) == [2000, 0, 1000]
+}
+
+test "what a minimum would hold back isn't on its way" {
+  standing = standing_on(march(9), hit_and_miss(), with_minimums())
+  expect standing.spots.map(line => line.state) == [:running, :late, :upcoming]
+  expect standing.balance.delivered == 1800 and standing.balance.outstanding == 1200
+  expect standing.balance.on_its_way == 600
+}
+
+test "replacements, refunds and waivers cover what a spot lacks of its minimum" {
+  history = hit_and_miss()
+    + [offered(march(29), crime("6"), april(5), 600)]
+    + aired(april(5), crime("6"), 450)
+  standing = standing_on(april(28), history, with_minimums())
+  expect credits(standing) == [1400, 0, 1000, 450] and standing.balance.outstanding == 150
+  expect standing.status == :refund_due and standing.refund?.amount == 7.50
+
+  write_off = each(waived(april(28), 150), refunded(april(28), 150))
+  settled = standing_on(april(28), history + [write_off], with_minimums())
+  expect settled.status == :settled and credits(settled) == credits(standing)
+  expect standing_on(april(28), history + [waived(april(28), 151)], with_minimums()) fails Refusal {
+    problem: :not_outstanding,
+    ..,
+  }
+}
+
+test "paid spots that count more between them than an Int holds settle the campaign" {
+  most = Int.max_value()
+  standing = standing_on(march(16), all_aired(most, most, most), with_minimums())
+  expect standing.status == :settled and credits(standing) == [1000, 1000, 1000]
 }
 
 test "a paid spot can't be withdrawn or accepted" {

@@ -34,7 +34,12 @@ pub Promise is Json { null_is_none = false }
 pub type PaidSpots = List<PaidSpot> where it.size > 0, "can't be empty"
 
 // A spot that a sponsor bought, and the downloads that are expected of it.
-pub data PaidSpot is Json { spot: Spot, airs_by: Date, downloads: Positive }
+pub data PaidSpot is Json {
+  spot: Spot,
+  airs_by: Date,
+  downloads: Positive,
+  minimum: Count = 0,  // The other paid spots can't cover what it lacks of this.
+} where minimum <= downloads, "its minimum can't be more than its downloads"
 
 pub fn Promise.is_campaign(self) -> Bool { @spots is not none }
 

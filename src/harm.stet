@@ -164,7 +164,8 @@ pub proof fn right_is_harmless(
 
   // None of the harms depends on the order, so it's enough that these are the same events.
   prove is_permutation(taken, known)
-  prove rules.has_right_credits(standing) and rules.has_right_windows(standing, sold)
+  prove standing.spots.all(line => line.credited <= line.counted)
+    and rules.has_right_windows(standing, sold)
   prove credits_only_real_downloads(standing, known) by {
     prove every line in standing.spots {
       line.credited <= known.sum(event => reported(event, line.spot))

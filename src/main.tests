@@ -17,7 +17,7 @@ const campaign_book = """
       \{"spot": \{"show": "crime", "episode": "1", "slot": "mid"}, "airs_by": "2027-03-01",
         "downloads": 1000},
       \{"spot": \{"show": "crime", "episode": "2", "slot": "mid"}, "airs_by": "2027-03-08",
-        "downloads": 1000},
+        "downloads": 1000, "minimum": 600},
       \{"spot": \{"show": "food", "episode": "3", "slot": "mid"}, "airs_by": "2027-03-15",
         "downloads": 1000}]}]}],
    "history": [
@@ -154,6 +154,17 @@ test "a promise has to have one form or the other, and a campaign needs a spot" 
       == refused(place + `": needs a spot, airs_by and downloads, or else spots`)
     expect run_altered(single, `"spots": [],`) == refused(place + `.spots": can't be empty`)
     expect run_altered(single, single + `"spots": null,`).exit_code == 1
+  })
+}
+
+test "a minimum is from 0 up to its spot's downloads, and only a campaign has one" with scenarios {
+  place = `"contracts[0].promises[0].spots[1]`
+  with_tool(() => {
+    expect run_altered_campaign("600", each("0", "1000")).exit_code == 0
+    expect run_altered_campaign("600", "1001")
+      == refused(place + `": its minimum can't be more than its downloads`)
+    expect run_altered_campaign("600", "-1") == refused(place + `.minimum": can't be negative`)
+    expect run_altered(`"price"`, `"minimum": 600, "price"`).exit_code == 1
   })
 }
 

@@ -24,15 +24,13 @@ pub spec fn sales(contracts: [Contract]) -> [Sale] {
 pub spec fn keeps_terms(standing: Standing, sold: Sale, today: Day) -> Bool {
   opaque
   due = standing.refund?.amount else 0
+  paid = paid_lines(standing, sold.promise)
+  replacements = replacement_lines(standing, sold.promise)
   is_standing_of(standing, sold)
     and has_right_windows(standing, sold)
-    and has_right_credits(standing)
-    and credits_in_rounds(
-      paid_lines(standing, sold.promise),
-      replacement_lines(standing, sold.promise),
-    )
+    and has_right_credits(standing.balance, paid, replacements)
     and standing.spots.all(line => has_right_shortfall(line, today))
-    and has_right_forecast(standing, today)
+    and has_right_forecast(standing.balance, paid, replacements, today)
     and has_right_replacements_left(standing, sold)
     and has_right_status(standing, sold, today)
     and (standing.refund is not none) == (standing.balance.outstanding > 0)
@@ -78,13 +76,17 @@ pub spec fn paid_bookings(promise: Promise) -> [Booking] {
     spot: paid.spot,
     airs_by: paid.airs_by.day_number(),
     expected: paid.downloads,
+    minimum: paid.minimum,
   })
 }
 
 // The first lines are the paid spots, as they were given.
 pub spec fn lists_paid_spots(lines: [SpotStanding], promise: Promise) -> Bool {
   lines.size >= paid_spots(promise).size and every at, paid in paid_spots(promise) {
-    lines[at].spot == paid.spot and lines[at].expected == paid.downloads and is_agreed(lines[at])
+    lines[at].spot == paid.spot
+      and lines[at].expected == paid.downloads
+      and lines[at].minimum == paid.minimum
+      and is_agreed(lines[at])
   }
 }
 
@@ -117,6 +119,7 @@ pub spec fn is_line_of(line: SpotStanding, booking: Booking, released: Day?) -> 
   start = if released is some(day) and day < booking.airs_by { day } else { booking.airs_by }
   line.spot == booking.spot
     and line.expected == booking.expected
+    and line.minimum == booking.minimum
     and line.first_day.day_number() == start
     and (line.state is :not_accepted) == not has_consent(booking)
 }
@@ -156,23 +159,30 @@ pub spec fn has_right_windows(standing: Standing, sold: Sale) -> Bool {
   }
 }
 
-// What's delivered is what the spots were credited, which is all they counted that's needed.
-pub spec fn has_right_credits(standing: Standing) -> Bool {
-  balance = standing.balance
+// What's delivered is what the spots were credited. The paid ones get all that they counted that's
+// needed, but at most the total less what they lack of their minimums. The replacements then get
+// all of theirs that's still needed.
+pub spec fn has_right_credits(
+  balance: Balance,
+  paid: [SpotStanding],
+  replacements: [SpotStanding],
+) -> Bool {
   room = balance.promised - balance.refunded - balance.waived
-  balance.delivered == standing.spots.sum(line => line.credited)
-    and balance.delivered == min(standing.spots.sum(line => line.counted), room)
-    and standing.spots.all(line => line.credited <= line.counted)
-}
-
-// First each paid spot is credited up to its own downloads, then with the rest of what it counted,
-// and then come the replacements. Each round is in order, and starts once the last is complete.
-pub spec fn credits_in_rounds(paid: [SpotStanding], replacements: [SpotStanding]) -> Bool {
-  credits_paid_in_order(paid)
+  paid_credit = paid.sum(line => line.credited)
+  allowed = balance.promised - paid.sum(line => lack(line))
+  paid_credit == min(min(paid.sum(line => line.counted), allowed), room)
+    and balance.delivered == paid_credit + replacements.sum(line => line.credited)
+    and balance.delivered == min(paid_credit + replacements.sum(line => line.counted), room)
+    and paid.all(line => line.credited <= line.counted)
+    and replacements.all(line => line.credited <= line.counted)
+    and credits_paid_in_order(paid)
     and credits_in_order(replacements)
-    and (replacements.all(line => line.credited == 0) or paid.all(line => has_all(line)))
 }
 
+pub spec fn lack(line: SpotStanding) -> Int { max(line.minimum - line.counted, 0) }
+
+// Each paid spot is credited up to its own downloads, in order. Only when they all have been is any
+// credited with more, again in order.
 pub spec fn credits_paid_in_order(paid: [SpotStanding]) -> Bool {
   every at, line in paid {
     (line.credited == 0 or paid[..at].all(earlier => has_its_own(earlier)))
@@ -220,10 +230,22 @@ pub spec fn has_right_state(line: SpotStanding, is_out: Bool, is_faulty: Bool, t
   }
 }
 
-// On its way is what the spots are still expected to bring, up to what's outstanding.
-pub spec fn has_right_forecast(standing: Standing, today: Day) -> Bool {
-  standing.balance.on_its_way
-    == min(standing.spots.sum(line => still_expected(line, today)), standing.balance.outstanding)
+// On its way is how much more would be delivered if each spot brought what it's still expected to.
+pub spec fn has_right_forecast(
+  balance: Balance,
+  paid: [SpotStanding],
+  replacements: [SpotStanding],
+  today: Day,
+) -> Bool {
+  room = balance.promised - balance.refunded - balance.waived
+  allowed = balance.promised - paid.sum(line => max(line.minimum - hoped(line, today), 0))
+  from_paid = min(paid.sum(line => hoped(line, today)), allowed)
+  balance.delivered + balance.on_its_way
+    == min(from_paid + replacements.sum(line => hoped(line, today)), room)
+}
+
+pub spec fn hoped(line: SpotStanding, today: Day) -> Int {
+  line.counted + still_expected(line, today)
 }
 
 // Today is over, so a spot needs a later day of its window to bring any more.

@@ -25,16 +25,20 @@ pub type Status =
 // The refund that the sponsor can claim from `due_on`, if nothing more is delivered.
 pub data Refund is Json { due_on: Date, amount: Money }
 
-pub data SpotStanding is Json {
+pub data SpotStanding {
   spot: Spot,
   state: SpotState,
   first_day: Date,
   last_day: Date,
   expected: Count,
+  minimum: Count = 0,  // Only a campaign's paid spots have one.
   counted: Count,
-  credited: Count,  // Less than `counted` if the promise didn't need them all.
+  // Less than `counted` if the promise didn't need them, or a minimum held some back.
+  credited: Count,
   shortfall: Shortfall?,
 }
+
+pub SpotStanding is Json { skip minimum }
 
 pub table SpotState | is_on_its_way: Bool {
   not_accepted      | false
