@@ -8,7 +8,7 @@ import ./event { Event, Offer }
 import ./history
 import ./problem { Problem, Refusal }
 import ./rules { Sale }
-import ./standing { Refund, Shortfall, SpotStanding, SpotState, Standing, Status }
+import ./standing { Campaign, Refund, Shortfall, SpotStanding, SpotState, Standing, Status }
 
 const last_day_of_9999 = 2_932_896
 
@@ -251,6 +251,7 @@ pub fn Account.standing(self, catalog: Catalog, today: Day) -> Standing {
 
   claim if result.refund is some(due) { rules.is_refund_date(due.due_on, result, @sale()) }
   claim rules.has_right_replacements_left(result, @sale())
+  claim rules.has_right_campaign(result, @promise)
   claim rules.has_right_status(result, @sale(), today)
   claim rules.are_refund_values(
     result.already_refunded,
@@ -286,7 +287,20 @@ pub fn Account.standing(self, catalog: Catalog, today: Day) -> Standing {
     already_refunded: values.made,
     refund: if balance.outstanding > 0 { refund } else { none },
     replacements_left: @replacements_left(),
+    campaign: if @promise.is_campaign() { campaign_of(spots[..@paid_count]) } else { none },
     spots,
+  }
+}
+
+fn campaign_of(paid: [SpotStanding]) -> Campaign {
+  Campaign {
+    paid_spots: paid.size,
+    closed: paid.count(line => line.state is :closed),
+    below_minimum: paid.sum(line => if line.state is :closed {
+      max(line.minimum - line.counted, 0)
+    } else {
+      0
+    }),
   }
 }
 

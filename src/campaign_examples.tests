@@ -9,7 +9,8 @@ import ./samples {
   accepted, acme, april, crime, day, downloads, food, march, offered, promise, refunded, released,
   waived, withdrawn,
 }
-import ./standing { Refund, Standing }
+import ./standing { Campaign, Refund, Standing }
+import ./statement
 
 fn paid(spot: Spot, airs_by: Int) -> PaidSpot {
   PaidSpot { spot, airs_by: day(airs_by), downloads: 1000 }
@@ -155,10 +156,42 @@ test "replacements, refunds and waivers cover what a spot lacks of its minimum" 
   write_off = each(waived(april(28), 150), refunded(april(28), 150))
   settled = standing_on(april(28), history + [write_off], with_minimums())
   expect settled.status == :settled and credits(settled) == credits(standing)
+  expect settled.campaign == Campaign { paid_spots: 3, closed: 3, below_minimum: 600 }
   expect standing_on(april(28), history + [waived(april(28), 151)], with_minimums()) fails Refusal {
     problem: :not_outstanding,
     ..,
   }
+}
+
+// The lines of text under the campaign's heading.
+fn summary_on(today: Int, history: [Event], contract: Contract = campaign()) -> List<Text> {
+  text = statement.text(report_on(today, history, contract))
+  text.lines()[6..9].map(line => copy line.trim())
+}
+
+test "the text says how many of a campaign's paid spots have closed" {
+  expect summary_on(march(22), short_by_300()) == [
+    "3,000 promised = 2,700 delivered + 0 refunded + 0 waived + 300 outstanding",
+    "Campaign: 2 of 3 paid spots closed.",
+    "100 on its way, 200 still to arrange.",
+  ]
+
+  expect summary_on(march(9), hit_and_miss(), with_minimums())[1..]
+    == ["Campaign: 0 of 3 paid spots closed.", "600 on its way, 600 still to arrange."]
+}
+
+test "the text says what the closed spots lack of their minimums" {
+  expect summary_on(april(28), hit_and_miss(), with_minimums())[1]
+    == "Campaign: 3 of 3 paid spots closed. They lack 600 of their minimums."
+  expect summary_on(march(22), [refunded(march(22), 1200)], with_minimums())[1..] == [
+    "Campaign: 2 of 3 paid spots closed. They lack 1,200 of their minimums.",
+    "60.00 has been refunded.",
+  ]
+}
+
+test "a list of one spot is a campaign" {
+  expect standing_on(march(1), [], campaign(three_spots()[..1])).campaign
+    == Campaign { paid_spots: 1, closed: 0, below_minimum: 0 }
 }
 
 test "paid spots that count more between them than an Int holds settle the campaign" {

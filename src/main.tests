@@ -78,6 +78,13 @@ test "the JSON gives the replacements that are left, if the contract has a limit
   })
 }
 
+test "a campaign's JSON says how its paid spots have done" with scenarios {
+  with_tool(() => {
+    report = run_command("- 2027-04-28 --json", input: campaign_book).stdout
+    expect report.contains(`,"campaign":{"paid_spots":3,"closed":3,"below_minimum":600},"spots":[`)
+  })
+}
+
 test "the report as text" with scenarios {
   with_tool(() => {
     expect run_command("demo.json 2027-02-15") == CommandResult { stdout: demo_report.utf8_lossy() }

@@ -32,6 +32,7 @@ pub spec fn keeps_terms(standing: Standing, sold: Sale, today: Day) -> Bool {
     and standing.spots.all(line => has_right_shortfall(line, today))
     and has_right_forecast(standing.balance, paid, replacements, today)
     and has_right_replacements_left(standing, sold)
+    and has_right_campaign(standing, sold.promise)
     and has_right_status(standing, sold, today)
     and (standing.refund is not none) == (standing.balance.outstanding > 0)
     and if standing.refund is some(refund) {
@@ -262,6 +263,16 @@ spec fn attempts(standing: Standing, promise: Promise) -> Int {
 pub spec fn has_right_replacements_left(standing: Standing, sold: Sale) -> Bool {
   limit = sold.terms.max_replacements else return standing.replacements_left is none
   standing.replacements_left is some(left) and left == limit - attempts(standing, sold.promise)
+}
+
+// A campaign says how many of its paid spots have closed, and what those lack of their minimums.
+pub spec fn has_right_campaign(standing: Standing, promise: Promise) -> Bool {
+  campaign = standing.campaign else return promise.spots is none
+  closed = paid_lines(standing, promise).filter(line => line.state is :closed)
+  promise.spots is some(spots)
+    and campaign.paid_spots == spots.size
+    and campaign.closed == closed.size
+    and campaign.below_minimum == closed.sum(line => lack(line))
 }
 
 // The refund is due on the deadline. With no replacements left, it's due once every spot that

@@ -13,6 +13,7 @@ pub data Standing is Json {
   already_refunded: Money,
   refund: Refund?,            // None if nothing is outstanding.
   replacements_left: Count?,  // None if the contract has no limit.
+  campaign: Campaign?,        // None unless the promise was given as a list of spots.
   spots: List<SpotStanding>,  // The paid spots as given, and then the replacements as offered.
 }
 
@@ -24,6 +25,14 @@ pub type Status =
 
 // The refund that the sponsor can claim from `due_on`, if nothing more is delivered.
 pub data Refund is Json { due_on: Date, amount: Money }
+
+// How a campaign's paid spots have done.
+pub data Campaign is Json {
+  paid_spots: Count,
+  closed: Count,
+  // What the closed ones lack of their minimums, even if it's been made good.
+  below_minimum: Count,
+}
 
 pub data SpotStanding {
   spot: Spot,

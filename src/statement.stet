@@ -3,7 +3,7 @@ import printf
 import unicode
 import ./balance { Money }
 import ./owed { Report, SponsorTotal }
-import ./standing { SpotStanding, Standing }
+import ./standing { Campaign, SpotStanding, Standing }
 
 pub fn text(report: Report) -> Text {
   var output = "Advertising still owed at the end of {report.date}\n\n"
@@ -47,6 +47,7 @@ fn summary(standing: Standing) -> List<Text> {
   ]
 
   var lines: List<Text> = ["{balance.promised.with_commas()} promised = {parts.join(" + ")}"]
+  if standing.campaign is some(campaign) { lines.push(campaign_line(campaign)) }
   if balance.refunded > 0 {
     lines.push("{money(standing.already_refunded)} has been refunded.")
   }
@@ -67,6 +68,16 @@ fn summary(standing: Standing) -> List<Text> {
   }
 
   lines
+}
+
+fn campaign_line(campaign: Campaign) -> Text {
+  closed = "{campaign.closed.with_commas()} of {campaign.paid_spots.with_commas()}"
+  var line = "Campaign: {closed} paid spots closed."
+  if campaign.below_minimum > 0 {
+    line.add(" They lack {campaign.below_minimum.with_commas()} of their minimums.")
+  }
+
+  line
 }
 
 fn spot_table(spots: [SpotStanding]) -> Text {
