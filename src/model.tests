@@ -9,13 +9,13 @@ import ./ledger { Ledger }
 import ./owed { Book, Report }
 import ./problem { Problem }
 import ./samples
-import ./standing { Shortfall, SpotStanding, SpotState, Standing, Status }
+import ./standing { Campaign, Shortfall, SpotStanding, SpotState, Standing, Status }
 import ./statement
 
 data Model { contracts: List<Contract>, log: List<Event> = [], today: Int = 0 }
 
 // A spot that's booked for a promise.
-data Run { spot: Spot, airs_by: Int, expected: Int, counts: Bool }
+data Run { spot: Spot, airs_by: Int, expected: Int, minimum: Int = 0, counts: Bool }
 
 fn Model.promises(self) -> List<Promise> { @contracts.flat_map(contract => contract.promises) }
 
@@ -78,6 +78,7 @@ fn paid_runs(promise: Promise) -> List<Run> {
     spot: paid.spot,
     airs_by: paid.airs_by.day_number(),
     expected: paid.downloads,
+    minimum: paid.minimum,
     counts: true,
   })
 }
@@ -132,7 +133,8 @@ fn Model.deadline(self, promise: Promise) -> Int {
 }
 
 fn Model.window(self, promise: Promise, run: Run) -> List<Int> {
-  @full_window(promise, run).filter(day => day < @deadline(promise))
+  deadline = @deadline(promise)
+  @full_window(promise, run).filter(day => day < deadline)
 }
 
 fn Model.counted(self, promise: Promise, run: Run) -> Int {
@@ -182,9 +184,48 @@ fn Model.waived(self, promise: Promise) -> Int {
   @log.sum(event => if event is :waived(e) and e.promise == promise.id { e.downloads } else { 0 })
 }
 
+// What each spot is credited with, if they've brought these downloads.
+fn Model.credits(self, promise: Promise, brought: [Int]) -> List<Int> {
+  paid = paid_runs(promise)
+  var credits = List.filled(brought.size, 0), allowed = total(promise)
+  for at, run in paid { allowed -= max(0, run.minimum - brought[at]) }
+
+  // The three rounds, as each spot's position and what it has to give in that round.
+  var turns = List<(Int, Int)>()
+  for at, run in paid { turns.push((at, min(brought[at], run.expected))) }
+  for at, run in paid { turns.push((at, max(0, brought[at] - run.expected))) }
+  for at in paid.size..brought.size { turns.push((at, brought[at])) }
+
+  room = total(promise) - @refunded(promise) - @waived(promise)
+  for (at, downloads) in turns {
+    limit = if at < paid.size { min(room, allowed) } else { room }
+    credits[at] += min(downloads, limit - credits.sum())
+  }
+
+  credits
+}
+
+fn Model.credits_so_far(self, promise: Promise) -> List<Int> {
+  @credits(promise, @runs(promise).map(run => @counted(promise, run)))
+}
+
 fn Model.outstanding(self, promise: Promise) -> Int {
-  counted = @runs(promise).sum(run => @counted(promise, run))
-  max(0, total(promise) - @refunded(promise) - @waived(promise) - counted)
+  total(promise) - @refunded(promise) - @waived(promise) - @credits_so_far(promise).sum()
+}
+
+fn Model.on_its_way(self, promise: Promise) -> Int {
+  hoped = @runs(promise).map(run => @counted(promise, run) + @still_expected(promise, run))
+  @credits(promise, hoped).sum() - @credits_so_far(promise).sum()
+}
+
+fn Model.campaign(self, promise: Promise) -> Campaign? {
+  spots = try promise.spots
+  closed = paid_runs(promise).filter(run => not @is_open(promise, run, @today))
+  Campaign {
+    paid_spots: spots.size,
+    closed: closed.size,
+    below_minimum: closed.sum(run => max(0, run.minimum - @counted(promise, run))),
+  }
 }
 
 fn Model.is_booked(self, spot: Spot) -> Bool {
@@ -258,8 +299,8 @@ fn Model.problems(self, event: Event) -> List<Problem> {
   }
 }
 
-// A spot's line of the report, when the spots before it have left this much of the promise.
-fn Model.line(self, promise: Promise, run: Run, room: Int) -> SpotStanding {
+// A spot's line of the report.
+fn Model.line(self, promise: Promise, run: Run, credited: Int) -> SpotStanding {
   last = @last_day(promise, run)
   counted = @counted(promise, run)
   state: SpotState = if not run.counts {
@@ -280,8 +321,9 @@ fn Model.line(self, promise: Promise, run: Run, room: Int) -> SpotStanding {
     first_day: samples.day(@full_window(promise, run)[0]),
     last_day: samples.day(last),
     expected: run.expected,
+    minimum: run.minimum,
     counted,
-    credited: min(room, counted),
+    credited,
     shortfall: if state is :closed and counted < run.expected {
       Shortfall { opened_on: samples.day(last + 1), downloads: run.expected - counted }
     } else {
@@ -299,8 +341,8 @@ fn Model.check(self, promise: Promise, standing: Standing) {
   expect standing.balance.outstanding == outstanding
   expect standing.balance.refunded == @refunded(promise)
   expect standing.balance.waived == @waived(promise)
-  expect standing.balance.on_its_way
-    == min(outstanding, runs.sum(run => @still_expected(promise, run)))
+  expect standing.balance.on_its_way == @on_its_way(promise)
+  expect standing.campaign == @campaign(promise)
 
   status: Status = if outstanding == 0 {
     :settled
@@ -326,10 +368,8 @@ fn Model.check(self, promise: Promise, standing: Standing) {
   expect standing.replacements_left
     == @terms(promise).max_replacements.map(limit => limit - attempts)
   expect standing.spots.size == runs.size
-  var room = total(promise) - @refunded(promise) - @waived(promise)
-  for at, run in runs {
-    expect standing.spots[at] == @line(promise, run, room)
-    room -= standing.spots[at].credited
+  for at, credited in @credits_so_far(promise) {
+    expect standing.spots[at] == @line(promise, runs[at], credited)
   }
 }
 
@@ -368,14 +408,15 @@ fn Model.check_advice(self, report: Report) {
     outstanding = @outstanding(promise)
     if outstanding == 0 or @today >= @refund_day(promise) { continue }
 
-    coming = min(outstanding, @runs(promise).sum(run => @still_expected(promise, run)))
+    coming = @on_its_way(promise)
     advice = if @has_used_attempts(promise) {
       "not covered. No more replacements are allowed."
     } else {
       "still to arrange."
     }
 
-    expected.push("  {coming} on its way, {outstanding - coming} {advice}")
+    rest = outstanding - coming
+    expected.push("  {coming.with_commas()} on its way, {rest.with_commas()} {advice}")
   }
 
   text = statement.text(report)
@@ -455,16 +496,19 @@ fn Model.stray_event(self, spot: Spot, edit rng: random.Rng) -> Event {
   }
 }
 
+fn random_terms(edit rng: random.Rng) -> Terms {
+  Terms {
+    window_days: 1 + rng.below(5),
+    make_good_days: rng.below(14),
+    max_replacements: if rng.below(2) == 0 { none } else { rng.below(4) },
+  }
+}
+
 // Up to three contracts share two to four promises, so one may have none. Sponsors may repeat.
 fn random_contracts(edit rng: random.Rng) -> List<Contract> {
   var contracts = List<Contract>()
   for number in 0..=rng.below(3) {
-    terms = Terms {
-      window_days: 1 + rng.below(5),
-      make_good_days: rng.below(14),
-      max_replacements: if rng.below(2) == 0 { none } else { rng.below(4) },
-    }
-
+    terms = random_terms(edit rng)
     sponsor = ["Acme", "Bolt"][rng.below(2)]
     contracts.push(Contract { id: "c{number}", sponsor, terms, promises: [] })
   }
@@ -490,15 +534,65 @@ fn random_contracts(edit rng: random.Rng) -> List<Contract> {
   contracts
 }
 
+// A campaign, and sometimes another promise or campaign beside it. With so few, most events are the
+// campaign's. The windows are longer, so that several spots have time to count something.
+fn random_contracts_with_campaign(edit rng: random.Rng) -> List<Contract> {
+  var contract = Contract {
+    ..samples.acme(),
+    terms: Terms { ..random_terms(edit rng), window_days: 1 + rng.below(14) },
+    promises: [random_campaign(0, edit rng)],
+  }
+
+  match rng.below(4) {
+    0 => contract.promises.push(samples.promise())
+    1 => contract.promises.push(random_campaign(1, edit rng))
+    else => {}
+  }
+
+  [contract]
+}
+
+// It has up to four spots, in no order of date. They share episodes with other promises, but have a
+// slot of their own. They're small, so that one often covers another.
+fn random_campaign(number: Int, edit rng: random.Rng) -> Promise {
+  var episodes: List<(Text, Text)> = [("crime", "0"), ("crime", "1"), ("crime", "2"), ("food", "1")]
+  rng.shuffle(edit episodes)
+  spots = episodes[..1 + rng.below(4)].map(((show, episode)) => {
+    downloads = 1 + rng.below(15)
+    PaidSpot {
+      spot: Spot { show, episode, slot: "post{number}" },
+      airs_by: samples.day(rng.below(10)),
+      downloads,
+      minimum: [0, rng.below(downloads + 1), downloads][rng.below(3)],
+    }
+  })
+
+  Promise { id: "campaign{number}", spots, price: Money.units(rng.below(1000)) }
+}
+
+// The rules of a campaign that decided something in this standing.
+fn campaign_rules_met(standing: Standing) -> List<Text> {
+  campaign = standing.campaign else return []
+  paid = standing.spots[..campaign.paid_spots]
+  is_held_back = standing.balance.outstanding > 0 and paid.any(line => line.credited < line.counted)
+  var met = List<Text>()
+  if paid.any(line => line.credited > line.expected) { met.push("covered") }
+  if is_held_back { met.push("held back") }
+  if is_held_back and standing.spots[paid.size..].any(line => line.credited > 0) {
+    met.push("made good")
+  }
+
+  met
+}
+
 // Records the event, or says why it was refused.
 fn try_record(edit ledger: Ledger, event: Event) -> Problem? {
   ledger.record(event) catch problem { return problem }
   none
 }
 
-// Returns the names of the refusals, statuses and spots' states that it met.
-fn check_random_history(edit rng: random.Rng) -> Set<Text> {
-  contracts = random_contracts(edit rng)
+// Returns the names of the refusals, statuses, spots' states and campaigns' rules that it met.
+fn check_random_history(contracts: [Contract], edit rng: random.Rng) -> Set<Text> {
   var ledger = Ledger.new(contracts), model = Model { contracts }, met = Set<Text>()
   for _ in 0..100 {
     if rng.below(5) == 0 { model.today += 1 }
@@ -516,6 +610,7 @@ fn check_random_history(edit rng: random.Rng) -> Set<Text> {
     model.check_all(standings)
     for standing in standings {
       met.add(standing.status.name)
+      met.extend(campaign_rules_met(standing))
       for line in standing.spots { met.add(line.state.name) }
     }
   }
@@ -528,12 +623,16 @@ fn check_random_history(edit rng: random.Rng) -> Set<Text> {
 test "the ledger agrees with the model after every event" (seed: u32) {
   set_time_limit(120s)
   var rng = random.new(seed)
-  for _ in 0..40 { _ = check_random_history(edit rng) }
+  for _ in 0..40 {
+    _ = check_random_history(random_contracts(edit rng), edit rng)
+  }
 }
 
 test "random histories reach every status, every spot's state and every refusal of an event" {
   var rng = random.new(1), met = Set<Text>()
-  for _ in 0..100 { met.add_all(check_random_history(edit rng)) }
+  for _ in 0..100 {
+    met.add_all(check_random_history(random_contracts(edit rng), edit rng))
+  }
 
   expect Status.all.all(status => met.has(status.name))
   expect SpotState.all.all(state => met.has(state.name))
@@ -541,4 +640,22 @@ test "random histories reach every status, every spot's state and every refusal 
   // These take a faulty contract or a huge number, and have examples of their own.
   expect Problem.all.filter(problem => not met.has(problem.name))
     == [:too_large, :too_far, :duplicate_promise, :same_episode]
+}
+
+test "a campaign agrees with the model after every event" (seed: u32) {
+  set_time_limit(120s)
+  var rng = random.new(seed)
+  for _ in 0..20 {
+    _ = check_random_history(random_contracts_with_campaign(edit rng), edit rng)
+  }
+}
+
+test "random campaigns reach every status, and each way that one spot does or doesn't cover another" {
+  var rng = random.new(1), met = Set<Text>()
+  for _ in 0..100 {
+    met.add_all(check_random_history(random_contracts_with_campaign(edit rng), edit rng))
+  }
+
+  expect Status.all.all(status => met.has(status.name))
+  expect ["covered", "held back", "made good"].all(rule => met.has(rule))
 }
