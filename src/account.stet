@@ -186,8 +186,10 @@ pub fn Account.settle(
   @before_delivery.settle(how, downloads)
 }
 
+// An answer is usually to a recent offer, so the search starts at the end.
 fn Account.find_replacement(self, spot: Spot) -> Size {
-  position = @bookings.find_where(booking => booking.spot == spot) else fail Problem.not_offered
+  position =
+    @bookings.find_last_where(booking => booking.spot == spot) else fail Problem.not_offered
   if position < @paid_count { fail Problem.not_offered }
   position
 }
