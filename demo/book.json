@@ -9,7 +9,17 @@
      "terms": {"window_days": 14, "make_good_days": 60, "max_replacements": 1},
      "promises": [
        {"id": "bolt-1", "spot": {"show": "cold-cases", "episode": "41", "slot": "pre"},
-        "airs_by": "2027-01-04", "downloads": 6000, "price": 120.00}]}
+        "airs_by": "2027-01-04", "downloads": 6000, "price": 120.00}]},
+    {"id": "cedar-q1", "sponsor": "Cedar Bank",
+     "terms": {"window_days": 14, "make_good_days": 30},
+     "promises": [
+       {"id": "cedar-1", "price": 240.00, "spots": [
+         {"spot": {"show": "cold-cases", "episode": "41", "slot": "post"},
+          "airs_by": "2027-01-04", "downloads": 4000, "minimum": 2500},
+         {"spot": {"show": "cold-cases", "episode": "44", "slot": "post"},
+          "airs_by": "2027-01-25", "downloads": 4000, "minimum": 2500},
+         {"spot": {"show": "night-kitchen", "episode": "7", "slot": "pre"},
+          "airs_by": "2027-02-18", "downloads": 1000}]}]}
   ],
   "history": [
     {"type": "released", "date": "2027-01-04", "show": "cold-cases", "episode": "41"},
