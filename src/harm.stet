@@ -18,6 +18,9 @@ pub spec fn is_harmless(standing: Standing, sold: Sale, events: [Event], date: D
     and writes_off_only_as_told(standing, sold.promise, known)
     and refunds_in_time(standing, sold)
     and gives_no_false_hope(standing, known, date)
+    and excuses_no_missed_minimum(standing, sold.promise)
+    and owes_nothing_once_met(standing, sold.promise)
+    and waits_for_paid_windows(standing, sold, date)
 }
 
 // No spot is credited with more than all the figures that were given for its episode.
@@ -82,6 +85,35 @@ spec fn gives_no_false_hope(standing: Standing, events: [Event], date: Date) -> 
       and standing.spots.any(line => {
         line.last_day > date and (line.first_day > date or releases(events, line.spot))
       }))
+}
+
+// What the paid spots lack of their minimums stays outstanding until replacements, refunds or
+// waivers cover it, however well the other paid spots do.
+spec fn excuses_no_missed_minimum(standing: Standing, promise: Promise) -> Bool {
+  balance = standing.balance
+  made_good = rules.replacement_lines(standing, promise).sum(line => line.credited)
+  balance.outstanding + made_good + balance.refunded + balance.waived
+    >= rules.paid_lines(standing, promise).sum(line => max(line.minimum - line.counted, 0))
+}
+
+// Paid spots that count the total between them, each with its minimum, leave nothing owed.
+spec fn owes_nothing_once_met(standing: Standing, promise: Promise) -> Bool {
+  paid = rules.paid_lines(standing, promise)
+  is_met = paid.sum(line => line.counted) >= rules.total(promise)
+    and paid.all(line => line.counted >= line.minimum)
+  not is_met
+    or (standing.balance.outstanding == 0
+      and standing.refund is none
+      and standing.status is :settled)
+}
+
+// No refund is due, or is said to be coming, before each paid spot has had its whole window.
+spec fn waits_for_paid_windows(standing: Standing, sold: Sale, date: Date) -> Bool {
+  every line in rules.paid_lines(standing, sold.promise) {
+    closes = line.first_day.day_number() + sold.terms.window_days
+    (standing.refund is not some(refund) or refund.due_on.day_number() >= closes)
+      and (standing.status is not :refund_due or date.day_number() >= closes)
+  }
 }
 
 spec fn releases(events: [Event], spot: Spot) -> Bool {
