@@ -5,6 +5,7 @@ import ./catalog { Catalog, Day, EpisodeKey, Spot, key_of }
 import ./contract { Contract, Promise, Terms }
 import ./credit { anticipate_spots, credit_spots }
 import ./event { Event, Offer }
+import ./harm
 import ./history
 import ./problem { Problem, Refusal }
 import ./rules { Sale }
@@ -45,6 +46,10 @@ pub type Account {
   claim 0 < @paid_count <= @bookings.size
   claim @bookings[..@paid_count] == rules.paid_bookings(@promise)
   claim rules.has_separate_episodes(@promise)
+  claim every j, later in @bookings {
+    every i in 0..j { @bookings[i].spot != later.spot }
+  }
+
   claim every episode: EpisodeKey {
     (episode == key_of(@bookings[0].spot) or @other_episodes.has(episode))
       == @bookings.any(booking => key_of(booking.spot) == episode)
@@ -94,6 +99,20 @@ pub fn Account.new(contract: Contract, promise: Promise) -> Account {
   paid_spots = promise.paid_spots()
   var total = 0, other_episodes = Set<EpisodeKey>()
   for at, paid in paid_spots {
+    invariant total == paid_spots[..at].sum(done => done.downloads)
+    invariant every done in paid_spots[..at] {
+      done.airs_by.day_number() + contract.terms.window_days + contract.terms.make_good_days
+        <= last_day_of_9999
+    }
+
+    invariant every key: EpisodeKey {
+      other_episodes.has(key) == any i in 1..at { key_of(paid_spots[i].spot) == key }
+    }
+
+    invariant every j in 0..at {
+      every i in 0..j { key_of(paid_spots[i].spot) != key_of(paid_spots[j].spot) }
+    }
+
     total = total.checked_add(paid.downloads) else fail Problem.too_large
     latest_close = paid.airs_by.plus_days(contract.terms.window_days) else fail Problem.too_far
     if latest_close.plus_days(contract.terms.make_good_days) is none { fail Problem.too_far }
@@ -125,6 +144,7 @@ pub fn Account.new(contract: Contract, promise: Promise) -> Account {
 }
 
 pub fn Account.offer(edit self, offer: Offer, catalog: Catalog, today: Day) {
+  proved require every booking in @bookings { booking.spot != offer.spot }
   claim if fails {
     identical(self, old self)
   } else {
@@ -151,6 +171,7 @@ pub fn Account.offer(edit self, offer: Offer, catalog: Catalog, today: Day) {
 
 pub fn Account.accept(edit self, spot: Spot) {
   claim if fails { identical(self, old self) }
+  claim if succeeds { @bookings == history.with_acceptance(old @bookings, spot) }
 
   position = @find_replacement(spot)
   if not @bookings[position].counts() and not @has_attempts_left() { fail Problem.no_attempts_left }
@@ -160,11 +181,24 @@ pub fn Account.accept(edit self, spot: Spot) {
 // A spot stays once it's out, or counts and is overdue, so no credit or failed attempt is undone.
 pub fn Account.withdraw(edit self, spot: Spot, catalog: Catalog, today: Day) {
   claim if fails { identical(self, old self) }
+  claim if succeeds {
+    (old @bookings).any(booking => booking.spot == spot)
+      and @bookings == (old @bookings).filter(booking => booking.spot != spot)
+  }
+
+  claim harm.leaves_past_spots(old @bookings, @bookings, catalog, today)
 
   offered = @bookings[@find_replacement(spot)]
   if catalog.release_day(spot) is not none { fail Problem.already_released }
   if offered.counts() and offered.airs_by < today { fail Problem.air_date_passed }
+  spec paid = @bookings[..@paid_count]
+  spec replacements = @bookings[@paid_count..]
+  prove @bookings == paid + replacements
+  prove paid.filter(booking => booking.spot != spot) == paid
   @bookings.retain(booking => booking.spot != spot)
+  prove @bookings == paid + replacements.filter(booking => booking.spot != spot)
+  prove @bookings[..@paid_count] == paid
+  prove @bookings[@paid_count..] == replacements.filter(booking => booking.spot != spot)
   has_another_slot = @bookings.any(booking => {
     booking.spot.episode == spot.episode and booking.spot.show == spot.show
   })
@@ -181,6 +215,11 @@ pub fn Account.settle(
 ) {
   claim if fails { identical(self, old self) }
   claim fails == (downloads > (old self).standing(catalog, today).balance.outstanding)
+  claim identical(self, Account { ..old self, before_delivery: @before_delivery })
+  claim if succeeds {
+    @refunded() == (old self).refunded() + (if how is :refund { downloads } else { 0 })
+      and @waived() == (old self).waived() + (if how is :waiver { downloads } else { 0 })
+  }
 
   if downloads > @standing(catalog, today).balance.outstanding { fail Problem.not_outstanding }
   @before_delivery.settle(how, downloads)
@@ -188,6 +227,12 @@ pub fn Account.settle(
 
 // An answer is usually to a recent offer, so the search starts at the end.
 fn Account.find_replacement(self, spot: Spot) -> Size {
+  claim succeeds
+    == (@bookings.any(booking => booking.spot == spot) and not rules.is_paid_spot(spot, @promise))
+  claim if succeeds {
+    @paid_count <= result < @bookings.size and @bookings[result].spot == spot
+  }
+
   position =
     @bookings.find_last_where(booking => booking.spot == spot) else fail Problem.not_offered
   if position < @paid_count { fail Problem.not_offered }
@@ -275,6 +320,23 @@ pub fn Account.standing(self, catalog: Catalog, today: Day) -> Standing {
   var balance = copy @before_delivery
   var spots = @bookings.map(booking => @measure(booking, schedule.deadline, catalog, today))
   credit_spots(edit balance, edit spots, @paid_count)
+  prove spots.size == @bookings.size
+  prove every at, line in spots {
+    @is_measured(line, @bookings[at], schedule.deadline, catalog, today)
+  }
+
+  prove spots[..@paid_count].map(line => line.first_day.day_number())
+    == @bookings[..@paid_count].map(booking => window_opens(booking, catalog))
+  prove rules.windows_close(spots[..@paid_count], @terms) == schedule.closes
+  prove spots[@paid_count..].count(line => rules.is_agreed(line))
+    == @bookings[@paid_count..].count(booking => booking.counts())
+  prove rules.lists_paid_spots(spots, @promise)
+  prove rules.paid_spots(@promise).size == @paid_count
+  prove spots.all(line => line.credited <= line.counted)
+  prove spots.any(
+    line => rules.is_agreed(line) and line.last_day.day_number() + 1 == schedule.closes
+  )
+
   anticipate_spots(edit balance, spots, @paid_count, today)
   values = balance.refund_values(@promise.price)
   refund_day = @refund_day(spots, schedule)
@@ -295,6 +357,10 @@ pub fn Account.standing(self, catalog: Catalog, today: Day) -> Standing {
 }
 
 fn campaign_of(paid: [SpotStanding]) -> Campaign {
+  spec closed = paid.filter(line => line.state is :closed)
+  claim result.paid_spots == paid.size and result.closed == closed.size
+  claim result.below_minimum == closed.sum(line => rules.lack(line))
+
   Campaign {
     paid_spots: paid.size,
     closed: paid.count(line => line.state is :closed),
@@ -309,6 +375,7 @@ fn campaign_of(paid: [SpotStanding]) -> Campaign {
 // The catalog and the account stand in for the events, so the standing is right for those too.
 pub proof fn stands_after_events(account: Account, catalog: Catalog, today: Day, events: [Event]) {
   require account.follows(events), catalog.follows(events)
+  require account.standing(catalog, today) returns _
   claim history.is_standing_after(events, account.standing(catalog, today), account.sale(), today)
 
   standing = account.standing(catalog, today)
@@ -332,6 +399,27 @@ fn status(outstanding: Count, closes: Day, refund_day: Day, today: Day) -> Statu
   if today >= closes { :short } else { :counting }
 }
 
+// All that a line says of its booking, but for its credit.
+spec fn Account.is_measured(
+  self,
+  line: SpotStanding,
+  booking: Booking,
+  deadline: Day,
+  catalog: Catalog,
+  today: Day,
+) -> Bool {
+  released = catalog.release_day(booking.spot)
+  first = line.first_day.day_number()
+  last = line.last_day.day_number()
+  proper = catalog.proper_downloads(line.spot, first, min(last, today))
+  rules.is_line_of(line, booking, released)
+    and last + 1 == min(first + @terms.window_days, deadline)
+    and line.counted == (if rules.is_agreed(line) { proper } else { 0 })
+    and (line.counted == 0 or (released is not none and not catalog.awaits_first_fix(line.spot)))
+    and rules.has_right_shortfall(line, today)
+    and rules.has_right_state(line, released is not none, catalog.is_faulty(line.spot), today)
+}
+
 // Says how a spot has done, with nothing credited yet.
 fn Account.measure(
   self,
@@ -340,6 +428,8 @@ fn Account.measure(
   catalog: Catalog,
   today: Day,
 ) -> SpotStanding {
+  claim @is_measured(result, booking, deadline, catalog, today)
+
   window = @window(booking, deadline, catalog)
   state = @spot_state(booking, window, catalog, today)
   counted = if booking.counts() {
@@ -399,14 +489,21 @@ fn window_opens(booking: Booking, catalog: Catalog) -> Day {
 
 // Any paid window may be the last to end, since an episode can come out early.
 fn Account.schedule(self, catalog: Catalog) -> Schedule {
+  spec days = @bookings[..@paid_count].map(booking => window_opens(booking, catalog))
   claim never panics
+  claim result.closes == rules.latest(days) + @terms.window_days
+  claim result.deadline == result.closes + @terms.make_good_days
+  claim result.deadline <= rules.latest_deadline(@promise, @terms)
 
   // Each offer asks for this. No window opens after its `airs_by`, so starting with the latest of
   // those usually leaves no other episode to look up.
   paid = @bookings[..@paid_count]
   latest = paid.max_by(booking => booking.airs_by) else panic("a promise has a paid spot")
   var last_opens = window_opens(latest, catalog)
-  for booking in paid {
+  for at, booking in paid {
+    invariant every done in paid[..at] { window_opens(done, catalog) <= last_opens }
+    invariant any each in paid { window_opens(each, catalog) == last_opens }
+
     if booking.airs_by > last_opens { last_opens = max(last_opens, window_opens(booking, catalog)) }
   }
 
@@ -417,6 +514,15 @@ fn Account.schedule(self, catalog: Catalog) -> Schedule {
 // The refund is due at the deadline. With no attempts left, it's due as soon as all the spots that
 // count have closed.
 fn Account.refund_day(self, spots: [SpotStanding], schedule: Schedule) -> Day {
+  claim if @has_attempts_left() {
+    result == schedule.deadline
+  } else {
+    result >= schedule.closes
+      and spots.all(line => not rules.is_agreed(line) or line.last_day.day_number() < result)
+      and (result == schedule.closes
+        or spots.any(line => rules.is_agreed(line) and line.last_day.day_number() + 1 == result))
+  }
+
   if @has_attempts_left() { return schedule.deadline }
 
   var day = schedule.closes

@@ -216,6 +216,32 @@ pub proof fn right_is_harmless(
   second_slots_are_marked(taken, sold.promise)
   prove repeats_only_with_consent(standing, sold.promise, taken)
   hope_is_founded(standing, sold, taken, date)
+  campaign_is_fair(standing, sold, date)
+}
+
+proof fn campaign_is_fair(standing: Standing, sold: Sale, date: Date) {
+  require rules.keeps_terms(standing, sold, date.day_number())
+  claim excuses_no_missed_minimum(standing, sold.promise)
+  claim owes_nothing_once_met(standing, sold.promise)
+  claim waits_for_paid_windows(standing, sold, date)
+
+  paid = rules.paid_lines(standing, sold.promise)
+  replacements = rules.replacement_lines(standing, sold.promise)
+  prove rules.has_right_credits(standing.balance, paid, replacements)
+  prove rules.is_standing_of(standing, sold) and rules.has_right_windows(standing, sold)
+  prove rules.has_right_status(standing, sold, date.day_number())
+  prove if paid.all(line => line.counted >= line.minimum) {
+    paid.sum(line => rules.lack(line)) == 0
+  }
+
+  prove every line in paid {
+    line.first_day.day_number() + sold.terms.window_days <= rules.shortfall_opens(standing, sold)
+  }
+
+  prove every line in paid {
+    rules.is_agreed(line)
+      and line.last_day.day_number() + 1 == line.first_day.day_number() + sold.terms.window_days
+  }
 }
 
 proof fn hope_is_founded(standing: Standing, sold: Sale, events: [Event], date: Date) {
@@ -224,6 +250,20 @@ proof fn hope_is_founded(standing: Standing, sold: Sale, events: [Event], date: 
 
   today = date.day_number()
   if standing.balance.on_its_way > 0 {
+    paid = rules.paid_lines(standing, sold.promise)
+    replacements = rules.replacement_lines(standing, sold.promise)
+    prove rules.has_right_credits(standing.balance, paid, replacements)
+    prove rules.has_right_forecast(standing.balance, paid, replacements, today)
+    if standing.spots.all(line => rules.still_expected(line, today) == 0) {
+      sum_same(paid, line => rules.hoped(line, today), line => line.counted)
+      sum_same(
+        paid,
+        line => max(line.minimum - rules.hoped(line, today), 0),
+        line => rules.lack(line),
+      )
+      sum_same(replacements, line => rules.hoped(line, today), line => line.counted)
+    }
+
     prove standing.spots.any(line => rules.still_expected(line, today) > 0)
     prove every line in standing.spots {
       if rules.still_expected(line, today) > 0 {

@@ -68,14 +68,18 @@ pub spec fn bookings(events: [Event], promise: Promise) -> [Booking] {
 pub spec fn bookings_after(event: Event, before: [Booking], promise: Promise) -> [Booking] {
   match event {
     :offered(e) if e.promise == promise.id => before + [booking_for(e, before, promise)]
-    :accepted(e) if e.promise == promise.id => before.map(booking => if booking.spot == e.spot {
-      Booking { ..booking, is_accepted: true }
-    } else {
-      booking
-    })
+    :accepted(e) if e.promise == promise.id => with_acceptance(before, e.spot)
     :withdrawn(e) if e.promise == promise.id => before.filter(booking => booking.spot != e.spot)
     else => before
   }
+}
+
+pub spec fn with_acceptance(before: [Booking], spot: Spot) -> [Booking] {
+  before.map(booking => if booking.spot == spot {
+    Booking { ..booking, is_accepted: true }
+  } else {
+    booking
+  })
 }
 
 // What an offer books, for a promise that has these spots already.

@@ -52,11 +52,13 @@ pub fn Ledger.new(contracts: [Contract]) -> Ledger {
   var ledger = Ledger {}, all_downloads = 0, all_cents = 0
   for at, contract in contracts {
     invariant ledger.sales() == rules.sales(contracts[..at])
+    invariant ledger.follows([])
 
     for next, promise in contract.promises {
       invariant ledger.sales()
         == rules.sales(contracts[..at])
           + contract.promises[..next].map(each => rules.sale(contract, each))
+      invariant ledger.follows([])
 
       {
         // If these sums fit, so does every total in a report.
@@ -80,6 +82,8 @@ fn Ledger.open_account(edit self, contract: Contract, promise: Promise) {
     @sales() == (old self).sales() + [rules.sale(contract, promise)]
   }
 
+  claim if succeeds and (old self).follows([]) { @follows([]) }
+
   if @positions.has(promise.id) { fail Problem.duplicate_promise }
   if promise.paid_spots().find_where(paid => @holders.has(paid.spot)) is some(at) {
     fail Refusal { subject: promise.subject_at(at), problem: :spot_taken }
@@ -87,7 +91,14 @@ fn Ledger.open_account(edit self, contract: Contract, promise: Promise) {
 
   account = Account.new(contract, promise)
   @positions[promise.id] = @accounts.size
-  for paid in account.bookings { @holders[paid.spot] = @accounts.size }
+  prove every paid in account.bookings { not @holders.has(paid.spot) }
+  for at, paid in account.bookings {
+    invariant every done in account.bookings[..at] { @holders.get(done.spot) == @accounts.size }
+    invariant every spot, position in old @holders { @holders.get(spot) == position }
+
+    @holders[paid.spot] = @accounts.size
+  }
+
   @accounts.push(account)
 }
 
@@ -205,6 +216,14 @@ pub fn Ledger.record(edit self, event: Event) {
 }
 
 fn Ledger.book_replacement(edit self, offer: Offer, today: Day) {
+  claim @accounts.size == old @accounts.size
+  claim if succeeds {
+    every at, account in @accounts {
+      account.bookings
+        == history.bookings_after(:offered(offer), (old @accounts)[at].bookings, account.promise)
+    }
+  }
+
   position = @position_of(offer.promise)
   if @holders.has(offer.spot) { fail Problem.spot_taken }
 
@@ -213,11 +232,64 @@ fn Ledger.book_replacement(edit self, offer: Offer, today: Day) {
 }
 
 fn Ledger.withdraw(edit self, answer: Answer, today: Day) {
-  @accounts[@position_of(answer.promise)].withdraw(answer.spot, @catalog, today)
+  claim succeeds == any account in old @accounts {
+    account.promise.id == answer.promise and account.bookings.any(booking => {
+      booking.spot == answer.spot
+        and rules.can_withdraw(
+          booking,
+          account.promise,
+          (old @catalog).release_day(answer.spot),
+          today,
+        )
+    })
+  }
+
+  claim @accounts.size == old @accounts.size
+  claim every at, account in @accounts {
+    harm.leaves_past_spots((old @accounts)[at].bookings, account.bookings, @catalog, today)
+  }
+
+  claim if succeeds {
+    every at, account in @accounts {
+      account.bookings
+        == history.bookings_after(:withdrawn(answer), (old @accounts)[at].bookings, account.promise)
+    }
+  }
+
+  position = @position_of(answer.promise)
+  @accounts[position].withdraw(answer.spot, @catalog, today)
+  prove @holders.get(answer.spot) == position
+  prove every booking in @accounts[position].bookings {
+    booking.spot != answer.spot and @holders.get(booking.spot) == position
+  }
+
+  prove every at, account in @accounts {
+    every booking in account.bookings {
+      booking.spot != answer.spot and @holders.get(booking.spot) == at
+    }
+  } by {
+    cases at == position
+  }
+
   _ = @holders.swap_remove(answer.spot)
 }
 
 fn Ledger.settle(edit self, how: Settlement, write_off: WriteOff, today: Day) {
+  claim succeeds == any account in old @accounts {
+    account.promise.id == write_off.promise
+      and write_off.downloads <= account.standing(old @catalog, today).balance.outstanding
+  }
+
+  claim @accounts.size == old @accounts.size
+  claim if succeeds {
+    every at, account in @accounts {
+      before = (old @accounts)[at]
+      added = if account.promise.id == write_off.promise { write_off.downloads } else { 0 }
+      account.refunded() == before.refunded() + (if how is :refund { added } else { 0 })
+        and account.waived() == before.waived() + (if how is :waiver { added } else { 0 })
+    }
+  }
+
   @accounts[@position_of(write_off.promise)].settle(how, write_off.downloads, @catalog, today)
 }
 

@@ -3,7 +3,7 @@
 import time { Date }
 import ./account { Booking }
 import ./balance { Balance, Money }
-import ./catalog { Day }
+import ./catalog { Day, Spot }
 import ./contract { Contract, PaidSpot, Promise, Terms }
 import ./owed { SponsorTotal }
 import ./standing { SpotStanding, Standing }
@@ -99,6 +99,10 @@ pub spec fn replacement_lines(standing: Standing, promise: Promise) -> [SpotStan
   standing.spots[min(paid_spots(promise).size, standing.spots.size)..]
 }
 
+pub spec fn is_paid_spot(spot: Spot, promise: Promise) -> Bool {
+  paid_spots(promise).any(paid => paid.spot == spot)
+}
+
 pub spec fn is_paid_show(show: Str, promise: Promise) -> Bool {
   paid_spots(promise).any(paid => paid.spot.show == show)
 }
@@ -110,8 +114,7 @@ pub spec fn has_consent(booking: Booking) -> Bool {
 // An offer can be withdrawn until its episode is out, unless it counts and is overdue.
 pub spec fn can_withdraw(booking: Booking, promise: Promise, released: Day?, today: Day) -> Bool {
   is_overdue = has_consent(booking) and booking.airs_by < today
-  is_paid = paid_spots(promise).any(paid => paid.spot == booking.spot)
-  not is_paid and released is none and not is_overdue
+  not is_paid_spot(booking.spot, promise) and released is none and not is_overdue
 }
 
 // The line is this booking's, and its window starts at the release, or on `airs_by` if that's
@@ -137,9 +140,12 @@ pub spec fn latest(days: [Int]) -> Int {
 }
 
 // The day after the paid window that ends last.
+pub spec fn windows_close(paid: [SpotStanding], terms: Terms) -> Int {
+  latest(paid.map(line => line.first_day.day_number())) + terms.window_days
+}
+
 pub spec fn shortfall_opens(standing: Standing, sold: Sale) -> Int {
-  first_days = paid_lines(standing, sold.promise).map(line => line.first_day.day_number())
-  latest(first_days) + sold.terms.window_days
+  windows_close(paid_lines(standing, sold.promise), sold.terms)
 }
 
 spec fn deadline(standing: Standing, sold: Sale) -> Int {
