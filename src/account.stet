@@ -42,7 +42,7 @@ pub type Account {
   before_delivery: Balance,
 }
   claim @before_delivery.promised == rules.total(@promise) and @before_delivery.delivered == 0
-  claim @before_delivery.on_its_way == 0
+  claim @before_delivery.promised >= 1 and @before_delivery.on_its_way == 0
   claim 0 < @paid_count <= @bookings.size
   claim @bookings[..@paid_count] == rules.paid_bookings(@promise)
   claim rules.has_separate_episodes(@promise)
@@ -261,6 +261,7 @@ pub fn Account.standing(self, catalog: Catalog, today: Day) -> Standing {
   spec replacements = result.spots[@paid_count..]
   spec latest_deadline = rules.latest_deadline(@promise, @terms)
 
+  claim never panics
   claim rules.is_standing_of(result, @sale())
   claim result.balance.refunded == @before_delivery.refunded
   claim result.balance.waived == @before_delivery.waived
@@ -319,6 +320,12 @@ pub fn Account.standing(self, catalog: Catalog, today: Day) -> Standing {
   schedule = @schedule(catalog)
   var balance = copy @before_delivery
   var spots = @bookings.map(booking => @measure(booking, schedule.deadline, catalog, today))
+  prove spots[..@paid_count].map(line => line.minimum)
+    == rules.paid_spots(@promise).map(each => each.minimum)
+  prove spots[..@paid_count].sum(line => line.minimum)
+    == rules.paid_spots(@promise).sum(each => each.minimum)
+  prove spots[..@paid_count].sum(line => line.minimum) <= balance.promised
+  spec minimums = spots[..@paid_count].map(line => line.minimum)
   credit_spots(edit balance, edit spots, @paid_count)
   prove spots.size == @bookings.size
   prove every at, line in spots {
@@ -337,6 +344,8 @@ pub fn Account.standing(self, catalog: Catalog, today: Day) -> Standing {
     line => rules.is_agreed(line) and line.last_day.day_number() + 1 == schedule.closes
   )
 
+  prove spots[..@paid_count].map(line => line.minimum) == minimums
+  prove spots[..@paid_count].sum(line => line.minimum) <= balance.promised
   anticipate_spots(edit balance, spots, @paid_count, today)
   values = balance.refund_values(@promise.price)
   refund_day = @refund_day(spots, schedule)
@@ -357,7 +366,9 @@ pub fn Account.standing(self, catalog: Catalog, today: Day) -> Standing {
 }
 
 fn campaign_of(paid: [SpotStanding]) -> Campaign {
+  proved require paid.sum(line => line.minimum) <= Int.max_value()
   spec closed = paid.filter(line => line.state is :closed)
+  claim never panics
   claim result.paid_spots == paid.size and result.closed == closed.size
   claim result.below_minimum == closed.sum(line => rules.lack(line))
 
@@ -375,7 +386,6 @@ fn campaign_of(paid: [SpotStanding]) -> Campaign {
 // The catalog and the account stand in for the events, so the standing is right for those too.
 pub proof fn stands_after_events(account: Account, catalog: Catalog, today: Day, events: [Event]) {
   require account.follows(events), catalog.follows(events)
-  require account.standing(catalog, today) returns _
   claim history.is_standing_after(events, account.standing(catalog, today), account.sale(), today)
 
   standing = account.standing(catalog, today)
@@ -478,6 +488,7 @@ fn Account.spot_state(
 
 // Every window ends before the deadline, so no replacement can put the refund off.
 fn Account.window(self, booking: Booking, deadline: Day, catalog: Catalog) -> Window {
+  prove @bookings[0].airs_by + @terms.window_days <= rules.latest_deadline(@promise, @terms)
   first = window_opens(booking, catalog)
   Window { first, last: min(first + @terms.window_days, deadline) - 1 }
 }
@@ -492,6 +503,7 @@ fn Account.schedule(self, catalog: Catalog) -> Schedule {
   spec days = @bookings[..@paid_count].map(booking => window_opens(booking, catalog))
   claim never panics
   claim result.closes == rules.latest(days) + @terms.window_days
+  claim result.closes > window_opens(@bookings[0], catalog)
   claim result.deadline == result.closes + @terms.make_good_days
   claim result.deadline <= rules.latest_deadline(@promise, @terms)
 
@@ -514,6 +526,8 @@ fn Account.schedule(self, catalog: Catalog) -> Schedule {
 // The refund is due at the deadline. With no attempts left, it's due as soon as all the spots that
 // count have closed.
 fn Account.refund_day(self, spots: [SpotStanding], schedule: Schedule) -> Day {
+  proved require spots.all(line => line.last_day.day_number() < schedule.deadline)
+  claim never panics
   claim if @has_attempts_left() {
     result == schedule.deadline
   } else {

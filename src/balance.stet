@@ -55,6 +55,7 @@ pub fn Balance.settle(edit self, how: Settlement, downloads: Count) {
   claim @refunded == old @refunded + if how is :refund { downloads } else { 0 }
   claim @waived == old @waived + if how is :waiver { downloads } else { 0 }
   claim @promised == old @promised and @delivered == old @delivered
+  claim @on_its_way <= old @on_its_way
 
   match how {
     :refund => @refunded += downloads

@@ -8,11 +8,15 @@ import ./standing { SpotStanding }
 // Credits the spots in three rounds, until the promise is met.
 pub fn credit_spots(edit balance: Balance, edit spots: [SpotStanding], paid_count: Size) {
   proved require paid_count <= spots.size and balance.delivered == 0 and balance.on_its_way == 0
+  proved require spots[..paid_count].sum(line => line.minimum) <= balance.promised
+  claim never panics
   claim rules.has_right_credits(balance, spots[..paid_count], spots[paid_count..])
   claim balance.promised == old balance.promised and balance.on_its_way == 0
   claim balance.refunded == old balance.refunded and balance.waived == old balance.waived
   claim differ_only_in_credit(spots, old spots)
 
+  prove spots[..paid_count].sum(line => rules.lack(line))
+    <= spots[..paid_count].sum(line => line.minimum)
   from_paid =
     balance.deliver(paid_worth(spots[..paid_count], balance.promised, line => line.counted))
   credit_paid(edit spots[..paid_count], from_paid)
@@ -95,21 +99,28 @@ pub fn anticipate_spots(
 ) {
   proved require paid_count <= spots.size and balance.on_its_way == 0
   proved require rules.has_right_credits(balance, spots[..paid_count], spots[paid_count..])
+  proved require spots[..paid_count].sum(line => line.minimum) <= balance.promised
+  claim never panics
   claim rules.has_right_forecast(balance, spots[..paid_count], spots[paid_count..], today)
   claim balance.promised == old balance.promised and balance.delivered == old balance.delivered
   claim balance.refunded == old balance.refunded and balance.waived == old balance.waived
 
   paid = spots[..paid_count]
+  prove paid.sum(line => max(line.minimum - rules.hoped(line, today), 0))
+    <= paid.sum(line => rules.lack(line))
+  prove paid.sum(line => rules.lack(line)) <= paid.sum(line => line.minimum)
+  prove paid.sum(line => rules.hoped(line, today)) >= paid.sum(line => line.counted)
   so_far = paid_worth(paid, balance.promised, line => line.counted)
   hoped = paid_worth(paid, balance.promised, line => line.counted + still_to_bring(line, today))
-  balance.anticipate(hoped - so_far)
-  replacements = spots[paid_count..]
   prove so_far
     == min(paid.sum(line => line.counted), balance.promised - paid.sum(line => rules.lack(line)))
   prove hoped == min(
     paid.sum(line => rules.hoped(line, today)),
     balance.promised - paid.sum(line => max(line.minimum - rules.hoped(line, today), 0)),
   )
+
+  balance.anticipate(hoped - so_far)
+  replacements = spots[paid_count..]
   for at, line in replacements {
     invariant balance.on_its_way == min(
       hoped - so_far + replacements[..at].sum(done => rules.still_expected(done, today)),
@@ -127,10 +138,10 @@ pub fn anticipate_spots(
 // The most that the paid spots can be credited with between them, if each has `brought` that many.
 // What one lacks of its minimum is held back, so that a hit can't excuse an ad that never ran.
 fn paid_worth(paid: [SpotStanding], promised: Count, brought: fn(SpotStanding) -> Count) -> Count {
-  lack = paid.sum(line => max(line.minimum - brought(line), 0))
-
   // Each episode's downloads fit in an Int, but several together may not.
-  Int(min(paid.sum(line => i128(brought(line))), promised - lack))
+  in_all = paid.sum(line => i128(brought(line)))
+  lack = paid.sum(line => i128(max(line.minimum - brought(line), 0)))
+  Int(min(in_all, promised - lack))
 }
 
 fn still_to_bring(line: SpotStanding, today: Day) -> Count {
