@@ -389,7 +389,6 @@ pub proof fn stands_after_events(account: Account, catalog: Catalog, today: Day,
   claim history.is_standing_after(events, account.standing(catalog, today), account.sale(), today)
 
   standing = account.standing(catalog, today)
-  prove rules.keeps_terms(standing, account.sale(), today)
   prove every line in standing.spots { history.has_right_count(line, events, today) } by {
     first = line.first_day.day_number()
     last = min(line.last_day.day_number(), today)

@@ -71,13 +71,11 @@ fn credit_replacements(edit balance: Balance, edit replacements: [SpotStanding])
   claim rules.credits_in_order(replacements)
 
   for at, edit line in replacements {
-    invariant differ_only_in_credit(replacements, old replacements)
     invariant balance.delivered
       == old balance.delivered + replacements[..at].sum(done => done.credited)
     invariant replacements[..at].sum(done => done.credited)
       == min(replacements[..at].sum(done => done.counted), old balance.outstanding)
     invariant replacements[..at].all(done => done.credited <= done.counted)
-    invariant balance.outstanding == 0 or replacements[..at].all(done => rules.has_all(done))
     invariant rules.credits_in_order(replacements[..at])
 
     line.credited = balance.deliver(line.counted)

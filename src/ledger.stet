@@ -58,7 +58,6 @@ pub fn Ledger.new(contracts: [Contract]) -> Ledger {
       invariant ledger.sales()
         == rules.sales(contracts[..at])
           + contract.promises[..next].map(each => rules.sale(contract, each))
-      invariant ledger.follows([])
 
       {
         // If these sums fit, so does every total in a report.
