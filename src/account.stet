@@ -320,6 +320,8 @@ pub fn Account.standing(self, catalog: Catalog, today: Day) -> Standing {
   schedule = @schedule(catalog)
   var balance = copy @before_delivery
   var spots = @bookings.map(booking => @measure(booking, schedule.deadline, catalog, today))
+
+  // The minimums add up to no more than the total, so there's never too much to hold back.
   prove spots[..@paid_count].map(line => line.minimum)
     == rules.paid_spots(@promise).map(each => each.minimum)
   prove spots[..@paid_count].sum(line => line.minimum)
@@ -327,6 +329,8 @@ pub fn Account.standing(self, catalog: Catalog, today: Day) -> Standing {
   prove spots[..@paid_count].sum(line => line.minimum) <= balance.promised
   spec minimums = spots[..@paid_count].map(line => line.minimum)
   credit_spots(edit balance, edit spots, @paid_count)
+
+  // The rules count every date and attempt from the lines, where the code uses the bookings.
   prove spots.size == @bookings.size
   prove every at, line in spots {
     @is_measured(line, @bookings[at], schedule.deadline, catalog, today)

@@ -250,8 +250,13 @@ fn Ledger.withdraw(edit self, answer: Answer, today: Day) {
 
   claim if succeeds {
     every at, account in @accounts {
+      before = (old @accounts)[at].bookings
       account.bookings
-        == history.bookings_after(:withdrawn(answer), (old @accounts)[at].bookings, account.promise)
+        == if account.promise.id == answer.promise {
+          before.filter(booking => booking.spot != answer.spot)
+        } else {
+          before
+        }
     }
   }
 
@@ -334,6 +339,14 @@ pub fn Ledger.standings(self, date: Date) -> List<Standing> {
     }
   } by {
     stands_after_events(each, @catalog, today, events)
+  }
+
+  // Each line's spot has that promise as its one holder, so it isn't credited anywhere else.
+  prove every position, each in @accounts {
+    standings[position].spots.size == each.bookings.size
+      and every at, line in standings[position].spots {
+        line.spot == each.bookings[at].spot and @holders.get(line.spot) == position
+      }
   }
 
   standings
