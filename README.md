@@ -30,10 +30,22 @@ and a `slot`, and it gets all of its episode's downloads.
 A contract has an `id`, a `sponsor`, `terms` and `promises`. A promise has an `id` of its own, a
 paid `spot`, the date that it `airs_by`, the `downloads` that are promised, and a `price`.
 
+A **campaign** is one promise over several episodes. In place of `spot`, `airs_by` and `downloads` it
+gives `spots`, a list of one or more paid spots on any shows, no two in one episode. Each has those
+three fields, and may have a `minimum`, from 0 (the default) up to its `downloads`. The promise is for
+the sum of their downloads, at its one `price`. The demo has one:
+
+    Cedar Bank, contract cedar-q1, promise cedar-1: counting
+      9,000 promised = 8,600 delivered + 0 refunded + 0 waived + 400 outstanding
+      Campaign: 2 of 3 paid spots closed. They lack 400 of their minimums.
+
+Its standing and JSON have `campaign`, with `paid_spots` (how many), `closed` (how many of those) and
+`below_minimum` (what the closed ones lack of their minimums, even if that's been made good).
+
 | Term | Meaning |
 |-|-|
 | `window_days` | How many days a spot is counted for |
-| `make_good_days` | How many days after the shortfall opens its deadline is |
+| `make_good_days` | How many days the deadline is after the day that follows the last paid window |
 | `max_replacements` | How many replacements may be tried for each promise. Leave it out for no limit |
 
 Each event has a `type` and a `date`. Events may be in any order, but those of one date are taken as
@@ -57,26 +69,35 @@ date, and list it after the fix. A `Ledger` that has taken later events has to b
 ## How it counts
 - **A window** starts on the day of the release, or on `airs_by` if that's earlier. The day after it
   ends, a shortfall opens for what the spot was expected to bring and didn't.
+- **A promise is counting** until all of its paid windows have ended, whichever ends last.
 - **A faulty reading** is worth nothing. A spot's first fault goes back to the release, and one that
   follows a fix starts on its own date. Each lasts through the day before the next fix. A fault on a
   spot that's still faulty changes nothing.
-- **An offer needs an acceptance** if it's on another show than the paid spot, or in an episode where
-  that promise already has a spot: its paid one, or any offer that hasn't been withdrawn. That's
+- **An offer needs an acceptance** if no paid spot is on its show, or if it's in an episode where
+  that promise already has a spot: a paid one, or any offer that hasn't been withdrawn. That's
   decided when it's offered, so withdrawing the other spot later doesn't change it.
 - **A replacement** counts unless it's waiting for an acceptance that it needs. Its window ends before
-  the deadline. Spots are credited in the order that they were booked, until the promise is met.
+  the deadline.
+- **Credit** goes in three rounds, until the promise is met: each paid spot up to its own `downloads`,
+  as listed; then what the paid spots counted beyond that, as listed; then the replacements, as they
+  were offered.
+- **A minimum** holds credit back. The paid spots together get at most the total less what each still
+  lacks of its minimum, whether it has aired yet or not. Only replacements, refunds and waivers can
+  cover that lack.
 - **An offer can be withdrawn** until its episode is out, unless it counts and its `airs_by` has
-  passed.
+  passed. A paid spot can't be accepted or withdrawn.
 - **A spot that counts** is upcoming until its episode is out. It's late instead once `airs_by` has
   ended, or if that's not before the deadline. When it's out it's running or faulty, and from the day
   after its window it's closed.
-- **On its way** is what upcoming and running spots are still expected to bring, up to what's
-  outstanding. A report is of the end of a day, so a spot on its window's last day brings no more.
+- **On its way** is how much more would be delivered if the upcoming and running spots brought what's
+  still expected of them, so it leaves out what a minimum would hold back. A report is of the end of a
+  day, so a spot on its window's last day brings no more.
 - **The replacements left** are `max_replacements` less those that count. A standing and its JSON give
   them as `replacements_left`, unless there's no limit. With none left, the text says "200 not covered.
   No more replacements are allowed." in place of "200 still to arrange."
-- **A refund** is due on the deadline, or once all the replacements that are allowed have closed, if
-  that's sooner. It's the outstanding share of the price, rounded up to a cent.
+- **A refund** is due on the deadline. With no replacements left, it's due once every paid spot and
+  every replacement that counts has closed. It's the outstanding share of the price, rounded up to a
+  cent.
 
 NOTES.md has the open questions and the smaller rules.
 
@@ -108,18 +129,22 @@ These are proved of every report that `report` returns, against the book that it
   to the promise.
 - What's on its way is the amount that "How it counts" gives. If there's any, a whole day is left for
   it before the refund is due.
-- A promise's spots are its paid one and the offers that weren't withdrawn. Each has the window, the
-  state and the shortfall that "How it counts" gives.
+- A promise's spots are its paid ones, as listed, and then the offers that weren't withdrawn. Each has
+  the window, the state and the shortfall that "How it counts" gives.
 - A spot counts exactly the downloads so far in its window that had the ad read properly, by each
   day's latest figure. One that needs an acceptance counts for nothing unless one named that spot and
   that promise. So no promise is credited from two spots in an episode unless the later was accepted.
 - No spot is credited twice, to one promise or to two, or with more than was counted for it. What's
-  delivered is the sum of those credits, and takes in all that was counted until the promise is met,
-  in the order that the spots were booked.
+  delivered is the sum of those credits, and each is what the three rounds and the minimums give.
+- What the paid spots lack of their minimums stays outstanding until replacements, refunds or waivers
+  cover it. If they count the total between them, each with its minimum, nothing is owed.
+- No refund is due until every paid spot has had its whole window.
+- A standing has `campaign` just if its promise gave `spots`, and its three numbers are as above.
 - `replacements_left` is the number that "How it counts" gives, and is there just if there's a limit.
 - A promise's refunded and waived downloads are exactly those of the refunds and waivers that name it.
 - Whatever is outstanding has a refund, with the date and the amount that "How it counts" gives. That
-  date is never after `airs_by` + `window_days` + `make_good_days`, and the status agrees with it.
+  date is never after the latest paid `airs_by` + `window_days` + `make_good_days`, and the status
+  agrees with it.
 - Each sponsor with a promise has one total, which adds up its own promises and the refunds that are
   due, and has the date of its next refund.
 
@@ -149,8 +174,10 @@ The proofs stop there, and don't say that a good book is accepted. These are onl
 | Which contracts are refused, and the place that a refusal names | Examples |
 | Reading a book, the text and JSON that are printed, and the exit codes | Examples, and damaged books |
 
-Adding up an episode's downloads is proved not to overflow. Other overflow is checked at run time.
+Adding up an episode's downloads, and working out a promise's standing, are proved not to overflow.
+Other overflow is checked at run time.
 
-A book of 300,000 promises and 3.8 million events (380 MB) took 3 seconds and 1.5 GB of memory. Each
-refund or waiver goes through all of its promise's spots, so a single promise with 8,000
-replacements and as many waivers takes 9 seconds.
+A book of 300,000 promises and 3.8 million events (380 MB) took 3 seconds and 1.6 GB of memory. 300
+campaigns of 336 spots, each spot with a replacement, and a waiver every four weeks (test/daily.sh),
+took 1.4 seconds, where the same spots as promises took 0.9. Each refund or waiver goes through all of
+its promise's spots, so with a waiver for every spot those campaigns take 11 seconds.

@@ -2,7 +2,8 @@
 # Reports on daily shows that are each sold as one campaign of 336 spots. Each episode has 14 days of
 # downloads and falls short. Each spot has a replacement in the same episode, which is accepted, and
 # some downloads are waived every four weeks.
-# For comparison, FORM=promises sells each spot as a promise.
+# For comparison, FORM=promises sells each spot as a promise. WAIVE_EVERY has to divide 28, and SPOTS
+# to be a multiple of it.
 set -eu
 
 shows=${SHOWS:-20}
