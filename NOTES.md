@@ -1,7 +1,15 @@
 # Notes
 
 ## Open questions
-None.
+1. **May a postponement put a refund off past the contract's deadline?** The ticket doesn't say. The
+   deadline follows the last paid window, so moving it with that window would let the network put a
+   refund off for ever, without the sponsor's consent. That breaks rule 5, so for now it can't.
+   With one spot by March 1, a 14-day window and 30 days to make good:
+   - Postponed to March 11, its window is March 11 through 24, and the refund is still due on
+     April 14. So the delay comes out of the days to make good.
+   - Postponed to any day after March 31, its window is March 31 through April 13, and doesn't start
+     on the new date as the ticket asks. A later window would break rule 5 or rule 14. With no days to
+     make good, its window can't move at all.
 
 ## Rules that must always hold
 1. Delivered, refunded, waived and outstanding downloads add up to the promise, and none is negative.
@@ -10,8 +18,9 @@ None.
 3. A replacement on a show that none of the promise's paid spots is on counts only if the sponsor
    accepted it.
 4. Only downloads inside a spot's window, with the ad read properly, count.
-5. However many replacements are tried, a refund for what's outstanding is due by the contract's
-   deadline.
+5. However many replacements are tried, and however episodes are postponed, a refund for what's
+   outstanding is due by the contract's deadline. That's never after the latest paid `airs_by` in the
+   contract + `window_days` + `make_good_days`.
 6. Nobody is refunded for downloads that aren't outstanding, or more than they paid.
 7. An event that is refused changes nothing.
 8. Nothing is said to be on its way unless a later day is left for it to arrive on.
@@ -23,10 +32,17 @@ None.
     cover it, however well the other paid spots do.
 13. A campaign whose paid spots count its total between them, each with its minimum, owes nothing.
 14. No refund is due on a campaign while one of its paid windows is still open or yet to start.
+15. A postponement never makes a spot's window start earlier than it would have without any.
+16. No spot's window starts after its episode's release, so postponing never loses an episode's first
+    downloads.
 
 ## Other rules
-- The deadline is hard. A replacement that's still running stops counting there, and an episode that's
-  late or never comes out doesn't move it.
+- The deadline is hard. A replacement that's still running stops counting there, even if it was
+  postponed, and an episode that's late or never comes out doesn't move it. Only where an early release
+  had brought a campaign's deadline forward can a postponement move it back, as far as rule 5 allows.
+- A postponement can reopen a closed spot. Its shortfall then goes, and a refund that was due before
+  the deadline waits for the new window. Replacements that were offered for it stay.
+- A spot that's postponed to the deadline or later is late at once, and nothing of it is on its way.
 - A refund or waiver is never undone. Downloads that turn up after it, and no longer fit in the
   promise, are credited to nobody.
 - A refund or waiver for more than was outstanding is refused, and nothing is recorded as overpaid.
@@ -38,8 +54,8 @@ None.
   waive that part.
 - "On its way" is what's still expected, and isn't a forecast. It includes what a fixed fault cost, and
   10 of 1,000 with a day to go shows 990.
-- A refund waits for a last replacement that an early paid episode left no time, since that may still
-  air early. Its spot is shown as late, with a window that ends before it starts.
+- A refund waits for a last replacement that an early paid episode or a postponement left no time,
+  since that may still air early. Its spot is shown as late, with a window that ends before it starts.
 - A day with no figure counts as no downloads. A second figure for a day is refused, unless it's a
   recount.
 - A recount or a fault can reopen a settled promise. Its dates don't move, so the refund may then be
