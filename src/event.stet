@@ -6,6 +6,7 @@ import ./catalog { Name, Spot }
 
 pub type Event =
   | released(Release)
+  | postponed(Postponement)
   | downloads(Downloads)
   | recount(Recount)
   | faulty(Reading)
@@ -19,6 +20,9 @@ pub type Event =
 pub Event is Json { tag = :member("type") }
 
 pub data Release { date: Date, show: Name, episode: Name }
+
+// The day on which an episode is now to air, which replaces any that an earlier postponement gave.
+pub data Postponement { date: Date, show: Name, episode: Name, airs_by: Date }
 
 // An episode's downloads on that one day.
 pub data Downloads { date: Date, show: Name, episode: Name, count: Count }
@@ -41,11 +45,13 @@ pub data WriteOff { date: Date, promise: Name, downloads: Positive }
 
 pub fn Event.date(self) -> Date {
   // These have a second date, but they're taken on the date that they happened.
+  claim if self is :postponed(postponement) { result == postponement.date }
   claim if self is :recount(recount) { result == recount.date }
   claim if self is :offered(offer) { result == offer.date }
 
   match self {
     :released(release) => release.date
+    :postponed(postponement) => postponement.date
     :downloads(downloads) => downloads.date
     :recount(recount) => recount.date
     :faulty(reading) | :fixed(reading) => reading.date

@@ -19,6 +19,15 @@ pub spec fn release_day(events: [Event], spot: Spot) -> Day? {
   }
 }
 
+// The day that the latest postponement of the spot's episode gave.
+pub spec fn postponed_to(events: [Event], spot: Spot) -> Day? {
+  last = try events.last()
+  match last {
+    :postponed(e) if is_in(spot, e.show, e.episode) => e.airs_by.day_number()
+    else => postponed_to(events[..events.size - 1], spot)
+  }
+}
+
 // The latest figure that was given for the spot's episode on that day, or 0.
 pub spec fn figure(events: [Event], spot: Spot, day: Int) -> Int {
   claim result >= 0

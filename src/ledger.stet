@@ -185,6 +185,11 @@ pub fn Ledger.record(edit self, event: Event) {
   today = @day_of(event.date())
   match event {
     :released(release) => @catalog.release(release.show, release.episode, today)
+    :postponed(postponement) => {
+      airs_by = postponement.airs_by.day_number()
+      if airs_by < today { fail Problem.past_day }
+      @catalog.postpone(postponement.show, postponement.episode, airs_by)
+    }
     :downloads(figure) => @catalog.set_downloads(figure.show, figure.episode, today, figure.count)
     :recount(figure) => {
       day = figure.day.day_number()

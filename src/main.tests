@@ -108,7 +108,7 @@ test "a refund of even one download is shown" with scenarios {
   })
 }
 
-// The demo has every other type of event.
+// Postponements are below, and the demo has every other type of event.
 test "a recount and a withdrawal are read from a book" with scenarios {
   spot = `"promise": "p", "spot": {"show": "crime", "episode": "2", "slot": "mid"}`
   more = [
@@ -121,6 +121,34 @@ test "a recount and a withdrawal are read from a book" with scenarios {
     report = run_altered("700}", "700}" + more.join("")).stdout
     expect report.contains("650 delivered + 0 refunded + 0 waived + 350 outstanding")
     expect report.contains("\n  0 on its way, 350 still to arrange.\n")
+  })
+}
+
+// Runs the command on a book with a postponement after its other events.
+fn run_postponed(book: Str, show: Str, episode: Str, date: Str, airs_by: Str) -> CommandResult {
+  event = "\{\"type\": \"postponed\", \"date\": \"{date}\", \"show\": \"{show}\", "
+    + "\"episode\": \"{episode}\", \"airs_by\": \"{airs_by}\"}"
+  run_command("- 2027-04-28", input: book.trim_suffix("]}") + ", " + event + "]}")
+}
+
+test "an episode can't be postponed into the past, or once it's out" with scenarios {
+  (book, place) =
+    each((small_book.replace("01-10", "03-01"), "history[2]"), (campaign_book, "history[4]"))
+
+  with_tool(() => {
+    expect run_postponed(book, "crime", each("1", "2"), "2027-03-03", "2027-03-02") == refused(
+      "{place}: an episode can't be postponed to a day before the postponement's own date"
+    )
+    expect run_postponed(book, "crime", "1", "2027-03-01", "2027-03-11")
+      == refused("{place}: the episode is already out, so its spots can't change")
+  })
+}
+
+test "postponing an episode that has no spots is taken, and changes no report" with scenarios {
+  book = each(small_book, campaign_book)
+  with_tool(() => {
+    run = run_postponed(book, "news", "9", "2027-03-03", each("2027-03-03", "2027-03-20"))
+    expect run.exit_code == 0 and run == run_command("- 2027-04-28", input: book)
   })
 }
 

@@ -252,6 +252,10 @@ fn Model.problems(self, event: Event) -> List<Problem> {
 
   match event {
     :released(e) => those([(:released_twice, @released(e.show, e.episode) is not none)])
+    :postponed(e) => those([
+      (:already_released, @released(e.show, e.episode) is not none),
+      (:past_day, e.airs_by < e.date),
+    ])
     :downloads(e) => those([
       (:not_released, @released(e.show, e.episode) is none),
       (:counted_twice, @figure(e.show, e.episode, today) is not none),
@@ -481,6 +485,18 @@ fn Model.random_event(self, edit rng: random.Rng) -> Event {
   }
 }
 
+// Most are short, but some go past any deadline.
+fn Model.random_postponement(self, edit rng: random.Rng) -> Event {
+  spots = @promises().flat_map(promise => @runs(promise).map(run => run.spot))
+  spot = if rng.below(4) == 0 {
+    samples.crime("{rng.below(@today / 2 + 4)}")
+  } else {
+    spots[rng.below(spots.size)]
+  }
+
+  samples.postponed(@today, spot, @today + rng.below([6, 25][rng.below(2)]) - 1)
+}
+
 // An event that names no promise, or is dated before the latest one.
 fn Model.stray_event(self, spot: Spot, edit rng: random.Rng) -> Event {
   if @log.last() is some(latest) and rng.below(2) == 0 {
@@ -592,11 +608,20 @@ fn try_record(edit ledger: Ledger, event: Event) -> Problem? {
 }
 
 // Returns the names of the refusals, statuses, spots' states and campaigns' rules that it met.
-fn check_random_history(contracts: [Contract], edit rng: random.Rng) -> Set<Text> {
+fn check_random_history(
+  contracts: [Contract],
+  edit rng: random.Rng,
+  postpones: Bool = false,
+) -> Set<Text> {
   var ledger = Ledger.new(contracts), model = Model { contracts }, met = Set<Text>()
   for _ in 0..100 {
     if rng.below(5) == 0 { model.today += 1 }
-    event = model.random_event(edit rng)
+    event = if postpones and rng.below(6) == 0 {
+      model.random_postponement(edit rng)
+    } else {
+      model.random_event(edit rng)
+    }
+
     problems = model.problems(event)
     if try_record(edit ledger, event) is some(problem) {
       expect problems.has(problem)
@@ -634,6 +659,7 @@ test "random histories reach every status, every spot's state and every refusal 
     met.add_all(check_random_history(random_contracts(edit rng), edit rng))
   }
 
+  met.add_all(check_random_history(random_contracts(edit rng), edit rng, postpones: true))
   expect Status.all.all(status => met.has(status.name))
   expect SpotState.all.all(state => met.has(state.name))
 
@@ -658,4 +684,13 @@ test "random campaigns reach every status, and each way that one spot does or do
 
   expect Status.all.all(status => met.has(status.name))
   expect ["covered", "held back", "made good"].all(rule => met.has(rule))
+}
+
+test "promises and campaigns agree with the model when episodes are postponed" (seed: u32) {
+  set_time_limit(120s)
+  var rng = random.new(seed)
+  for _ in 0..10 {
+    _ = check_random_history(random_contracts(edit rng), edit rng, postpones: true)
+    _ = check_random_history(random_contracts_with_campaign(edit rng), edit rng, postpones: true)
+  }
 }

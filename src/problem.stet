@@ -5,6 +5,7 @@ pub table Problem   | message: Str {
   not_released      | "the episode hadn't been released by that day"
   counted_twice     | "the episode already has downloads for that day, so this needs a recount"
   future_day        | "a recount can't be for a later day than its own date"
+  past_day          | "an episode can't be postponed to a day before the postponement's own date"
   too_large         | "the total is too large to count"
   too_far           | "the refund would be due after the year 9999"
   duplicate_promise | "another promise has the same id"

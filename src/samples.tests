@@ -2,7 +2,7 @@
 import time { Date }
 import ./catalog { Spot }
 import ./contract { Contract, Promise, Terms }
-import ./event { Answer, Downloads, Event, Offer, Reading, Release, WriteOff }
+import ./event { Answer, Downloads, Event, Offer, Postponement, Reading, Release, WriteOff }
 
 // Day 0 is 1970-01-01, so a test's dates are the same numbers as its days.
 pub fn day(number: Int) -> Date { Date.from_day_number(number) }
@@ -33,6 +33,15 @@ pub fn acme() -> Contract {
 
 pub fn released(on: Int, spot: Spot) -> Event {
   :released(Release { date: day(on), show: spot.show, episode: spot.episode })
+}
+
+pub fn postponed(on: Int, spot: Spot, airs_by: Int) -> Event {
+  :postponed(Postponement {
+    date: day(on),
+    show: spot.show,
+    episode: spot.episode,
+    airs_by: day(airs_by),
+  })
 }
 
 pub fn downloads(on: Int, spot: Spot, count: Int) -> Event {
