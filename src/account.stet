@@ -272,7 +272,7 @@ pub fn Account.standing(self, catalog: Catalog, today: Day) -> Standing {
 
   // A spot counts exactly the downloads so far in its window that had the ad read properly.
   claim every at, booking in @bookings {
-    rules.is_line_of(result.spots[at], booking, catalog.release_day(booking.spot))
+    rules.is_line_of(result.spots[at], booking, @window_start(at, catalog))
   }
 
   claim rules.has_right_windows(result, @sale())
@@ -285,9 +285,10 @@ pub fn Account.standing(self, catalog: Catalog, today: Day) -> Standing {
   claim every line in result.spots { rules.has_right_shortfall(line, today) }
 
   claim rules.has_right_forecast(result.balance, paid, replacements, today)
-  claim every line in result.spots {
+  claim every at, line in result.spots {
+    airs_by = rules.air_day(@bookings[at], catalog.postponed_to(line.spot))
     is_out = catalog.release_day(line.spot) is not none
-    rules.has_right_state(line, is_out, catalog.is_faulty(line.spot), today)
+    rules.has_right_state(line, airs_by, is_out, catalog.is_faulty(line.spot), today)
   }
 
   // Nobody pays for an ad that hasn't aired, or that has never been read properly.
@@ -308,7 +309,7 @@ pub fn Account.standing(self, catalog: Catalog, today: Day) -> Standing {
     @promise.price,
   )
 
-  // Nothing that's booked or left undone can put the refund off.
+  // Nothing that's booked, postponed or left undone can put the refund off past this.
   claim if result.refund is some(due) { due.due_on.day_number() <= latest_deadline }
   claim if result.balance.outstanding > 0 and today >= latest_deadline {
     result.status is :refund_due
@@ -319,7 +320,7 @@ pub fn Account.standing(self, catalog: Catalog, today: Day) -> Standing {
 
   schedule = @schedule(catalog)
   var balance = copy @before_delivery
-  var spots = @bookings.map(booking => @measure(booking, schedule.deadline, catalog, today))
+  var spots = List.filled_by(@bookings.size, at => @measure(at, schedule.deadline, catalog, today))
 
   // The minimums add up to no more than the total, so there's never too much to hold back.
   prove spots[..@paid_count].map(line => line.minimum)
@@ -332,12 +333,8 @@ pub fn Account.standing(self, catalog: Catalog, today: Day) -> Standing {
 
   // The rules count every date and attempt from the lines, where the code uses the bookings.
   prove spots.size == @bookings.size
-  prove every at, line in spots {
-    @is_measured(line, @bookings[at], schedule.deadline, catalog, today)
-  }
+  prove every at, line in spots { @is_measured(line, at, schedule.deadline, catalog, today) }
 
-  prove spots[..@paid_count].map(line => line.first_day.day_number())
-    == @bookings[..@paid_count].map(booking => window_opens(booking, catalog))
   prove rules.windows_close(spots[..@paid_count], @terms) == schedule.closes
   prove spots[@paid_count..].count(line => rules.is_agreed(line))
     == @bookings[@paid_count..].count(booking => booking.counts())
@@ -412,38 +409,48 @@ fn status(outstanding: Count, closes: Day, refund_day: Day, today: Day) -> Statu
   if today >= closes { :short } else { :counting }
 }
 
+// The day on which the rules start the window of the booking at that position.
+pub spec fn Account.window_start(self, at: Int, catalog: Catalog) -> Int {
+  booking = @bookings[at]
+  airs_by = rules.air_day(booking, catalog.postponed_to(booking.spot))
+  rules.window_start(at, airs_by, catalog.release_day(booking.spot), @sale())
+}
+
 // All that a line says of its booking, but for its credit.
 spec fn Account.is_measured(
   self,
   line: SpotStanding,
-  booking: Booking,
+  at: Int,
   deadline: Day,
   catalog: Catalog,
   today: Day,
 ) -> Bool {
+  booking = @bookings[at]
+  airs_by = rules.air_day(booking, catalog.postponed_to(booking.spot))
   released = catalog.release_day(booking.spot)
   first = line.first_day.day_number()
   last = line.last_day.day_number()
   proper = catalog.proper_downloads(line.spot, first, min(last, today))
-  rules.is_line_of(line, booking, released)
+  rules.is_line_of(line, booking, @window_start(at, catalog))
     and last + 1 == min(first + @terms.window_days, deadline)
     and line.counted == (if rules.is_agreed(line) { proper } else { 0 })
     and (line.counted == 0 or (released is not none and not catalog.awaits_first_fix(line.spot)))
     and rules.has_right_shortfall(line, today)
-    and rules.has_right_state(line, released is not none, catalog.is_faulty(line.spot), today)
+    and rules.has_right_state(
+      line,
+      airs_by,
+      released is not none,
+      catalog.is_faulty(line.spot),
+      today,
+    )
 }
 
 // Says how a spot has done, with nothing credited yet.
-fn Account.measure(
-  self,
-  booking: Booking,
-  deadline: Day,
-  catalog: Catalog,
-  today: Day,
-) -> SpotStanding {
-  claim @is_measured(result, booking, deadline, catalog, today)
+fn Account.measure(self, at: Size, deadline: Day, catalog: Catalog, today: Day) -> SpotStanding {
+  claim @is_measured(result, at, deadline, catalog, today)
 
-  window = @window(booking, deadline, catalog)
+  booking = @bookings[at]
+  window = @window(at, deadline, catalog)
   state = @spot_state(booking, window, catalog, today)
   counted = if booking.counts() {
     catalog.downloads(booking.spot, window.first, min(window.last, today))
@@ -485,33 +492,41 @@ fn Account.spot_state(
   if catalog.is_faulty(booking.spot) { return :faulty }
   if catalog.release_day(booking.spot) is not none { return :running }
 
-  // An early paid episode brings the deadline forward, perhaps to before a replacement is to air.
-  if today >= booking.airs_by or booking.airs_by > window.last { :late } else { :upcoming }
+  // The deadline may come before it's to air, if it's postponed or a paid episode was early.
+  airs_by = air_day(booking, catalog)
+  if today >= airs_by or airs_by > window.last { :late } else { :upcoming }
 }
 
-// Every window ends before the deadline, so no replacement can put the refund off.
-fn Account.window(self, booking: Booking, deadline: Day, catalog: Catalog) -> Window {
+// Every window ends before the deadline, so nothing can put the refund off. A replacement's is cut
+// short there. A paid one has to be whole before a refund is due, so it stops waiting in time.
+fn Account.window(self, at: Size, deadline: Day, catalog: Catalog) -> Window {
   prove @bookings[0].airs_by + @terms.window_days <= rules.latest_deadline(@promise, @terms)
-  first = window_opens(booking, catalog)
+  opens = window_opens(@bookings[at], catalog)
+  first = if at < @paid_count { min(opens, deadline - @terms.window_days) } else { opens }
   Window { first, last: min(first + @terms.window_days, deadline) - 1 }
+}
+
+// The day that a spot goes by, which a postponement can only make later than its own.
+fn air_day(booking: Booking, catalog: Catalog) -> Day {
+  max(catalog.postponed_to(booking.spot) else booking.airs_by, booking.airs_by)
 }
 
 // A window doesn't wait for a late episode, or one that never came out would never fall short.
 fn window_opens(booking: Booking, catalog: Catalog) -> Day {
-  min(catalog.release_day(booking.spot) else booking.airs_by, booking.airs_by)
+  airs_by = air_day(booking, catalog)
+  min(catalog.release_day(booking.spot) else airs_by, airs_by)
 }
 
-// Any paid window may be the last to end, since an episode can come out early.
+// Any paid window may be the last to end, since an episode can come out early or be postponed.
 fn Account.schedule(self, catalog: Catalog) -> Schedule {
   spec days = @bookings[..@paid_count].map(booking => window_opens(booking, catalog))
+  spec latest_deadline = rules.latest_deadline(@promise, @terms)
   claim never panics
-  claim result.closes == rules.latest(days) + @terms.window_days
-  claim result.closes > window_opens(@bookings[0], catalog)
-  claim result.deadline == result.closes + @terms.make_good_days
-  claim result.deadline <= rules.latest_deadline(@promise, @terms)
+  claim result.closes == min(rules.latest(days) + @terms.window_days, latest_deadline)
+  claim result.deadline == min(result.closes + @terms.make_good_days, latest_deadline)
 
-  // Each offer asks for this. No window opens after its `airs_by`, so starting with the latest of
-  // those usually leaves no other episode to look up.
+  // Each offer asks for this. Only a postponed window opens after its `airs_by`, so starting with
+  // the latest of those usually leaves no other episode to look up.
   paid = @bookings[..@paid_count]
   latest = paid.max_by(booking => booking.airs_by) else panic("a promise has a paid spot")
   var last_opens = window_opens(latest, catalog)
@@ -519,11 +534,14 @@ fn Account.schedule(self, catalog: Catalog) -> Schedule {
     invariant every done in paid[..at] { window_opens(done, catalog) <= last_opens }
     invariant any each in paid { window_opens(each, catalog) == last_opens }
 
-    if booking.airs_by > last_opens { last_opens = max(last_opens, window_opens(booking, catalog)) }
+    if air_day(booking, catalog) > last_opens {
+      last_opens = max(last_opens, window_opens(booking, catalog))
+    }
   }
 
-  closes = last_opens + @terms.window_days
-  Schedule { closes, deadline: closes + @terms.make_good_days }
+  // A postponement needs no acceptance, so it can't give the network longer than the contract does.
+  deadline = min(last_opens, latest.airs_by) + @terms.window_days + @terms.make_good_days
+  Schedule { closes: min(last_opens + @terms.window_days, deadline), deadline }
 }
 
 // The refund is due at the deadline. With no attempts left, it's due as soon as all the spots that

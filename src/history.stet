@@ -134,8 +134,15 @@ pub spec fn is_standing_after(events: [Event], standing: Standing, sold: Sale, t
     and standing.spots.size == booked.size
     and every at, line in standing.spots {
       released = release_day(events, line.spot)
-      rules.is_line_of(line, booked[at], released)
-        and rules.has_right_state(line, released is not none, is_faulty(events, line.spot), today)
+      airs_by = rules.air_day(booked[at], postponed_to(events, line.spot))
+      rules.is_line_of(line, booked[at], rules.window_start(at, airs_by, released, sold))
+        and rules.has_right_state(
+          line,
+          airs_by,
+          released is not none,
+          is_faulty(events, line.spot),
+          today,
+        )
         and has_right_count(line, events, today)
     }
 }

@@ -15,7 +15,14 @@ import ./statement
 data Model { contracts: List<Contract>, log: List<Event> = [], today: Int = 0 }
 
 // A spot that's booked for a promise.
-data Run { spot: Spot, airs_by: Int, expected: Int, minimum: Int = 0, counts: Bool }
+data Run {
+  spot: Spot,
+  airs_by: Int,
+  expected: Int,
+  minimum: Int = 0,
+  is_paid: Bool = false,
+  counts: Bool,
+}
 
 fn Model.promises(self) -> List<Promise> { @contracts.flat_map(contract => contract.promises) }
 
@@ -34,6 +41,18 @@ fn Model.released(self, show: Str, episode: Str) -> Int? {
   }
 
   none
+}
+
+// The day that a spot goes by. Its `airs_by` is still what offers and withdrawals go by.
+fn Model.air_day(self, run: Run) -> Int {
+  var day = run.airs_by
+  for event in @log {
+    if event is :postponed(e) and e.show == run.spot.show and e.episode == run.spot.episode {
+      day = if e.airs_by.day_number() > run.airs_by { e.airs_by.day_number() } else { run.airs_by }
+    }
+  }
+
+  day
 }
 
 fn Model.figure(self, show: Str, episode: Str, day: Int) -> Int? {
@@ -79,6 +98,7 @@ fn paid_runs(promise: Promise) -> List<Run> {
     airs_by: paid.airs_by.day_number(),
     expected: paid.downloads,
     minimum: paid.minimum,
+    is_paid: true,
     counts: true,
   })
 }
@@ -116,10 +136,20 @@ fn Model.replacements(self, promise: Promise) -> List<Run> {
   runs.split_off(paid_runs(promise).size)
 }
 
+// The deadline as the contract gives it, which nothing in the history may put off.
+fn Model.latest_deadline(self, promise: Promise) -> Int {
+  last = promise.paid_spots().map(paid => paid.airs_by).max() else panic("a promise has a spot")
+  last.day_number() + @terms(promise).window_days + @terms(promise).make_good_days
+}
+
 // The days of a spot's window, before the deadline cuts it short.
 fn Model.full_window(self, promise: Promise, run: Run) -> List<Int> {
-  var first = run.airs_by
+  var first = @air_day(run)
   if @released(run.spot.show, run.spot.episode) is some(day) and day < first { first = day }
+  if run.is_paid and first > run.airs_by {
+    while first + @terms(promise).window_days > @latest_deadline(promise) { first -= 1 }
+  }
+
   List.filled_by(@terms(promise).window_days, n => first + n)
 }
 
@@ -129,7 +159,7 @@ fn Model.shortfall_opens(self, promise: Promise) -> Int {
 }
 
 fn Model.deadline(self, promise: Promise) -> Int {
-  @shortfall_opens(promise) + @terms(promise).make_good_days
+  min(@shortfall_opens(promise) + @terms(promise).make_good_days, @latest_deadline(promise))
 }
 
 fn Model.window(self, promise: Promise, run: Run) -> List<Int> {
@@ -154,7 +184,7 @@ fn Model.last_day(self, promise: Promise, run: Run) -> Int {
 
 fn Model.still_expected(self, promise: Promise, run: Run) -> Int {
   is_coming = if @released(run.spot.show, run.spot.episode) is none {
-    @today < run.airs_by
+    @today < @air_day(run) < @deadline(promise)
   } else {
     @is_read_properly(run.spot, @today)
   }
@@ -313,7 +343,7 @@ fn Model.line(self, promise: Promise, run: Run, credited: Int) -> SpotStanding {
     :closed
   } else if @is_out(run.spot) {
     if @is_read_properly(run.spot, @today) { :running } else { :faulty }
-  } else if @today < run.airs_by < @deadline(promise) {
+  } else if @today < @air_day(run) < @deadline(promise) {
     :upcoming
   } else {
     :late

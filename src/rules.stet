@@ -117,10 +117,21 @@ pub spec fn can_withdraw(booking: Booking, promise: Promise, released: Day?, tod
   not is_paid_spot(booking.spot, promise) and released is none and not is_overdue
 }
 
-// The line is this booking's, and its window starts at the release, or on `airs_by` if that's
-// first.
-pub spec fn is_line_of(line: SpotStanding, booking: Booking, released: Day?) -> Bool {
-  start = if released is some(day) and day < booking.airs_by { day } else { booking.airs_by }
+// A spot goes by its episode's new date, if that's later than its own `airs_by`.
+pub spec fn air_day(booking: Booking, postponed_to: Day?) -> Int {
+  if postponed_to is some(day) and day > booking.airs_by { day } else { booking.airs_by }
+}
+
+// A window starts at the release, or on the day that its spot goes by if that's first. A paid one
+// starts in time to have all of its days before the latest deadline. The paid spots come first.
+pub spec fn window_start(position: Int, airs_by: Int, released: Day?, sold: Sale) -> Int {
+  start = if released is some(day) and day < airs_by { day } else { airs_by }
+  last_start = latest_deadline(sold.promise, sold.terms) - sold.terms.window_days
+  if position < paid_spots(sold.promise).size and start > last_start { last_start } else { start }
+}
+
+// The line is this booking's, and its window starts on that day.
+pub spec fn is_line_of(line: SpotStanding, booking: Booking, start: Int) -> Bool {
   line.spot == booking.spot
     and line.expected == booking.expected
     and line.minimum == booking.minimum
@@ -149,7 +160,10 @@ pub spec fn shortfall_opens(standing: Standing, sold: Sale) -> Int {
 }
 
 spec fn deadline(standing: Standing, sold: Sale) -> Int {
-  shortfall_opens(standing, sold) + sold.terms.make_good_days
+  min(
+    shortfall_opens(standing, sold) + sold.terms.make_good_days,
+    latest_deadline(sold.promise, sold.terms),
+  )
 }
 
 // The deadline if no paid episode is early. It takes nothing from the history.
@@ -222,11 +236,17 @@ pub spec fn has_right_shortfall(line: SpotStanding, today: Day) -> Bool {
   }
 }
 
-// What a spot's state says of it at the end of the day. Until its episode is out, its window starts
-// on `airs_by`. `is_line_of` says which spots aren't accepted.
-pub spec fn has_right_state(line: SpotStanding, is_out: Bool, is_faulty: Bool, today: Day) -> Bool {
+// What a spot's state says of it at the end of the day, if it goes by `airs_by`. `is_line_of` says
+// which spots aren't accepted.
+pub spec fn has_right_state(
+  line: SpotStanding,
+  airs_by: Int,
+  is_out: Bool,
+  is_faulty: Bool,
+  today: Day,
+) -> Bool {
   is_open = today <= line.last_day.day_number()
-  can_air_in_time = today < line.first_day.day_number() <= line.last_day.day_number()
+  can_air_in_time = today < airs_by <= line.last_day.day_number()
   match line.state {
     :not_accepted => true
     :upcoming => not is_out and can_air_in_time

@@ -1,0 +1,174 @@
+// The owner's worked examples of postponing an episode, and then what happens near the deadline.
+// Windows are 14 days, with 30 to make good. main.tests has the refusals.
+import ./catalog { Spot }
+import ./contract { Contract, PaidSpot, Promise, Terms }
+import ./event { Event }
+import ./owed { Book, Report }
+import ./problem { Refusal }
+import ./samples {
+  accepted, acme, april, crime, day, downloads, food, march, offered, postponed, promise, released,
+  withdrawn,
+}
+import ./standing { Refund, Shortfall, SpotStanding, Standing }
+import ./statement
+
+fn february(date: Int) -> Int { march(date) - 28 }
+
+// 1,000 downloads for 50.00, on crime/1/mid by March 1. Its deadline is April 14.
+fn single(limit: Int? = none) -> Contract {
+  Contract {
+    ..acme(),
+    terms: Terms { window_days: 14, make_good_days: 30, max_replacements: limit },
+    promises: [Promise { ..promise(), airs_by: day(march(1)) }],
+  }
+}
+
+// Its deadline is April 28.
+fn campaign() -> Contract {
+  dates: List<(Spot, Int)> = [(crime("1"), 1), (crime("2"), 8), (food("3"), 15)]
+  spots = dates.map(((spot, date)) => PaidSpot { spot, airs_by: day(march(date)), downloads: 1000 })
+  Contract { ..single(), promises: [Promise { id: "p", spots, price: 150.00 }] }
+}
+
+fn report_on(today: Int, history: [Event], contract: Contract = single()) -> Report {
+  owed.report(Book { contracts: [contract], history }, day(today))
+}
+
+fn standing_on(today: Int, history: [Event], contract: Contract = single()) -> Standing {
+  report_on(today, history, contract).promises[0]
+}
+
+fn window(line: SpotStanding) -> (Int, Int) {
+  (line.first_day.day_number(), line.last_day.day_number())
+}
+
+// The spot's episode is released, and has these downloads on that day.
+fn aired(on: Int, spot: Spot, count: Int) -> List<Event> {
+  [released(on, spot), downloads(on, spot, count)]
+}
+
+test "a postponed episode has its whole window" {
+  late = aired(march(11), crime("1"), 600) + [downloads(march(24), crime("1"), 400)]
+  standing = standing_on(march(25), late + [postponed(february(26), crime("1"), march(11))])
+  expect standing.status == :settled and standing.spots[0].state == :closed
+  expect window(standing.spots[0]) == (march(11), march(24)) and standing.spots[0].credited == 1000
+  expect standing_on(march(25), late).spots[0].counted == 600
+}
+
+test "a postponed episode that comes out sooner is counted from its release" {
+  (release, last) = each((march(5), march(18)), (february(27), march(12)))
+  history = [postponed(february(26), crime("1"), march(11))] + aired(release, crime("1"), 1000)
+  standing = standing_on(release, history)
+  expect standing.status == :settled and window(standing.spots[0]) == (release, last)
+}
+
+test "a late spot that's postponed is upcoming again, until its new date has ended" {
+  history: List<Event> = [postponed(march(3), crime("1"), march(10))]
+  before = report_on(march(2), history, campaign())
+  expect before.promises[0].spots[0].state == :late
+  expect statement.text(before).contains("2,000 on its way, 1,000 still to arrange.")
+
+  after = report_on(march(3), history, campaign())
+  expect after.promises[0].spots[0].state == :upcoming
+  expect window(after.promises[0].spots[0]) == (march(10), march(23))
+  expect statement.text(after).contains("3,000 on its way, 0 still to arrange.")
+
+  expect standing_on(march(10), history, campaign()).spots[0].state == :late
+  closed = standing_on(march(24), history, campaign()).spots[0]
+  expect closed.state == :closed
+  expect closed.shortfall == Shortfall { opened_on: day(march(24)), downloads: 1000 }
+}
+
+test "a second postponement replaces the first" {
+  history = [postponed(march(3), crime("1"), march(10)), postponed(march(5), crime("1"), march(7))]
+  line = standing_on(march(5), history, campaign()).spots[0]
+  expect line.state == :upcoming and window(line) == (march(7), march(20))
+}
+
+fn replacement_postponed(to: Int = march(27)) -> List<Event> {
+  aired(march(1), crime("1"), 700)
+    + [offered(march(15), crime("5"), march(20), 300), postponed(march(21), crime("5"), to)]
+}
+
+test "a postponed replacement is counted from its new date, but is withdrawn by its own" {
+  waiting = standing_on(march(21), replacement_postponed())
+  expect waiting.spots[1].state == :upcoming and window(waiting.spots[1]) == (march(27), april(9))
+  expect waiting.balance.on_its_way == 300
+  expect report_on(
+    march(22),
+    replacement_postponed() + [withdrawn(march(22), crime("5"))],
+  ) fails Refusal { subject: :event(4), problem: :air_date_passed }
+
+  history = replacement_postponed()
+    + aired(march(27), crime("5"), 200)
+    + [downloads(april(9), crime("5"), 50), downloads(april(10), crime("5"), 50)]
+  ended = standing_on(april(14), history)
+  expect ended.spots[1].credited == 250 and ended.balance.outstanding == 50
+  expect ended.status == :refund_due
+  expect ended.refund == Refund { due_on: day(april(14)), amount: 2.50 }
+}
+
+test "a spot that's booked afterward goes by the new date, unless its own is later" {
+  pre = Spot { ..crime("5"), slot: "pre" }
+  post = Spot { ..crime("5"), slot: "post" }
+  history = replacement_postponed() + [
+    offered(march(22), pre, march(25), 100),
+    offered(march(22), post, march(29), 100),
+    accepted(march(22), pre),
+    accepted(march(22), post),
+  ]
+
+  expect standing_on(march(22), history).spots[2..].map(line => line.first_day)
+    == [day(march(27)), day(march(29))]
+}
+
+test "an offer is made by its own date, even in an episode that's postponed past the deadline" {
+  history: List<Event> = [postponed(march(2), crime("5"), april(20))]
+  expect standing_on(march(3), history + [offered(march(3), crime("5"), april(13), 1)]).spots.size
+    == 2
+  expect report_on(march(3), history + [offered(march(3), crime("5"), march(2), 1)]) fails Refusal {
+    problem: :air_date_passed,
+    ..,
+  }
+}
+
+test "however far a paid spot is postponed, the refund is due by the contract's deadline" {
+  last_of_9999 = 2_932_896
+  history = [postponed(march(2), crime("1"), each(march(11), march(31), april(14), last_of_9999))]
+  standing = standing_on(april(14), history)
+  expect standing.status == :refund_due and standing.spots[0].state == :closed
+  expect standing.refund == Refund { due_on: day(april(14)), amount: 50.00 }
+}
+
+test "a paid window waits only as long as it can still be whole by the deadline" {
+  history = [postponed(march(2), crime("1"), april(5))]
+    + aired(april(5), crime("1"), 600)
+    + [downloads(april(13), crime("1"), 100), downloads(april(14), crime("1"), 300)]
+  waiting = standing_on(april(4), history)
+  expect waiting.spots[0].state == :upcoming and waiting.balance.on_its_way == 1000
+
+  ended = standing_on(april(14), history)
+  expect window(ended.spots[0]) == (march(31), april(13)) and ended.spots[0].credited == 700
+  expect ended.status == :refund_due
+}
+
+test "nothing is on its way from a spot that's postponed to the deadline" {
+  paid = standing_on(march(2), [postponed(march(2), crime("1"), april(14))])
+  expect paid.spots[0].state == :late and paid.balance.on_its_way == 0
+  free = standing_on(march(21), replacement_postponed(to: april(14)))
+  expect free.spots[1].state == :late and free.balance.on_its_way == 0
+  expect window(free.spots[1]) == (april(14), april(13))
+}
+
+test "with no replacements allowed, a refund that was due waits for the new window" {
+  history: List<Event> = [postponed(march(20), crime("1"), march(25))]
+  expect standing_on(march(19), history, single(limit: 0)).status == :refund_due
+  standing = standing_on(march(20), history, single(limit: 0))
+  expect standing.status == :counting and standing.refund?.due_on == day(april(8))
+}
+
+test "a postponement can move back a deadline that an early release brought forward" {
+  (to, due) = each((march(8), april(21)), (march(12), april(25)), (march(20), april(28)))
+  history: List<Event> = [released(march(5), food("3")), postponed(march(6), crime("1"), to)]
+  expect standing_on(march(6), history, campaign()).refund?.due_on == day(due)
+}
