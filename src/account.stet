@@ -164,7 +164,7 @@ pub fn Account.offer(edit self, offer: Offer, catalog: Catalog, today: Day) {
   }
 
   if booking.airs_by < today { fail Problem.air_date_passed }
-  if booking.airs_by >= @schedule(catalog).deadline { fail Problem.airs_too_late }
+  if booking.airs_by >= @deadline(catalog) { fail Problem.airs_too_late }
   @bookings.push(booking)
   @other_episodes.add(key_of(offer.spot))
 }
@@ -513,8 +513,8 @@ fn air_day(booking: Booking, catalog: Catalog) -> Day {
 
 // A window doesn't wait for a late episode, or one that never came out would never fall short.
 fn window_opens(booking: Booking, catalog: Catalog) -> Day {
-  airs_by = air_day(booking, catalog)
-  min(catalog.release_day(booking.spot) else airs_by, airs_by)
+  released = catalog.release_day(booking.spot) else return air_day(booking, catalog)
+  if released <= booking.airs_by { released } else { min(released, air_day(booking, catalog)) }
 }
 
 // Any paid window may be the last to end, since an episode can come out early or be postponed.
@@ -525,16 +525,16 @@ fn Account.schedule(self, catalog: Catalog) -> Schedule {
   claim result.closes == min(rules.latest(days) + @terms.window_days, latest_deadline)
   claim result.deadline == min(result.closes + @terms.make_good_days, latest_deadline)
 
-  // Each offer asks for this. Only a postponed window opens after its `airs_by`, so starting with
-  // the latest of those usually leaves no other episode to look up.
+  // Only a postponed window opens after its `airs_by`, so without postponements, starting with the
+  // latest of those usually leaves no other episode to look up.
   paid = @bookings[..@paid_count]
-  latest = paid.max_by(booking => booking.airs_by) else panic("a promise has a paid spot")
+  latest = @latest_paid()
   var last_opens = window_opens(latest, catalog)
   for at, booking in paid {
     invariant every done in paid[..at] { window_opens(done, catalog) <= last_opens }
     invariant any each in paid { window_opens(each, catalog) == last_opens }
 
-    if air_day(booking, catalog) > last_opens {
+    if booking.airs_by > last_opens or catalog.has_postponements() {
       last_opens = max(last_opens, window_opens(booking, catalog))
     }
   }
@@ -542,6 +542,20 @@ fn Account.schedule(self, catalog: Catalog) -> Schedule {
   // A postponement needs no acceptance, so it can't give the network longer than the contract does.
   deadline = min(last_opens, latest.airs_by) + @terms.window_days + @terms.make_good_days
   Schedule { closes: min(last_opens + @terms.window_days, deadline), deadline }
+}
+
+// Each offer asks for this. The other paid spots matter only if the latest came out early.
+fn Account.deadline(self, catalog: Catalog) -> Day {
+  claim result == @schedule(catalog).deadline
+
+  latest = @latest_paid()
+  if window_opens(latest, catalog) < latest.airs_by { return @schedule(catalog).deadline }
+  latest.airs_by + @terms.window_days + @terms.make_good_days
+}
+
+// The paid spot that the contract gives the latest date.
+fn Account.latest_paid(self) -> read Booking {
+  @bookings[..@paid_count].max_by(paid => paid.airs_by) else panic("a promise has a paid spot")
 }
 
 // The refund is due at the deadline. With no attempts left, it's due as soon as all the spots that

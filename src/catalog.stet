@@ -145,7 +145,12 @@ pub spec fn Catalog.awaits_first_fix(self, spot: Spot) -> Bool {
 
 pub fn Catalog.release_day(self, spot: Spot) -> Day? { @episodes.get(key_of(spot))?.released }
 
-pub fn Catalog.postponed_to(self, spot: Spot) -> Day? { @new_dates.get(key_of(spot)) }
+pub fn Catalog.has_postponements(self) -> Bool { not @new_dates.is_empty() }
+
+// Making a key takes time, which a book without postponements is spared.
+pub fn Catalog.postponed_to(self, spot: Spot) -> Day? {
+  if @has_postponements() { @new_dates.get(key_of(spot)) } else { none }
+}
 
 // The downloads that the spot's episode had on that day.
 pub spec fn Catalog.figure(self, spot: Spot, day: Int) -> Int {

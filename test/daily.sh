@@ -2,6 +2,7 @@
 # Reports on daily shows that are each sold as one campaign of 336 spots. Each episode has 14 days of
 # downloads and falls short. Each spot has a replacement in the same episode, which is accepted, and
 # some downloads are waived every four weeks.
+# Every tenth episode's paid spot was sold for nine days earlier, and postponed, unless POSTPONES=0.
 # For comparison, FORM=promises sells each spot as a promise. WAIVE_EVERY has to divide 28, and SPOTS
 # to be a multiple of it.
 set -eu
@@ -9,14 +10,17 @@ set -eu
 shows=${SHOWS:-20}
 spots=${SPOTS:-336}
 form=${FORM:-campaign}
-awk -v shows="$shows" -v spots="$spots" -v form="$form" -v period="${WAIVE_EVERY:-28}" '
+awk -v shows="$shows" -v spots="$spots" -v form="$form" -v period="${WAIVE_EVERY:-28}" \
+    -v postpones="${POSTPONES:-1}" '
   # Months are given 28 days here, which keeps the dates valid and in order.
   function date(n) { return sprintf("%d-%02d-%02d", 2020 + int(n / 336), int(n / 28) % 12 + 1, n % 28 + 1) }
   function episode() { return sprintf("\"show\":\"s%d\",\"episode\":\"%d\"", s, e) }
   function id() { return form == "campaign" ? sprintf("\"%d\"", s) : sprintf("\"%d-%d\"", s, e) }
   function slot(name) { return sprintf("\"spot\":{%s,\"slot\":\"%s\"}", episode(), name) }
+  function is_postponed() { return postpones && e % 10 == 9 }
   function spot(name, downloads) {
-    return sprintf("%s,\"airs_by\":\"%s\",\"downloads\":%d", slot(name), date(e), downloads)
+    airs_by = name == "paid" && is_postponed() ? e - 9 : e
+    return sprintf("%s,\"airs_by\":\"%s\",\"downloads\":%d", slot(name), date(airs_by), downloads)
   }
   function event(type, day, rest) {
     printf "%s{\"type\":\"%s\",\"date\":\"%s\",%s}\n", (events++ ? "," : ""), type, date(day), rest
@@ -36,6 +40,7 @@ awk -v shows="$shows" -v spots="$spots" -v form="$form" -v period="${WAIVE_EVERY
     }
     printf "]}],\"history\":["
     for (s = 0; s < shows; s++) for (e = 0; e < spots; e++) {
+      if (is_postponed()) event("postponed", e - 5, episode() ",\"airs_by\":\"" date(e) "\"")
       event("released", e, episode())
       for (d = 0; d < 14; d++) event("downloads", e + d, episode() ",\"count\":20")
       event("offered", e, "\"promise\":" id() "," spot("free", 720))
