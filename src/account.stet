@@ -335,6 +335,11 @@ pub fn Account.standing(self, catalog: Catalog, today: Day) -> Standing {
   prove spots.size == @bookings.size
   prove every at, line in spots { @is_measured(line, at, schedule.deadline, catalog, today) }
 
+  spec opens = @bookings[..@paid_count].map(booking => window_opens(booking, catalog))
+  spec starts = spots[..@paid_count].map(line => line.first_day.day_number())
+  spec last_start = latest_deadline - @terms.window_days
+  prove every at, start in starts { start == min(opens[at], last_start) }
+  proof latest_of_limited(opens, starts, last_start)
   prove rules.windows_close(spots[..@paid_count], @terms) == schedule.closes
   prove spots[@paid_count..].count(line => rules.is_agreed(line))
     == @bookings[@paid_count..].count(booking => booking.counts())
@@ -364,6 +369,12 @@ pub fn Account.standing(self, catalog: Catalog, today: Day) -> Standing {
     campaign: if @promise.is_campaign() { campaign_of(spots[..@paid_count]) } else { none },
     spots,
   }
+}
+
+proof fn latest_of_limited(days: [Int], limited: [Int], limit: Int) {
+  require limited.size == days.size > 0
+  require every at, day in limited { day == min(days[at], limit) }
+  claim rules.latest(limited) == min(rules.latest(days), limit)
 }
 
 fn campaign_of(paid: [SpotStanding]) -> Campaign {
@@ -416,6 +427,14 @@ pub spec fn Account.window_start(self, at: Int, catalog: Catalog) -> Int {
   rules.window_start(at, airs_by, catalog.release_day(booking.spot), @sale())
 }
 
+// Only the latest deadline ever makes a paid window stop waiting.
+spec fn Account.holds_paid_windows(self, deadline: Day, catalog: Catalog) -> Bool {
+  latest_deadline = rules.latest_deadline(@promise, @terms)
+  deadline <= latest_deadline and every paid in @bookings[..@paid_count] {
+    deadline == latest_deadline or window_opens(paid, catalog) + @terms.window_days <= deadline
+  }
+}
+
 // All that a line says of its booking, but for its credit.
 spec fn Account.is_measured(
   self,
@@ -447,6 +466,7 @@ spec fn Account.is_measured(
 
 // Says how a spot has done, with nothing credited yet.
 fn Account.measure(self, at: Size, deadline: Day, catalog: Catalog, today: Day) -> SpotStanding {
+  proved require at < @bookings.size and @holds_paid_windows(deadline, catalog)
   claim @is_measured(result, at, deadline, catalog, today)
 
   booking = @bookings[at]
@@ -524,6 +544,7 @@ fn Account.schedule(self, catalog: Catalog) -> Schedule {
   claim never panics
   claim result.closes == min(rules.latest(days) + @terms.window_days, latest_deadline)
   claim result.deadline == min(result.closes + @terms.make_good_days, latest_deadline)
+  claim @holds_paid_windows(result.deadline, catalog)
 
   // Only a postponed window opens after its `airs_by`, so without postponements, starting with the
   // latest of those usually leaves no other episode to look up.

@@ -7,7 +7,7 @@ import ./contract { Promise }
 import ./event { Event }
 import ./history
 import ./rules { Sale }
-import ./standing { Standing }
+import ./standing { SpotStanding, Standing }
 
 pub spec fn is_harmless(standing: Standing, sold: Sale, events: [Event], date: Date) -> Bool {
   opaque
@@ -77,14 +77,21 @@ pub spec fn refunds_in_time(standing: Standing, sold: Sale) -> Bool {
 }
 
 // If a sponsor is told that downloads are on their way, there's a whole day left for them before
-// the refund is due, and a spot for them that has aired or hasn't yet missed its date.
+// the refund is due, and a spot for them that has aired, or hasn't yet missed its date or a new
+// one.
 spec fn gives_no_false_hope(standing: Standing, events: [Event], date: Date) -> Bool {
   standing.balance.on_its_way == 0
     or (standing.refund is some(refund)
       and refund.due_on.day_number() > date.day_number() + 1
       and standing.spots.any(line => {
-        line.last_day > date and (line.first_day > date or releases(events, line.spot))
+        line.last_day > date and has_aired_or_may(line, events, date)
       }))
+}
+
+spec fn has_aired_or_may(line: SpotStanding, events: [Event], date: Date) -> Bool {
+  line.first_day > date
+    or releases(events, line.spot)
+    or postpones(events, line.spot, date.day_number() + 1, line.last_day.day_number())
 }
 
 // What the paid spots lack of their minimums stays outstanding until replacements, refunds or
@@ -119,6 +126,29 @@ spec fn waits_for_paid_windows(standing: Standing, sold: Sale, date: Date) -> Bo
 spec fn releases(events: [Event], spot: Spot) -> Bool {
   any event in events {
     event is :released(e) and e.show == spot.show and e.episode == spot.episode
+  }
+}
+
+// The spot's episode was postponed to a day from `first` through `last`.
+spec fn postpones(events: [Event], spot: Spot, first: Int, last: Int) -> Bool {
+  any event in events {
+    event is :postponed(e)
+      and e.show == spot.show
+      and e.episode == spot.episode
+      and first <= e.airs_by.day_number() <= last
+  }
+}
+
+// No window starts after its episode's release, or before the day that it would have started on if
+// nothing had been postponed. This one needs the events in order, to know which offers stand.
+pub spec fn starts_windows_fairly(standing: Standing, promise: Promise, events: [Event]) -> Bool {
+  booked = history.bookings(events, promise)
+  standing.spots.size == booked.size and every at, line in standing.spots {
+    first = line.first_day.day_number()
+    match history.release_day(events, line.spot) {
+      none => booked[at].airs_by <= first
+      some(released) => min(booked[at].airs_by, released) <= first <= released
+    }
   }
 }
 
@@ -266,17 +296,27 @@ proof fn hope_is_founded(standing: Standing, sold: Sale, events: [Event], date: 
 
     prove standing.spots.any(line => rules.still_expected(line, today) > 0)
     prove every line in standing.spots {
-      if rules.still_expected(line, today) > 0 {
-        line.first_day > date or releases(events, line.spot)
-      }
+      if rules.still_expected(line, today) > 0 { has_aired_or_may(line, events, date) }
     } by {
       release_is_given(events, line.spot)
+      postponement_is_given(events, line.spot, today + 1, line.last_day.day_number())
     }
   }
 }
 
 proof fn release_is_given(events: [Event], spot: Spot) {
   claim if history.release_day(events, spot) is not none { releases(events, spot) }
+}
+
+proof fn postponement_is_given(events: [Event], spot: Spot, first: Int, last: Int) {
+  claim if history.postponed_to(events, spot) is some(day) and first <= day <= last {
+    postpones(events, spot, first, last)
+  }
+}
+
+pub proof fn right_starts_fairly(standing: Standing, sold: Sale, events: [Event], today: Day) {
+  require history.is_standing_after(events, standing, sold, today)
+  claim starts_windows_fairly(standing, sold.promise, events)
 }
 
 proof fn consent_is_given(events: [Event], promise: Promise) {

@@ -132,6 +132,7 @@ pub spec fn is_standing_after(events: [Event], standing: Standing, sold: Sale, t
     and standing.balance.refunded == events.sum(event => refunded_by(event, sold.promise.id))
     and standing.balance.waived == events.sum(event => waived_by(event, sold.promise.id))
     and standing.spots.size == booked.size
+    and booked[..rules.paid_spots(sold.promise).size] == rules.paid_bookings(sold.promise)
     and every at, line in standing.spots {
       released = release_day(events, line.spot)
       airs_by = rules.air_day(booked[at], postponed_to(events, line.spot))

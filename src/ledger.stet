@@ -2,7 +2,7 @@
 import time { Date }
 import ./account { Account, stands_after_events }
 import ./balance { Settlement }
-import ./catalog { Catalog, Day, Spot }
+import ./catalog { Catalog, Day, Name, Spot }
 import ./contract { Contract, Promise }
 import ./event { Answer, Event, Offer, WriteOff }
 import ./harm
@@ -158,6 +158,16 @@ pub fn Ledger.record(edit self, event: Event) {
             and rules.can_withdraw(booking, account.promise, released, day)
         })
       })
+  }
+
+  // A postponement is taken just if it's in order, isn't to an earlier day, and its episode isn't
+  // out.
+  claim if event is :postponed(e) {
+    day = e.date.day_number()
+    every slot: Name {
+      released = (old @catalog).release_day(Spot { show: e.show, episode: e.episode, slot })
+      succeeds == (day >= (old @latest else day) and e.airs_by >= e.date and released is none)
+    }
   }
 
   // A spot becomes accepted only by an acceptance that names both it and its promise.

@@ -44,6 +44,12 @@ pub fn report(book: Book, date: Date) -> Report fails Refusal {
     }
   }
 
+  claim if succeeds {
+    every at, sold in sales {
+      harm.starts_windows_fairly(result.promises[at], sold.promise, events)
+    }
+  }
+
   var ledger = Ledger.new(book.contracts)
   positions = positions_by_date(book.history)
   spec listed = positions.map(position => book.history[position])
@@ -70,6 +76,12 @@ pub fn report(book: Book, date: Date) -> Report fails Refusal {
 
   prove every at, sold in sales { harm.is_harmless(promises[at], sold, book.history, date) } by {
     harm.right_is_harmless(promises[at], sold, book.history, listed, date)
+  }
+
+  prove every at, sold in sales {
+    harm.starts_windows_fairly(promises[at], sold.promise, events)
+  } by {
+    harm.right_starts_fairly(promises[at], sold, events, date.day_number())
   }
 
   Report { date, sponsors: sponsor_totals(promises), promises }

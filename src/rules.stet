@@ -166,15 +166,16 @@ spec fn deadline(standing: Standing, sold: Sale) -> Int {
   )
 }
 
-// The deadline if no paid episode is early. It takes nothing from the history.
+// The deadline if no paid episode is early. It takes nothing from the history, so no postponement
+// moves it.
 pub spec fn latest_deadline(promise: Promise, terms: Terms) -> Int {
   last_airs_by = latest(paid_spots(promise).map(paid => paid.airs_by.day_number()))
   last_airs_by + terms.window_days + terms.make_good_days
 }
 
-// A window has `window_days` days, unless the deadline cuts it short.
+// A window has `window_days` days, unless the deadline cuts it short, which it does to no paid one.
 pub spec fn has_right_windows(standing: Standing, sold: Sale) -> Bool {
-  every line in standing.spots {
+  shortfall_opens(standing, sold) <= deadline(standing, sold) and every line in standing.spots {
     line.last_day.day_number() + 1
       == min(line.first_day.day_number() + sold.terms.window_days, deadline(standing, sold))
   }
