@@ -45,7 +45,7 @@ Its standing and JSON have `campaign`, with `paid_spots` (how many), `closed` (h
 | Term | Meaning |
 |-|-|
 | `window_days` | How many days a spot is counted for |
-| `make_good_days` | How many days the deadline is after the day that follows the last paid window |
+| `make_good_days` | How many days the deadline is after the day that follows the last paid window. A postponement may use them up |
 | `max_replacements` | How many replacements may be tried for each promise. Leave it out for no limit |
 
 Each event has a `type` and a `date`. Events may be in any order, but those of one date are taken as
@@ -54,6 +54,7 @@ they're listed.
 | Type | Other fields | Meaning |
 |-|-|-|
 | `released` | `show`, `episode` | The episode came out |
+| `postponed` | `show`, `episode`, `airs_by` | It isn't out yet, and is now to air on that day, which can't be before `date`. A second one replaces the first |
 | `downloads` | `show`, `episode`, `count` | Its downloads on that one day |
 | `recount` | `show`, `episode`, `day`, `count` | A late or corrected figure for `day` |
 | `faulty` | `spot` | The ad has been read wrongly since the release, or since this day if it had been fixed |
@@ -69,6 +70,12 @@ date, and list it after the fix. A `Ledger` that has taken later events has to b
 ## How it counts
 - **A window** starts on the day of the release, or on `airs_by` if that's earlier. The day after it
   ends, a shortfall opens for what the spot was expected to bring and didn't.
+- **A postponement** applies to every spot in its episode, paid or free, whenever it was booked. A
+  spot goes by the new date in place of its `airs_by`, unless its own is later. It needs no acceptance
+  and uses no attempt. Whether an offer may be made or withdrawn still goes by its own `airs_by`.
+- **The deadline** is never after the latest paid `airs_by` in the contract + `window_days` +
+  `make_good_days`, whatever is postponed. A paid window that would run past it starts `window_days`
+  before it instead. NOTES.md asks the owner about this.
 - **A promise is counting** until all of its paid windows have ended, whichever ends last.
 - **A faulty reading** is worth nothing. A spot's first fault goes back to the release, and one that
   follows a fix starts on its own date. Each lasts through the day before the next fix. A fault on a
@@ -130,7 +137,9 @@ These are proved of every report that `report` returns, against the book that it
 - What's on its way is the amount that "How it counts" gives. If there's any, a whole day is left for
   it before the refund is due.
 - A promise's spots are its paid ones, as listed, and then the offers that weren't withdrawn. Each has
-  the window, the state and the shortfall that "How it counts" gives.
+  the window, the state and the shortfall that "How it counts" gives, by its episode's latest
+  postponement.
+- No window starts after its episode's release, or earlier than it would have with no postponement.
 - A spot counts exactly the downloads so far in its window that had the ad read properly, by each
   day's latest figure. One that needs an acceptance counts for nothing unless one named that spot and
   that promise. So no promise is credited from two spots in an episode unless the later was accepted.
@@ -143,8 +152,8 @@ These are proved of every report that `report` returns, against the book that it
 - `replacements_left` is the number that "How it counts" gives, and is there just if there's a limit.
 - A promise's refunded and waived downloads are exactly those of the refunds and waivers that name it.
 - Whatever is outstanding has a refund, with the date and the amount that "How it counts" gives. That
-  date is never after the latest paid `airs_by` + `window_days` + `make_good_days`, and the status
-  agrees with it.
+  date is never after the contract's latest paid `airs_by` + `window_days` + `make_good_days`, and the
+  status agrees with it.
 - Each sponsor with a promise has one total, which adds up its own promises and the refunds that are
   due, and has the date of its next refund.
 
@@ -154,6 +163,8 @@ sponsors' totals. These are proved of the ledger too:
   is refused otherwise. A promise's refunds, made and due, never come to more than its price.
 - A withdrawal is taken if it's in order of date and "How it counts" allows it, and is refused
   otherwise.
+- A postponement is taken if it's in order of date, its episode isn't out and its `airs_by` isn't
+  before its own date, and is refused otherwise.
 - No event takes a spot from its promise once it's out, or once it counts and is overdue. None books
   one in an episode that came out on an earlier day. No more replacements count than the contract
   allows.
@@ -179,5 +190,6 @@ Other overflow is checked at run time.
 
 A book of 300,000 promises and 3.8 million events (380 MB) took 3 seconds and 1.6 GB of memory. 300
 campaigns of 336 spots, each spot with a replacement, and a waiver every four weeks (test/daily.sh),
-took 1.4 seconds, where the same spots as promises took 0.9. Each refund or waiver goes through all of
-its promise's spots, so with a waiver for every spot those campaigns take 11 seconds.
+took 1.4 seconds, where the same spots as promises took 0.9. Postponing every tenth episode adds about
+3%. Each refund or waiver goes through all of its promise's spots, so with a waiver for every spot those
+campaigns take 11 seconds.
