@@ -543,6 +543,7 @@ fn Account.schedule(self, catalog: Catalog) -> Schedule {
   spec latest_deadline = rules.latest_deadline(@promise, @terms)
   claim never panics
   claim result.closes == min(rules.latest(days) + @terms.window_days, latest_deadline)
+  claim result.closes > @window_start(0, catalog)
   claim result.deadline == min(result.closes + @terms.make_good_days, latest_deadline)
   claim @holds_paid_windows(result.deadline, catalog)
 
