@@ -73,9 +73,10 @@ date, and list it after the fix. A `Ledger` that has taken later events has to b
 - **A postponement** applies to every spot in its episode, paid or free, whenever it was booked. A
   spot goes by the new date in place of its `airs_by`, unless its own is later. It needs no acceptance
   and uses no attempt. Whether an offer may be made or withdrawn still goes by its own `airs_by`.
-- **The deadline** is never after the latest paid `airs_by` in the contract + `window_days` +
-  `make_good_days`, whatever is postponed. A paid window that would run past it starts `window_days`
-  before it instead. NOTES.md asks the owner about this.
+- **Each promise has its own deadline.** It's never after that promise's latest paid `airs_by` +
+  `window_days` + `make_good_days`, whatever is postponed. A paid window that would run past it starts
+  `window_days` before it instead, even if the episode isn't out by then. So an episode that's postponed
+  too far counts for only some days, or none. NOTES.md asks the owner about this.
 - **A promise is counting** until all of its paid windows have ended, whichever ends last.
 - **A faulty reading** is worth nothing. A spot's first fault goes back to the release, and one that
   follows a fix starts on its own date. Each lasts through the day before the next fix. A fault on a
@@ -104,7 +105,7 @@ date, and list it after the fix. A `Ledger` that has taken later events has to b
   No more replacements are allowed." in place of "200 still to arrange."
 - **A refund** is due on the deadline. With no replacements left, it's due once every paid spot and
   every replacement that counts has closed. It's the outstanding share of the price, rounded up to a
-  cent.
+  cent. After earlier refunds it may be a cent less, since their running total is what's rounded.
 
 NOTES.md has the open questions and the smaller rules.
 
@@ -141,18 +142,20 @@ These are proved of every report that `report` returns, against the book that it
   postponement.
 - No window starts after its episode's release, or earlier than it would have with no postponement.
 - A spot counts exactly the downloads so far in its window that had the ad read properly, by each
-  day's latest figure. One that needs an acceptance counts for nothing unless one named that spot and
-  that promise. So no promise is credited from two spots in an episode unless the later was accepted.
+  day's latest figure.
+- An offer that needs an acceptance counts for nothing until it's accepted for that promise. So no
+  promise is credited from two spots in an episode unless the later was accepted.
 - No spot is credited twice, to one promise or to two, or with more than was counted for it. What's
   delivered is the sum of those credits, and each is what the three rounds and the minimums give.
 - What the paid spots lack of their minimums stays outstanding until replacements, refunds or waivers
   cover it. If they count the total between them, each with its minimum, nothing is owed.
-- No refund is due until every paid spot has had its whole window.
+- No refund is due until every paid window has run for all of its `window_days`. A window can run
+  before its episode is out, if that's late or is postponed too far for the deadline.
 - A standing has `campaign` just if its promise gave `spots`, and its three numbers are as above.
 - `replacements_left` is the number that "How it counts" gives, and is there just if there's a limit.
 - A promise's refunded and waived downloads are exactly those of the refunds and waivers that name it.
 - Whatever is outstanding has a refund, with the date and the amount that "How it counts" gives. That
-  date is never after the contract's latest paid `airs_by` + `window_days` + `make_good_days`, and the
+  date is never after the promise's latest paid `airs_by` + `window_days` + `make_good_days`, and the
   status agrees with it.
 - Each sponsor with a promise has one total, which adds up its own promises and the refunds that are
   due, and has the date of its next refund.
@@ -165,9 +168,9 @@ sponsors' totals. These are proved of the ledger too:
   otherwise.
 - A postponement is taken if it's in order of date, its episode isn't out and its `airs_by` isn't
   before its own date, and is refused otherwise.
-- No event takes a spot from its promise once it's out, or once it counts and is overdue. None books
-  one in an episode that came out on an earlier day. No more replacements count than the contract
-  allows.
+- No event takes a spot from its promise once it's out, or once it counts and its own `airs_by` has
+  passed. None books one in an episode that came out on an earlier day. No more replacements count
+  than the contract allows.
 - Only a recount changes downloads that were given, only a fault spoils a day that was read properly,
   and nothing moves a release. Only a spot's first fault spoils a day before its own date.
 - It gives standings for the day of its latest event or any later one, and refuses an earlier day.
