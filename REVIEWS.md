@@ -56,3 +56,62 @@ README.md or NOTES.md names each of these, and each could hurt a user.
    shows "10,000 on its way, 0 still to arrange" on April 12.
 8. **Many waivers on one large campaign are slow.** With a replacement and a waiver for each spot, a
    year of 20 daily shows took 8 seconds, and of 40 shows 34. The 40 took 0.2 as separate promises.
+
+## 2027-01-09, a second look
+I found no wrong answer, panic or lost data. The one bug is that no other project can use the library.
+The cases of the review above weren't tried again, and the program hasn't changed since.
+
+Unless they say otherwise, the cases have a 14-day window, 30 days to make good, no limit on
+replacements, and one promise of 1,000 downloads for 50.00, on crime/1/mid by March 1, 2027. It's
+released that day with 700.
+
+### What I tried
+- 6,000 reports on 1,500 random books with several contracts. The text agreed with the JSON, line for
+  line. Shuffling the days or dropping later events changed nothing. Reversing a campaign's spots, or
+  giving a promise as a campaign of one, changed no balance or refund. Each refund that was foretold
+  fell due as foretold, and paying it settled the promise. No postponement lowered what was delivered.
+- A `Ledger` from a caller of my own, with 21,000 events, of which 9,714 were refused. It agreed with
+  the command after each one, though it was also copied and asked about later days. A book and a
+  report each came back whole from their JSON.
+- A book through a link, a slow pipe or twice over, with a byte-order mark, CRLF, other encodings or
+  `type` last. Closed input and output, odd command lines, ways to write a price, and names in other
+  scripts.
+- Other large books: 200,000 sponsors, 670,000 shuffled events, 50,000 faults on one spot, and 20,000
+  spots in one episode. Each took under 2 seconds. One campaign of 14,600 spots with an offer for each
+  took 0.4, or 8 if its last episode came out before the offers and the book had a postponement.
+
+### Bugs
+1. **No other project can use the library.**
+   - Input: beside a clone named proj, run `stet new caller tool`. In caller, run
+     `stet add ../proj net/owed`, or `stet add ../proj/src net/owed`, or import `../../proj/src/owed`.
+   - Right answer: one of them lets the caller use `report` and `Ledger`. SPEC.md asks for "a library,
+     with a small command that drives it".
+   - All three are refused: "The source has no `owed.stet`", "None of the source's modules is marked
+     `pub module`, so nothing in it could be imported", and `outside-package`.
+   - It does work "from another file in src/", which is all that README.md shows. If the owner wants no
+     more than that, this isn't a bug.
+
+### For the owner to decide
+The program follows README.md and NOTES.md in each of these, and each could hurt a user.
+
+1. **A refund that's entered twice counts twice.** List a refund of 150 on March 20 twice, as when two
+   exports overlap. The promise is settled, with "15.00 has been refunded", though 7.50 was paid and
+   7.50 is still owed. A repeated day's downloads would be refused.
+2. **A waiver for one spot can excuse another that never ran.** A campaign for 150.00 has three spots
+   of 1,000, and only the second has a minimum, of 600. The first brings 400, and the sponsor waives
+   its 600. The second never airs, and the third brings 2,600. The campaign is settled.
+3. **A sponsor with two promises can get the same downloads twice, without consent.** Its second
+   promise is for 1,000 on crime/2/mid. Offer crime/2/post for the first one's 300, and give crime/2
+   1,000 downloads. Both are settled, with 1,300 credited from that episode and no acceptance. As one
+   campaign, the offer would need one.
+4. **An early paid episode can void a replacement that's already booked.** A campaign for 100.00 has
+   the usual spot, and 1,000 on crime/2/mid by April 29. On March 15, crime/9/mid is offered for 300, by
+   May 9. crime/2 comes out on March 16 with 1,000, and crime/9 on time with 300. The replacement counts
+   0, its window reads May 9 through April 28, and 15.00 has been due since April 29.
+5. **An offer that's postponed past the deadline can use up the last attempt.** With a limit of 1,
+   crime/5/mid is offered on March 15, by March 20. On March 21, crime/5 is postponed to May 29. The
+   offer can't be withdrawn, so nothing can replace it, and the refund waits until April 14.
+6. **Missing figures look just like a shortfall.** The usual case has no figure for 13 of its window's
+   14 days. On April 14 the report says that 15.00 is due, with no hint that any are missing.
+7. **The last day's advice comes too late.** The report for the end of April 13 says "300 still to
+   arrange", but any offer dated after that day is refused.
