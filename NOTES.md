@@ -1,15 +1,7 @@
 # Notes
 
 ## Open questions
-1. **May a postponement put a refund off past the contract's deadline?** The ticket doesn't say. The
-   deadline follows the last paid window, so moving it with that window would let the network put a
-   refund off for ever, without the sponsor's consent. That breaks rule 5, so for now it can't.
-   With one spot by March 1, a 14-day window and 30 days to make good:
-   - Postponed to March 11, its window is March 11 through 24, and the refund is still due on
-     April 14. So the delay comes out of the days to make good.
-   - Postponed to any day after March 31, its window is March 31 through April 13, and doesn't start
-     on the new date as the ticket asks. A later window would break rule 5 or rule 14. With no days to
-     make good, its window can't move at all.
+None.
 
 ## Rules that must always hold
 1. Delivered, refunded, waived and outstanding downloads add up to the promise, and none is negative.
@@ -19,8 +11,8 @@
    accepted it.
 4. Only downloads inside a spot's window, with the ad read properly, count.
 5. However many replacements are tried, and however episodes are postponed, a refund for what's
-   outstanding is due by the contract's deadline. That's never after the latest paid `airs_by` in the
-   contract + `window_days` + `make_good_days`.
+   outstanding is due by its promise's own deadline. That's never after the promise's latest paid
+   `airs_by` + `window_days` + `make_good_days`.
 6. Nobody is refunded for downloads that aren't outstanding, or more than they paid.
 7. An event that is refused changes nothing.
 8. Nothing is said to be on its way unless a later day is left for it to arrive on.

@@ -76,7 +76,7 @@ date, and list it after the fix. A `Ledger` that has taken later events has to b
 - **Each promise has its own deadline.** It's never after that promise's latest paid `airs_by` +
   `window_days` + `make_good_days`, whatever is postponed. A paid window that would run past it starts
   `window_days` before it instead, even if the episode isn't out by then. So an episode that's postponed
-  too far counts for only some days, or none. NOTES.md asks the owner about this.
+  too far counts for only some days, or none.
 - **A promise is counting** until all of its paid windows have ended, whichever ends last.
 - **A faulty reading** is worth nothing. A spot's first fault goes back to the release, and one that
   follows a fix starts on its own date. Each lasts through the day before the next fix. A fault on a
@@ -107,7 +107,7 @@ date, and list it after the fix. A `Ledger` that has taken later events has to b
   every replacement that counts has closed. It's the outstanding share of the price, rounded up to a
   cent. After earlier refunds it may be a cent less, since their running total is what's rounded.
 
-NOTES.md has the open questions and the smaller rules.
+NOTES.md has the smaller rules.
 
 ## The library
 src/owed.stet has `report(book, date)`, which fails with the promise or event that it refused. To take
