@@ -7,7 +7,7 @@ import ./owed { Book, Report }
 import ./problem { Refusal }
 import ./samples {
   accepted, acme, april, crime, day, downloads, faulty, fixed, food, march, offered, promise,
-  refunded, released, withdrawn,
+  refunded, released, waived, withdrawn,
 }
 import ./standing { Refund, Standing }
 import ./statement
@@ -137,4 +137,22 @@ test "the text doesn't ask for a replacement once no more are allowed" {
 test "it says that none are allowed even if all that's outstanding is on its way" {
   expect statement.text(report_on(march(1), [], limit: 0)).lines()[7]
     == "  1,000 on its way, 0 not covered. No more replacements are allowed."
+}
+
+test "a refund or a waiver that's listed twice is refused the second time" {
+  write_off = each(refunded(march(20), 150), waived(march(20), 150))
+  between: List<Event> = each([], [downloads(march(20), crime("1"), 5), refunded(march(21), 1)])
+  events = short_by_300([write_off] + between + [write_off])
+  expect standing_on(april(14), events) fails Refusal { subject: :event(place), .. }
+    and place == events.size
+}
+
+test "a refund is no repeat of a waiver, or of one with another date or other downloads" {
+  events = short_by_300([refunded(march(20), 150)])
+  once = standing_on(april(14), events)
+  expect once.already_refunded == 7.50 and once.refund?.amount == 7.50
+
+  other = each(refunded(march(21), 150), waived(march(20), 150))
+  expect standing_on(april(14), events + [other]).status == :settled
+  expect standing_on(april(14), events + [refunded(march(20), 100)]).refund?.amount == 2.50
 }
