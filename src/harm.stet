@@ -70,6 +70,13 @@ spec fn writes_off_only_as_told(standing: Standing, promise: Promise, events: [E
     and standing.balance.waived == events.sum(event => history.waived_by(event, promise.id))
 }
 
+// Each refund or waiver that's listed is counted, so none of them may be there twice.
+pub spec fn repeats_no_write_off(events: [Event]) -> Bool {
+  every j, later in events {
+    if later is :refunded(_) | :waived(_) { not events[..j].has(later) }
+  }
+}
+
 // Whatever is outstanding has a refund, on a date that nothing in the history can put off.
 pub spec fn refunds_in_time(standing: Standing, sold: Sale) -> Bool {
   refund = standing.refund else return standing.balance.outstanding == 0
