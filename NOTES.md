@@ -27,6 +27,7 @@ None.
 15. A postponement never makes a spot's window start earlier than it would have without any.
 16. No spot's window starts after its episode's release, so postponing never loses an episode's first
     downloads.
+17. The same refund or waiver, listed twice, is never counted twice.
 
 ## Other rules
 - The deadline is hard. A replacement that's still running stops counting there, even if it was

@@ -64,6 +64,10 @@ they're listed.
 | `withdrawn` | `promise`, `spot` | The offer is off, and the spot is free again |
 | `refunded`, `waived` | `promise`, `downloads` | That many are no longer owed |
 
+A refund with the same `date`, `promise` and `downloads` as an earlier refund is refused, and so is such
+a waiver after a waiver. Enter two real ones like that as one sum. A repeat under another date isn't
+caught.
+
 Date a later fault on the day that it began. If a fix never worked, date the fault on that fix's
 date, and list it after the fix. A `Ledger` that has taken later events has to be built again for that.
 
@@ -154,6 +158,7 @@ These are proved of every report that `report` returns, against the book that it
 - A standing has `campaign` just if its promise gave `spots`, and its three numbers are as above.
 - `replacements_left` is the number that "How it counts" gives, and is there just if there's a limit.
 - A promise's refunded and waived downloads are exactly those of the refunds and waivers that name it.
+  No refund or waiver among those events is there twice.
 - Whatever is outstanding has a refund, with the date and the amount that "How it counts" gives. That
   date is never after the promise's latest paid `airs_by` + `window_days` + `make_good_days`, and the
   status agrees with it.
@@ -162,8 +167,9 @@ These are proved of every report that `report` returns, against the book that it
 
 The same holds of a `Ledger`'s standings, against the events that it has taken, though it has no
 sponsors' totals. These are proved of the ledger too:
-- A refund or waiver is taken if it's in order of date and its promise has that many outstanding, and
-  is refused otherwise. A promise's refunds, made and due, never come to more than its price.
+- A refund or waiver is taken if it's in order of date, isn't a repeat and its promise has that many
+  outstanding, and is refused otherwise. A promise's refunds, made and due, never come to more than its
+  price.
 - A withdrawal is taken if it's in order of date and "How it counts" allows it, and is refused
   otherwise.
 - A postponement is taken if it's in order of date, its episode isn't out and its `airs_by` isn't

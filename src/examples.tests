@@ -143,8 +143,10 @@ test "a refund or a waiver that's listed twice is refused the second time" {
   write_off = each(refunded(march(20), 150), waived(march(20), 150))
   between: List<Event> = each([], [downloads(march(20), crime("1"), 5), refunded(march(21), 1)])
   events = short_by_300([write_off] + between + [write_off])
-  expect standing_on(april(14), events) fails Refusal { subject: :event(place), .. }
-    and place == events.size
+  expect standing_on(april(14), events) fails Refusal {
+    subject: :event(place),
+    problem: :listed_twice,
+  } and place == events.size
 }
 
 test "a refund is no repeat of a waiver, or of one with another date or other downloads" {

@@ -14,7 +14,8 @@ import ./standing { Standing }
 pub type Ledger {
   accounts: List<Account> = [],
   positions: Map<Text, Size> = Map(),  // Each promise's place in `accounts`, by its id.
-  holders: Map<Spot, Size> = Map(),    // The place of the promise that each spot is booked for.
+  holders: Map<Spot, Size> = Map(),  // The place of the promise that each spot is booked for.
+  write_offs: Set<(Settlement, WriteOff)> = Set(),  // The refunds and waivers that were taken.
   catalog: Catalog = Catalog.new(),
   latest: Day? = none,
 }
@@ -41,7 +42,16 @@ pub spec fn Ledger.sales(self) -> [Sale] { @accounts.map(account => account.sale
 
 // The ledger holds just what these events say.
 pub spec fn Ledger.follows(self, events: [Event]) -> Bool {
-  @catalog.follows(events) and every account in @accounts { account.follows(events) }
+  @catalog.follows(events)
+    and @knows_write_offs(events)
+    and every account in @accounts { account.follows(events) }
+}
+
+spec fn Ledger.knows_write_offs(self, events: [Event]) -> Bool {
+  every write_off: WriteOff {
+    @write_offs.has((:refund, write_off)) == events.has(:refunded(write_off))
+      and @write_offs.has((:waiver, write_off)) == events.has(:waived(write_off))
+  }
 }
 
 pub fn Ledger.new(contracts: [Contract]) -> Ledger {
@@ -137,14 +147,21 @@ pub fn Ledger.record(edit self, event: Event) {
     }
   }
 
-  // It's taken just if it's in order, and the promise has that many outstanding on its date.
+  // It's taken just if it's in order, isn't a repeat, and the promise has that many outstanding on
+  // its date.
   claim if event is :refunded(write_off) | :waived(write_off) {
     day = write_off.date.day_number()
-    succeeds
-      == (day >= (old @latest else day) and any account in old @accounts {
-        account.promise.id == write_off.promise
-          and write_off.downloads <= account.standing(old @catalog, day).balance.outstanding
-      })
+    every earlier: List<Event> {
+      if (old self).follows(earlier) {
+        succeeds
+          == (day >= (old @latest else day)
+            and not earlier.has(event)
+            and any account in old @accounts {
+              account.promise.id == write_off.promise
+                and write_off.downloads <= account.standing(old @catalog, day).balance.outstanding
+            })
+      }
+    }
   }
 
   // A withdrawal is taken just if it's in order, and its offer can still be withdrawn on its date.
@@ -294,10 +311,11 @@ fn Ledger.withdraw(edit self, answer: Answer, today: Day) {
 }
 
 fn Ledger.settle(edit self, how: Settlement, write_off: WriteOff, today: Day) {
-  claim succeeds == any account in old @accounts {
-    account.promise.id == write_off.promise
-      and write_off.downloads <= account.standing(old @catalog, today).balance.outstanding
-  }
+  claim succeeds
+    == (not (old @write_offs).has((how, write_off)) and any account in old @accounts {
+      account.promise.id == write_off.promise
+        and write_off.downloads <= account.standing(old @catalog, today).balance.outstanding
+    })
 
   claim @accounts.size == old @accounts.size
   claim if succeeds {
@@ -309,7 +327,10 @@ fn Ledger.settle(edit self, how: Settlement, write_off: WriteOff, today: Day) {
     }
   }
 
+  // Two exports that overlap would otherwise hide money that's still owed.
+  if @write_offs.has((how, write_off)) { fail Problem.listed_twice }
   @accounts[@position_of(write_off.promise)].settle(how, write_off.downloads, @catalog, today)
+  @write_offs.put((how, write_off))
 }
 
 fn Ledger.position_of(self, promise: Str) -> Size {

@@ -256,6 +256,15 @@ test "refunds and waivers settle what's outstanding, and no more" {
   expect standing.balance.refunded == 200 and standing.balance.waived == 100
 }
 
+test "a refund is no repeat of another promise's, or of one that was refused" {
+  var ledger = short_by_300([acme(), bolt(crime("9"))])
+  expect ledger.record(refunded(20, 400)) fails :not_outstanding
+  ledger.record(recount(20, 10, 100))
+  for id in ["p", "q"] { ledger.record(refunded(20, 400, to: id)) }
+  expect ledger.record(refunded(20, 400, to: each("p", "q"))) fails :listed_twice
+  expect ledger.standings(day(20)).map(standing => standing.balance.refunded) == [400, 400]
+}
+
 test "downloads that turn up after a refund don't undo it" {
   var ledger = short_by_300()
   ledger.record(refunded(20, 250))

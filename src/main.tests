@@ -108,6 +108,15 @@ test "a refund of even one download is shown" with scenarios {
   })
 }
 
+test "a refund that's listed twice is named, and nothing is reported" with scenarios {
+  refund = `, {"type": "refunded", "date": "2027-01-15", "promise": "p", "downloads": 150}`
+  with_tool(() => {
+    expect run_altered("700}", "700}" + refund + refund) == refused(
+      "history[3]: the same refund or waiver is already listed, so enter two real ones as one sum"
+    )
+  })
+}
+
 // Postponements are below, and the demo has every other type of event.
 test "a recount and a withdrawal are read from a book" with scenarios {
   spot = `"promise": "p", "spot": {"show": "crime", "episode": "2", "slot": "mid"}`

@@ -328,7 +328,10 @@ fn Model.problems(self, event: Event) -> List<Problem> {
     }
     :refunded(e) | :waived(e) => {
       promise = @promise(e.promise) else return [:unknown_promise]
-      those([(:not_outstanding, e.downloads > @outstanding(promise))])
+      those([
+        (:not_outstanding, e.downloads > @outstanding(promise)),
+        (:listed_twice, @log.has(event)),
+      ])
     }
   }
 }
@@ -488,6 +491,7 @@ fn Model.random_event(self, edit rng: random.Rng) -> Event {
   spot = if rng.below(8) == 0 { any_spot } else { runs[rng.below(runs.size)].spot }
   count = 1 + rng.below(30)
   if rng.below(50) == 0 { return @stray_event(spot, edit rng) }
+  if rng.below(25) == 0 and @repeated_event(edit rng) is some(event) { return event }
 
   match rng.below(20) {
     0..=3 => samples.released(@today, spot)
@@ -525,6 +529,12 @@ fn Model.random_postponement(self, edit rng: random.Rng) -> Event {
   }
 
   samples.postponed(@today, spot, @today + rng.below([6, 25][rng.below(2)]) - 1)
+}
+
+// One of the day's events again, as when two exports overlap.
+fn Model.repeated_event(self, edit rng: random.Rng) -> Event? {
+  todays = @log.filter(event => event.date().day_number() == @today)
+  rng.choice(todays)
 }
 
 // An event that names no promise, or is dated before the latest one.

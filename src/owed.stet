@@ -58,6 +58,7 @@ pub fn report(book: Book, date: Date) -> Report fails Refusal {
   for at, position in positions {
     invariant taken == at and ledger.sales() == sales
     invariant ledger.follows(listed[..at])
+    invariant harm.repeats_no_write_off(listed[..at])
 
     event = book.history[position]
     if event.date() > date { break }

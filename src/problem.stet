@@ -21,6 +21,7 @@ pub table Problem   | message: Str {
   not_booked        | "no promise has that spot"
   not_faulty        | "the spot has no faulty reading to fix"
   not_outstanding   | "that's more downloads than are outstanding"
+  listed_twice      | "the same refund or waiver is already listed, so enter two real ones as one sum"
 }
 
 // A problem, and the part of the input that has it.
