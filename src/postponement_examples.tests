@@ -7,7 +7,7 @@ import ./owed { Book, Report }
 import ./problem { Refusal }
 import ./samples {
   accepted, acme, april, crime, day, downloads, food, march, offered, postponed, promise, released,
-  withdrawn,
+  waived, withdrawn,
 }
 import ./standing { Refund, Shortfall, SpotStanding, Standing }
 import ./statement
@@ -165,6 +165,59 @@ test "with no replacements allowed, a refund that was due waits for the new wind
   expect standing_on(march(19), history, single(limit: 0)).status == :refund_due
   standing = standing_on(march(20), history, single(limit: 0))
   expect standing.status == :counting and standing.refund?.due_on == day(april(8))
+}
+
+fn may(date: Int) -> Int { april(30) + date }
+
+test "a postponement on or after a promise's refund date leaves its refund due" {
+  (on, to) = each((march(21), march(25)), (march(15), march(25)), (may(21), may(32)))
+  standing = standing_on(on, [postponed(on, crime("1"), to)], single(limit: 0))
+  expect standing.spots[0].state == :closed and window(standing.spots[0]) == (march(1), march(14))
+  expect standing.status == :refund_due
+  expect standing.refund == Refund { due_on: day(march(15)), amount: 50.00 }
+}
+
+test "a postponement on the day before the refund date applies" {
+  standing = standing_on(march(14), [postponed(march(14), crime("1"), march(25))], single(limit: 0))
+  expect window(standing.spots[0]) == (march(25), april(7))
+  expect standing.status == :counting and standing.refund?.due_on == day(april(8))
+}
+
+test "a postponement that comes too late leaves what an earlier one gave" {
+  history = [
+    postponed(february(26), crime("1"), march(5)),
+    postponed(march(19), crime("1"), march(25)),
+  ]
+  standing = standing_on(march(19), history, single(limit: 0))
+  expect window(standing.spots[0]) == (march(5), march(18)) and standing.status == :refund_due
+  expect standing.refund == Refund { due_on: day(march(19)), amount: 50.00 }
+}
+
+test "a postponement that's too late for one promise still applies to another" {
+  pre = Promise { ..single().promises[0], id: "q", spot: Spot { ..crime("1"), slot: "pre" } }
+  bolt = Contract { ..single(), id: "d", sponsor: "Bolt", promises: [pre] }
+  history = [postponed(march(21), crime("1"), march(25))] + aired(march(25), crime("1"), 1000)
+  report = owed.report(Book { contracts: [single(limit: 0), bolt], history }, day(march(25)))
+  expect report.promises[1].status == :settled
+  expect window(report.promises[1].spots[0]) == (march(25), april(7))
+  expect report.promises[0].balance.delivered == 0 and report.promises[0].status == :refund_due
+  expect report.promises[0].refund == Refund { due_on: day(march(15)), amount: 50.00 }
+}
+
+test "a promise has a refund date even if nothing is outstanding" {
+  history = [waived(march(2), 1000), postponed(march(15), crime("1"), march(25))]
+  standing = standing_on(march(15), history, single(limit: 0))
+  expect standing.status == :settled and window(standing.spots[0]) == (march(1), march(14))
+}
+
+test "the refund date goes by the events before the postponement, even those of its own day" {
+  offer = offered(march(2), food("5"), march(3), 1000)
+  acceptance = accepted(march(20), food("5"))
+  postponement = postponed(march(20), crime("1"), march(25))
+  too_late = standing_on(march(20), [offer, acceptance, postponement], single(limit: 1))
+  expect too_late.refund?.due_on == day(march(17))
+  in_time = standing_on(march(20), [offer, postponement, acceptance], single(limit: 1))
+  expect in_time.refund?.due_on == day(april(8))
 }
 
 test "a postponement can move back a deadline that an early release brought forward" {
