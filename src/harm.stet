@@ -159,6 +159,12 @@ pub spec fn starts_windows_fairly(standing: Standing, promise: Promise, events: 
   }
 }
 
+// A refund that has fallen due is still due, since the same date and for the same amount.
+pub spec fn keeps_due_refund(before: Standing, after: Standing) -> Bool {
+  before.status is not :refund_due
+    or (after.status is :refund_due and after.refund == before.refund)
+}
+
 // One event takes no spot from a promise that's out, or that counts and is overdue, and gives it
 // none that aired on an earlier day. Each report could be right by itself, and still hide those.
 pub spec fn leaves_past_spots(

@@ -187,6 +187,15 @@ pub fn Ledger.record(edit self, event: Event) {
     }
   }
 
+  // No postponement takes back a refund.
+  claim if event is :postponed(e) {
+    day = e.date.day_number()
+    every position, account in @accounts {
+      before = (old @accounts)[position].standing(old @catalog, day)
+      harm.keeps_due_refund(before, account.standing(@catalog, day))
+    }
+  }
+
   // A spot becomes accepted only by an acceptance that names both it and its promise.
   claim @accounts.size == old @accounts.size
   claim every position, account in @accounts {
