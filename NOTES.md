@@ -28,13 +28,15 @@ None.
 16. No spot's window starts after its episode's release, so postponing never loses an episode's first
     downloads.
 17. The same refund or waiver, listed twice, is never counted twice.
+18. Once a refund has fallen due, no postponement changes its date or its amount.
 
 ## Other rules
 - The deadline is hard. A replacement that's still running stops counting there, even if it was
   postponed, and an episode that's late or never comes out doesn't move it. Only where an early release
   had brought a campaign's deadline forward can a postponement move it back, as far as rule 5 allows.
-- A postponement can reopen a closed spot. Its shortfall then goes, and a refund that was due before
-  the deadline waits for the new window. Replacements that were offered for it stay.
+- A postponement that's dated before the refund date can reopen a closed spot. Its shortfall then goes,
+  and replacements that were offered for it stay. It still applies if a later acceptance brings the
+  refund date back to before it.
 - A spot that's postponed to the deadline or later is late at once, and nothing of it is on its way.
 - A refund or waiver is never undone. Downloads that turn up after it, and no longer fit in the
   promise, are credited to nobody.

@@ -77,6 +77,10 @@ date, and list it after the fix. A `Ledger` that has taken later events has to b
 - **A postponement** applies to every spot in its episode, paid or free, whenever it was booked. A
   spot goes by the new date in place of its `airs_by`, unless its own is later. It needs no acceptance
   and uses no attempt. Whether an offer may be made or withdrawn still goes by its own `airs_by`.
+- **A postponement comes too late for a promise** if it's dated on or after that promise's refund date.
+  That's the day on which anything outstanding falls due, by the events before the postponement, even
+  if nothing is outstanding. That promise's spots keep what earlier postponements gave them. The event
+  is still taken, and applies to other promises.
 - **Each promise has its own deadline.** It's never after that promise's latest paid `airs_by` +
   `window_days` + `make_good_days`, whatever is postponed. A paid window that would run past it starts
   `window_days` before it instead, even if the episode isn't out by then. So an episode that's postponed

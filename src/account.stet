@@ -4,7 +4,7 @@ import ./balance { Balance, Count, Positive, Settlement }
 import ./catalog { Catalog, Day, EpisodeKey, Spot, key_of }
 import ./contract { Contract, Promise, Terms }
 import ./credit { anticipate_spots, credit_spots }
-import ./event { Event, Offer }
+import ./event { Event, Offer, Postponement }
 import ./harm
 import ./history
 import ./problem { Problem, Refusal }
@@ -17,6 +17,7 @@ const last_day_of_9999 = 2_932_896
 pub data Booking {
   spot: Spot,
   airs_by: Day,
+  postponed_to: Day? = none,  // From its episode's latest postponement that applied to the promise.
   expected: Positive,
   minimum: Count = 0,
   needs_acceptance: Bool = false,  // This is decided when it's offered.
@@ -44,7 +45,8 @@ pub type Account {
   claim @before_delivery.promised == rules.total(@promise) and @before_delivery.delivered == 0
   claim @before_delivery.promised >= 1 and @before_delivery.on_its_way == 0
   claim 0 < @paid_count <= @bookings.size
-  claim @bookings[..@paid_count] == rules.paid_bookings(@promise)
+  claim @paid_count == rules.paid_spots(@promise).size
+    and rules.books_paid_spots(@bookings, @promise)
   claim rules.has_separate_episodes(@promise)
   claim every j, later in @bookings {
     every i in 0..j { @bookings[i].spot != later.spot }
@@ -82,7 +84,7 @@ pub spec fn Account.waived(self) -> Int { @before_delivery.waived }
 
 // The account has the spots, refunds and waivers that these events give it, and no others.
 pub spec fn Account.follows(self, events: [Event]) -> Bool {
-  @bookings == history.bookings(events, @promise)
+  @bookings == history.bookings(events, @sale())
     and @refunded() == events.sum(event => history.refunded_by(event, @promise.id))
     and @waived() == events.sum(event => history.waived_by(event, @promise.id))
 }
@@ -143,17 +145,18 @@ pub fn Account.new(contract: Contract, promise: Promise) -> Account {
   }
 }
 
-pub fn Account.offer(edit self, offer: Offer, catalog: Catalog, today: Day) {
+pub fn Account.offer(edit self, offer: Offer, postponed_to: Day?, catalog: Catalog, today: Day) {
   proved require every booking in @bookings { booking.spot != offer.spot }
   claim if fails {
     identical(self, old self)
   } else {
-    @bookings == old @bookings + [history.booking_for(offer, old @bookings, @promise)]
+    @bookings == old @bookings + [history.booking_for(offer, old @bookings, @promise, postponed_to)]
   }
 
   booking = Booking {
     spot: offer.spot,
     airs_by: offer.airs_by.day_number(),
+    postponed_to,
     expected: offer.downloads,
     needs_acceptance: @needs_acceptance(offer.spot),
   }
@@ -167,6 +170,26 @@ pub fn Account.offer(edit self, offer: Offer, catalog: Catalog, today: Day) {
   if booking.airs_by >= @deadline(catalog) { fail Problem.airs_too_late }
   @bookings.push(booking)
   @other_episodes.add(key_of(offer.spot))
+}
+
+// A postponement that's dated on or after the refund date would take the refund back, so it's left
+// out. That holds even if nothing is outstanding, since a recount or a fault may change that.
+pub fn Account.postpone(edit self, postponement: Postponement, catalog: Catalog) {
+  spec day = postponement.date.day_number()
+  claim @bookings == history.with_postponement(
+    old @bookings,
+    postponement,
+    (old self).window_starts(catalog),
+    @sale(),
+  )
+  claim if (old self).standing(catalog, day).status is :refund_due { identical(self, old self) }
+
+  if postponement.date.day_number() >= @refund_day(@schedule(catalog), catalog) { return }
+  for edit booking in @bookings {
+    if booking.spot.episode == postponement.episode and booking.spot.show == postponement.show {
+      booking.postponed_to = postponement.airs_by.day_number()
+    }
+  }
 }
 
 pub fn Account.accept(edit self, spot: Spot) {
@@ -286,7 +309,7 @@ pub fn Account.standing(self, catalog: Catalog, today: Day) -> Standing {
 
   claim rules.has_right_forecast(result.balance, paid, replacements, today)
   claim every at, line in result.spots {
-    airs_by = rules.air_day(@bookings[at], catalog.postponed_to(line.spot))
+    airs_by = rules.air_day(@bookings[at])
     is_out = catalog.release_day(line.spot) is not none
     rules.has_right_state(line, airs_by, is_out, catalog.is_faulty(line.spot), today)
   }
@@ -354,7 +377,7 @@ pub fn Account.standing(self, catalog: Catalog, today: Day) -> Standing {
   prove spots[..@paid_count].sum(line => line.minimum) <= balance.promised
   anticipate_spots(edit balance, spots, @paid_count, today)
   values = balance.refund_values(@promise.price)
-  refund_day = @refund_day(spots, schedule)
+  refund_day = @refund_day(schedule, catalog)
   refund = Refund { due_on: Date.from_day_number(refund_day), amount: values.outstanding }
 
   Standing {
@@ -423,8 +446,12 @@ fn status(outstanding: Count, closes: Day, refund_day: Day, today: Day) -> Statu
 // The day on which the rules start the window of the booking at that position.
 pub spec fn Account.window_start(self, at: Int, catalog: Catalog) -> Int {
   booking = @bookings[at]
-  airs_by = rules.air_day(booking, catalog.postponed_to(booking.spot))
+  airs_by = rules.air_day(booking)
   rules.window_start(at, airs_by, catalog.release_day(booking.spot), @sale())
+}
+
+pub spec fn Account.window_starts(self, catalog: Catalog) -> [Int] {
+  range_list(0, @bookings.size).map(at => @window_start(at, catalog))
 }
 
 // Only the latest deadline ever makes a paid window stop waiting.
@@ -445,7 +472,7 @@ spec fn Account.is_measured(
   today: Day,
 ) -> Bool {
   booking = @bookings[at]
-  airs_by = rules.air_day(booking, catalog.postponed_to(booking.spot))
+  airs_by = rules.air_day(booking)
   released = catalog.release_day(booking.spot)
   first = line.first_day.day_number()
   last = line.last_day.day_number()
@@ -513,7 +540,7 @@ fn Account.spot_state(
   if catalog.release_day(booking.spot) is not none { return :running }
 
   // The deadline may come before it's to air, if it's postponed or a paid episode was early.
-  airs_by = air_day(booking, catalog)
+  airs_by = air_day(booking)
   if today >= airs_by or airs_by > window.last { :late } else { :upcoming }
 }
 
@@ -527,14 +554,14 @@ fn Account.window(self, at: Size, deadline: Day, catalog: Catalog) -> Window {
 }
 
 // The day that a spot goes by, which a postponement can only make later than its own.
-fn air_day(booking: Booking, catalog: Catalog) -> Day {
-  max(catalog.postponed_to(booking.spot) else booking.airs_by, booking.airs_by)
+fn air_day(booking: Booking) -> Day {
+  max(booking.postponed_to else booking.airs_by, booking.airs_by)
 }
 
 // A window doesn't wait for a late episode, or one that never came out would never fall short.
 fn window_opens(booking: Booking, catalog: Catalog) -> Day {
-  released = catalog.release_day(booking.spot) else return air_day(booking, catalog)
-  if released <= booking.airs_by { released } else { min(released, air_day(booking, catalog)) }
+  released = catalog.release_day(booking.spot) else return air_day(booking)
+  min(released, air_day(booking))
 }
 
 // Any paid window may be the last to end, since an episode can come out early or be postponed.
@@ -547,8 +574,8 @@ fn Account.schedule(self, catalog: Catalog) -> Schedule {
   claim result.deadline == min(result.closes + @terms.make_good_days, latest_deadline)
   claim @holds_paid_windows(result.deadline, catalog)
 
-  // Only a postponed window opens after its `airs_by`, so without postponements, starting with the
-  // latest of those usually leaves no other episode to look up.
+  // No window opens after the day that its spot goes by, so starting with the latest paid spot
+  // usually leaves no other episode to look up.
   paid = @bookings[..@paid_count]
   latest = @latest_paid()
   var last_opens = window_opens(latest, catalog)
@@ -556,7 +583,7 @@ fn Account.schedule(self, catalog: Catalog) -> Schedule {
     invariant every done in paid[..at] { window_opens(done, catalog) <= last_opens }
     invariant any each in paid { window_opens(each, catalog) == last_opens }
 
-    if booking.airs_by > last_opens or catalog.has_postponements() {
+    if air_day(booking) > last_opens {
       last_opens = max(last_opens, window_opens(booking, catalog))
     }
   }
@@ -582,23 +609,28 @@ fn Account.latest_paid(self) -> read Booking {
 
 // The refund is due at the deadline. With no attempts left, it's due as soon as all the spots that
 // count have closed.
-fn Account.refund_day(self, spots: [SpotStanding], schedule: Schedule) -> Day {
-  proved require spots.all(line => line.last_day.day_number() < schedule.deadline)
+fn Account.refund_day(self, schedule: Schedule, catalog: Catalog) -> Day {
+  proved require schedule == @schedule(catalog)
   claim never panics
   claim if @has_attempts_left() {
     result == schedule.deadline
   } else {
     result >= schedule.closes
-      and spots.all(line => not rules.is_agreed(line) or line.last_day.day_number() < result)
-      and (result == schedule.closes
-        or spots.any(line => rules.is_agreed(line) and line.last_day.day_number() + 1 == result))
+      and (every at, booking in @bookings {
+        not booking.counts() or @window(at, schedule.deadline, catalog).last < result
+      })
+      and (result == schedule.closes or any at, booking in @bookings {
+        booking.counts() and @window(at, schedule.deadline, catalog).last + 1 == result
+      })
   }
 
   if @has_attempts_left() { return schedule.deadline }
 
   var day = schedule.closes
-  for line in spots {
-    if line.state is not :not_accepted { day = max(day, line.last_day.day_number() + 1) }
+  for at in @paid_count..@bookings.size {
+    if @bookings[at].counts() {
+      day = max(day, @window(at, schedule.deadline, catalog).last + 1)
+    }
   }
 
   day

@@ -1,5 +1,4 @@
-// The episodes that have been released, with their daily downloads and their faulty readings, and
-// the new dates of those that were postponed.
+// The episodes that have been released, with their daily downloads and their faulty readings.
 import json { Json }
 import time
 import ./balance { Count }
@@ -56,18 +55,14 @@ spec fn is_fixed_by(changes: [Change], day: Int) -> Bool {
   if last.day <= day { last.is_fix } else { is_fixed_by(changes[..changes.size - 1], day) }
 }
 
-pub type Catalog {
-  episodes: Map<EpisodeKey, Episode> = Map(),
-  new_dates: Map<EpisodeKey, Day> = Map(),  // These stay after a release, which may be later still.
-}
+pub type Catalog { episodes: Map<EpisodeKey, Episode> = Map() }
 
 pub fn Catalog.new() -> Catalog { Catalog {} }
 
-// The catalog has just the releases, postponements, figures and faults that these events give.
+// The catalog has just the releases, figures and faults that these events give.
 pub spec fn Catalog.follows(self, events: [Event]) -> Bool {
   every spot: Spot {
     @release_day(spot) == history.release_day(events, spot)
-      and @postponed_to(spot) == history.postponed_to(events, spot)
       and @is_faulty(spot) == history.is_faulty(events, spot)
       and @has_had_fault(spot) == history.has_had_fault(events, spot)
       and every day: Day {
@@ -83,14 +78,6 @@ pub fn Catalog.release(edit self, show: Str, episode: Str, day: Day) {
   key = EpisodeKey { show, episode }
   if @episodes.has(key) { fail Problem.released_twice }
   @episodes[key] = Episode { released: day }
-}
-
-pub fn Catalog.postpone(edit self, show: Str, episode: Str, airs_by: Day) {
-  claim if fails { identical(self, old self) }
-
-  key = EpisodeKey { show, episode }
-  if @episodes.has(key) { fail Problem.already_released }
-  @new_dates[key] = airs_by
 }
 
 // Records a day's downloads. Only a recount may replace a figure, so that none is lost unnoticed.
@@ -145,12 +132,7 @@ pub spec fn Catalog.awaits_first_fix(self, spot: Spot) -> Bool {
 
 pub fn Catalog.release_day(self, spot: Spot) -> Day? { @episodes.get(key_of(spot))?.released }
 
-pub fn Catalog.has_postponements(self) -> Bool { not @new_dates.is_empty() }
-
-// Making a key takes time, which a book without postponements is spared.
-pub fn Catalog.postponed_to(self, spot: Spot) -> Day? {
-  if @has_postponements() { @new_dates.get(key_of(spot)) } else { none }
-}
+pub fn Catalog.is_out(self, episode: EpisodeKey) -> Bool { @episodes.has(episode) }
 
 // The downloads that the spot's episode had on that day.
 pub spec fn Catalog.figure(self, spot: Spot, day: Int) -> Int {

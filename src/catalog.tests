@@ -34,15 +34,6 @@ test "an episode comes out once, and has no downloads before that" {
   expect catalog.set_downloads("crime", "2", 10, 5) fails :not_released
 }
 
-test "an episode can be postponed until it's out, and keeps its latest date" {
-  var catalog = sample()
-  expect catalog.postpone("crime", "1", 20) fails :already_released
-  for day in [20, 15] { catalog.postpone("food", "1", day) }
-  catalog.release("food", "1", 17)
-  expect catalog.postponed_to(Spot { ..spot, show: "food" }) == 15
-  expect catalog.postponed_to(spot) is none
-}
-
 test "an episode's downloads can reach the largest number, but not pass it" {
   var catalog = sample()
   expect catalog.set_downloads("crime", "1", 13, Int.max_value() - 320) fails :too_large

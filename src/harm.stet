@@ -148,8 +148,8 @@ spec fn postpones(events: [Event], spot: Spot, first: Int, last: Int) -> Bool {
 
 // No window starts after its episode's release, or before the day that it would have started on if
 // nothing had been postponed. This one needs the events in order, to know which offers stand.
-pub spec fn starts_windows_fairly(standing: Standing, promise: Promise, events: [Event]) -> Bool {
-  booked = history.bookings(events, promise)
+pub spec fn starts_windows_fairly(standing: Standing, sold: Sale, events: [Event]) -> Bool {
+  booked = history.bookings(events, sold)
   standing.spots.size == booked.size and every at, line in standing.spots {
     first = line.first_day.day_number()
     match history.release_day(events, line.spot) {
@@ -254,9 +254,9 @@ pub proof fn right_is_harmless(
     }
   }
 
-  consent_is_given(taken, sold.promise)
+  consent_is_given(taken, sold)
   prove credits_only_with_consent(standing, sold.promise, taken)
-  second_slots_are_marked(taken, sold.promise)
+  second_slots_are_marked(taken, sold)
   prove repeats_only_with_consent(standing, sold.promise, taken)
   hope_is_founded(standing, sold, taken, date)
   campaign_is_fair(standing, sold, date)
@@ -329,22 +329,22 @@ proof fn postponement_is_given(events: [Event], spot: Spot, first: Int, last: In
 
 pub proof fn right_starts_fairly(standing: Standing, sold: Sale, events: [Event], today: Day) {
   require history.is_standing_after(events, standing, sold, today)
-  claim starts_windows_fairly(standing, sold.promise, events)
+  claim starts_windows_fairly(standing, sold, events)
 }
 
-proof fn consent_is_given(events: [Event], promise: Promise) {
-  claim every booking in history.bookings(events, promise) {
-    if booking.is_accepted { accepts(events, promise, booking.spot) }
+proof fn consent_is_given(events: [Event], sold: Sale) {
+  claim every booking in history.bookings(events, sold) {
+    if booking.is_accepted { accepts(events, sold.promise, booking.spot) }
   }
 
-  claim every booking in history.bookings(events, promise) {
-    booking.needs_acceptance or rules.is_paid_show(booking.spot.show, promise)
+  claim every booking in history.bookings(events, sold) {
+    booking.needs_acceptance or rules.is_paid_show(booking.spot.show, sold.promise)
   }
 }
 
-proof fn second_slots_are_marked(events: [Event], promise: Promise) {
-  require rules.has_separate_episodes(promise)
-  claim marks_second_slots(history.bookings(events, promise))
+proof fn second_slots_are_marked(events: [Event], sold: Sale) {
+  require rules.has_separate_episodes(sold.promise)
+  claim marks_second_slots(history.bookings(events, sold))
 }
 
 spec fn marks_second_slots(bookings: [Booking]) -> Bool {

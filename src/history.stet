@@ -3,7 +3,7 @@
 import ./account { Booking }
 import ./catalog { Day, Spot }
 import ./contract { Promise }
-import ./event { Event, Offer }
+import ./event { Event, Offer, Postponement }
 import ./rules { Sale }
 import ./standing { SpotStanding, Standing }
 
@@ -69,18 +69,40 @@ pub spec fn is_faulty(events: [Event], spot: Spot) -> Bool {
 }
 
 // The paid spots, and then the offers that haven't been withdrawn.
-pub spec fn bookings(events: [Event], promise: Promise) -> [Booking] {
-  last = events.last() else return rules.paid_bookings(promise)
-  bookings_after(last, bookings(events[..events.size - 1], promise), promise)
-}
-
-pub spec fn bookings_after(event: Event, before: [Booking], promise: Promise) -> [Booking] {
-  match event {
-    :offered(e) if e.promise == promise.id => before + [booking_for(e, before, promise)]
+pub spec fn bookings(events: [Event], sold: Sale) -> [Booking] {
+  last = events.last() else return rules.paid_bookings(sold.promise)
+  earlier = events[..events.size - 1]
+  before = bookings(earlier, sold)
+  promise = sold.promise
+  match last {
+    :postponed(e) => with_postponement(before, e, window_starts(earlier, before, sold), sold)
+    :offered(e) if e.promise == promise.id =>
+      before + [booking_for(e, before, promise, postponed_to(earlier, e.spot))]
     :accepted(e) if e.promise == promise.id => with_acceptance(before, e.spot)
     :withdrawn(e) if e.promise == promise.id => before.filter(booking => booking.spot != e.spot)
     else => before
   }
+}
+
+pub spec fn window_starts(events: [Event], booked: [Booking], sold: Sale) -> [Int] {
+  range_list(0, booked.size).map(at => {
+    rules.window_start(at, rules.air_day(booked[at]), release_day(events, booked[at].spot), sold)
+  })
+}
+
+// A postponement applies to a promise only if it's dated before that promise's refund date.
+pub spec fn with_postponement(
+  before: [Booking],
+  e: Postponement,
+  starts: [Int],
+  sold: Sale,
+) -> [Booking] {
+  applies = rules.is_before_refund_date(e.date.day_number(), before, starts, sold)
+  before.map(booking => if applies and is_in(booking.spot, e.show, e.episode) {
+    Booking { ..booking, postponed_to: e.airs_by.day_number() }
+  } else {
+    booking
+  })
 }
 
 pub spec fn with_acceptance(before: [Booking], spot: Spot) -> [Booking] {
@@ -92,12 +114,18 @@ pub spec fn with_acceptance(before: [Booking], spot: Spot) -> [Booking] {
 }
 
 // What an offer books, for a promise that has these spots already.
-pub spec fn booking_for(offer: Offer, before: [Booking], promise: Promise) -> Booking {
+pub spec fn booking_for(
+  offer: Offer,
+  before: [Booking],
+  promise: Promise,
+  new_date: Day?,
+) -> Booking {
   is_on_paid_show = rules.is_paid_show(offer.spot.show, promise)
   is_second_slot = before.any(other => is_in(other.spot, offer.spot.show, offer.spot.episode))
   Booking {
     spot: offer.spot,
     airs_by: offer.airs_by.day_number(),
+    postponed_to: new_date,
     expected: offer.downloads,
     needs_acceptance: is_second_slot or not is_on_paid_show,
   }
@@ -127,15 +155,15 @@ pub spec fn has_right_count(line: SpotStanding, events: [Event], today: Day) -> 
 
 // This is where the promise stands after these events, at the end of the day.
 pub spec fn is_standing_after(events: [Event], standing: Standing, sold: Sale, today: Day) -> Bool {
-  booked = bookings(events, sold.promise)
+  booked = bookings(events, sold)
   rules.keeps_terms(standing, sold, today)
     and standing.balance.refunded == events.sum(event => refunded_by(event, sold.promise.id))
     and standing.balance.waived == events.sum(event => waived_by(event, sold.promise.id))
     and standing.spots.size == booked.size
-    and booked[..rules.paid_spots(sold.promise).size] == rules.paid_bookings(sold.promise)
+    and rules.books_paid_spots(booked, sold.promise)
     and every at, line in standing.spots {
       released = release_day(events, line.spot)
-      airs_by = rules.air_day(booked[at], postponed_to(events, line.spot))
+      airs_by = rules.air_day(booked[at])
       rules.is_line_of(line, booked[at], rules.window_start(at, airs_by, released, sold))
         and rules.has_right_state(
           line,

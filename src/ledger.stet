@@ -2,9 +2,9 @@
 import time { Date }
 import ./account { Account, stands_after_events }
 import ./balance { Settlement }
-import ./catalog { Catalog, Day, Name, Spot }
+import ./catalog { Catalog, Day, EpisodeKey, Name, Spot, key_of }
 import ./contract { Contract, Promise }
-import ./event { Answer, Event, Offer, WriteOff }
+import ./event { Answer, Event, Offer, Postponement, WriteOff }
 import ./harm
 import ./history
 import ./problem { Problem, Refusal }
@@ -14,7 +14,10 @@ import ./standing { Standing }
 pub type Ledger {
   accounts: List<Account> = [],
   positions: Map<Text, Size> = Map(),  // Each promise's place in `accounts`, by its id.
-  holders: Map<Spot, Size> = Map(),  // The place of the promise that each spot is booked for.
+  holders: Map<Spot, Size> = Map(),    // The place of the promise that each spot is booked for.
+  // The promises that have had a spot in each episode.
+  lineups: Map<EpisodeKey, Set<Size>> = Map(),
+  new_dates: Map<EpisodeKey, Day> = Map(),  // For a spot that's booked after a postponement.
   write_offs: Set<(Settlement, WriteOff)> = Set(),  // The refunds and waivers that were taken.
   catalog: Catalog = Catalog.new(),
   latest: Day? = none,
@@ -31,6 +34,15 @@ pub type Ledger {
     every booking in account.bookings { @holders.get(booking.spot) == position }
   }
 
+  claim every _, lineup in @lineups {
+    every position in lineup { position < @accounts.size }
+  }
+  claim every position, account in @accounts {
+    every booking in account.bookings {
+      @lineups.get(key_of(booking.spot)) is some(lineup) and lineup.has(position)
+    }
+  }
+
   // Nor is it booked twice for the same promise.
   claim every account in @accounts {
     every i, booking in account.bookings {
@@ -44,6 +56,9 @@ pub spec fn Ledger.sales(self) -> [Sale] { @accounts.map(account => account.sale
 pub spec fn Ledger.follows(self, events: [Event]) -> Bool {
   @catalog.follows(events)
     and @knows_write_offs(events)
+    and (every spot: Spot {
+      @new_dates.get(key_of(spot)) == history.postponed_to(events, spot)
+    })
     and every account in @accounts { account.follows(events) }
 }
 
@@ -106,6 +121,7 @@ fn Ledger.open_account(edit self, contract: Contract, promise: Promise) {
     invariant every spot, position in old @holders { @holders.get(spot) == position }
 
     @holders[paid.spot] = @accounts.size
+    @lineups.get_or_insert(key_of(paid.spot), Set()).add(@accounts.size)
   }
 
   @accounts.push(account)
@@ -118,13 +134,6 @@ pub fn Ledger.record(edit self, event: Event) {
   claim if succeeds {
     day = event.date().day_number()
     @latest == day and day >= (old @latest else day)
-  }
-
-  claim if succeeds {
-    every position, account in @accounts {
-      account.bookings
-        == history.bookings_after(event, (old @accounts)[position].bookings, account.promise)
-    }
   }
 
   // No event changes what was sold, to whom, or on what terms.
@@ -200,7 +209,11 @@ pub fn Ledger.record(edit self, event: Event) {
   claim @accounts.size == old @accounts.size
   claim every position, account in @accounts {
     every booking in account.bookings {
-      if booking.is_accepted and not (old @accounts)[position].bookings.has(booking) {
+      was_accepted = (old @accounts)[position].bookings.any(before => {
+        before.spot == booking.spot and before.is_accepted
+      })
+
+      if booking.is_accepted and not was_accepted {
         event is :accepted(answer)
           and answer.spot == booking.spot
           and answer.promise == account.promise.id
@@ -221,11 +234,7 @@ pub fn Ledger.record(edit self, event: Event) {
   today = @day_of(event.date())
   match event {
     :released(release) => @catalog.release(release.show, release.episode, today)
-    :postponed(postponement) => {
-      airs_by = postponement.airs_by.day_number()
-      if airs_by < today { fail Problem.past_day }
-      @catalog.postpone(postponement.show, postponement.episode, airs_by)
-    }
+    :postponed(postponement) => @postpone(postponement)
     :downloads(figure) => @catalog.set_downloads(figure.show, figure.episode, today, figure.count)
     :recount(figure) => {
       day = figure.day.day_number()
@@ -255,20 +264,39 @@ pub fn Ledger.record(edit self, event: Event) {
   }
 }
 
+fn Ledger.postpone(edit self, postponement: Postponement) {
+  episode = EpisodeKey { show: postponement.show, episode: postponement.episode }
+  if postponement.airs_by < postponement.date { fail Problem.past_day }
+  if @catalog.is_out(episode) { fail Problem.already_released }
+
+  @new_dates[episode] = postponement.airs_by.day_number()
+  lineup = @lineups.get(episode) else return
+  for position in lineup { @accounts[position].postpone(postponement, @catalog) }
+}
+
 fn Ledger.book_replacement(edit self, offer: Offer, today: Day) {
   claim @accounts.size == old @accounts.size
   claim if succeeds {
     every at, account in @accounts {
+      before = (old @accounts)[at].bookings
+      new_date = @new_dates.get(key_of(offer.spot))
       account.bookings
-        == history.bookings_after(:offered(offer), (old @accounts)[at].bookings, account.promise)
+        == if account.promise.id == offer.promise {
+          before + [history.booking_for(offer, before, account.promise, new_date)]
+        } else {
+          before
+        }
     }
   }
 
   position = @position_of(offer.promise)
   if @holders.has(offer.spot) { fail Problem.spot_taken }
 
-  @accounts[position].offer(offer, @catalog, today)
+  // No offer is taken from the refund date on, so every postponement so far came in time for it.
+  episode = key_of(offer.spot)
+  @accounts[position].offer(offer, @new_dates.get(episode), @catalog, today)
   @holders[offer.spot] = position
+  @lineups.get_or_insert(episode, Set()).add(position)
 }
 
 fn Ledger.withdraw(edit self, answer: Answer, today: Day) {

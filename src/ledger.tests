@@ -1,8 +1,8 @@
 import ./contract { Terms }
 import ./event { Recount }
 import ./samples {
-  accepted, acme, crime, day, downloads, faulty, fixed, food, offered, promise, refunded, released,
-  waived, withdrawn,
+  accepted, acme, crime, day, downloads, faulty, fixed, food, offered, postponed, promise, refunded,
+  released, waived, withdrawn,
 }
 
 // The sample promise, once its episode has had 700 of the 1,000 downloads.
@@ -215,6 +215,15 @@ test "an unanswered offer can go to another promise until its episode is out" {
 
   ledger.record(released(32, spot))
   expect ledger.record(withdrawn(32, spot, to: "q")) fails :already_released
+}
+
+test "an episode can be postponed until it's out, and keeps its latest date" {
+  var ledger = short_by_300()
+  expect ledger.record(postponed(10, crime("1"), 20)) fails :already_released
+  for airs_by in [20, 15] { ledger.record(postponed(10, food("1"), airs_by)) }
+  ledger.record(offered(10, food("1"), 11, 300))
+  ledger.record(released(17, food("1")))
+  expect ledger.on(17).spots.map(line => line.first_day) == [day(10), day(15)]
 }
 
 test "a faulty reading counts for nothing until the day that it's fixed" {

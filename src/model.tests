@@ -1,5 +1,6 @@
 // Compares the ledger with a slow model of the rules in README.md. The model keeps nothing
-// but the events that it allowed, and goes through them again for every question.
+// but the events that it allowed, and the promises that each postponement came too late for. It
+// goes through them again for every question.
 import random
 import ./balance { Money }
 import ./catalog { Spot }
@@ -12,7 +13,21 @@ import ./samples
 import ./standing { Campaign, Shortfall, SpotStanding, SpotState, Standing, Status }
 import ./statement
 
-data Model { contracts: List<Contract>, log: List<Event> = [], today: Int = 0 }
+data Model {
+  contracts: List<Contract>,
+  log: List<Event> = [],
+  too_late: List<(Int, Text)> = [],  // A postponement's place in the log, and a promise's id.
+  today: Int = 0,
+}
+
+fn Model.record(edit self, event: Event) {
+  if event is :postponed(e) {
+    missed = @promises().filter(promise => e.date.day_number() >= @refund_day(promise))
+    for promise in missed { @too_late.push((@log.size, promise.id)) }
+  }
+
+  @log.push(event)
+}
 
 // A spot that's booked for a promise.
 data Run {
@@ -44,10 +59,11 @@ fn Model.released(self, show: Str, episode: Str) -> Int? {
 }
 
 // The day that a spot goes by. Its `airs_by` is still what offers and withdrawals go by.
-fn Model.air_day(self, run: Run) -> Int {
+fn Model.air_day(self, promise: Promise, run: Run) -> Int {
   var day = run.airs_by
-  for event in @log {
+  for at, event in @log {
     if event is :postponed(e) and e.show == run.spot.show and e.episode == run.spot.episode {
+      if @too_late.has((at, promise.id)) { continue }
       day = if e.airs_by.day_number() > run.airs_by { e.airs_by.day_number() } else { run.airs_by }
     }
   }
@@ -144,7 +160,7 @@ fn Model.latest_deadline(self, promise: Promise) -> Int {
 
 // The days of a spot's window, before the deadline cuts it short.
 fn Model.full_window(self, promise: Promise, run: Run) -> List<Int> {
-  var first = @air_day(run)
+  var first = @air_day(promise, run)
   if @released(run.spot.show, run.spot.episode) is some(day) and day < first { first = day }
   if run.is_paid and first > run.airs_by {
     while first + @terms(promise).window_days > @latest_deadline(promise) { first -= 1 }
@@ -184,7 +200,7 @@ fn Model.last_day(self, promise: Promise, run: Run) -> Int {
 
 fn Model.still_expected(self, promise: Promise, run: Run) -> Int {
   is_coming = if @released(run.spot.show, run.spot.episode) is none {
-    @today < @air_day(run) < @deadline(promise)
+    @today < @air_day(promise, run) < @deadline(promise)
   } else {
     @is_read_properly(run.spot, @today)
   }
@@ -346,7 +362,7 @@ fn Model.line(self, promise: Promise, run: Run, credited: Int) -> SpotStanding {
     :closed
   } else if @is_out(run.spot) {
     if @is_read_properly(run.spot, @today) { :running } else { :faulty }
-  } else if @today < @air_day(run) < @deadline(promise) {
+  } else if @today < @air_day(promise, run) < @deadline(promise) {
     :upcoming
   } else {
     :late
@@ -469,7 +485,7 @@ fn Model.check_report(self, edit rng: random.Rng) {
   today = rng.below(@today + 10)
   date = samples.day(today)
   report = owed.report(Book { contracts: @contracts, history }, date)
-  earlier = Model { contracts: @contracts, log: @log.filter(event => event.date() <= date), today }
+  earlier = Model { ..self, log: @log.filter(event => event.date() <= date), today }
   expect report.date == date
   earlier.check_all(report.promises)
   earlier.check_advice(report)
@@ -668,7 +684,7 @@ fn check_random_history(
       met.add(problem.name)
     } else {
       expect problems.is_empty()
-      model.log.push(event)
+      model.record(event)
     }
 
     standings = ledger.standings(samples.day(model.today))

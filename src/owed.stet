@@ -47,7 +47,7 @@ pub fn report(book: Book, date: Date) -> Report fails Refusal {
 
   claim if succeeds {
     every at, sold in sales {
-      harm.starts_windows_fairly(result.promises[at], sold.promise, events)
+      harm.starts_windows_fairly(result.promises[at], sold, events)
     }
   }
 
@@ -80,9 +80,7 @@ pub fn report(book: Book, date: Date) -> Report fails Refusal {
     harm.right_is_harmless(promises[at], sold, book.history, listed, date)
   }
 
-  prove every at, sold in sales {
-    harm.starts_windows_fairly(promises[at], sold.promise, events)
-  } by {
+  prove every at, sold in sales { harm.starts_windows_fairly(promises[at], sold, events) } by {
     harm.right_starts_fairly(promises[at], sold, events, date.day_number())
   }
 

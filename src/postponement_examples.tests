@@ -160,13 +160,6 @@ test "nothing is on its way from a spot that's postponed to the deadline" {
   expect window(free.spots[1]) == (april(14), april(13))
 }
 
-test "with no replacements allowed, a refund that was due waits for the new window" {
-  history: List<Event> = [postponed(march(20), crime("1"), march(25))]
-  expect standing_on(march(19), history, single(limit: 0)).status == :refund_due
-  standing = standing_on(march(20), history, single(limit: 0))
-  expect standing.status == :counting and standing.refund?.due_on == day(april(8))
-}
-
 fn may(date: Int) -> Int { april(30) + date }
 
 test "a postponement on or after a promise's refund date leaves its refund due" {

@@ -81,6 +81,13 @@ pub spec fn paid_bookings(promise: Promise) -> [Booking] {
   })
 }
 
+// The first bookings are the paid spots as they were sold, but for their postponements.
+pub spec fn books_paid_spots(bookings: [Booking], promise: Promise) -> Bool {
+  bookings.size >= paid_spots(promise).size and every at, paid in paid_bookings(promise) {
+    bookings[at] == Booking { ..paid, postponed_to: bookings[at].postponed_to }
+  }
+}
+
 // The first lines are the paid spots, as they were given.
 pub spec fn lists_paid_spots(lines: [SpotStanding], promise: Promise) -> Bool {
   lines.size >= paid_spots(promise).size and every at, paid in paid_spots(promise) {
@@ -117,9 +124,9 @@ pub spec fn can_withdraw(booking: Booking, promise: Promise, released: Day?, tod
   not is_paid_spot(booking.spot, promise) and released is none and not is_overdue
 }
 
-// A spot goes by its episode's new date, if that's later than its own `airs_by`.
-pub spec fn air_day(booking: Booking, postponed_to: Day?) -> Int {
-  if postponed_to is some(day) and day > booking.airs_by { day } else { booking.airs_by }
+// A spot goes by the date that it was postponed to, if that's later than its own `airs_by`.
+pub spec fn air_day(booking: Booking) -> Int {
+  if booking.postponed_to is some(day) and day > booking.airs_by { day } else { booking.airs_by }
 }
 
 // A window starts at the release, or on the day that its spot goes by if that's first. A paid one
@@ -312,6 +319,27 @@ pub spec fn is_refund_date(date: Date, standing: Standing, sold: Sale) -> Bool {
   } else {
     day == deadline(standing, sold)
   }
+}
+
+// The day is before that date, whatever is outstanding, if the spots' windows start on these days.
+pub spec fn is_before_refund_date(
+  day: Int,
+  bookings: [Booking],
+  starts: [Int],
+  sold: Sale,
+) -> Bool {
+  opaque
+  paid_count = paid_spots(sold.promise).size
+  if starts.size != bookings.size or bookings.size < paid_count { return false }
+
+  closes = latest(starts[..paid_count]) + sold.terms.window_days
+  tried = bookings[paid_count..].count(booking => has_consent(booking))
+  is_open = any at, booking in bookings {
+    has_consent(booking) and day < starts[at] + sold.terms.window_days
+  }
+
+  day < min(closes + sold.terms.make_good_days, latest_deadline(sold.promise, sold.terms))
+    and (is_open or sold.terms.max_replacements is not some(limit) or tried < limit)
 }
 
 pub spec fn has_right_status(standing: Standing, sold: Sale, today: Day) -> Bool {
