@@ -14,15 +14,17 @@ import ./statement
 
 expect "{day(march(1))} {day(april(14))}" == "2027-03-01 2027-04-14"
 
-fn report_on(today: Int, events: [Event], limit: Int? = none) -> Report {
-  contract = Contract {
+fn contract(limit: Int? = none) -> Contract {
+  Contract {
     ..acme(),
     terms: Terms { window_days: 14, make_good_days: 30, max_replacements: limit },
     promises: [Promise { ..promise(), airs_by: day(march(1)) }],
   }
+}
 
+fn report_on(today: Int, events: [Event], limit: Int? = none) -> Report {
   history = [released(march(1), crime("1"))] + events
-  owed.report(Book { contracts: [contract], history }, day(today))
+  owed.report(Book { contracts: [contract(limit)], history }, day(today))
 }
 
 fn standing_on(today: Int, events: [Event], limit: Int? = none) -> Standing {
@@ -157,4 +159,59 @@ test "a refund is no repeat of a waiver, or of one with another date or other do
   other = each(refunded(march(21), 150), waived(march(20), 150))
   expect standing_on(april(14), events + [other]).status == :settled
   expect standing_on(april(14), events + [refunded(march(20), 100)]).refund?.amount == 2.50
+}
+
+// The promise "q" is like the first, but on crime/2/mid by March 20.
+fn with_second_promise(sponsor: Str = "Acme", is_apart: Bool = false) -> List<Contract> {
+  q = Promise { ..promise(), id: "q", spot: crime("2"), airs_by: day(march(20)) }
+  if is_apart {
+    return [contract(), Contract { ..contract(), id: "d", sponsor, promises: [q] }]
+  }
+
+  [Contract { ..contract(), promises: contract().promises + [q] }]
+}
+
+fn standings_on(today: Int, events: [Event], contracts: [Contract]) -> List<Standing> {
+  history = [released(march(1), crime("1"))] + short_by_300(events)
+  owed.report(Book { contracts, history }, day(today)).promises
+}
+
+const second_post = Spot { show: "crime", episode: "2", slot: "post" }
+
+fn offered_beside_second() -> List<Event> {
+  [
+    offered(march(15), second_post, march(20), 300),
+    released(march(20), crime("2")),
+    downloads(march(20), crime("2"), 1000),
+  ]
+}
+
+test "an offer beside the sponsor's spot under another promise counts only if it's accepted" {
+  contracts = with_second_promise(is_apart: each(false, true))
+  unanswered = standings_on(april(14), offered_beside_second(), contracts)
+  expect unanswered.map(standing => standing.status) == [:refund_due, :settled]
+  expect unanswered[0].spots[1].state == :not_accepted and unanswered[0].refund?.amount == 15.00
+
+  agreed = offered_beside_second() + [accepted(march(16), second_post)]
+  expect standings_on(april(14), agreed, contracts).all(standing => standing.status is :settled)
+}
+
+test "an offer beside another sponsor's spot needs no acceptance" {
+  contracts = with_second_promise(each("Bolt", "acme"), is_apart: true)
+  standings = standings_on(april(14), offered_beside_second(), contracts)
+  expect standings.all(standing => standing.status is :settled)
+}
+
+test "an offer beside the sponsor's offer under another promise needs one, unless that's withdrawn" {
+  pre = Spot { ..crime("5"), slot: "pre" }
+  post = Spot { ..crime("5"), slot: "post" }
+  events = [offered(march(15), pre, march(25), 300), offered(march(17), post, march(25), 100, "q")]
+  both = standings_on(march(17), events, with_second_promise())
+  expect both.map(standing => standing.spots[1].state) == [:upcoming, :not_accepted]
+
+  alone = standings_on(march(17), events + [withdrawn(march(16), pre)], with_second_promise())
+  expect alone[1].spots[1].state == :upcoming
+
+  afterward = standings_on(march(18), events + [withdrawn(march(18), pre)], with_second_promise())
+  expect afterward[1].spots[1].state == :not_accepted
 }
