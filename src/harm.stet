@@ -58,6 +58,35 @@ spec fn repeats_only_with_consent(standing: Standing, promise: Promise, events: 
   }
 }
 
+// If a sponsor is credited from a free spot that it didn't accept, then its every other spot in
+// that episode, under any promise, is a free one that it did accept or that's credited with
+// nothing.
+pub spec fn repeats_no_listeners(standings: [Standing], sales: [Sale], events: [Event]) -> Bool {
+  standings.size == sales.size and every p, standing in standings {
+    every q, other in standings {
+      every i, line in standing.spots {
+        every j, other_line in other.spots {
+          is_beside = sales[p].sponsor == sales[q].sponsor
+            and line.spot.show == other_line.spot.show
+            and line.spot.episode == other_line.spot.episode
+            and (p != q or i != j)
+          if is_beside and is_free(i, sales[p]) and is_unasked(line, sales[p], events) {
+            is_free(j, sales[q]) and not is_unasked(other_line, sales[q], events)
+          }
+        }
+      }
+    }
+  }
+}
+
+spec fn is_free(position: Int, sold: Sale) -> Bool {
+  position >= rules.paid_spots(sold.promise).size
+}
+
+spec fn is_unasked(line: SpotStanding, sold: Sale, events: [Event]) -> Bool {
+  line.credited > 0 and not accepts(events, sold.promise, line.spot)
+}
+
 spec fn accepts(events: [Event], promise: Promise, spot: Spot) -> Bool {
   any event in events {
     event is :accepted(e) and e.promise == promise.id and e.spot == spot

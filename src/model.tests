@@ -1,5 +1,5 @@
 // Compares the ledger with a slow model of the rules in README.md. The model keeps nothing
-// but the events that it allowed, and the promises that each postponement came too late for. It
+// but the events that it allowed, and what was decided as each postponement or offer was taken. It
 // goes through them again for every question.
 import random
 import ./balance { Money }
@@ -17,6 +17,7 @@ data Model {
   contracts: List<Contract>,
   log: List<Event> = [],
   too_late: List<(Int, Text)> = [],  // A postponement's place in the log, and a promise's id.
+  second_slots: List<Int> = [],  // The places of offers in an episode where the sponsor had a spot.
   today: Int = 0,
 }
 
@@ -24,6 +25,12 @@ fn Model.record(edit self, event: Event) {
   if event is :postponed(e) {
     missed = @promises().filter(promise => e.date.day_number() >= @refund_day(promise))
     for promise in missed { @too_late.push((@log.size, promise.id)) }
+  }
+
+  if event is :offered(e) and @promise(e.promise) is some(promise) {
+    own = @promises().filter(other => @contract(other).sponsor == @contract(promise).sponsor)
+    episodes = own.flat_map(other => @runs(other)).map(run => (run.spot.show, run.spot.episode))
+    if episodes.has((e.spot.show, e.spot.episode)) { @second_slots.push(@log.size) }
   }
 
   @log.push(event)
@@ -123,11 +130,10 @@ fn total(promise: Promise) -> Int { paid_runs(promise).sum(run => run.expected) 
 
 fn Model.runs(self, promise: Promise) -> List<Run> {
   var runs = paid_runs(promise)
-  for event in @log {
+  for at, event in @log {
     if event is :offered(e) and e.promise == promise.id {
-      episodes = runs.map(run => (run.spot.show, run.spot.episode))
       is_paid_show = paid_runs(promise).any(run => run.spot.show == e.spot.show)
-      counts = is_paid_show and not episodes.has((e.spot.show, e.spot.episode))
+      counts = is_paid_show and not @second_slots.has(at)
       runs.push(Run {
         spot: e.spot,
         airs_by: e.airs_by.day_number(),

@@ -36,6 +36,7 @@ pub fn report(book: Book, date: Date) -> Report fails Refusal {
   }
 
   claim if succeeds { harm.repeats_no_write_off(events) }
+  claim if succeeds { harm.repeats_no_listeners(result.promises, sales, events) }
   claim if succeeds { rules.credits_each_spot_once(result.promises) }
   claim if succeeds { rules.are_totals_of(result.sponsors, result.promises) }
 
