@@ -29,6 +29,8 @@ None.
     downloads.
 17. The same refund or waiver, listed twice, is never counted twice.
 18. Once a refund has fallen due, no postponement changes its date or its amount.
+19. No sponsor is credited from a free spot in an episode where it already had a spot, unless it
+    accepted that offer.
 
 ## Other rules
 - The deadline is hard. A replacement that's still running stops counting there, even if it was

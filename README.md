@@ -89,9 +89,10 @@ date, and list it after the fix. A `Ledger` that has taken later events has to b
 - **A faulty reading** is worth nothing. A spot's first fault goes back to the release, and one that
   follows a fix starts on its own date. Each lasts through the day before the next fix. A fault on a
   spot that's still faulty changes nothing.
-- **An offer needs an acceptance** if no paid spot is on its show, or if it's in an episode where
-  that promise already has a spot: a paid one, or any offer that hasn't been withdrawn. That's
-  decided when it's offered, so withdrawing the other spot later doesn't change it.
+- **An offer needs an acceptance** if none of its promise's paid spots is on its show. It also needs
+  one if its sponsor, by exact name, already has a spot in that episode under any promise of any
+  contract: a paid one, or any offer that hasn't been withdrawn. That's decided when it's offered, so
+  withdrawing the other spot later doesn't change it. Paid spots never need one.
 - **A replacement** counts unless it's waiting for an acceptance that it needs. Its window ends before
   the deadline.
 - **Credit** goes in three rounds, until the promise is met: each paid spot up to its own `downloads`,

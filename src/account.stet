@@ -26,17 +26,17 @@ pub data Booking {
 
 fn Booking.counts(self) -> Bool { not @needs_acceptance or @is_accepted }
 
+fn Booking.is_in(self, show: Str, episode: Str) -> Bool {
+  @spot.episode == episode and @spot.show == show
+}
+
 pub type Account {
   contract: Text,
-  sponsor: Text,
+  pub readonly sponsor: Text,
   pub readonly terms: Terms,
   pub readonly promise: Promise,
   pub readonly bookings: List<Booking>,  // The paid spots, and then the replacements.
   paid_count: Size,
-
-  // The episodes that it has spots in, so that an offer needn't go through the bookings. The first
-  // spot's is left out, which spares most promises an allocation.
-  other_episodes: Set<EpisodeKey>,
 
   // Deliveries aren't kept here, since a recount or a fault can change them. They get whatever room
   // the refunds and waivers leave.
@@ -50,11 +50,6 @@ pub type Account {
   claim rules.has_separate_episodes(@promise)
   claim every j, later in @bookings {
     every i in 0..j { @bookings[i].spot != later.spot }
-  }
-
-  claim every episode: EpisodeKey {
-    (episode == key_of(@bookings[0].spot) or @other_episodes.has(episode))
-      == @bookings.any(booking => key_of(booking.spot) == episode)
   }
 
   // No more replacements are tried than the contract allows.
@@ -83,8 +78,8 @@ pub spec fn Account.refunded(self) -> Int { @before_delivery.refunded }
 pub spec fn Account.waived(self) -> Int { @before_delivery.waived }
 
 // The account has the spots, refunds and waivers that these events give it, and no others.
-pub spec fn Account.follows(self, events: [Event]) -> Bool {
-  @bookings == history.bookings(events, @sale())
+pub spec fn Account.follows(self, events: [Event], sales: [Sale]) -> Bool {
+  @bookings == history.bookings(events, sales, @sale())
     and @refunded() == events.sum(event => history.refunded_by(event, @promise.id))
     and @waived() == events.sum(event => history.waived_by(event, @promise.id))
 }
@@ -99,6 +94,8 @@ pub fn Account.new(contract: Contract, promise: Promise) -> Account {
   claim if succeeds { result.refunded() == 0 and result.waived() == 0 }
 
   paid_spots = promise.paid_spots()
+
+  // The first spot's episode is left out, which spares most promises an allocation.
   var total = 0, other_episodes = Set<EpisodeKey>()
   for at, paid in paid_spots {
     invariant total == paid_spots[..at].sum(done => done.downloads)
@@ -140,17 +137,24 @@ pub fn Account.new(contract: Contract, promise: Promise) -> Account {
       minimum: paid.minimum,
     }),
     paid_count: paid_spots.size,
-    other_episodes,
     before_delivery: Balance.new(total),
   }
 }
 
-pub fn Account.offer(edit self, offer: Offer, postponed_to: Day?, catalog: Catalog, today: Day) {
+pub fn Account.offer(
+  edit self,
+  offer: Offer,
+  is_second_slot: Bool,
+  postponed_to: Day?,
+  catalog: Catalog,
+  today: Day,
+) {
   proved require every booking in @bookings { booking.spot != offer.spot }
   claim if fails {
     identical(self, old self)
   } else {
-    @bookings == old @bookings + [history.booking_for(offer, old @bookings, @promise, postponed_to)]
+    @bookings
+      == old @bookings + [history.booking_for(offer, @promise, is_second_slot, postponed_to)]
   }
 
   booking = Booking {
@@ -158,7 +162,7 @@ pub fn Account.offer(edit self, offer: Offer, postponed_to: Day?, catalog: Catal
     airs_by: offer.airs_by.day_number(),
     postponed_to,
     expected: offer.downloads,
-    needs_acceptance: @needs_acceptance(offer.spot),
+    needs_acceptance: @needs_acceptance(offer.spot, is_second_slot),
   }
 
   if not @has_attempts_left() { fail Problem.no_attempts_left }
@@ -169,7 +173,6 @@ pub fn Account.offer(edit self, offer: Offer, postponed_to: Day?, catalog: Catal
   if booking.airs_by < today { fail Problem.air_date_passed }
   if booking.airs_by >= @deadline(catalog) { fail Problem.airs_too_late }
   @bookings.push(booking)
-  @other_episodes.add(key_of(offer.spot))
 }
 
 // A postponement that's dated on or after the refund date would take the refund back, so it's left
@@ -186,7 +189,7 @@ pub fn Account.postpone(edit self, postponement: Postponement, catalog: Catalog)
 
   if postponement.date.day_number() >= @refund_day(@schedule(catalog), catalog) { return }
   for edit booking in @bookings {
-    if booking.spot.episode == postponement.episode and booking.spot.show == postponement.show {
+    if booking.is_in(postponement.show, postponement.episode) {
       booking.postponed_to = postponement.airs_by.day_number()
     }
   }
@@ -222,11 +225,10 @@ pub fn Account.withdraw(edit self, spot: Spot, catalog: Catalog, today: Day) {
   prove @bookings == paid + replacements.filter(booking => booking.spot != spot)
   prove @bookings[..@paid_count] == paid
   prove @bookings[@paid_count..] == replacements.filter(booking => booking.spot != spot)
-  has_another_slot = @bookings.any(booking => {
-    booking.spot.episode == spot.episode and booking.spot.show == spot.show
-  })
+}
 
-  if not has_another_slot { _ = @other_episodes.swap_remove(key_of(spot)) }
+pub fn Account.has_spot_in(self, episode: EpisodeKey) -> Bool {
+  @bookings.any(booking => booking.is_in(episode.show, episode.episode))
 }
 
 pub fn Account.settle(
@@ -263,10 +265,9 @@ fn Account.find_replacement(self, spot: Spot) -> Size {
 }
 
 // The sponsor bought the audiences of the paid spots' shows, so another show's takes its consent.
-// So does a second slot in an episode, which gets the same downloads again.
-fn Account.needs_acceptance(self, spot: Spot) -> Bool {
-  episode = key_of(spot)
-  is_second_slot = episode == key_of(@bookings[0].spot) or @other_episodes.has(episode)
+// So does a second slot in an episode, under any of its promises, which gets the same listeners
+// again.
+fn Account.needs_acceptance(self, spot: Spot, is_second_slot: Bool) -> Bool {
   is_second_slot or not @bookings[..@paid_count].any(paid => paid.spot.show == spot.show)
 }
 
@@ -419,9 +420,21 @@ fn campaign_of(paid: [SpotStanding]) -> Campaign {
 }
 
 // The catalog and the account stand in for the events, so the standing is right for those too.
-pub proof fn stands_after_events(account: Account, catalog: Catalog, today: Day, events: [Event]) {
-  require account.follows(events), catalog.follows(events)
-  claim history.is_standing_after(events, account.standing(catalog, today), account.sale(), today)
+pub proof fn stands_after_events(
+  account: Account,
+  catalog: Catalog,
+  today: Day,
+  events: [Event],
+  sales: [Sale],
+) {
+  require account.follows(events, sales), catalog.follows(events)
+  claim history.is_standing_after(
+    events,
+    sales,
+    account.standing(catalog, today),
+    account.sale(),
+    today,
+  )
 
   standing = account.standing(catalog, today)
   prove every line in standing.spots { history.has_right_count(line, events, today) } by {

@@ -177,8 +177,13 @@ spec fn postpones(events: [Event], spot: Spot, first: Int, last: Int) -> Bool {
 
 // No window starts after its episode's release, or before the day that it would have started on if
 // nothing had been postponed. This one needs the events in order, to know which offers stand.
-pub spec fn starts_windows_fairly(standing: Standing, sold: Sale, events: [Event]) -> Bool {
-  booked = history.bookings(events, sold)
+pub spec fn starts_windows_fairly(
+  standing: Standing,
+  sales: [Sale],
+  sold: Sale,
+  events: [Event],
+) -> Bool {
+  booked = history.bookings(events, sales, sold)
   standing.spots.size == booked.size and every at, line in standing.spots {
     first = line.first_day.day_number()
     match history.release_day(events, line.spot) {
@@ -248,14 +253,16 @@ spec fn has_spot(bookings: [Booking], spot: Spot) -> Bool {
 // A standing that keeps the rules does none of that harm, in whatever order the events are taken.
 pub proof fn right_is_harmless(
   standing: Standing,
+  sales: [Sale],
   sold: Sale,
   given: [Event],
   ordered: [Event],
   date: Date,
 ) {
-  require is_permutation(ordered, given)
+  require is_permutation(ordered, given), sales.has(sold)
   require history.is_standing_after(
     ordered.filter(event => event.date() <= date),
+    sales,
     standing,
     sold,
     date.day_number(),
@@ -283,11 +290,11 @@ pub proof fn right_is_harmless(
     }
   }
 
-  consent_is_given(taken, sold)
+  consent_is_given(taken, sales, sold)
   prove credits_only_with_consent(standing, sold.promise, taken)
-  second_slots_are_marked(taken, sold)
+  second_slots_are_marked(taken, sales, sold)
   prove repeats_only_with_consent(standing, sold.promise, taken)
-  hope_is_founded(standing, sold, taken, date)
+  hope_is_founded(standing, sales, sold, taken, date)
   campaign_is_fair(standing, sold, date)
 }
 
@@ -316,8 +323,14 @@ proof fn campaign_is_fair(standing: Standing, sold: Sale, date: Date) {
   }
 }
 
-proof fn hope_is_founded(standing: Standing, sold: Sale, events: [Event], date: Date) {
-  require history.is_standing_after(events, standing, sold, date.day_number())
+proof fn hope_is_founded(
+  standing: Standing,
+  sales: [Sale],
+  sold: Sale,
+  events: [Event],
+  date: Date,
+) {
+  require history.is_standing_after(events, sales, standing, sold, date.day_number())
   claim gives_no_false_hope(standing, events, date)
 
   today = date.day_number()
@@ -356,24 +369,30 @@ proof fn postponement_is_given(events: [Event], spot: Spot, first: Int, last: In
   }
 }
 
-pub proof fn right_starts_fairly(standing: Standing, sold: Sale, events: [Event], today: Day) {
-  require history.is_standing_after(events, standing, sold, today)
-  claim starts_windows_fairly(standing, sold, events)
+pub proof fn right_starts_fairly(
+  standing: Standing,
+  sales: [Sale],
+  sold: Sale,
+  events: [Event],
+  today: Day,
+) {
+  require history.is_standing_after(events, sales, standing, sold, today)
+  claim starts_windows_fairly(standing, sales, sold, events)
 }
 
-proof fn consent_is_given(events: [Event], sold: Sale) {
-  claim every booking in history.bookings(events, sold) {
+proof fn consent_is_given(events: [Event], sales: [Sale], sold: Sale) {
+  claim every booking in history.bookings(events, sales, sold) {
     if booking.is_accepted { accepts(events, sold.promise, booking.spot) }
   }
 
-  claim every booking in history.bookings(events, sold) {
+  claim every booking in history.bookings(events, sales, sold) {
     booking.needs_acceptance or rules.is_paid_show(booking.spot.show, sold.promise)
   }
 }
 
-proof fn second_slots_are_marked(events: [Event], sold: Sale) {
-  require rules.has_separate_episodes(sold.promise)
-  claim marks_second_slots(history.bookings(events, sold))
+proof fn second_slots_are_marked(events: [Event], sales: [Sale], sold: Sale) {
+  require rules.has_separate_episodes(sold.promise), sales.has(sold)
+  claim marks_second_slots(history.bookings(events, sales, sold))
 }
 
 spec fn marks_second_slots(bookings: [Booking]) -> Bool {

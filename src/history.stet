@@ -68,20 +68,29 @@ pub spec fn is_faulty(events: [Event], spot: Spot) -> Bool {
   }
 }
 
-// The paid spots, and then the offers that haven't been withdrawn.
-pub spec fn bookings(events: [Event], sold: Sale) -> [Booking] {
+// The paid spots, and then the offers that haven't been withdrawn, for one of these sales.
+pub spec fn bookings(events: [Event], sales: [Sale], sold: Sale) -> [Booking] {
   last = events.last() else return rules.paid_bookings(sold.promise)
   earlier = events[..events.size - 1]
-  before = bookings(earlier, sold)
+  before = bookings(earlier, sales, sold)
   promise = sold.promise
   match last {
     :postponed(e) => with_postponement(before, e, window_starts(earlier, before, sold), sold)
-    :offered(e) if e.promise == promise.id =>
-      before + [booking_for(e, before, promise, postponed_to(earlier, e.spot))]
+    :offered(e) if e.promise == promise.id => {
+      is_second_slot = any other in sales {
+        other.sponsor == sold.sponsor and has_spot_beside(bookings(earlier, sales, other), e.spot)
+      }
+
+      before + [booking_for(e, promise, is_second_slot, postponed_to(earlier, e.spot))]
+    }
     :accepted(e) if e.promise == promise.id => with_acceptance(before, e.spot)
     :withdrawn(e) if e.promise == promise.id => before.filter(booking => booking.spot != e.spot)
     else => before
   }
+}
+
+pub spec fn has_spot_beside(booked: [Booking], spot: Spot) -> Bool {
+  booked.any(booking => is_in(booking.spot, spot.show, spot.episode))
 }
 
 pub spec fn window_starts(events: [Event], booked: [Booking], sold: Sale) -> [Int] {
@@ -113,15 +122,14 @@ pub spec fn with_acceptance(before: [Booking], spot: Spot) -> [Booking] {
   })
 }
 
-// What an offer books, for a promise that has these spots already.
+// What an offer books. It's a second slot if the sponsor already has a spot in its episode.
 pub spec fn booking_for(
   offer: Offer,
-  before: [Booking],
   promise: Promise,
+  is_second_slot: Bool,
   new_date: Day?,
 ) -> Booking {
   is_on_paid_show = rules.is_paid_show(offer.spot.show, promise)
-  is_second_slot = before.any(other => is_in(other.spot, offer.spot.show, offer.spot.episode))
   Booking {
     spot: offer.spot,
     airs_by: offer.airs_by.day_number(),
@@ -154,8 +162,14 @@ pub spec fn has_right_count(line: SpotStanding, events: [Event], today: Day) -> 
 }
 
 // This is where the promise stands after these events, at the end of the day.
-pub spec fn is_standing_after(events: [Event], standing: Standing, sold: Sale, today: Day) -> Bool {
-  booked = bookings(events, sold)
+pub spec fn is_standing_after(
+  events: [Event],
+  sales: [Sale],
+  standing: Standing,
+  sold: Sale,
+  today: Day,
+) -> Bool {
+  booked = bookings(events, sales, sold)
   rules.keeps_terms(standing, sold, today)
     and standing.balance.refunded == events.sum(event => refunded_by(event, sold.promise.id))
     and standing.balance.waived == events.sum(event => waived_by(event, sold.promise.id))

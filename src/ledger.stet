@@ -7,6 +7,7 @@ import ./contract { Contract, Promise }
 import ./event { Answer, Event, Offer, Postponement, WriteOff }
 import ./harm
 import ./history
+import ./lineups { Entry, Lineups }
 import ./problem { Problem, Refusal }
 import ./rules { Sale }
 import ./standing { Standing }
@@ -15,8 +16,7 @@ pub type Ledger {
   accounts: List<Account> = [],
   positions: Map<Text, Size> = Map(),  // Each promise's place in `accounts`, by its id.
   holders: Map<Spot, Size> = Map(),    // The place of the promise that each spot is booked for.
-  // The promises that have had a spot in each episode.
-  lineups: Map<EpisodeKey, Set<Size>> = Map(),
+  lineups: Lineups = Lineups.new(),
   new_dates: Map<EpisodeKey, Day> = Map(),  // For a spot that's booked after a postponement.
   write_offs: Set<(Settlement, WriteOff)> = Set(),  // The refunds and waivers that were taken.
   catalog: Catalog = Catalog.new(),
@@ -34,21 +34,20 @@ pub type Ledger {
     every booking in account.bookings { @holders.get(booking.spot) == position }
   }
 
-  claim every _, lineup in @lineups {
-    every position in lineup { position < @accounts.size }
-  }
-  claim every position, account in @accounts {
-    every booking in account.bookings {
-      @lineups.get(key_of(booking.spot)) is some(lineup) and lineup.has(position)
-    }
-  }
-
   // Nor is it booked twice for the same promise.
   claim every account in @accounts {
     every i, booking in account.bookings {
       every j in 0..i { account.bookings[j].spot != booking.spot }
     }
   }
+
+  claim every entry: Entry { @lineups.has(entry) == is_entry_of(entry, @accounts) }
+
+spec fn is_entry_of(entry: Entry, accounts: [Account]) -> Bool {
+  entry.position < accounts.size
+    and accounts[entry.position].sponsor == entry.sponsor
+    and accounts[entry.position].has_spot_in(entry.episode)
+}
 
 pub spec fn Ledger.sales(self) -> [Sale] { @accounts.map(account => account.sale()) }
 
@@ -59,7 +58,7 @@ pub spec fn Ledger.follows(self, events: [Event]) -> Bool {
     and (every spot: Spot {
       @new_dates.get(key_of(spot)) == history.postponed_to(events, spot)
     })
-    and every account in @accounts { account.follows(events) }
+    and every account in @accounts { account.follows(events, @sales()) }
 }
 
 spec fn Ledger.knows_write_offs(self, events: [Event]) -> Bool {
@@ -121,7 +120,7 @@ fn Ledger.open_account(edit self, contract: Contract, promise: Promise) {
     invariant every spot, position in old @holders { @holders.get(spot) == position }
 
     @holders[paid.spot] = @accounts.size
-    @lineups.get_or_insert(key_of(paid.spot), Set()).add(@accounts.size)
+    @lineups.add(key_of(paid.spot), contract.sponsor, @accounts.size)
   }
 
   @accounts.push(account)
@@ -270,8 +269,9 @@ fn Ledger.postpone(edit self, postponement: Postponement) {
   if @catalog.is_out(episode) { fail Problem.already_released }
 
   @new_dates[episode] = postponement.airs_by.day_number()
-  lineup = @lineups.get(episode) else return
-  for position in lineup { @accounts[position].postpone(postponement, @catalog) }
+  for position in @lineups.promises_in(episode) {
+    @accounts[position].postpone(postponement, @catalog)
+  }
 }
 
 fn Ledger.book_replacement(edit self, offer: Offer, today: Day) {
@@ -280,9 +280,13 @@ fn Ledger.book_replacement(edit self, offer: Offer, today: Day) {
     every at, account in @accounts {
       before = (old @accounts)[at].bookings
       new_date = @new_dates.get(key_of(offer.spot))
+      is_second_slot = any other in old @accounts {
+        other.sponsor == account.sponsor and history.has_spot_beside(other.bookings, offer.spot)
+      }
+
       account.bookings
         == if account.promise.id == offer.promise {
-          before + [history.booking_for(offer, before, account.promise, new_date)]
+          before + [history.booking_for(offer, account.promise, is_second_slot, new_date)]
         } else {
           before
         }
@@ -292,11 +296,13 @@ fn Ledger.book_replacement(edit self, offer: Offer, today: Day) {
   position = @position_of(offer.promise)
   if @holders.has(offer.spot) { fail Problem.spot_taken }
 
-  // No offer is taken from the refund date on, so every postponement so far came in time for it.
   episode = key_of(offer.spot)
-  @accounts[position].offer(offer, @new_dates.get(episode), @catalog, today)
+  is_second_slot = @lineups.has_sponsor(episode, @accounts[position].sponsor)
+
+  // No offer is taken from the refund date on, so every postponement so far came in time for it.
+  @accounts[position].offer(offer, is_second_slot, @new_dates.get(episode), @catalog, today)
   @holders[offer.spot] = position
-  @lineups.get_or_insert(episode, Set()).add(position)
+  @lineups.add(episode, @accounts[position].sponsor, position)
 }
 
 fn Ledger.withdraw(edit self, answer: Answer, today: Day) {
@@ -345,6 +351,10 @@ fn Ledger.withdraw(edit self, answer: Answer, today: Day) {
   }
 
   _ = @holders.swap_remove(answer.spot)
+  episode = key_of(answer.spot)
+  if not @accounts[position].has_spot_in(episode) {
+    @lineups.remove(episode, @accounts[position].sponsor, position)
+  }
 }
 
 fn Ledger.settle(edit self, how: Settlement, write_off: WriteOff, today: Day) {
@@ -390,7 +400,7 @@ pub fn Ledger.standings(self, date: Date) -> List<Standing> {
     every events: List<Event> {
       if @follows(events) {
         every position, sold in @sales() {
-          history.is_standing_after(events, result[position], sold, date.day_number())
+          history.is_standing_after(events, @sales(), result[position], sold, date.day_number())
         }
       }
     }
@@ -407,11 +417,11 @@ pub fn Ledger.standings(self, date: Date) -> List<Standing> {
   prove every events: List<Event> {
     every position, each in @accounts {
       if @follows(events) {
-        history.is_standing_after(events, standings[position], each.sale(), today)
+        history.is_standing_after(events, @sales(), standings[position], each.sale(), today)
       }
     }
   } by {
-    stands_after_events(each, @catalog, today, events)
+    stands_after_events(each, @catalog, today, events, @sales())
   }
 
   // Each line's spot has that promise as its one holder, so it isn't credited anywhere else.

@@ -112,7 +112,7 @@ test "whether a second slot needs an acceptance is decided when it's offered" {
   expect ledger.on(16).spots.map(line => line.state) == [:closed, :upcoming]
 }
 
-test "a spot of another promise, or in another show's episode of that name, isn't a first slot" {
+test "a spot of another sponsor, or in another show's episode of that name, isn't a first slot" {
   var ledger = short_by_300([acme(), bolt(Spot { ..crime("2"), slot: "pre" })])
   ledger.record(offered(16, food("2"), 17, 300))
   ledger.record(offered(16, crime("2"), 17, 300))

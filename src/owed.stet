@@ -31,7 +31,7 @@ pub fn report(book: Book, date: Date) -> Report fails Refusal {
   // Each promise of each contract is reported once, as the events up to that day leave it.
   claim if succeeds {
     result.date == date and result.promises.size == sales.size and every at, sold in sales {
-      history.is_standing_after(events, result.promises[at], sold, date.day_number())
+      history.is_standing_after(events, sales, result.promises[at], sold, date.day_number())
     }
   }
 
@@ -48,7 +48,7 @@ pub fn report(book: Book, date: Date) -> Report fails Refusal {
 
   claim if succeeds {
     every at, sold in sales {
-      harm.starts_windows_fairly(result.promises[at], sold, events)
+      harm.starts_windows_fairly(result.promises[at], sales, sold, events)
     }
   }
 
@@ -78,11 +78,13 @@ pub fn report(book: Book, date: Date) -> Report fails Refusal {
   }
 
   prove every at, sold in sales { harm.is_harmless(promises[at], sold, book.history, date) } by {
-    harm.right_is_harmless(promises[at], sold, book.history, listed, date)
+    harm.right_is_harmless(promises[at], sales, sold, book.history, listed, date)
   }
 
-  prove every at, sold in sales { harm.starts_windows_fairly(promises[at], sold, events) } by {
-    harm.right_starts_fairly(promises[at], sold, events, date.day_number())
+  prove every at, sold in sales {
+    harm.starts_windows_fairly(promises[at], sales, sold, events)
+  } by {
+    harm.right_starts_fairly(promises[at], sales, sold, events, date.day_number())
   }
 
   Report { date, sponsors: sponsor_totals(promises), promises }
