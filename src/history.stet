@@ -40,6 +40,21 @@ pub spec fn figure(events: [Event], spot: Spot, day: Int) -> Int {
   }
 }
 
+// A figure was given for the spot's episode on that day, even if it was 0.
+pub spec fn has_figure(events: [Event], spot: Spot, day: Int) -> Bool {
+  events.any(event => match event {
+    :downloads(e) => is_in(spot, e.show, e.episode) and e.date.day_number() == day
+    :recount(e) => is_in(spot, e.show, e.episode) and e.day.day_number() == day
+    else => false
+  })
+}
+
+// How many days from `first` through `last` the spot's episode was out on, and has no figure for.
+pub spec fn missing_days(events: [Event], spot: Spot, first: Int, last: Int) -> Int {
+  released = release_day(events, spot) else return 0
+  range_list(max(first, released), last + 1).count(day => not has_figure(events, spot, day))
+}
+
 // A first fault spoils every day, and one that follows a fix spoils the days from its own on. A fix
 // mends the days from its own on.
 pub spec fn is_read_properly(events: [Event], spot: Spot, day: Int) -> Bool {
@@ -161,6 +176,11 @@ pub spec fn has_right_count(line: SpotStanding, events: [Event], today: Day) -> 
   line.counted == if rules.is_agreed(line) { proper } else { 0 }
 }
 
+pub spec fn has_right_missing_days(line: SpotStanding, events: [Event]) -> Bool {
+  missing = missing_days(events, line.spot, line.first_day.day_number(), line.last_day.day_number())
+  rules.gives_missing_days(line, missing)
+}
+
 // This is where the promise stands after these events, at the end of the day.
 pub spec fn is_standing_after(
   events: [Event],
@@ -187,5 +207,6 @@ pub spec fn is_standing_after(
           today,
         )
         and has_right_count(line, events, today)
+        and has_right_missing_days(line, events)
     }
 }

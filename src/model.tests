@@ -374,6 +374,12 @@ fn Model.line(self, promise: Promise, run: Run, credited: Int) -> SpotStanding {
     :late
   }
 
+  missing = @window(promise, run).count(day => {
+    @released(run.spot.show, run.spot.episode) is some(released)
+      and day >= released
+      and @figure(run.spot.show, run.spot.episode, day) is none
+  })
+
   SpotStanding {
     spot: run.spot,
     state,
@@ -388,6 +394,7 @@ fn Model.line(self, promise: Promise, run: Run, credited: Int) -> SpotStanding {
     } else {
       none
     },
+    days_without_figure: if state is :closed and missing > 0 { missing } else { none },
   }
 }
 
@@ -482,6 +489,23 @@ fn Model.check_advice(self, report: Report) {
   expect text.lines().filter(line => line.contains("on its way")).map(line => copy line) == expected
 }
 
+// Each spot with missing figures is named just above its table, if its promise has any outstanding.
+fn check_missing_figures(report: Report) {
+  blocks = statement.text(report).split_text("\n\n").list()[2..]
+  for at, standing in report.promises {
+    expected = standing.spots.filter_map(line => {
+      days = try line.days_without_figure
+      if standing.balance.outstanding == 0 { return none }
+      "  {line.spot.show}/{line.spot.episode}/{line.spot.slot} has no figure for {days} of its days."
+    })
+
+    lines = blocks[at].lines().map(line => copy line)
+    table_start = lines.size - standing.spots.size - 1
+    expect lines[table_start - expected.size..table_start] == expected
+    expect lines.count(line => line.contains("no figure")) == expected.size
+  }
+}
+
 // Reports on any day, from the whole history with its days in any order.
 fn Model.check_report(self, edit rng: random.Rng) {
   var days = List.filled_by(@today + 1, day => day)
@@ -496,6 +520,7 @@ fn Model.check_report(self, edit rng: random.Rng) {
   earlier.check_all(report.promises)
   earlier.check_advice(report)
   check_totals(report)
+  check_missing_figures(report)
 }
 
 // Most events make sense only for a spot that's already booked, so most steps choose one of those.

@@ -244,6 +244,11 @@ pub spec fn has_right_shortfall(line: SpotStanding, today: Day) -> Bool {
   }
 }
 
+// Only a closed spot says how many of its days have no figure, and only if there are any.
+pub spec fn gives_missing_days(line: SpotStanding, missing: Int) -> Bool {
+  (line.days_without_figure else 0) == if line.state is :closed { missing } else { 0 }
+}
+
 // What a spot's state says of it at the end of the day, if it goes by `airs_by`. `is_line_of` says
 // which spots aren't accepted.
 pub spec fn has_right_state(

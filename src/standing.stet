@@ -1,7 +1,7 @@
 // Where a promise and each of its spots stand at the end of a day.
 import json { Json }
 import time { Date }
-import ./balance { Balance, Count, Money }
+import ./balance { Balance, Count, Money, Positive }
 import ./catalog { Spot }
 
 pub data Standing is Json {
@@ -45,6 +45,9 @@ pub data SpotStanding {
   // Less than `counted` if the promise didn't need them, or a minimum held some back.
   credited: Count,
   shortfall: Shortfall?,
+  // Once it has closed, the days of its window, from the release on, that have no figure, if any
+  // do.
+  days_without_figure: Positive? = none,
 }
 
 pub SpotStanding is Json { skip minimum }
