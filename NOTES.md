@@ -53,7 +53,8 @@ None.
   10 of 1,000 with a day to go shows 990.
 - A refund waits for a last replacement that an early paid episode or a postponement left no time,
   since that may still air early. Its spot is shown as late, with a window that ends before it starts.
-- A day with no figure counts as no downloads. A second figure for a day is refused, unless it's a
+- A day with no figure counts as no downloads. An offer that still needs its acceptance is never closed,
+  so it never has `days_without_figure`. A second figure for a day is refused, unless it's a
   recount.
 - A recount or a fault can reopen a settled promise. Its dates don't move, so the refund may then be
   due at once.

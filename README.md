@@ -15,6 +15,8 @@ text, which includes:
       10,000 promised = 9,100 delivered + 0 refunded + 0 waived + 900 outstanding
       700 on its way, 200 still to arrange.
       If no more arrive, a refund of 22.50 is due on 2027-03-19.
+      cold-cases/41/mid has no figure for 12 of its days.
+      cold-cases/44/mid has no figure for 13 of its days.
       Spot                 From        Through     State     Expected  Counted  Credited  Short
       cold-cases/41/mid    2027-01-04  2027-01-17  closed      10,000    7,000     7,000  3,000
       cold-cases/44/mid    2027-01-25  2027-02-07  closed       3,000    2,100     2,100    900
@@ -106,6 +108,10 @@ date, and list it after the fix. A `Ledger` that has taken later events has to b
 - **A spot that counts** is upcoming until its episode is out. It's late instead once `airs_by` has
   ended, or if that's not before the deadline. When it's out it's running or faulty, and from the day
   after its window it's closed.
+- **Missing figures** count as no downloads, so the report points them out. For a closed spot, the days
+  of its window that have no figure, from its episode's release on, are `days_without_figure` in its
+  standing and JSON, if there are any. A 0 or a recount is a figure, and faulty days are treated alike.
+  If its promise has anything outstanding, the text has a line for it just above the table.
 - **On its way** is how much more would be delivered if the upcoming and running spots brought what's
   still expected of them, so it leaves out what a minimum would hold back. A report is of the end of a
   day, so a spot on its window's last day brings no more.

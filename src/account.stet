@@ -307,6 +307,11 @@ pub fn Account.standing(self, catalog: Catalog, today: Day) -> Standing {
   }
 
   claim every line in result.spots { rules.has_right_shortfall(line, today) }
+  claim every line in result.spots {
+    missing =
+      catalog.missing_days(line.spot, line.first_day.day_number(), line.last_day.day_number())
+    rules.gives_missing_days(line, missing)
+  }
 
   claim rules.has_right_forecast(result.balance, paid, replacements, today)
   claim every at, line in result.spots {
@@ -495,6 +500,7 @@ spec fn Account.is_measured(
     and line.counted == (if rules.is_agreed(line) { proper } else { 0 })
     and (line.counted == 0 or (released is not none and not catalog.awaits_first_fix(line.spot)))
     and rules.has_right_shortfall(line, today)
+    and rules.gives_missing_days(line, catalog.missing_days(line.spot, first, last))
     and rules.has_right_state(
       line,
       airs_by,
@@ -537,6 +543,11 @@ fn Account.measure(self, at: Size, deadline: Day, catalog: Catalog, today: Day) 
     counted,
     credited: 0,
     shortfall,
+    days_without_figure: if state is :closed {
+      Positive.of(catalog.days_without_figure(booking.spot, window.first, window.last))
+    } else {
+      none
+    },
   }
 }
 

@@ -67,6 +67,7 @@ pub spec fn Catalog.follows(self, events: [Event]) -> Bool {
       and @has_had_fault(spot) == history.has_had_fault(events, spot)
       and every day: Day {
         @figure(spot, day) == history.figure(events, spot, day)
+          and @has_figure(spot, day) == history.has_figure(events, spot, day)
           and @is_read_properly(spot, day) == history.is_read_properly(events, spot, day)
       }
   }
@@ -142,6 +143,10 @@ pub spec fn Catalog.figure(self, spot: Spot, day: Int) -> Int {
   episode.daily.get(day) else 0
 }
 
+pub spec fn Catalog.has_figure(self, spot: Spot, day: Int) -> Bool {
+  @episodes.get(key_of(spot)) is some(episode) and episode.daily.has(day)
+}
+
 pub spec fn Catalog.is_read_properly(self, spot: Spot, day: Int) -> Bool {
   episode = @episodes.get(key_of(spot)) else return true
   faults = episode.faults.get(spot.slot) else return true
@@ -201,6 +206,23 @@ proof fn total_is_day_by_day(
       .sum(day => if catalog.is_read_properly(spot, day) { daily.get(day) else 0 } else { 0 })
 
   if last >= first { total_is_day_by_day(catalog, daily, spot, first, last - 1) }
+}
+
+// How many days from `first` through `last` the episode was out on and has no figure for, day by
+// day.
+pub spec fn Catalog.missing_days(self, spot: Spot, first: Int, last: Int) -> Int {
+  released = @release_day(spot) else return 0
+  range_list(max(first, released), last + 1).count(day => not @has_figure(spot, day))
+}
+
+// This goes through the figures and not the days, since a window can be very long.
+pub fn Catalog.days_without_figure(self, spot: Spot, first: Day, last: Day) -> Count {
+  claim result == @missing_days(spot, first, last)
+  claim never panics
+
+  episode = @episodes.get(key_of(spot)) else return 0
+  start = max(first, episode.released)
+  max(last + 1 - start, 0) - episode.daily.count((day, _) => start <= day <= last)
 }
 
 pub fn key_of(spot: Spot) -> EpisodeKey { EpisodeKey { show: spot.show, episode: spot.episode } }

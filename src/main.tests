@@ -63,7 +63,8 @@ test "the report as JSON" with scenarios {
     + `,"already_refunded":0.00,"refund":{"due_on":"2027-02-04","amount":15.00},`
     + `"spots":[{"spot":{"show":"crime","episode":"1","slot":"mid"},"state":"closed",`
     + `"first_day":"2027-01-10","last_day":"2027-01-14","expected":1000,"counted":700,`
-    + `"credited":700,"shortfall":{"opened_on":"2027-01-15","downloads":300}}]}]}`
+    + `"credited":700,"shortfall":{"opened_on":"2027-01-15","downloads":300},`
+    + `"days_without_figure":4}]}]}`
   with_tool(() => {
     expect run_command("book.json 2027-01-15 --json") == CommandResult { stdout: expected + "\n" }
   })
@@ -98,6 +99,14 @@ test "a refund that's due is shown with its amount and its date" with scenarios 
     expect lines[3].words().list() == ["Acme", "1,000", "300", "0", "15.00", "-"]
     expect lines[5] == "Acme, contract c, promise p: refund due"
     expect lines[7] == "  A refund of 15.00 has been due since 2027-02-04."
+  })
+}
+
+test "the days without a figure are counted however long the window is" with scenarios {
+  book = small_book.replace(`"window_days": 5`, `"window_days": 2000000`)
+  with_tool(() => {
+    expect run_command("- 9999-01-01", input: book).stdout.lines()[8]
+      == "  crime/1/mid has no figure for 1,999,999 of its days."
   })
 }
 

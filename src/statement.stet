@@ -2,6 +2,7 @@
 import printf
 import unicode
 import ./balance { Money }
+import ./catalog { Spot }
 import ./owed { Report, SponsorTotal }
 import ./standing { Campaign, SpotStanding, Standing }
 
@@ -13,6 +14,7 @@ pub fn text(report: Report) -> Text {
     heading = "{standing.sponsor}, contract {standing.contract}, promise {standing.promise}"
     output.add("\n{printf.replace_control_chars(heading)}: {words(standing.status.name)}\n")
     for line in summary(standing) { output.add("  {line}\n") }
+    for line in missing_figures(standing) { output.add("  {line}\n") }
     for line in spot_table(standing.spots).lines() { output.add("  {line}\n") }
   }
 
@@ -80,13 +82,23 @@ fn campaign_line(campaign: Campaign) -> Text {
   line
 }
 
+// A day with no figure counts as no downloads, so it may be the reason that any are outstanding.
+fn missing_figures(standing: Standing) -> List<Text> {
+  if standing.balance.outstanding == 0 { return [] }
+  standing.spots.filter_map(line => {
+    days = try line.days_without_figure
+    name = printf.replace_control_chars(spot_name(line.spot))
+    "{name} has no figure for {days.with_commas()} of its days."
+  })
+}
+
 fn spot_table(spots: [SpotStanding]) -> Text {
   var rows: List<List<Text>> = [
     ["Spot", "From", "Through", "State", "Expected", "Counted", "Credited", "Short"],
   ]
   for line in spots {
     rows.push([
-      "{line.spot.show}/{line.spot.episode}/{line.spot.slot}",
+      spot_name(line.spot),
       "{line.first_day}",
       "{line.last_day}",
       words(line.state.name),
@@ -99,6 +111,8 @@ fn spot_table(spots: [SpotStanding]) -> Text {
 
   unicode.format_table(rows, [:left, :left, :left, :left, :right, :right, :right, :right])
 }
+
+fn spot_name(spot: Spot) -> Text { "{spot.show}/{spot.episode}/{spot.slot}" }
 
 fn words(case_name: Str) -> Text { case_name.replace("_", " ") }
 
