@@ -153,13 +153,16 @@ These are proved of every report that `report` returns, against the book that it
 - What's on its way is the amount that "How it counts" gives. If there's any, a whole day is left for
   it before the refund is due.
 - A promise's spots are its paid ones, as listed, and then the offers that weren't withdrawn. Each has
-  the window, the state and the shortfall that "How it counts" gives, by its episode's latest
-  postponement.
+  the window, the state and the shortfall that "How it counts" gives. It goes by its episode's latest
+  postponement when it's booked, and then by each later one that's dated before the refund date.
+- A spot has `days_without_figure` just if it's closed and has such days, and it's their number.
 - No window starts after its episode's release, or earlier than it would have with no postponement.
 - A spot counts exactly the downloads so far in its window that had the ad read properly, by each
   day's latest figure.
 - An offer that needs an acceptance counts for nothing until it's accepted for that promise. So no
   promise is credited from two spots in an episode unless the later was accepted.
+- If a sponsor is credited from a free spot that it didn't accept, it has no paid spot in that episode
+  under any promise, and is credited from no other there that it didn't accept.
 - No spot is credited twice, to one promise or to two, or with more than was counted for it. What's
   delivered is the sum of those credits, and each is what the three rounds and the minimums give.
 - What the paid spots lack of their minimums stays outstanding until replacements, refunds or waivers
@@ -184,7 +187,8 @@ sponsors' totals. These are proved of the ledger too:
 - A withdrawal is taken if it's in order of date and "How it counts" allows it, and is refused
   otherwise.
 - A postponement is taken if it's in order of date, its episode isn't out and its `airs_by` isn't
-  before its own date, and is refused otherwise.
+  before its own date, and is refused otherwise. If a refund is due on that date, it's still due
+  afterward, since the same day and for the same amount.
 - No event takes a spot from its promise once it's out, or once it counts and its own `airs_by` has
   passed. None books one in an episode that came out on an earlier day. No more replacements count
   than the contract allows.
@@ -201,7 +205,8 @@ The proofs stop there, and don't say that a good book is accepted. These are onl
 | What | How |
 |-|-|
 | Which other events are refused, and the reason for any refusal | Examples, and a slow model on random histories |
-| The order of the sponsors, and when the text says that no more replacements are allowed | The same |
+| That no spot is offered to a promise once a postponement has come too late for it | The same |
+| The order of the sponsors, and when the text says that no more replacements are allowed, or that figures are missing | The same |
 | Which contracts are refused, and the place that a refusal names | Examples |
 | Reading a book, the text and JSON that are printed, and the exit codes | Examples, and damaged books |
 

@@ -185,7 +185,8 @@ pub fn Account.postpone(edit self, postponement: Postponement, catalog: Catalog)
     (old self).window_starts(catalog),
     @sale(),
   )
-  claim if (old self).standing(catalog, day).status is :refund_due { identical(self, old self) }
+  claim identical(self, Account { ..old self, bookings: @bookings })
+  claim if not (old self).is_before_refund_date(day, catalog) { identical(self, old self) }
 
   if postponement.date.day_number() >= @refund_day(@schedule(catalog), catalog) { return }
   for edit booking in @bookings {
@@ -228,6 +229,8 @@ pub fn Account.withdraw(edit self, spot: Spot, catalog: Catalog, today: Day) {
 }
 
 pub fn Account.has_spot_in(self, episode: EpisodeKey) -> Bool {
+  claim result == history.has_spot_in(@bookings, episode)
+
   @bookings.any(booking => booking.is_in(episode.show, episode.episode))
 }
 
@@ -328,6 +331,10 @@ pub fn Account.standing(self, catalog: Catalog, today: Day) -> Standing {
   }
 
   claim if result.refund is some(due) { rules.is_refund_date(due.due_on, result, @sale()) }
+  claim if result.refund is not none {
+    (result.status is :refund_due) == not @is_before_refund_date(today, catalog)
+  }
+
   claim rules.has_right_replacements_left(result, @sale())
   claim rules.has_right_campaign(result, @promise)
   claim rules.has_right_status(result, @sale(), today)
@@ -384,6 +391,11 @@ pub fn Account.standing(self, catalog: Catalog, today: Day) -> Standing {
   anticipate_spots(edit balance, spots, @paid_count, today)
   values = balance.refund_values(@promise.price)
   refund_day = @refund_day(schedule, catalog)
+  prove every at, line in spots {
+    line.last_day.day_number() + 1 == @window_close(at, schedule.deadline, catalog)
+      and rules.is_agreed(line) == @bookings[at].counts()
+  }
+
   refund = Refund { due_on: Date.from_day_number(refund_day), amount: values.outstanding }
 
   Standing {
@@ -442,6 +454,19 @@ pub proof fn stands_after_events(
   )
 
   standing = account.standing(catalog, today)
+  prove every at, line in standing.spots {
+    airs_by = rules.air_day(account.bookings[at])
+    start = rules.window_start(at, airs_by, history.release_day(events, line.spot), account.sale())
+    rules.is_line_of(line, account.bookings[at], start)
+  }
+
+  prove every line in standing.spots { history.has_right_missing_days(line, events) } by {
+    first = line.first_day.day_number()
+    last = line.last_day.day_number()
+    prove catalog.missing_days(line.spot, first, last)
+      == history.missing_days(events, line.spot, first, last)
+  }
+
   prove every line in standing.spots { history.has_right_count(line, events, today) } by {
     first = line.first_day.day_number()
     last = min(line.last_day.day_number(), today)
@@ -470,6 +495,15 @@ pub spec fn Account.window_start(self, at: Int, catalog: Catalog) -> Int {
 
 pub spec fn Account.window_starts(self, catalog: Catalog) -> [Int] {
   range_list(0, @bookings.size).map(at => @window_start(at, catalog))
+}
+
+// The first day after that window.
+spec fn Account.window_close(self, at: Int, deadline: Day, catalog: Catalog) -> Int {
+  min(@window_start(at, catalog) + @terms.window_days, deadline)
+}
+
+pub spec fn Account.is_before_refund_date(self, day: Int, catalog: Catalog) -> Bool {
+  rules.is_before_refund_date(day, @bookings, @window_starts(catalog), @sale())
 }
 
 // Only the latest deadline ever makes a paid window stop waiting.
@@ -513,6 +547,7 @@ spec fn Account.is_measured(
 // Says how a spot has done, with nothing credited yet.
 fn Account.measure(self, at: Size, deadline: Day, catalog: Catalog, today: Day) -> SpotStanding {
   proved require at < @bookings.size and @holds_paid_windows(deadline, catalog)
+  claim never panics
   claim @is_measured(result, at, deadline, catalog, today)
 
   booking = @bookings[at]
@@ -571,6 +606,11 @@ fn Account.spot_state(
 // Every window ends before the deadline, so nothing can put the refund off. A replacement's is cut
 // short there. A paid one has to be whole before a refund is due, so it stops waiting in time.
 fn Account.window(self, at: Size, deadline: Day, catalog: Catalog) -> Window {
+  proved require at < @bookings.size and @holds_paid_windows(deadline, catalog)
+  claim never panics
+  claim result.first == @window_start(at, catalog)
+  claim result.last + 1 == @window_close(at, deadline, catalog)
+
   prove @bookings[0].airs_by + @terms.window_days <= rules.latest_deadline(@promise, @terms)
   opens = window_opens(@bookings[at], catalog)
   first = if at < @paid_count { min(opens, deadline - @terms.window_days) } else { opens }
@@ -641,21 +681,38 @@ fn Account.refund_day(self, schedule: Schedule, catalog: Catalog) -> Day {
   } else {
     result >= schedule.closes
       and (every at, booking in @bookings {
-        not booking.counts() or @window(at, schedule.deadline, catalog).last < result
+        not booking.counts() or @window_close(at, schedule.deadline, catalog) <= result
       })
       and (result == schedule.closes or any at, booking in @bookings {
-        booking.counts() and @window(at, schedule.deadline, catalog).last + 1 == result
+        booking.counts() and @window_close(at, schedule.deadline, catalog) == result
       })
   }
 
+  claim result <= schedule.deadline
+  claim every day: Int { (day < result) == @is_before_refund_date(day, catalog) }
+
+  spec opens = @bookings[..@paid_count].map(booking => window_opens(booking, catalog))
+  spec starts = @window_starts(catalog)[..@paid_count]
+  spec last_start = rules.latest_deadline(@promise, @terms) - @terms.window_days
+  proof latest_of_limited(opens, starts, last_start)
+  prove rules.latest(starts) + @terms.window_days == schedule.closes
   if @has_attempts_left() { return schedule.deadline }
 
-  var day = schedule.closes
+  var due = schedule.closes
   for at in @paid_count..@bookings.size {
+    invariant schedule.closes <= due <= schedule.deadline
+    invariant every done in 0..at {
+      not @bookings[done].counts() or @window_close(done, schedule.deadline, catalog) <= due
+    }
+
+    invariant any done in 0..at {
+      @bookings[done].counts() and @window_close(done, schedule.deadline, catalog) == due
+    }
+
     if @bookings[at].counts() {
-      day = max(day, @window(at, schedule.deadline, catalog).last + 1)
+      due = max(due, @window(at, schedule.deadline, catalog).last + 1)
     }
   }
 
-  day
+  due
 }

@@ -222,7 +222,17 @@ pub fn Catalog.days_without_figure(self, spot: Spot, first: Day, last: Day) -> C
 
   episode = @episodes.get(key_of(spot)) else return 0
   start = max(first, episode.released)
+  proof days_have_a_figure_or_not(episode.daily, start, last)
   max(last + 1 - start, 0) - episode.daily.count((day, _) => start <= day <= last)
+}
+
+proof fn days_have_a_figure_or_not(daily: Map<Day, Count>, first: Int, last: Int) {
+  decreases last + 1 - first
+  claim daily.entry_list().count(entry => first <= entry.key <= last)
+      + range_list(first, last + 1).count(day => not daily.has(day))
+    == max(last + 1 - first, 0)
+
+  if last >= first { days_have_a_figure_or_not(daily, first, last - 1) }
 }
 
 pub fn key_of(spot: Spot) -> EpisodeKey { EpisodeKey { show: spot.show, episode: spot.episode } }

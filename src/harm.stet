@@ -354,7 +354,7 @@ proof fn hope_is_founded(
       if rules.still_expected(line, today) > 0 { has_aired_or_may(line, events, date) }
     } by {
       release_is_given(events, line.spot)
-      postponement_is_given(events, line.spot, today + 1, line.last_day.day_number())
+      new_dates_are_given(events, sales, sold, today + 1, line.last_day.day_number())
     }
   }
 }
@@ -366,6 +366,20 @@ proof fn release_is_given(events: [Event], spot: Spot) {
 proof fn postponement_is_given(events: [Event], spot: Spot, first: Int, last: Int) {
   claim if history.postponed_to(events, spot) is some(day) and first <= day <= last {
     postpones(events, spot, first, last)
+  }
+}
+
+proof fn new_dates_are_given(events: [Event], sales: [Sale], sold: Sale, first: Int, last: Int) {
+  claim every booking in history.bookings(events, sales, sold) {
+    if booking.postponed_to is some(day) and first <= day <= last {
+      postpones(events, booking.spot, first, last)
+    }
+  }
+
+  if events.last() is some(event) {
+    earlier = events[..events.size - 1]
+    new_dates_are_given(earlier, sales, sold, first, last)
+    if event is :offered(e) { postponement_is_given(earlier, e.spot, first, last) }
   }
 }
 
@@ -401,6 +415,96 @@ spec fn marks_second_slots(bookings: [Booking]) -> Bool {
       spot = bookings[i].spot
       if spot.show == later.spot.show and spot.episode == later.spot.episode {
         later.needs_acceptance
+      }
+    }
+  }
+}
+
+// An offer needs an acceptance beside a spot of its own promise, and beside one of the sponsor's
+// others.
+pub proof fn right_repeats_no_listeners(
+  standings: [Standing],
+  sales: [Sale],
+  events: [Event],
+  today: Day,
+) {
+  require standings.size == sales.size, rules.credits_each_spot_once(standings)
+  require every p, sold in sales {
+    history.is_standing_after(events, sales, standings[p], sold, today)
+  }
+
+  require every p, sold in sales {
+    every q, other in sales { p == q or sold.promise.id != other.promise.id }
+  }
+
+  claim repeats_no_listeners(standings, sales, events)
+
+  prove every p, sold in sales {
+    booked = history.bookings(events, sales, sold)
+    marks_second_slots(booked) and tells_of(standings[p], booked, sold, events)
+  } by {
+    lines_tell_of_bookings(standings[p], sales, sold, events, today)
+  }
+
+  prove every p, sold in sales {
+    every q, other in sales {
+      if p != q and sold.sponsor == other.sponsor {
+        marks_shared_episodes(events, sales, sold, other)
+      }
+    }
+  } by {
+    shared_episodes_are_marked(events, sales, sold, other)
+  }
+}
+
+// The free spots are the ones that weren't paid for, and none is credited without an acceptance
+// that it needs.
+spec fn tells_of(standing: Standing, booked: [Booking], sold: Sale, events: [Event]) -> Bool {
+  standing.spots.size == booked.size and every at, line in standing.spots {
+    line.spot == booked[at].spot
+      and is_free(at, sold) == not rules.is_paid_spot(line.spot, sold.promise)
+      and (not booked[at].needs_acceptance
+        or (is_free(at, sold) and not is_unasked(line, sold, events)))
+  }
+}
+
+proof fn lines_tell_of_bookings(
+  standing: Standing,
+  sales: [Sale],
+  sold: Sale,
+  events: [Event],
+  today: Day,
+) {
+  require sales.has(sold), history.is_standing_after(events, sales, standing, sold, today)
+  require every j, later in standing.spots {
+    every i in 0..j { standing.spots[i].spot != later.spot }
+  }
+
+  claim marks_second_slots(history.bookings(events, sales, sold))
+  claim tells_of(standing, history.bookings(events, sales, sold), sold, events)
+
+  prove rules.is_standing_of(standing, sold)
+  prove standing.spots.all(line => line.credited <= line.counted)
+
+  consent_is_given(events, sales, sold)
+  second_slots_are_marked(events, sales, sold)
+}
+
+proof fn shared_episodes_are_marked(events: [Event], sales: [Sale], one: Sale, other: Sale) {
+  require sales.has(one), sales.has(other)
+  require one.sponsor == other.sponsor, one.promise.id != other.promise.id
+  claim marks_shared_episodes(events, sales, one, other)
+}
+
+// Of two spots that these promises have in one episode, one needs an acceptance unless both are
+// paid.
+spec fn marks_shared_episodes(events: [Event], sales: [Sale], one: Sale, other: Sale) -> Bool {
+  every a in history.bookings(events, sales, one) {
+    every b in history.bookings(events, sales, other) {
+      if a.spot.show == b.spot.show and a.spot.episode == b.spot.episode {
+        a.needs_acceptance
+          or b.needs_acceptance
+          or (rules.is_paid_spot(a.spot, one.promise) and rules.is_paid_spot(b.spot, other.promise))
       }
     }
   }

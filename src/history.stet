@@ -1,7 +1,7 @@
 // What events say, read straight from them. Only claims use these, to tie what the ledger keeps to
 // what it was told.
 import ./account { Booking }
-import ./catalog { Day, Spot }
+import ./catalog { Day, EpisodeKey, Spot }
 import ./contract { Promise }
 import ./event { Event, Offer, Postponement }
 import ./rules { Sale }
@@ -92,8 +92,9 @@ pub spec fn bookings(events: [Event], sales: [Sale], sold: Sale) -> [Booking] {
   match last {
     :postponed(e) => with_postponement(before, e, window_starts(earlier, before, sold), sold)
     :offered(e) if e.promise == promise.id => {
+      episode = EpisodeKey { show: e.spot.show, episode: e.spot.episode }
       is_second_slot = any other in sales {
-        other.sponsor == sold.sponsor and has_spot_beside(bookings(earlier, sales, other), e.spot)
+        other.sponsor == sold.sponsor and has_spot_in(bookings(earlier, sales, other), episode)
       }
 
       before + [booking_for(e, promise, is_second_slot, postponed_to(earlier, e.spot))]
@@ -104,8 +105,8 @@ pub spec fn bookings(events: [Event], sales: [Sale], sold: Sale) -> [Booking] {
   }
 }
 
-pub spec fn has_spot_beside(booked: [Booking], spot: Spot) -> Bool {
-  booked.any(booking => is_in(booking.spot, spot.show, spot.episode))
+pub spec fn has_spot_in(booked: [Booking], episode: EpisodeKey) -> Bool {
+  booked.any(booking => is_in(booking.spot, episode.show, episode.episode))
 }
 
 pub spec fn window_starts(events: [Event], booked: [Booking], sold: Sale) -> [Int] {

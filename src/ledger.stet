@@ -1,6 +1,6 @@
 // Every promise, and the history so far. Events go in one at a time, in order of date.
 import time { Date }
-import ./account { Account, stands_after_events }
+import ./account { Account, Booking, stands_after_events }
 import ./balance { Settlement }
 import ./catalog { Catalog, Day, EpisodeKey, Name, Spot, key_of }
 import ./contract { Contract, Promise }
@@ -46,7 +46,7 @@ pub type Ledger {
 spec fn is_entry_of(entry: Entry, accounts: [Account]) -> Bool {
   entry.position < accounts.size
     and accounts[entry.position].sponsor == entry.sponsor
-    and accounts[entry.position].has_spot_in(entry.episode)
+    and history.has_spot_in(accounts[entry.position].bookings, entry.episode)
 }
 
 pub spec fn Ledger.sales(self) -> [Sale] { @accounts.map(account => account.sale()) }
@@ -55,16 +55,60 @@ pub spec fn Ledger.sales(self) -> [Sale] { @accounts.map(account => account.sale
 pub spec fn Ledger.follows(self, events: [Event]) -> Bool {
   @catalog.follows(events)
     and @knows_write_offs(events)
-    and (every spot: Spot {
-      @new_dates.get(key_of(spot)) == history.postponed_to(events, spot)
-    })
+    and @knows_new_dates(events)
     and every account in @accounts { account.follows(events, @sales()) }
+}
+
+spec fn Ledger.knows_new_dates(self, events: [Event]) -> Bool {
+  every spot: Spot {
+    @new_dates.get(key_of(spot)) == history.postponed_to(events, spot)
+  }
 }
 
 spec fn Ledger.knows_write_offs(self, events: [Event]) -> Bool {
   every write_off: WriteOff {
     @write_offs.has((:refund, write_off)) == events.has(:refunded(write_off))
       and @write_offs.has((:waiver, write_off)) == events.has(:waived(write_off))
+  }
+}
+
+// The spots that one of its accounts is to have after the event, by what the ledger holds.
+spec fn Ledger.bookings_after(self, event: Event, account: Account) -> [Booking] {
+  before = account.bookings
+  id = account.promise.id
+  match event {
+    :postponed(e) =>
+      history.with_postponement(before, e, account.window_starts(@catalog), account.sale())
+    :offered(e) if e.promise == id => {
+      episode = key_of(e.spot)
+      is_second_slot = @sponsor_has_spot(account.sponsor, episode)
+      before + [history.booking_for(e, account.promise, is_second_slot, @new_dates.get(episode))]
+    }
+    :accepted(e) if e.promise == id => history.with_acceptance(before, e.spot)
+    :withdrawn(e) if e.promise == id => before.filter(booking => booking.spot != e.spot)
+    else => before
+  }
+}
+
+spec fn Ledger.sponsor_has_spot(self, sponsor: Str, episode: EpisodeKey) -> Bool {
+  any account in @accounts {
+    account.sponsor == sponsor and history.has_spot_in(account.bookings, episode)
+  }
+}
+
+// What the ledger holds stands in for the earlier events.
+proof fn books_as_history_does(ledger: Ledger, earlier: [Event], event: Event, position: Int) {
+  require ledger.follows(earlier), 0 <= position < ledger.accounts.size
+  claim ledger.bookings_after(event, ledger.accounts[position])
+    == history.bookings(earlier + [event], ledger.sales(), ledger.accounts[position].sale())
+
+  account = ledger.accounts[position]
+  prove (earlier + [event])[..earlier.size] == earlier
+  prove account.window_starts(ledger.catalog)
+    == history.window_starts(earlier, account.bookings, account.sale())
+  prove every at, other in ledger.sales() {
+    other.sponsor == ledger.accounts[at].sponsor
+      and history.bookings(earlier, ledger.sales(), other) == ledger.accounts[at].bookings
   }
 }
 
@@ -118,6 +162,13 @@ fn Ledger.open_account(edit self, contract: Contract, promise: Promise) {
   for at, paid in account.bookings {
     invariant every done in account.bookings[..at] { @holders.get(done.spot) == @accounts.size }
     invariant every spot, position in old @holders { @holders.get(spot) == position }
+    invariant every entry: Entry {
+      @lineups.has(entry)
+        == ((old @lineups).has(entry)
+          or (entry.position == @accounts.size
+            and entry.sponsor == contract.sponsor
+            and history.has_spot_in(account.bookings[..at], entry.episode)))
+    }
 
     @holders[paid.spot] = @accounts.size
     @lineups.add(key_of(paid.spot), contract.sponsor, @accounts.size)
@@ -133,6 +184,12 @@ pub fn Ledger.record(edit self, event: Event) {
   claim if succeeds {
     day = event.date().day_number()
     @latest == day and day >= (old @latest else day)
+  }
+
+  claim if succeeds {
+    every position, account in @accounts {
+      account.bookings == (old self).bookings_after(event, (old @accounts)[position])
+    }
   }
 
   // No event changes what was sold, to whom, or on what terms.
@@ -230,6 +287,17 @@ pub fn Ledger.record(edit self, event: Event) {
   claim if succeeds { harm.overwrites_nothing(event, old @catalog) }
   claim harm.spares_earlier_days(event, old @catalog, @catalog)
 
+  prove every earlier: List<Event> {
+    every position, account in @accounts {
+      if @follows(earlier) {
+        @bookings_after(event, account)
+          == history.bookings(earlier + [event], @sales(), account.sale())
+      }
+    }
+  } by {
+    books_as_history_does(self, earlier, event, position)
+  }
+
   today = @day_of(event.date())
   match event {
     :released(release) => @catalog.release(release.show, release.episode, today)
@@ -261,35 +329,106 @@ pub fn Ledger.record(edit self, event: Event) {
   } by {
     cases event
   }
+
+  prove every position, account in @accounts {
+    account.bookings == (old self).bookings_after(event, (old @accounts)[position])
+  } by {
+    cases event
+  }
+
+  prove every earlier: List<Event> {
+    if (old self).knows_write_offs(earlier) { @knows_write_offs(earlier + [event]) }
+  } by {
+    cases event
+  }
+
+  prove every earlier: List<Event> {
+    if (old self).knows_new_dates(earlier) { @knows_new_dates(earlier + [event]) }
+  } by {
+    cases event
+  }
+
+  prove @sales() == (old self).sales()
 }
 
 fn Ledger.postpone(edit self, postponement: Postponement) {
+  spec key = EpisodeKey { show: postponement.show, episode: postponement.episode }
+  claim fails == (postponement.airs_by < postponement.date or @catalog.is_out(key))
+  claim if fails { identical(self, old self) }
+  claim @accounts.size == old @accounts.size
+  claim if succeeds {
+    every other: EpisodeKey {
+      @new_dates.get(other)
+        == if other == key {
+          postponement.airs_by.day_number()
+        } else {
+          (old @new_dates).get(other)
+        }
+    }
+  }
+
+  claim every at, account in @accounts {
+    harm.leaves_past_spots(
+      (old @accounts)[at].bookings,
+      account.bookings,
+      @catalog,
+      postponement.date.day_number(),
+    )
+  }
+
+  claim every at, account in @accounts {
+    before = (old @accounts)[at]
+    if succeeds {
+      is_postponed(account, before, postponement, @catalog)
+    } else {
+      identical(account, before)
+    }
+  }
+
   episode = EpisodeKey { show: postponement.show, episode: postponement.episode }
   if postponement.airs_by < postponement.date { fail Problem.past_day }
   if @catalog.is_out(episode) { fail Problem.already_released }
 
   @new_dates[episode] = postponement.airs_by.day_number()
-  for position in @lineups.promises_in(episode) {
+  lineup = @lineups.promises_in(episode)
+  prove every at, account in @accounts {
+    lineup.has(at) == history.has_spot_in(account.bookings, episode)
+  } by {
+    prove @lineups.has(Entry { episode, sponsor: account.sponsor, position: at })
+      == history.has_spot_in(account.bookings, episode)
+  }
+
+  for position in lineup {
+    invariant @accounts.size == old @accounts.size
+    invariant every at, account in @accounts {
+      before = (old @accounts)[at]
+      if _rest.has(at) {
+        identical(account, before)
+      } else {
+        is_postponed(account, before, postponement, @catalog)
+      }
+    }
+
     @accounts[position].postpone(postponement, @catalog)
   }
+}
+
+// The account differs from what it was just by that postponement, and not at all if that came too
+// late.
+spec fn is_postponed(account: Account, before: Account, e: Postponement, catalog: Catalog) -> Bool {
+  account.bookings
+      == history.with_postponement(before.bookings, e, before.window_starts(catalog), before.sale())
+    and account.sale() == before.sale()
+    and account.refunded() == before.refunded()
+    and account.waived() == before.waived()
+    and (before.is_before_refund_date(e.date.day_number(), catalog) or identical(account, before))
 }
 
 fn Ledger.book_replacement(edit self, offer: Offer, today: Day) {
   claim @accounts.size == old @accounts.size
   claim if succeeds {
     every at, account in @accounts {
-      before = (old @accounts)[at].bookings
-      new_date = @new_dates.get(key_of(offer.spot))
-      is_second_slot = any other in old @accounts {
-        other.sponsor == account.sponsor and history.has_spot_beside(other.bookings, offer.spot)
-      }
-
-      account.bookings
-        == if account.promise.id == offer.promise {
-          before + [history.booking_for(offer, account.promise, is_second_slot, new_date)]
-        } else {
-          before
-        }
+      account.bookings == (old self).bookings_after(:offered(offer), (old @accounts)[at])
     }
   }
 
@@ -298,6 +437,12 @@ fn Ledger.book_replacement(edit self, offer: Offer, today: Day) {
 
   episode = key_of(offer.spot)
   is_second_slot = @lineups.has_sponsor(episode, @accounts[position].sponsor)
+  prove every at, account in @accounts {
+    @lineups.has(Entry { episode, sponsor: account.sponsor, position: at })
+      == history.has_spot_in(account.bookings, episode)
+  }
+
+  prove is_second_slot == @sponsor_has_spot(@accounts[position].sponsor, episode)
 
   // No offer is taken from the refund date on, so every postponement so far came in time for it.
   @accounts[position].offer(offer, is_second_slot, @new_dates.get(episode), @catalog, today)
@@ -374,6 +519,12 @@ fn Ledger.settle(edit self, how: Settlement, write_off: WriteOff, today: Day) {
     }
   }
 
+  claim if succeeds {
+    every taken: (Settlement, WriteOff) {
+      @write_offs.has(taken) == ((old @write_offs).has(taken) or taken == (how, write_off))
+    }
+  }
+
   // Two exports that overlap would otherwise hide money that's still owed.
   if @write_offs.has((how, write_off)) { fail Problem.listed_twice }
   @accounts[@position_of(write_off.promise)].settle(how, write_off.downloads, @catalog, today)
@@ -411,6 +562,11 @@ pub fn Ledger.standings(self, date: Date) -> List<Standing> {
   }
 
   claim if succeeds { rules.credits_each_spot_once(result) }
+  claim if succeeds {
+    every events: List<Event> {
+      if @follows(events) { harm.repeats_no_listeners(result, @sales(), events) }
+    }
+  }
 
   today = @day_of(date)
   standings = @accounts.map(account => account.standing(@catalog, today))
@@ -430,6 +586,13 @@ pub fn Ledger.standings(self, date: Date) -> List<Standing> {
       and every at, line in standings[position].spots {
         line.spot == each.bookings[at].spot and @holders.get(line.spot) == position
       }
+  }
+
+  prove rules.credits_each_spot_once(standings)
+  prove every events: List<Event> {
+    if @follows(events) { harm.repeats_no_listeners(standings, @sales(), events) }
+  } by {
+    harm.right_repeats_no_listeners(standings, @sales(), events, today)
   }
 
   standings
