@@ -125,24 +125,60 @@ date, and list it after the fix. A `Ledger` that has taken later events has to b
 NOTES.md has the smaller rules.
 
 ## The library
-src/owed.stet has `report(book, date)`, which fails with the promise or event that it refused. To take
-events one at a time, in order of date, use the `Ledger` in src/ledger.stet. Neither reads a file or
-the clock. From another file in src/:
+To use it in a new project, beside a copy of this one that's in a folder named `owed`:
+
+```sh
+stet new billing tool empty
+cd billing
+stet add ../owed net/owed
+```
+
+Put this in its src/main.stet:
 
 ```stet
+import json
 import time { Date }
-import ./contract { Contract }
-import ./event { Event }
-import ./ledger { Ledger }
+import net/owed { Book, Ledger, Release }
 
-pub fn print_debts(contracts: [Contract], events: [Event], today: Date) {
-  var ledger = Ledger.new(contracts)
-  for event in events { ledger.record(event) }
-  for standing in ledger.standings(today) {
-    Console.print("{standing.promise}: {standing.balance.outstanding} outstanding")
+const book_json = `{
+  "contracts": [{"id": "c", "sponsor": "Acme", "terms": {"window_days": 14, "make_good_days": 30},
+    "promises": [{"id": "p", "spot": {"show": "crime", "episode": "1", "slot": "mid"},
+      "airs_by": "2027-03-01", "downloads": 1000, "price": 50.00}]}],
+  "history": [
+    {"type": "released", "date": "2027-03-01", "show": "crime", "episode": "1"},
+    {"type": "downloads", "date": "2027-03-01", "show": "crime", "episode": "1", "count": 700}]}`
+
+fn main() {
+  book = json.decode_strict<Book>(book_json)
+  today = Date.parse("2027-04-14") else panic("that's a date")
+
+  for standing in owed.report(book, today).promises {
+    Console.print("report: {standing.promise} has {standing.balance.outstanding} outstanding")
   }
+
+  var ledger = Ledger.new(book.contracts)
+  for event in book.history { ledger.record(event) }
+  for standing in ledger.standings(today) {
+    Console.print("ledger: {standing.promise} has {standing.balance.outstanding} outstanding")
+  }
+
+  again = Release { date: today, show: "crime", episode: "1" }
+  ledger.record(:released(again)) catch problem { Console.print("refused: {problem}") }
 }
 ```
+
+`stet run` then prints:
+
+```text
+report: p has 300 outstanding
+ledger: p has 300 outstanding
+refused: the episode has already been released
+```
+
+`report(book, date)` takes the history in any order, and fails with a `Refusal` that names the promise or
+event. A `Ledger` takes events one at a time, in order of date, and fails with a `Problem` for one that
+it refuses. Neither reads a file or the clock. owed.stet lists the types that a caller can use, so a book
+can be built in code as well as read from JSON.
 
 ## What's proved, and what's tested
 These are proved of every report that `report` returns, against the book that it was given:

@@ -1,8 +1,17 @@
 #!/bin/sh
-# Adds the library to a new project, outside this one, and uses it there.
+# Follows README.md's steps for the library in a new project, outside this one. Its example has to
+# print just what README.md shows.
 set -eu
 
 project=$(cd "$(dirname "$0")/.." && pwd)
-stet new billing tool empty
-cd billing
-stet add "$project" net/owed
+
+# Prints README.md's block of code in that language.
+block() { sed -n '/^```'"$1"'$/,/^```$/p' "$project/README.md" | sed '1d;$d'; }
+
+ln -s "$project" owed
+eval "$(block sh)"
+block stet > src/main.stet
+block text > expected.txt
+stet run > printed.txt
+test -s expected.txt
+diff expected.txt printed.txt
