@@ -140,13 +140,14 @@ import json
 import time { Date }
 import net/owed { Book, Ledger, Release }
 
-const book_json = `{
-  "contracts": [{"id": "c", "sponsor": "Acme", "terms": {"window_days": 14, "make_good_days": 30},
+const book_json = `
+  {"contracts": [{"id": "c", "sponsor": "Acme", "terms": {"window_days": 14, "make_good_days": 30},
     "promises": [{"id": "p", "spot": {"show": "crime", "episode": "1", "slot": "mid"},
       "airs_by": "2027-03-01", "downloads": 1000, "price": 50.00}]}],
-  "history": [
+   "history": [
     {"type": "released", "date": "2027-03-01", "show": "crime", "episode": "1"},
-    {"type": "downloads", "date": "2027-03-01", "show": "crime", "episode": "1", "count": 700}]}`
+    {"type": "downloads", "date": "2027-03-01", "show": "crime", "episode": "1", "count": 700}]}
+  `
 
 fn main() {
   book = json.decode_strict<Book>(book_json)

@@ -23,14 +23,14 @@ pub type Balance {
 
 pub Balance is Json
 
-pub fn Balance.new(promised: Count) -> Balance {
+internal fn Balance.new(promised: Count) -> Balance {
   claim result.promised == promised and result.outstanding == promised and result.on_its_way == 0
 
   Balance { promised, outstanding: promised }
 }
 
 // Credits as many of the downloads as are outstanding, and returns how many that is.
-pub fn Balance.deliver(edit self, downloads: Count) -> Count {
+internal fn Balance.deliver(edit self, downloads: Count) -> Count {
   claim result == min(downloads, old @outstanding)
   claim @delivered == old @delivered + result
   claim @promised == old @promised and @refunded == old @refunded and @waived == old @waived
@@ -43,14 +43,14 @@ pub fn Balance.deliver(edit self, downloads: Count) -> Count {
 }
 
 // Notes that these downloads are on their way, as far as they're needed.
-pub fn Balance.anticipate(edit self, downloads: Count) {
+internal fn Balance.anticipate(edit self, downloads: Count) {
   claim @on_its_way == min(old @on_its_way + downloads, @outstanding)
   claim self == Balance { ..old self, on_its_way: @on_its_way }
 
   @on_its_way += min(downloads, @outstanding - @on_its_way)
 }
 
-pub fn Balance.settle(edit self, how: Settlement, downloads: Count) {
+internal fn Balance.settle(edit self, how: Settlement, downloads: Count) {
   proved require downloads <= @outstanding
   claim @refunded == old @refunded + if how is :refund { downloads } else { 0 }
   claim @waived == old @waived + if how is :waiver { downloads } else { 0 }
@@ -66,7 +66,7 @@ pub fn Balance.settle(edit self, how: Settlement, downloads: Count) {
   @on_its_way = min(@on_its_way, @outstanding)
 }
 
-pub fn Balance.plus(self, other: Balance) -> Balance {
+internal fn Balance.plus(self, other: Balance) -> Balance {
   Balance {
     promised: @promised + other.promised,
     delivered: @delivered + other.delivered,
@@ -81,7 +81,7 @@ pub fn Balance.plus(self, other: Balance) -> Balance {
 pub data RefundValues { made: Money, outstanding: Money }
 
 // The running total is rounded, and not each refund, so many small ones cost the same as one.
-pub fn Balance.refund_values(self, price: Money) -> RefundValues {
+internal fn Balance.refund_values(self, price: Money) -> RefundValues {
   require @promised >= 1
   claim rules.are_refund_values(result.made, result.outstanding, self, price)
   claim result.made + result.outstanding <= price

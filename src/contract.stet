@@ -56,6 +56,6 @@ pub fn Promise.paid_spots(self) -> PaidSpots {
 }
 
 // Names one of the paid spots in a refusal.
-pub fn Promise.subject_at(self, position: Size) -> Subject {
+internal fn Promise.subject_at(self, position: Size) -> Subject {
   if @is_campaign() { :paid_spot(@id, position) } else { :promise(@id) }
 }

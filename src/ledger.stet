@@ -49,10 +49,10 @@ spec fn is_entry_of(entry: Entry, accounts: [Account]) -> Bool {
     and history.has_spot_in(accounts[entry.position].bookings, entry.episode)
 }
 
-pub spec fn Ledger.sales(self) -> [Sale] { @accounts.map(account => account.sale()) }
+internal spec fn Ledger.sales(self) -> [Sale] { @accounts.map(account => account.sale()) }
 
 // The ledger holds just what these events say.
-pub spec fn Ledger.follows(self, events: [Event]) -> Bool {
+internal spec fn Ledger.follows(self, events: [Event]) -> Bool {
   @catalog.follows(events)
     and @knows_write_offs(events)
     and @knows_new_dates(events)
@@ -112,7 +112,7 @@ proof fn books_as_history_does(ledger: Ledger, earlier: [Event], event: Event, p
   }
 }
 
-pub fn Ledger.new(contracts: [Contract]) -> Ledger {
+pub fn Ledger.new(contracts: [Contract]) -> Ledger fails Refusal {
   // There's an account for each promise of each contract, and no other.
   claim if succeeds { result.sales() == rules.sales(contracts) }
   claim if succeeds { result.follows([]) }
@@ -177,7 +177,7 @@ fn Ledger.open_account(edit self, contract: Contract, promise: Promise) {
   @accounts.push(account)
 }
 
-pub fn Ledger.record(edit self, event: Event) {
+pub fn Ledger.record(edit self, event: Event) fails Problem {
   claim if fails { identical(self, old self) }
 
   // Events are taken only in order of date.
@@ -536,7 +536,7 @@ fn Ledger.position_of(self, promise: Str) -> Size {
 }
 
 // Where each promise stands at the end of the day, in the contracts' order.
-pub fn Ledger.standings(self, date: Date) -> List<Standing> {
+pub fn Ledger.standings(self, date: Date) -> List<Standing> fails Problem {
   // It answers for any day but one before its latest event, since it keeps no earlier states.
   claim fails == (@latest is some(latest) and date.day_number() < latest)
 

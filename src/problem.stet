@@ -24,13 +24,17 @@ pub table Problem   | message: Str {
   listed_twice      | "the same refund or waiver is already listed, so enter two real ones as one sum"
 }
 
+pub Problem is Shown {
+  fn text(self) -> Text { @message }
+}
+
 // A problem, and the part of the input that has it.
 pub data Refusal { subject: Subject, problem: Problem }
 
 // The first event, and a campaign's first paid spot, are at position 0.
 pub type Subject = promise(Text) | paid_spot(promise: Text, position: Size) | event(position: Size)
 
-Refusal is Shown {
+pub Refusal is Shown {
   fn text(self) -> Text {
     match @subject {
       :promise(id) => "promise {id}: {@problem.message}"
