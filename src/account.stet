@@ -361,10 +361,6 @@ pub fn Account.standing(self, catalog: Catalog, today: Day) -> Standing {
   // The minimums add up to no more than the total, so there's never too much to hold back.
   prove spots[..@paid_count].map(line => line.minimum)
     == rules.paid_spots(@promise).map(each => each.minimum)
-  prove spots[..@paid_count].sum(line => line.minimum)
-    == rules.paid_spots(@promise).sum(each => each.minimum)
-  prove spots[..@paid_count].sum(line => line.minimum) <= balance.promised
-  spec minimums = spots[..@paid_count].map(line => line.minimum)
   credit_spots(edit balance, edit spots, @paid_count)
 
   // The rules count every date and attempt from the lines, where the code uses the bookings.
@@ -376,7 +372,6 @@ pub fn Account.standing(self, catalog: Catalog, today: Day) -> Standing {
   spec last_start = latest_deadline - @terms.window_days
   prove every at, start in starts { start == min(opens[at], last_start) }
   proof latest_of_limited(opens, starts, last_start)
-  prove rules.windows_close(spots[..@paid_count], @terms) == schedule.closes
   prove spots[@paid_count..].count(line => rules.is_agreed(line))
     == @bookings[@paid_count..].count(booking => booking.counts())
   prove rules.lists_paid_spots(spots, @promise)
@@ -386,7 +381,6 @@ pub fn Account.standing(self, catalog: Catalog, today: Day) -> Standing {
     line => rules.is_agreed(line) and line.last_day.day_number() + 1 == schedule.closes
   )
 
-  prove spots[..@paid_count].map(line => line.minimum) == minimums
   prove spots[..@paid_count].sum(line => line.minimum) <= balance.promised
   anticipate_spots(edit balance, spots, @paid_count, today)
   values = balance.refund_values(@promise.price)
@@ -454,12 +448,6 @@ pub proof fn stands_after_events(
   )
 
   standing = account.standing(catalog, today)
-  prove every at, line in standing.spots {
-    airs_by = rules.air_day(account.bookings[at])
-    start = rules.window_start(at, airs_by, history.release_day(events, line.spot), account.sale())
-    rules.is_line_of(line, account.bookings[at], start)
-  }
-
   prove every line in standing.spots { history.has_right_missing_days(line, events) } by {
     first = line.first_day.day_number()
     last = line.last_day.day_number()
@@ -611,7 +599,6 @@ fn Account.window(self, at: Size, deadline: Day, catalog: Catalog) -> Window {
   claim result.first == @window_start(at, catalog)
   claim result.last + 1 == @window_close(at, deadline, catalog)
 
-  prove @bookings[0].airs_by + @terms.window_days <= rules.latest_deadline(@promise, @terms)
   opens = window_opens(@bookings[at], catalog)
   first = if at < @paid_count { min(opens, deadline - @terms.window_days) } else { opens }
   Window { first, last: min(first + @terms.window_days, deadline) - 1 }

@@ -62,6 +62,7 @@ spec fn repeats_only_with_consent(standing: Standing, promise: Promise, events: 
 // that episode, under any promise, is a free one that it did accept or that's credited with
 // nothing.
 pub spec fn repeats_no_listeners(standings: [Standing], sales: [Sale], events: [Event]) -> Bool {
+  opaque
   standings.size == sales.size and every p, standing in standings {
     every q, other in standings {
       every i, line in standing.spots {
@@ -484,7 +485,6 @@ proof fn lines_tell_of_bookings(
   claim tells_of(standing, history.bookings(events, sales, sold), sold, events)
 
   prove rules.is_standing_of(standing, sold)
-  prove standing.spots.all(line => line.credited <= line.counted)
 
   consent_is_given(events, sales, sold)
   second_slots_are_marked(events, sales, sold)

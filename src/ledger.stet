@@ -589,10 +589,23 @@ pub fn Ledger.standings(self, date: Date) -> List<Standing> fails Problem {
   }
 
   prove rules.credits_each_spot_once(standings)
+
+  // The sales are the accounts', so each has its own id and its own standing.
+  spec sales = @sales()
+  prove every at, sold in sales {
+    sold == @accounts[at].sale() and @positions.get(sold.promise.id) == at
+  }
+
   prove every events: List<Event> {
     if @follows(events) { harm.repeats_no_listeners(standings, @sales(), events) }
   } by {
-    harm.right_repeats_no_listeners(standings, @sales(), events, today)
+    if @follows(events) {
+      prove every at, sold in sales {
+        history.is_standing_after(events, sales, standings[at], sold, today)
+      }
+
+      harm.right_repeats_no_listeners(standings, sales, events, today)
+    }
   }
 
   standings
