@@ -43,6 +43,7 @@ None.
 - A refund or waiver is never undone. Downloads that turn up after it, and no longer fit in the
   promise, are credited to nobody.
 - A refund or waiver for more than was outstanding is refused, and nothing is recorded as overpaid.
+  If it's also a repeat, the refusal names the repeat.
 - A replacement, a refund or a waiver names no paid spot, so it goes toward whatever a campaign's
   spots lack of their minimums, even if it was meant for another spot's shortfall.
 - A promise that gives `spots` is a campaign even if it lists only one, and its line then says "of 1
@@ -53,9 +54,8 @@ None.
   10 of 1,000 with a day to go shows 990.
 - A refund waits for a last replacement that an early paid episode or a postponement left no time,
   since that may still air early. Its spot is shown as late, with a window that ends before it starts.
-- A day with no figure counts as no downloads. An offer that still needs its acceptance is never closed,
-  so it never has `days_without_figure`. A second figure for a day is refused, unless it's a
-  recount.
+- An offer that still needs its acceptance is never closed, so it never has `days_without_figure`.
+- A second figure for a day is refused, unless it's a recount.
 - A recount or a fault can reopen a settled promise. Its dates don't move, so the refund may then be
   due at once.
 - A refund or a waiver may come before it's due. It's checked against what the events before it left

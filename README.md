@@ -76,9 +76,10 @@ date, and list it after the fix. A `Ledger` that has taken later events has to b
 ## How it counts
 - **A window** starts on the day of the release, or on `airs_by` if that's earlier. The day after it
   ends, a shortfall opens for what the spot was expected to bring and didn't.
-- **A postponement** applies to every spot in its episode, paid or free, whenever it was booked. A
-  spot goes by the new date in place of its `airs_by`, unless its own is later. It needs no acceptance
-  and uses no attempt. Whether an offer may be made or withdrawn still goes by its own `airs_by`.
+- **A postponement** applies to every spot in its episode, paid or free, whenever it was booked,
+  unless it comes too late for that spot's promise. A spot goes by the new date in place of its
+  `airs_by`, unless its own is later. It needs no acceptance and uses no attempt. Whether an offer may
+  be made or withdrawn still goes by its own `airs_by`.
 - **A postponement comes too late for a promise** if it's dated on or after that promise's refund date.
   That's the day on which anything outstanding falls due, by the events before the postponement, even
   if nothing is outstanding. That promise's spots keep what earlier postponements gave them. The event
@@ -254,4 +255,5 @@ A book of 300,000 promises and 3.8 million events (380 MB) took 3 seconds and 1.
 campaigns of 336 spots, each spot with a replacement, and a waiver every four weeks (test/daily.sh),
 took 1.4 seconds, where the same spots as promises took 0.9. Postponing every tenth episode adds about
 3%. Each refund or waiver goes through all of its promise's spots, so with a waiver for every spot those
-campaigns take 11 seconds.
+campaigns take 11 seconds. A postponement goes through the spots of each promise in its episode, so one
+campaign of 14,600 spots with every episode postponed took 1 second.
