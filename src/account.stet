@@ -288,7 +288,10 @@ pub fn Account.standing(self, catalog: Catalog, today: Day) -> Standing {
   spec replacements = result.spots[@paid_count..]
   spec latest_deadline = rules.latest_deadline(@promise, @terms)
 
+  // Other claims call this, and would hold only for the calls that return.
   claim never panics
+  claim terminates
+
   claim rules.is_standing_of(result, @sale())
   claim result.balance.refunded == @before_delivery.refunded
   claim result.balance.waived == @before_delivery.waived
