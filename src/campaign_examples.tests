@@ -1,45 +1,14 @@
-// The owner's worked examples of a campaign. It's for 150.00, and has three paid spots of 1,000
-// downloads each. Their windows are 14 days, and its deadline is April 28, 2027.
+// The owner's worked examples of a campaign.
 import ./catalog { Spot }
-import ./contract { Contract, PaidSpot, Promise, Terms }
-import ./event { Event, Recount }
-import ./owed { Book, Report }
+import ./contract { Contract, PaidSpot, Promise }
+import ./event { Event }
 import ./problem { Refusal }
 import ./samples {
-  accepted, acme, april, crime, day, downloads, food, march, offered, promise, refunded, released,
-  waived, withdrawn,
+  accepted, acme, aired, crime, day, food, offered, promise, recount, refunded, waived, withdrawn,
 }
+import ./spring { april, campaign, march, may, paid, report_on, standing_on, three_spots }
 import ./standing { Campaign, Refund, Standing }
 import ./statement
-
-fn paid(spot: Spot, airs_by: Int) -> PaidSpot {
-  PaidSpot { spot, airs_by: day(airs_by), downloads: 1000 }
-}
-
-fn three_spots() -> List<PaidSpot> {
-  [paid(crime("1"), march(1)), paid(crime("2"), march(8)), paid(food("3"), march(15))]
-}
-
-fn campaign(spots: [PaidSpot] = three_spots(), limit: Int? = none) -> Contract {
-  Contract {
-    ..acme(),
-    terms: Terms { window_days: 14, make_good_days: 30, max_replacements: limit },
-    promises: [Promise { id: "p", spots: copy spots, price: 150.00 }],
-  }
-}
-
-fn report_on(today: Int, history: [Event], contract: Contract = campaign()) -> Report {
-  owed.report(Book { contracts: [contract], history }, day(today))
-}
-
-fn standing_on(today: Int, history: [Event], contract: Contract = campaign()) -> Standing {
-  report_on(today, history, contract).promises[0]
-}
-
-// The spot's episode is released, and has all of its downloads on that day.
-fn aired(on: Int, spot: Spot, count: Int) -> List<Event> {
-  [released(on, spot), downloads(on, spot, count)]
-}
 
 fn all_aired(first: Int, second: Int, third: Int, third_on: Int = march(15)) -> List<Event> {
   aired(march(1), crime("1"), first)
@@ -47,61 +16,53 @@ fn all_aired(first: Int, second: Int, third: Int, third_on: Int = march(15)) -> 
     + aired(third_on, food("3"), third)
 }
 
-fn short_by_300() -> List<Event> { all_aired(700, 1100, 900) }
+// The three spots are short by 300 between them.
+fn uneven_episodes() -> List<Event> { all_aired(700, 1100, 900) }
 
 fn credits(standing: Standing) -> List<Int> { standing.spots.map(line => line.credited) }
 
 test "a strong episode covers the weak ones, until a recount cuts it" {
-  recount = Recount {
-    date: day(april(33)),
-    show: "crime",
-    episode: "1",
-    day: day(march(1)),
-    count: 1100,
-  }
-
-  history = all_aired(1300, 800, 950) + [:recount(recount)]
-  settled = standing_on(april(28), history)
+  history = all_aired(1300, 800, 950) + [recount(may(3), crime("1"), march(1), 1100)]
+  settled = standing_on(april(28), history, campaign())
   expect settled.status == :settled and credits(settled) == [1250, 800, 950]
   expect settled.spots.map(line => line.shortfall?.downloads else 0) == [0, 200, 50]
 
-  expect "{recount.date}" == "2027-05-03"
-  reopened = standing_on(april(33), history)
+  reopened = standing_on(may(3), history, campaign())
   expect reopened.status == :refund_due and reopened.balance.outstanding == 150
   expect reopened.refund == Refund { due_on: day(april(28)), amount: 7.50 }
 }
 
 test "what paid spots counted beyond their own is credited as listed, and before replacements" {
   replacement = [offered(march(2), crime("9"), march(3), 100)] + aired(march(3), crime("9"), 900)
-  expect credits(standing_on(april(28), all_aired(1200, 500, 1400) + replacement))
+  expect credits(standing_on(april(28), all_aired(1200, 500, 1400) + replacement, campaign()))
     == [1200, 500, 1300, 0]
-  expect credits(standing_on(april(28), all_aired(1200, 500, 1100) + replacement))
+  expect credits(standing_on(april(28), all_aired(1200, 500, 1100) + replacement, campaign()))
     == [1200, 500, 1100, 200]
 }
 
 test "a campaign is counting until its last paid window has ended" {
-  expect standing_on(march(each(22, 28)), short_by_300()).status == :counting
-  expect standing_on(each(march(29), april(27)), short_by_300()).status == :short
-  standing = standing_on(april(28), short_by_300())
+  expect standing_on(march(each(22, 28)), uneven_episodes(), campaign()).status == :counting
+  expect standing_on(each(march(29), april(27)), uneven_episodes(), campaign()).status == :short
+  standing = standing_on(april(28), uneven_episodes(), campaign())
   expect standing.status == :refund_due and standing.balance.promised == 3000
   expect standing.refund == Refund { due_on: day(april(28)), amount: 15.00 }
 }
 
 test "an early release can leave another paid window as the last to end" {
   history = all_aired(700, 1100, 900, third_on: march(5))
-  expect standing_on(march(21), history).status == :counting
-  standing = standing_on(march(22), history)
+  expect standing_on(march(21), history, campaign()).status == :counting
+  standing = standing_on(march(22), history, campaign())
   expect standing.status == :short and standing.refund?.due_on == day(april(21))
 }
 
 test "the paid spots are reported as they were given, and their order moves no date" {
-  standing = standing_on(march(28), short_by_300(), campaign(three_spots().reversed()))
+  standing = standing_on(march(28), uneven_episodes(), campaign(three_spots().reversed()))
   expect standing.spots.map(line => line.spot) == [food("3"), crime("2"), crime("1")]
   expect standing.status == :counting and standing.refund?.due_on == day(april(28))
 }
 
 test "with no replacements left, the refund still waits for the paid spots" {
-  history = short_by_300()
+  history = uneven_episodes()
     + [offered(march(2), crime("9"), march(3), 100)]
     + aired(march(3), crime("9"), 100)
   running = standing_on(march(17), history, campaign(limit: 1))
@@ -115,8 +76,8 @@ test "with no replacements left, the refund still waits for the paid spots" {
 
 test "a replacement needs an acceptance off the paid shows, or in one of the campaign's episodes" {
   spots = [food("5"), Spot { ..crime("1"), show: "news" }, Spot { ..food("3"), slot: "pre" }]
-  history = short_by_300() + spots.map(spot => offered(march(10), spot, march(15), 100))
-  expect standing_on(march(10), history).spots[3..].map(line => line.state)
+  history = uneven_episodes() + spots.map(spot => offered(march(10), spot, march(15), 100))
+  expect standing_on(march(10), history, campaign()).spots[3..].map(line => line.state)
     == [:upcoming, :not_accepted, :not_accepted]
 }
 
@@ -134,7 +95,7 @@ test "a hit doesn't cover what another spot lacks of its minimum" {
   expect credits(held) == [1400, 0, 1000] and held.balance.outstanding == 600
   expect held.status == :refund_due and held.refund?.amount == 30.00
 
-  covered = standing_on(april(28), hit_and_miss())
+  covered = standing_on(april(28), hit_and_miss(), campaign())
   expect covered.status == :settled and credits(covered) == [2000, 0, 1000]
 }
 
@@ -165,12 +126,12 @@ test "replacements, refunds and waivers cover what a spot lacks of its minimum" 
 
 // The lines of text under the campaign's heading.
 fn summary_on(today: Int, history: [Event], contract: Contract = campaign()) -> List<Text> {
-  text = statement.text(report_on(today, history, contract))
+  text = statement.text(report_on(today, history, [contract]))
   text.lines()[6..9].map(line => copy line.trim())
 }
 
 test "the text says how many of a campaign's paid spots have closed" {
-  expect summary_on(march(22), short_by_300()) == [
+  expect summary_on(march(22), uneven_episodes()) == [
     "3,000 promised = 2,700 delivered + 0 refunded + 0 waived + 300 outstanding",
     "Campaign: 2 of 3 paid spots closed.",
     "100 on its way, 200 still to arrange.",
@@ -202,7 +163,7 @@ test "paid spots that count more between them than an Int holds settle the campa
 
 test "a paid spot can't be withdrawn or accepted" {
   answer = each(withdrawn(march(10), food("3")), accepted(march(10), food("3")))
-  expect standing_on(march(10), short_by_300() + [answer]) fails Refusal {
+  expect standing_on(march(10), uneven_episodes() + [answer], campaign()) fails Refusal {
     subject: :event(6),
     problem: :not_offered,
   }
@@ -219,12 +180,12 @@ test "two of a campaign's paid spots can't be in one episode" {
 
 test "a campaign and another promise can't have the same spot" {
   other = Contract { ..acme(), promises: [Promise { ..promise(), id: "q", spot: food("3") }] }
-  expect owed.report(Book { contracts: [other, campaign()] }, day(0)) fails Refusal {
+  expect report_on(0, [], [other, campaign()]) fails Refusal {
     subject: :paid_spot("p", 2),
     problem: :spot_taken,
   }
 
-  expect owed.report(Book { contracts: [campaign(), other] }, day(0)) fails Refusal {
+  expect report_on(0, [], [campaign(), other]) fails Refusal {
     subject: :promise("q"),
     problem: :spot_taken,
   }

@@ -1,41 +1,22 @@
-// The owner's worked examples. Each has one promise of 1,000 downloads for 50.00, whose episode
-// comes out on March 1, 2027. Its window is 14 days, and its deadline is April 14.
+// The owner's worked examples of one promise.
 import json
 import ./catalog { Spot }
-import ./contract { Contract, Promise, Terms }
-import ./event { Event, Recount }
-import ./owed { Book, Report }
+import ./contract { Contract, Promise }
+import ./event { Event }
 import ./problem { Refusal }
 import ./samples {
-  accepted, acme, april, crime, day, downloads, faulty, fixed, food, march, offered, promise,
-  refunded, released, waived, withdrawn,
+  accepted, aired, crime, day, downloads, faulty, fixed, food, offered, promise, recount, refunded,
+  released, waived, withdrawn,
 }
-import ./standing { Refund, Standing }
+import ./spring { april, march, report_on, single, standing_on, usual_start }
+import ./standing { Refund }
 import ./statement
 
-expect "{day(march(1))} {day(april(14))}" == "2027-03-01 2027-04-14"
-
-fn contract(limit: Int? = none) -> Contract {
-  Contract {
-    ..acme(),
-    terms: Terms { window_days: 14, make_good_days: 30, max_replacements: limit },
-    promises: [Promise { ..promise(), airs_by: day(march(1)) }],
-  }
-}
-
-fn report_on(today: Int, events: [Event], limit: Int? = none) -> Report {
-  history = [released(march(1), crime("1"))] + events
-  owed.report(Book { contracts: [contract(limit)], history }, day(today))
-}
-
-fn standing_on(today: Int, events: [Event], limit: Int? = none) -> Standing {
-  report_on(today, events, limit).promises[0]
-}
-
-// Five days' downloads, and a fault on March 1 that's fixed on the 2nd.
+// The release, five days' downloads, and a fault on March 1 that's fixed on the 2nd.
 fn fixed_once() -> List<Event> {
   figures = [(1, 200), (2, 600), (3, 100), (10, 20), (11, 30)]
-  figures.map(((date, count)) => downloads(march(date), crime("1"), count))
+  [released(march(1), crime("1"))]
+    + figures.map(((date, count)) => downloads(march(date), crime("1"), count))
     + [faulty(march(1), crime("1")), fixed(march(2), crime("1"))]
 }
 
@@ -70,12 +51,9 @@ test "the good days between two faults can't be refunded" {
   }
 }
 
-// The paid episode has 700 downloads on March 1, and then come these events.
-fn short_by_300(events: [Event]) -> List<Event> { [downloads(march(1), crime("1"), 700)] + events }
-
 test "a second slot in the paid episode counts only if it's accepted" {
   post = Spot { ..crime("1"), slot: "post" }
-  events = short_by_300([offered(march(1), post, march(1), 300)])
+  events = usual_start() + [offered(march(1), post, march(1), 300)]
   unanswered = standing_on(april(14), events)
   expect unanswered.spots[1].state == :not_accepted and unanswered.spots[1].counted == 0
   expect unanswered.balance.delivered == 700 and unanswered.status == :refund_due
@@ -89,19 +67,19 @@ test "a second slot in the paid episode counts only if it's accepted" {
 test "a second slot in a replacement's episode counts and uses an attempt only if it's accepted" {
   pre = Spot { ..crime("4"), slot: "pre" }
   post = Spot { ..crime("4"), slot: "post" }
-  events = short_by_300([
+  events = usual_start() + [
     offered(march(15), pre, march(22), 150),
     offered(march(15), post, march(22), 150),
     released(march(22), pre),
     downloads(march(22), pre, 100),
-  ])
+  ]
 
-  unanswered = standing_on(april(5), events, limit: 2)
+  unanswered = standing_on(april(5), events, single(limit: 2))
   expect unanswered.status == :short and unanswered.balance.delivered == 800
   expect unanswered.spots[2].state == :not_accepted and unanswered.replacements_left == 1
   expect unanswered.refund == Refund { due_on: day(april(14)), amount: 10.00 }
 
-  agreed = standing_on(april(5), events + [accepted(march(16), post)], limit: 2)
+  agreed = standing_on(april(5), events + [accepted(march(16), post)], single(limit: 2))
   expect agreed.status == :refund_due and agreed.balance.delivered == 900
   expect agreed.replacements_left == 0
   expect agreed.refund == Refund { due_on: day(april(5)), amount: 5.00 }
@@ -109,7 +87,7 @@ test "a second slot in a replacement's episode counts and uses an attempt only i
 
 test "an overdue offer can be withdrawn and offered again, unless it was accepted" {
   events =
-    short_by_300([offered(march(15), food("7"), march(20), 300), withdrawn(march(22), food("7"))])
+    usual_start() + [offered(march(15), food("7"), march(20), 300), withdrawn(march(22), food("7"))]
 
   expect standing_on(march(22), events).spots.map(line => line.spot) == [crime("1")]
   again = standing_on(march(22), events + [offered(march(22), food("7"), march(25), 300)])
@@ -122,38 +100,39 @@ test "an overdue offer can be withdrawn and offered again, unless it was accepte
 }
 
 test "the text doesn't ask for a replacement once no more are allowed" {
-  events = short_by_300([offered(march(15), crime("4"), march(22), 100)])
-  expect statement.text(report_on(march(16), events, limit: 1)).lines()[7..9] == [
+  events = usual_start() + [offered(march(15), crime("4"), march(22), 100)]
+  expect statement.text(report_on(march(16), events, [single(limit: 1)])).lines()[7..9] == [
     "  100 on its way, 200 not covered. No more replacements are allowed.",
     "  If no more arrive, a refund of 15.00 is due on 2027-04-05.",
   ]
 
-  expect statement.text(report_on(march(16), events, limit: 2)).lines()[7..9] == [
+  expect statement.text(report_on(march(16), events, [single(limit: 2)])).lines()[7..9] == [
     "  100 on its way, 200 still to arrange.",
     "  If no more arrive, a refund of 15.00 is due on 2027-04-14.",
   ]
 
-  expect standing_on(march(16), events, limit: 1).replacements_left == 0
-  expect standing_on(march(16), events, limit: 2).replacements_left == 1
+  expect standing_on(march(16), events, single(limit: 1)).replacements_left == 0
+  expect standing_on(march(16), events, single(limit: 2)).replacements_left == 1
 }
 
 test "it says that none are allowed even if all that's outstanding is on its way" {
-  expect statement.text(report_on(march(1), [], limit: 0)).lines()[7]
+  expect statement.text(report_on(march(1), [released(march(1), crime("1"))], [single(limit: 0)]))
+      .lines()[7]
     == "  1,000 on its way, 0 not covered. No more replacements are allowed."
 }
 
 test "a refund or a waiver that's listed twice is refused the second time" {
   write_off = each(refunded(march(20), 150), waived(march(20), 150))
   between: List<Event> = each([], [downloads(march(20), crime("1"), 5), refunded(march(21), 1)])
-  events = short_by_300([write_off] + between + [write_off])
+  events = usual_start() + [write_off] + between + [write_off]
   expect standing_on(april(14), events) fails Refusal {
     subject: :event(place),
     problem: :listed_twice,
-  } and place == events.size
+  } and place == events.size - 1
 }
 
 test "a refund is no repeat of a waiver, or of one with another date or other downloads" {
-  events = short_by_300([refunded(march(20), 150)])
+  events = usual_start() + [refunded(march(20), 150)]
   once = standing_on(april(14), events)
   expect once.already_refunded == 7.50 and once.refund?.amount == 7.50
 
@@ -166,61 +145,57 @@ test "a refund is no repeat of a waiver, or of one with another date or other do
 fn with_second_promise(sponsor: Str = "Acme", is_apart: Bool = false) -> List<Contract> {
   q = Promise { ..promise(), id: "q", spot: crime("2"), airs_by: day(march(20)) }
   if is_apart {
-    return [contract(), Contract { ..contract(), id: "d", sponsor, promises: [q] }]
+    return [single(), Contract { ..single(), id: "d", sponsor, promises: [q] }]
   }
 
-  [Contract { ..contract(), promises: contract().promises + [q] }]
-}
-
-fn standings_on(today: Int, events: [Event], contracts: [Contract]) -> List<Standing> {
-  history = [released(march(1), crime("1"))] + short_by_300(events)
-  owed.report(Book { contracts, history }, day(today)).promises
+  [Contract { ..single(), promises: single().promises + [q] }]
 }
 
 const second_post = Spot { show: "crime", episode: "2", slot: "post" }
 
 fn offered_beside_second() -> List<Event> {
-  [
-    offered(march(15), second_post, march(20), 300),
-    released(march(20), crime("2")),
-    downloads(march(20), crime("2"), 1000),
-  ]
+  usual_start()
+    + [offered(march(15), second_post, march(20), 300)]
+    + aired(march(20), crime("2"), 1000)
 }
 
 test "an offer beside the sponsor's spot under another promise counts only if it's accepted" {
   contracts = with_second_promise(is_apart: each(false, true))
-  unanswered = standings_on(april(14), offered_beside_second(), contracts)
+  unanswered = report_on(april(14), offered_beside_second(), contracts).promises
   expect unanswered.map(standing => standing.status) == [:refund_due, :settled]
   expect unanswered[0].spots[1].state == :not_accepted and unanswered[0].refund?.amount == 15.00
 
   agreed = offered_beside_second() + [accepted(march(16), second_post)]
-  expect standings_on(april(14), agreed, contracts).all(standing => standing.status is :settled)
+  expect report_on(april(14), agreed, contracts).promises
+    .all(standing => standing.status is :settled)
 }
 
 test "an offer beside another sponsor's spot needs no acceptance" {
   contracts = with_second_promise(each("Bolt", "acme"), is_apart: true)
-  standings = standings_on(april(14), offered_beside_second(), contracts)
+  standings = report_on(april(14), offered_beside_second(), contracts).promises
   expect standings.all(standing => standing.status is :settled)
 }
 
 test "an offer beside the sponsor's offer under another promise needs one, unless that's withdrawn" {
   pre = Spot { ..crime("5"), slot: "pre" }
   post = Spot { ..crime("5"), slot: "post" }
-  events = [offered(march(15), pre, march(25), 300), offered(march(17), post, march(25), 100, "q")]
-  both = standings_on(march(17), events, with_second_promise())
+  events = usual_start()
+    + [offered(march(15), pre, march(25), 300), offered(march(17), post, march(25), 100, "q")]
+  both = report_on(march(17), events, with_second_promise()).promises
   expect both.map(standing => standing.spots[1].state) == [:upcoming, :not_accepted]
 
-  alone = standings_on(march(17), events + [withdrawn(march(16), pre)], with_second_promise())
+  alone = report_on(march(17), events + [withdrawn(march(16), pre)], with_second_promise()).promises
   expect alone[1].spots[1].state == :upcoming
 
-  afterward = standings_on(march(18), events + [withdrawn(march(18), pre)], with_second_promise())
+  afterward =
+    report_on(march(18), events + [withdrawn(march(18), pre)], with_second_promise()).promises
   expect afterward[1].spots[1].state == :not_accepted
 }
 
 // What the JSON gives as the paid spot's days without a figure, and the text's line above its
 // table.
 fn missing_figures(today: Int, history: [Event]) -> (Int?, Text?) {
-  report = owed.report(Book { contracts: [contract()], history }, day(today))
+  report = report_on(today, history)
   (_, after) = json.encode(report).cut_text(`"days_without_figure":`)
   lines = statement.text(report).lines()
   line = lines[lines.size - 3]
@@ -230,12 +205,6 @@ fn missing_figures(today: Int, history: [Event]) -> (Int?, Text?) {
   )
 }
 
-fn recount(on: Int, of: Int, count: Int) -> Event {
-  :recount(Recount { date: day(on), show: "crime", episode: "1", day: day(of), count })
-}
-
-fn usual_start() -> List<Event> { [released(march(1), crime("1"))] + short_by_300([]) }
-
 test "a spot says how many of its days have no figure, once it has closed" {
   expect missing_figures(march(14), usual_start()) == (none, none)
   expect missing_figures(march(15), usual_start())
@@ -243,19 +212,19 @@ test "a spot says how many of its days have no figure, once it has closed" {
 }
 
 test "a 0 or a recount is a figure, and faulty days are treated alike" {
-  figures = [downloads(march(2), crime("1"), 0), recount(march(20), march(3), 50)]
+  figures = [downloads(march(2), crime("1"), 0), recount(march(20), crime("1"), march(3), 50)]
   faults: List<Event> = each([], [faulty(march(4), crime("1")), fixed(march(8), crime("1"))])
   expect missing_figures(march(20), usual_start() + figures + faults)
     == (11, "  crime/1/mid has no figure for 11 of its days.")
 }
 
 test "the text leaves out missing figures if nothing is outstanding" {
-  expect missing_figures(march(20), usual_start() + [recount(march(20), march(3), 300)])
+  expect missing_figures(march(20), usual_start() + [recount(march(20), crime("1"), march(3), 300)])
     == (12, none)
 }
 
 test "no figure is missing from before the release, or after the window" {
-  late: List<Event> = [released(march(11), crime("1")), downloads(march(11), crime("1"), 700)]
+  late = aired(march(11), crime("1"), 700)
   expect missing_figures(march(15), late + [downloads(march(15), crime("1"), 1)])
     == (3, "  crime/1/mid has no figure for 3 of its days.")
   expect missing_figures(march(15), []) == (none, none)

@@ -1,28 +1,20 @@
 import ./contract { Terms }
-import ./event { Recount }
 import ./samples {
-  accepted, acme, crime, day, downloads, faulty, fixed, food, offered, postponed, promise, refunded,
-  released, waived, withdrawn,
+  accepted, acme, aired, crime, day, downloads, faulty, fixed, food, offered, postponed, promise,
+  recount, refunded, released, waived, withdrawn,
 }
 
 // The sample promise, once its episode has had 700 of the 1,000 downloads.
-fn short_by_300(contracts: [Contract] = [acme()]) -> Ledger {
+fn ledger_with_700(contracts: [Contract] = [acme()]) -> Ledger {
   var ledger = Ledger.new(contracts)
-  ledger.record(released(10, crime("1")))
-  ledger.record(downloads(10, crime("1"), 700))
+  ledger.air(10, crime("1"), 700)
   ledger
 }
 
 fn Ledger.on(self, today: Int) -> Standing { @standings(day(today))[0] }
 
-// Releases the spot's episode, and gives it these downloads on its first day.
 fn Ledger.air(edit self, on: Int, spot: Spot, count: Int) {
-  @record(released(on, spot))
-  @record(downloads(on, spot, count))
-}
-
-fn recount(on: Int, of: Int, count: Int) -> Event {
-  :recount(Recount { date: day(on), show: "crime", episode: "1", day: day(of), count })
+  for event in aired(on, spot, count) { @record(event) }
 }
 
 // A second sponsor's contract, for the promise "q".
@@ -40,7 +32,7 @@ fn acme_allowing(max_replacements: Int) -> Contract {
 }
 
 test "two spots in an episode both get its downloads" {
-  ledger = short_by_300([acme(), bolt(Spot { ..crime("1"), slot: "pre" })])
+  ledger = ledger_with_700([acme(), bolt(Spot { ..crime("1"), slot: "pre" })])
   expect ledger.standings(day(15)).map(standing => standing.balance.delivered) == [700, 700]
 }
 
@@ -54,22 +46,22 @@ test "a spot can't be sold twice, and two promises can't share an id" {
 }
 
 test "a recount can settle a promise after its window, and open it again" {
-  var ledger = short_by_300()
-  ledger.record(recount(20, 11, 300))
+  var ledger = ledger_with_700()
+  ledger.record(recount(20, crime("1"), 11, 300))
   expect ledger.on(20).status == :settled
-  ledger.record(recount(21, 10, 650))
+  ledger.record(recount(21, crime("1"), 10, 650))
   expect ledger.on(21).status == :short and ledger.on(21).balance.outstanding == 50
-  expect ledger.record(recount(21, 22, 1)) fails :future_day
+  expect ledger.record(recount(21, crime("1"), 22, 1)) fails :future_day
 }
 
 test "a ledger doesn't go back in time" {
-  var ledger = short_by_300()
+  var ledger = ledger_with_700()
   expect ledger.record(released(9, crime("2"))) fails :out_of_order
   expect ledger.standings(day(9)) fails :out_of_order
 }
 
 test "a shortfall is followed through a replacement that falls short itself" {
-  var ledger = short_by_300()
+  var ledger = ledger_with_700()
   ledger.record(offered(16, crime("2"), 17, 300))
   expect ledger.on(16).balance.on_its_way == 300
   ledger.air(17, crime("2"), 180)
@@ -85,7 +77,7 @@ test "a shortfall is followed through a replacement that falls short itself" {
 }
 
 test "a replacement on another show counts only once it's accepted" {
-  var ledger = short_by_300()
+  var ledger = ledger_with_700()
   ledger.record(offered(16, food("1"), 17, 300))
   ledger.air(17, food("1"), 100)
   expect ledger.on(17).spots[1].state == :not_accepted
@@ -96,7 +88,7 @@ test "a replacement on another show counts only once it's accepted" {
 
 test "whether a second slot needs an acceptance is decided when it's offered" {
   post = Spot { ..crime("2"), slot: "post" }
-  var ledger = short_by_300()
+  var ledger = ledger_with_700()
   ledger.record(offered(16, crime("2"), 17, 300))
   ledger.record(offered(16, post, 17, 300))
   ledger.record(withdrawn(16, crime("2")))
@@ -113,14 +105,14 @@ test "whether a second slot needs an acceptance is decided when it's offered" {
 }
 
 test "a spot of another sponsor, or in another show's episode of that name, isn't a first slot" {
-  var ledger = short_by_300([acme(), bolt(Spot { ..crime("2"), slot: "pre" })])
+  var ledger = ledger_with_700([acme(), bolt(Spot { ..crime("2"), slot: "pre" })])
   ledger.record(offered(16, food("2"), 17, 300))
   ledger.record(offered(16, crime("2"), 17, 300))
   expect ledger.on(16).spots[2].state == :upcoming
 }
 
 test "one spot can't make two promises good, or be accepted for the wrong one" {
-  var ledger = short_by_300([acme(), bolt(crime("9"))])
+  var ledger = ledger_with_700([acme(), bolt(crime("9"))])
   ledger.record(offered(16, food("1"), 17, 300))
   expect ledger.record(offered(16, food("1"), 17, 300, to: each("p", "q"))) fails :spot_taken
   expect ledger.record(offered(16, crime("9"), 17, 300)) fails :spot_taken
@@ -130,7 +122,7 @@ test "one spot can't make two promises good, or be accepted for the wrong one" {
 }
 
 test "a replacement stops counting at the deadline" {
-  var ledger = short_by_300()
+  var ledger = ledger_with_700()
   ledger.record(offered(30, crime("2"), 34, 300))
   ledger.air(34, crime("2"), 100)
   ledger.record(downloads(35, crime("2"), 200))
@@ -138,7 +130,7 @@ test "a replacement stops counting at the deadline" {
 }
 
 test "an offer has to air in the future, and before the deadline" {
-  var ledger = short_by_300()
+  var ledger = ledger_with_700()
   ledger.air(11, crime("2"), 900)
   expect ledger.record(offered(16, crime("2"), 17, 300)) fails :already_released
   expect ledger.record(offered(16, crime("3"), 15, 300)) fails :air_date_passed
@@ -162,7 +154,7 @@ test "a last replacement that's left no time may still air early, so the refund 
 }
 
 test "the refund is due once the last allowed replacement falls short" {
-  var ledger = short_by_300([acme_allowing(1)])
+  var ledger = ledger_with_700([acme_allowing(1)])
   expect ledger.on(15).refund?.due_on == day(35)
   ledger.record(offered(16, crime("2"), 17, 300))
   ledger.air(17, crime("2"), 100)
@@ -171,11 +163,11 @@ test "the refund is due once the last allowed replacement falls short" {
 }
 
 test "with no replacements allowed, the refund is due when the shortfall opens" {
-  expect short_by_300([acme_allowing(0)]).on(14).refund?.due_on == day(15)
+  expect ledger_with_700([acme_allowing(0)]).on(14).refund?.due_on == day(15)
 }
 
 test "an offer on another show uses an attempt when it's accepted" {
-  var ledger = short_by_300([acme_allowing(1)])
+  var ledger = ledger_with_700([acme_allowing(1)])
   ledger.record(offered(16, food("1"), 17, 300))
   ledger.record(offered(16, food("2"), 25, 300))
   ledger.record(accepted(16, food("1")))
@@ -184,7 +176,7 @@ test "an offer on another show uses an attempt when it's accepted" {
 }
 
 test "a withdrawn spot can go to another promise, without the first one's acceptance" {
-  var ledger = short_by_300([acme(), bolt(crime("9"))])
+  var ledger = ledger_with_700([acme(), bolt(crime("9"))])
   ledger.record(offered(16, food("1"), 17, 300))
   ledger.record(accepted(16, food("1")))
   ledger.record(withdrawn(16, food("1")))
@@ -195,7 +187,7 @@ test "a withdrawn spot can go to another promise, without the first one's accept
 }
 
 test "a spot that's paid for or out, or that counts and is overdue, can't be withdrawn" {
-  var ledger = short_by_300()
+  var ledger = ledger_with_700()
   ledger.record(offered(16, crime("2"), 17, 300))
   ledger.record(offered(16, crime("3"), 17, 300))
   ledger.air(17, crime("2"), 100)
@@ -206,7 +198,7 @@ test "a spot that's paid for or out, or that counts and is overdue, can't be wit
 
 test "an unanswered offer can go to another promise until its episode is out" {
   spot = each(food("2"), Spot { ..crime("2"), slot: "post" })
-  var ledger = short_by_300([acme(), bolt(crime("9"))])
+  var ledger = ledger_with_700([acme(), bolt(crime("9"))])
   ledger.record(offered(16, crime("2"), 17, 300))
   ledger.record(offered(16, spot, 17, 300))
   ledger.record(withdrawn(30, spot))
@@ -218,7 +210,7 @@ test "an unanswered offer can go to another promise until its episode is out" {
 }
 
 test "an episode can be postponed until it's out, and keeps its latest date" {
-  var ledger = short_by_300()
+  var ledger = ledger_with_700()
   expect ledger.record(postponed(10, crime("1"), 20)) fails :already_released
   for airs_by in [20, 15] { ledger.record(postponed(10, food("1"), airs_by)) }
   ledger.record(offered(10, food("1"), 11, 300))
@@ -227,7 +219,7 @@ test "an episode can be postponed until it's out, and keeps its latest date" {
 }
 
 test "a faulty reading counts for nothing until the day that it's fixed" {
-  var ledger = short_by_300()
+  var ledger = ledger_with_700()
   ledger.record(faulty(11, crime("1")))
   ledger.record(downloads(11, crime("1"), 50))
   expect ledger.on(11).spots[0].state == :faulty
@@ -241,21 +233,21 @@ test "a faulty reading counts for nothing until the day that it's fixed" {
 }
 
 test "a fault that's found late reopens a promise, and spares the episode's other spots" {
-  var ledger = short_by_300([acme(), bolt(Spot { ..crime("1"), slot: "pre" })])
+  var ledger = ledger_with_700([acme(), bolt(Spot { ..crime("1"), slot: "pre" })])
   ledger.record(downloads(11, crime("1"), 300))
   ledger.record(faulty(40, crime("1")))
   expect ledger.standings(day(40)).map(standing => standing.status) == [:refund_due, :settled]
 }
 
 test "a fault needs a booked spot that's out, and a fix needs a fault" {
-  var ledger = short_by_300([acme(), bolt(crime("9"))])
+  var ledger = ledger_with_700([acme(), bolt(crime("9"))])
   expect ledger.record(faulty(11, Spot { ..crime("1"), slot: "mdi" })) fails :not_booked
   expect ledger.record(faulty(11, crime("9"))) fails :not_released
   expect ledger.record(fixed(11, crime("1"))) fails :not_faulty
 }
 
 test "refunds and waivers settle what's outstanding, and no more" {
-  var ledger = short_by_300()
+  var ledger = ledger_with_700()
   ledger.record(waived(20, 100))
   expect ledger.on(35).refund?.amount == 10.00
   expect ledger.record(each(refunded(35, 201), waived(35, 201))) fails :not_outstanding
@@ -266,18 +258,18 @@ test "refunds and waivers settle what's outstanding, and no more" {
 }
 
 test "a refund is no repeat of another promise's, or of one that was refused" {
-  var ledger = short_by_300([acme(), bolt(crime("9"))])
+  var ledger = ledger_with_700([acme(), bolt(crime("9"))])
   expect ledger.record(refunded(20, 400)) fails :not_outstanding
-  ledger.record(recount(20, 10, 100))
+  ledger.record(recount(20, crime("1"), 10, 100))
   for id in ["p", "q"] { ledger.record(refunded(20, 400, to: id)) }
   expect ledger.record(refunded(20, 400, to: each("p", "q"))) fails :listed_twice
   expect ledger.standings(day(20)).map(standing => standing.balance.refunded) == [400, 400]
 }
 
 test "downloads that turn up after a refund don't undo it" {
-  var ledger = short_by_300()
+  var ledger = ledger_with_700()
   ledger.record(refunded(20, 250))
-  ledger.record(recount(21, 11, 300))
+  ledger.record(recount(21, crime("1"), 11, 300))
   balance = ledger.on(21).balance
   expect balance.delivered == 750 and balance.refunded == 250 and balance.outstanding == 0
 }

@@ -5,7 +5,7 @@ import random
 import ./balance { Money }
 import ./catalog { Spot }
 import ./contract { Contract, PaidSpot, Promise, Terms }
-import ./event { Event, Recount }
+import ./event { Event }
 import ./ledger { Ledger }
 import ./owed { Book, Report }
 import ./problem { Problem }
@@ -543,16 +543,7 @@ fn Model.random_event(self, edit rng: random.Rng) -> Event {
   match rng.below(20) {
     0..=3 => samples.released(@today, spot)
     4..=9 => samples.downloads(@today, spot, count - 1)
-    10 => {
-      day = samples.day(@today + 1 - rng.below(6))
-      :recount(Recount {
-        date: samples.day(@today),
-        show: spot.show,
-        episode: spot.episode,
-        day,
-        count,
-      })
-    }
+    10 => samples.recount(@today, spot, @today + 1 - rng.below(6), count)
     11 => samples.faulty(@today, spot)
     12 => samples.fixed(@today, spot)
     13..=15 => samples.offered(@today, any_spot, @today + rng.below(6) - 1, count, promise.id)

@@ -1,51 +1,17 @@
 // The owner's worked examples of postponing an episode, and then what happens near the deadline.
-// Windows are 14 days, with 30 to make good. main.tests has the refusals.
+// main.tests has the refusals.
 import ./catalog { Spot }
-import ./contract { Contract, PaidSpot, Promise, Terms }
+import ./contract { Contract, Promise }
 import ./event { Event }
-import ./owed { Book, Report }
 import ./problem { Refusal }
 import ./samples {
-  accepted, acme, april, crime, day, downloads, food, march, offered, postponed, promise, released,
-  waived, withdrawn,
+  accepted, aired, crime, day, downloads, food, offered, postponed, released, waived, withdrawn,
 }
-import ./standing { Refund, Shortfall, SpotStanding, Standing }
+import ./spring {
+  april, campaign, february, march, may, report_on, single, standing_on, usual_start, window,
+}
+import ./standing { Refund, Shortfall }
 import ./statement
-
-fn february(date: Int) -> Int { march(date) - 28 }
-
-// 1,000 downloads for 50.00, on crime/1/mid by March 1. Its deadline is April 14.
-fn single(limit: Int? = none) -> Contract {
-  Contract {
-    ..acme(),
-    terms: Terms { window_days: 14, make_good_days: 30, max_replacements: limit },
-    promises: [Promise { ..promise(), airs_by: day(march(1)) }],
-  }
-}
-
-// Its deadline is April 28.
-fn campaign() -> Contract {
-  dates: List<(Spot, Int)> = [(crime("1"), 1), (crime("2"), 8), (food("3"), 15)]
-  spots = dates.map(((spot, date)) => PaidSpot { spot, airs_by: day(march(date)), downloads: 1000 })
-  Contract { ..single(), promises: [Promise { id: "p", spots, price: 150.00 }] }
-}
-
-fn report_on(today: Int, history: [Event], contract: Contract = single()) -> Report {
-  owed.report(Book { contracts: [contract], history }, day(today))
-}
-
-fn standing_on(today: Int, history: [Event], contract: Contract = single()) -> Standing {
-  report_on(today, history, contract).promises[0]
-}
-
-fn window(line: SpotStanding) -> (Int, Int) {
-  (line.first_day.day_number(), line.last_day.day_number())
-}
-
-// The spot's episode is released, and has these downloads on that day.
-fn aired(on: Int, spot: Spot, count: Int) -> List<Event> {
-  [released(on, spot), downloads(on, spot, count)]
-}
 
 test "a postponed episode has its whole window" {
   late = aired(march(11), crime("1"), 600) + [downloads(march(24), crime("1"), 400)]
@@ -64,11 +30,11 @@ test "a postponed episode that comes out sooner is counted from its release" {
 
 test "a late spot that's postponed is upcoming again, until its new date has ended" {
   history: List<Event> = [postponed(march(3), crime("1"), march(10))]
-  before = report_on(march(2), history, campaign())
+  before = report_on(march(2), history, [campaign()])
   expect before.promises[0].spots[0].state == :late
   expect statement.text(before).contains("2,000 on its way, 1,000 still to arrange.")
 
-  after = report_on(march(3), history, campaign())
+  after = report_on(march(3), history, [campaign()])
   expect after.promises[0].spots[0].state == :upcoming
   expect window(after.promises[0].spots[0]) == (march(10), march(23))
   expect statement.text(after).contains("3,000 on its way, 0 still to arrange.")
@@ -86,7 +52,7 @@ test "a second postponement replaces the first" {
 }
 
 fn replacement_postponed(to: Int = march(27)) -> List<Event> {
-  aired(march(1), crime("1"), 700)
+  usual_start()
     + [offered(march(15), crime("5"), march(20), 300), postponed(march(21), crime("5"), to)]
 }
 
@@ -160,8 +126,6 @@ test "nothing is on its way from a spot that's postponed to the deadline" {
   expect window(free.spots[1]) == (april(14), april(13))
 }
 
-fn may(date: Int) -> Int { april(30) + date }
-
 test "a postponement on or after a promise's refund date leaves its refund due" {
   (on, to) = each((march(21), march(25)), (march(15), march(25)), (may(21), may(32)))
   standing = standing_on(on, [postponed(on, crime("1"), to)], single(limit: 0))
@@ -190,7 +154,7 @@ test "a postponement that's too late for one promise still applies to another" {
   pre = Promise { ..single().promises[0], id: "q", spot: Spot { ..crime("1"), slot: "pre" } }
   bolt = Contract { ..single(), id: "d", sponsor: "Bolt", promises: [pre] }
   history = [postponed(march(21), crime("1"), march(25))] + aired(march(25), crime("1"), 1000)
-  report = owed.report(Book { contracts: [single(limit: 0), bolt], history }, day(march(25)))
+  report = report_on(march(25), history, [single(limit: 0), bolt])
   expect report.promises[1].status == :settled
   expect window(report.promises[1].spots[0]) == (march(25), april(7))
   expect report.promises[0].balance.delivered == 0 and report.promises[0].status == :refund_due

@@ -2,15 +2,12 @@
 import time { Date }
 import ./catalog { Spot }
 import ./contract { Contract, Promise, Terms }
-import ./event { Answer, Downloads, Event, Offer, Postponement, Reading, Release, WriteOff }
+import ./event {
+  Answer, Downloads, Event, Offer, Postponement, Reading, Recount, Release, WriteOff,
+}
 
 // Day 0 is 1970-01-01, so a test's dates are the same numbers as its days.
 pub fn day(number: Int) -> Date { Date.from_day_number(number) }
-
-// The owner's examples are in the spring of 2027.
-pub fn march(date: Int) -> Int { 20_877 + date }
-
-pub fn april(date: Int) -> Int { march(31) + date }
 
 pub fn crime(episode: Str) -> Spot { Spot { show: "crime", episode, slot: "mid" } }
 
@@ -46,6 +43,15 @@ pub fn postponed(on: Int, spot: Spot, airs_by: Int) -> Event {
 
 pub fn downloads(on: Int, spot: Spot, count: Int) -> Event {
   :downloads(Downloads { date: day(on), show: spot.show, episode: spot.episode, count })
+}
+
+// The spot's episode is released, and has these downloads on that day.
+pub fn aired(on: Int, spot: Spot, count: Int) -> List<Event> {
+  [released(on, spot), downloads(on, spot, count)]
+}
+
+pub fn recount(on: Int, spot: Spot, of: Int, count: Int) -> Event {
+  :recount(Recount { date: day(on), show: spot.show, episode: spot.episode, day: day(of), count })
 }
 
 pub fn faulty(on: Int, spot: Spot) -> Event { :faulty(Reading { date: day(on), spot }) }
