@@ -1,17 +1,17 @@
-// The owner's worked examples of postponing an episode, and then what happens near the deadline.
-// main.tests has the refusals.
-import ./catalog { Spot }
-import ./contract { Contract, Promise }
-import ./event { Event }
-import ./problem { Refusal }
-import ./samples {
+// What postponing an episode does to its spots, and what happens near the deadline.
+// src/main.tests has the refusals.
+import ../catalog { Spot }
+import ../contract { Contract, Promise }
+import ../event { Event }
+import ../problem { Refusal }
+import ../samples {
   accepted, aired, crime, day, downloads, food, offered, postponed, released, waived, withdrawn,
 }
+import ../standing { Refund, Shortfall }
+import ../statement
 import ./spring {
   april, campaign, february, march, may, report_on, single, standing_on, usual_start, window,
 }
-import ./standing { Refund, Shortfall }
-import ./statement
 
 test "a postponed episode has its whole window" {
   late = aired(march(11), crime("1"), 600) + [downloads(march(24), crime("1"), 400)]

@@ -1,11 +1,11 @@
 // The setting that the owner's worked examples share, which is the spring of 2027. Windows are 14
 // days, with 30 to make good. A history has just the events that its test gives it.
-import ./catalog { Spot }
-import ./contract { Contract, PaidSpot, Promise, Terms }
-import ./event { Event }
-import ./owed { Book, Report }
-import ./samples { acme, aired, crime, day, food, promise }
-import ./standing { SpotStanding, Standing }
+import ../catalog { Spot }
+import ../contract { Contract, PaidSpot, Promise, Terms }
+import ../event { Event }
+import ../owed { Book, Report }
+import ../samples { acme, aired, crime, day, food, promise }
+import ../standing { SpotStanding, Standing }
 
 pub fn february(date: Int) -> Int { march(date) - 28 }
 

@@ -1,14 +1,14 @@
-// The owner's worked examples of a campaign.
-import ./catalog { Spot }
-import ./contract { Contract, PaidSpot, Promise }
-import ./event { Event }
-import ./problem { Refusal }
-import ./samples {
+// How a campaign's paid spots cover one another, and what their minimums hold back.
+import ../catalog { Spot }
+import ../contract { Contract, PaidSpot, Promise }
+import ../event { Event }
+import ../problem { Refusal }
+import ../samples {
   accepted, acme, aired, crime, day, food, offered, promise, recount, refunded, waived, withdrawn,
 }
+import ../standing { Campaign, Refund, Standing }
+import ../statement
 import ./spring { april, campaign, march, may, paid, report_on, standing_on, three_spots }
-import ./standing { Campaign, Refund, Standing }
-import ./statement
 
 fn all_aired(first: Int, second: Int, third: Int, third_on: Int = march(15)) -> List<Event> {
   aired(march(1), crime("1"), first)
