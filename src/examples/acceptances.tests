@@ -2,7 +2,9 @@
 import ../catalog { Spot }
 import ../contract { Contract, Promise }
 import ../event { Event }
-import ../samples { accepted, aired, crime, day, downloads, offered, promise, released, withdrawn }
+import ../samples {
+  accepted, aired, crime, day, downloads, food, offered, promise, released, withdrawn,
+}
 import ../standing { Refund }
 import ./spring { april, march, report_on, single, standing_on, usual_start }
 
@@ -89,4 +91,33 @@ test "an offer beside the sponsor's offer under another promise needs one, unles
   afterward =
     report_on(march(18), events + [withdrawn(march(18), pre)], with_second_promise()).promises
   expect afterward[1].spots[1].state == :not_accepted
+}
+
+// An offer on another show, whose episode comes out on time with these downloads.
+fn aired_unanswered(count: Int) -> List<Event> {
+  usual_start()
+    + [offered(march(15), food("7"), march(20), 300)]
+    + aired(march(20), food("7"), count)
+}
+
+test "an acceptance after the deadline can cancel a refund that was due" {
+  history = aired_unanswered(300) + [accepted(april(20), food("7"))]
+  before = standing_on(april(19), history)
+  expect before.status == :refund_due
+  expect before.refund == Refund { due_on: day(april(14)), amount: 15.00 }
+
+  after = standing_on(april(20), history)
+  expect after.status == :settled and after.balance.delivered == 1000
+}
+
+test "an offer that needs an acceptance doesn't close, or miss any figures, until it has one" {
+  unanswered = standing_on(april(14), aired_unanswered(100))
+  expect unanswered.spots[1].state == :not_accepted
+  expect unanswered.spots[1].days_without_figure is none
+  expect unanswered.status == :refund_due and unanswered.refund?.amount == 15.00
+
+  agreed = standing_on(april(14), aired_unanswered(100) + [accepted(april(14), food("7"))])
+  expect agreed.spots[1].state == :closed and agreed.spots[1].credited == 100
+  expect agreed.spots[1].days_without_figure == 13
+  expect agreed.status == :refund_due and agreed.refund?.amount == 10.00
 }

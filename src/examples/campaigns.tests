@@ -124,6 +124,18 @@ test "replacements, refunds and waivers cover what a spot lacks of its minimum" 
   }
 }
 
+test "a waiver goes toward a minimum, even if it was meant for another spot's shortfall" {
+  var spots = three_spots()
+  spots[1].minimum = 600
+  history = aired(march(1), crime("1"), 400) + aired(march(15), food("3"), 2600)
+  held = standing_on(april(28), history, campaign(spots))
+  expect credits(held) == [400, 0, 2000]
+  expect held.status == :refund_due and held.refund?.amount == 30.00
+
+  settled = standing_on(april(28), history + [waived(march(15), 600)], campaign(spots))
+  expect credits(settled) == [400, 0, 2000] and settled.status == :settled
+}
+
 // The lines of text under the campaign's heading.
 fn summary_on(today: Int, history: [Event], contract: Contract = campaign()) -> List<Text> {
   text = statement.text(report_on(today, history, [contract]))

@@ -45,6 +45,29 @@ test "a late spot that's postponed is upcoming again, until its new date has end
   expect closed.shortfall == Shortfall { opened_on: day(march(24)), downloads: 1000 }
 }
 
+test "a postponement can reopen a closed spot, and the replacement that was offered for it stays" {
+  history = [
+    offered(march(16), crime("5"), march(22), 1000),
+    postponed(march(18), crime("1"), march(25)),
+  ]
+
+  before = standing_on(march(17), history)
+  expect before.status == :short and before.spots[0].state == :closed
+  expect before.spots[0].shortfall?.downloads == 1000
+
+  after = standing_on(march(18), history)
+  expect after.status == :counting and after.spots.map(line => line.state) == [:upcoming, :upcoming]
+  expect window(after.spots[0]) == (march(25), april(7)) and after.spots[0].shortfall is none
+  expect after.balance.on_its_way == 1000 and after.refund?.due_on == day(april(14))
+}
+
+test "a postponement of a misspelled episode is taken, and moves no window" {
+  history = [postponed(february(26), crime("01"), march(16))] + aired(march(16), crime("1"), 1200)
+  standing = standing_on(april(14), history)
+  expect window(standing.spots[0]) == (march(1), march(14)) and standing.balance.delivered == 0
+  expect standing.status == :refund_due and standing.refund?.amount == 50.00
+}
+
 test "a second postponement replaces the first" {
   history = [postponed(march(3), crime("1"), march(10)), postponed(march(5), crime("1"), march(7))]
   line = standing_on(march(5), history, campaign()).spots[0]
@@ -124,6 +147,18 @@ test "nothing is on its way from a spot that's postponed to the deadline" {
   free = standing_on(march(21), replacement_postponed(to: april(14)))
   expect free.spots[1].state == :late and free.balance.on_its_way == 0
   expect window(free.spots[1]) == (april(14), april(13))
+}
+
+test "an offer that's postponed past the deadline can still hold the last attempt" {
+  history = replacement_postponed(to: may(29))
+  standing = standing_on(march(22), history, single(limit: 1))
+  expect standing.replacements_left == 0 and standing.refund?.due_on == day(april(14))
+
+  other = history + [offered(march(22), crime("6"), march(25), 300)]
+  expect report_on(march(22), other, [single(limit: 1)]) fails Refusal {
+    subject: :event(4),
+    problem: :no_attempts_left,
+  }
 }
 
 test "a postponement on or after a promise's refund date leaves its refund due" {

@@ -1,8 +1,8 @@
 // Which refunds and waivers are taken, and what they leave owed.
 import ../event { Event }
 import ../problem { Refusal }
-import ../samples { crime, downloads, refunded, waived }
-import ./spring { april, march, standing_on, usual_start }
+import ../samples { crime, downloads, refunded, released, waived }
+import ./spring { april, march, report_on, standing_on, usual_start }
 
 test "a refund or a waiver that's listed twice is refused the second time" {
   write_off = each(refunded(march(20), 150), waived(march(20), 150))
@@ -22,4 +22,19 @@ test "a refund is no repeat of a waiver, or of one with another date or other do
   other = each(refunded(march(21), 150), waived(march(20), 150))
   expect standing_on(april(14), events + [other]).status == :settled
   expect standing_on(april(14), events + [refunded(march(20), 100)]).refund?.amount == 2.50
+}
+
+test "a refund is checked against the events that are listed before it" {
+  release = released(march(1), crime("1"))
+  figure = downloads(march(1), crime("1"), 700)
+  refund = refunded(march(1), 500)
+  standing = standing_on(march(1), [release, refund, figure])
+  expect standing.status == :settled and standing.balance.delivered == 500
+  expect standing.already_refunded == 25.00
+  expect standing.spots[0].counted == 700 and standing.spots[0].credited == 500
+
+  expect report_on(march(1), [release, figure, refund]) fails Refusal {
+    subject: :event(2),
+    problem: :not_outstanding,
+  }
 }

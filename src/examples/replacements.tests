@@ -1,8 +1,9 @@
 // When a replacement can be offered or withdrawn, and what the text says of those that are left.
+import ../catalog { Spot }
 import ../problem { Refusal }
 import ../samples { accepted, crime, day, food, offered, released, withdrawn }
 import ../statement
-import ./spring { march, report_on, single, standing_on, usual_start }
+import ./spring { april, march, report_on, single, standing_on, usual_start, window }
 
 test "an overdue offer can be withdrawn and offered again, unless it was accepted" {
   events =
@@ -38,4 +39,19 @@ test "it says that none are allowed even if all that's outstanding is on its way
   report = report_on(march(1), [released(march(1), crime("1"))], [single(limit: 0)])
   expect statement.text(report).lines()[7]
     == "  1,000 on its way, 0 not covered. No more replacements are allowed."
+}
+
+test "the eve of the deadline still asks for a replacement, though no later offer is taken" {
+  text = statement.text(report_on(april(13), usual_start()))
+  expect text.contains("\n  0 on its way, 300 still to arrange.\n")
+
+  pre = Spot { ..crime("5"), slot: "pre" }
+  last = standing_on(april(13), usual_start() + [offered(april(13), pre, april(13), 300)]).spots[1]
+  expect last.state == :late and window(last) == (april(13), april(13))
+
+  too_late = usual_start() + [offered(april(14), pre, april(14), 300)]
+  expect report_on(april(14), too_late) fails Refusal {
+    subject: :event(2),
+    problem: :airs_too_late,
+  }
 }
