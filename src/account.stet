@@ -1,14 +1,14 @@
 // One promise, and the rules that say where it stands.
 import time { Date }
 import ./balance { Balance, Count, Positive, Settlement }
-import ./catalog { Catalog, Day, EpisodeKey, Spot, key_of }
+import ./catalog { Catalog, Day, EpisodeKey, Spot }
 import ./contract { Contract, Promise, Terms }
 import ./credit { anticipate_spots, credit_spots }
 import ./event { Event, Offer, Postponement }
 import ./harm
 import ./history
 import ./problem { Problem, Refusal }
-import ./rules { Sale }
+import ./rules { Sale, episode_of }
 import ./standing { Campaign, Refund, Shortfall, SpotStanding, SpotState, Standing, Status }
 
 const last_day_of_9999 = 2_932_896
@@ -26,9 +26,7 @@ pub data Booking {
 
 fn Booking.counts(self) -> Bool { not @needs_acceptance or @is_accepted }
 
-fn Booking.is_in(self, show: Str, episode: Str) -> Bool {
-  @spot.episode == episode and @spot.show == show
-}
+fn Booking.release_day(self, catalog: Catalog) -> Day? { catalog.release_day(@spot.episode_key()) }
 
 pub type Account {
   contract: Text,
@@ -105,11 +103,13 @@ pub fn Account.new(contract: Contract, promise: Promise) -> Account {
     }
 
     invariant every key: EpisodeKey {
-      other_episodes.has(key) == any i in 1..at { key_of(paid_spots[i].spot) == key }
+      other_episodes.has(key) == any i in 1..at { episode_of(paid_spots[i].spot) == key }
     }
 
     invariant every j in 0..at {
-      every i in 0..j { key_of(paid_spots[i].spot) != key_of(paid_spots[j].spot) }
+      every i in 0..j {
+        not rules.share_episode(paid_spots[i].spot, paid_spots[j].spot)
+      }
     }
 
     total = total.checked_add(paid.downloads) else fail Problem.too_large
@@ -117,8 +117,8 @@ pub fn Account.new(contract: Contract, promise: Promise) -> Account {
     if latest_close.plus_days(contract.terms.make_good_days) is none { fail Problem.too_far }
     if at == 0 { continue }
 
-    episode = key_of(paid.spot)
-    if episode == key_of(paid_spots[0].spot) or other_episodes.has(episode) {
+    episode = paid.spot.episode_key()
+    if paid_spots[0].spot.is_in(episode) or other_episodes.has(episode) {
       fail Refusal { subject: promise.subject_at(at), problem: :same_episode }
     }
 
@@ -166,9 +166,7 @@ pub fn Account.offer(
   }
 
   if not @has_attempts_left() { fail Problem.no_attempts_left }
-  if catalog.release_day(booking.spot) is some(day) and day < today {
-    fail Problem.already_released
-  }
+  if booking.release_day(catalog) is some(day) and day < today { fail Problem.already_released }
 
   if booking.airs_by < today { fail Problem.air_date_passed }
   if booking.airs_by >= @deadline(catalog) { fail Problem.airs_too_late }
@@ -189,10 +187,9 @@ pub fn Account.postpone(edit self, postponement: Postponement, catalog: Catalog)
   claim if not (old self).is_before_refund_date(day, catalog) { identical(self, old self) }
 
   if postponement.date.day_number() >= @refund_day(@schedule(catalog), catalog) { return }
+  episode = postponement.episode_key()
   for edit booking in @bookings {
-    if booking.is_in(postponement.show, postponement.episode) {
-      booking.postponed_to = postponement.airs_by.day_number()
-    }
+    if booking.spot.is_in(episode) { booking.postponed_to = postponement.airs_by.day_number() }
   }
 }
 
@@ -216,7 +213,7 @@ pub fn Account.withdraw(edit self, spot: Spot, catalog: Catalog, today: Day) {
   claim harm.leaves_past_spots(old @bookings, @bookings, catalog, today)
 
   offered = @bookings[@find_replacement(spot)]
-  if catalog.release_day(spot) is not none { fail Problem.already_released }
+  if offered.release_day(catalog) is not none { fail Problem.already_released }
   if offered.counts() and offered.airs_by < today { fail Problem.air_date_passed }
   spec paid = @bookings[..@paid_count]
   spec replacements = @bookings[@paid_count..]
@@ -231,7 +228,7 @@ pub fn Account.withdraw(edit self, spot: Spot, catalog: Catalog, today: Day) {
 pub fn Account.has_spot_in(self, episode: EpisodeKey) -> Bool {
   claim result == history.has_spot_in(@bookings, episode)
 
-  @bookings.any(booking => booking.is_in(episode.show, episode.episode))
+  @bookings.any(booking => booking.spot.is_in(episode))
 }
 
 pub fn Account.settle(
@@ -314,21 +311,24 @@ pub fn Account.standing(self, catalog: Catalog, today: Day) -> Standing {
 
   claim every line in result.spots { rules.has_right_shortfall(line, today) }
   claim every line in result.spots {
-    missing =
-      catalog.missing_days(line.spot, line.first_day.day_number(), line.last_day.day_number())
+    missing = catalog.missing_days(
+      episode_of(line.spot),
+      line.first_day.day_number(),
+      line.last_day.day_number(),
+    )
     rules.gives_missing_days(line, missing)
   }
 
   claim rules.has_right_forecast(result.balance, paid, replacements, today)
   claim every at, line in result.spots {
     airs_by = rules.air_day(@bookings[at])
-    is_out = catalog.release_day(line.spot) is not none
+    is_out = catalog.release_day(episode_of(line.spot)) is not none
     rules.has_right_state(line, airs_by, is_out, catalog.is_faulty(line.spot), today)
   }
 
   // Nobody pays for an ad that hasn't aired, or that has never been read properly.
   claim every line in result.spots {
-    if catalog.release_day(line.spot) is none or catalog.awaits_first_fix(line.spot) {
+    if catalog.release_day(episode_of(line.spot)) is none or catalog.awaits_first_fix(line.spot) {
       line.credited == 0
     }
   }
@@ -454,8 +454,8 @@ pub proof fn stands_after_events(
   prove every line in standing.spots { history.has_right_missing_days(line, events) } by {
     first = line.first_day.day_number()
     last = line.last_day.day_number()
-    prove catalog.missing_days(line.spot, first, last)
-      == history.missing_days(events, line.spot, first, last)
+    prove catalog.missing_days(episode_of(line.spot), first, last)
+      == history.missing_days(events, episode_of(line.spot), first, last)
   }
 
   prove every line in standing.spots { history.has_right_count(line, events, today) } by {
@@ -481,7 +481,7 @@ fn status(outstanding: Count, closes: Day, refund_day: Day, today: Day) -> Statu
 pub spec fn Account.window_start(self, at: Int, catalog: Catalog) -> Int {
   booking = @bookings[at]
   airs_by = rules.air_day(booking)
-  rules.window_start(at, airs_by, catalog.release_day(booking.spot), @sale())
+  rules.window_start(at, airs_by, catalog.release_day(episode_of(booking.spot)), @sale())
 }
 
 pub spec fn Account.window_starts(self, catalog: Catalog) -> [Int] {
@@ -516,7 +516,7 @@ spec fn Account.is_measured(
 ) -> Bool {
   booking = @bookings[at]
   airs_by = rules.air_day(booking)
-  released = catalog.release_day(booking.spot)
+  released = catalog.release_day(episode_of(booking.spot))
   first = line.first_day.day_number()
   last = line.last_day.day_number()
   proper = catalog.proper_downloads(line.spot, first, min(last, today))
@@ -525,7 +525,7 @@ spec fn Account.is_measured(
     and line.counted == (if rules.is_agreed(line) { proper } else { 0 })
     and (line.counted == 0 or (released is not none and not catalog.awaits_first_fix(line.spot)))
     and rules.has_right_shortfall(line, today)
-    and rules.gives_missing_days(line, catalog.missing_days(line.spot, first, last))
+    and rules.gives_missing_days(line, catalog.missing_days(episode_of(line.spot), first, last))
     and rules.has_right_state(
       line,
       airs_by,
@@ -570,7 +570,9 @@ fn Account.measure(self, at: Size, deadline: Day, catalog: Catalog, today: Day) 
     credited: 0,
     shortfall,
     days_without_figure: if state is :closed {
-      Positive.of(catalog.days_without_figure(booking.spot, window.first, window.last))
+      Positive.of(
+        catalog.days_without_figure(booking.spot.episode_key(), window.first, window.last)
+      )
     } else {
       none
     },
@@ -587,7 +589,7 @@ fn Account.spot_state(
   if not booking.counts() { return :not_accepted }
   if today > window.last { return :closed }
   if catalog.is_faulty(booking.spot) { return :faulty }
-  if catalog.release_day(booking.spot) is not none { return :running }
+  if booking.release_day(catalog) is not none { return :running }
 
   // The deadline may come before it's to air, if it's postponed or a paid episode was early.
   airs_by = air_day(booking)
@@ -614,7 +616,7 @@ fn air_day(booking: Booking) -> Day {
 
 // A window doesn't wait for a late episode, or one that never came out would never fall short.
 fn window_opens(booking: Booking, catalog: Catalog) -> Day {
-  released = catalog.release_day(booking.spot) else return air_day(booking)
+  released = booking.release_day(catalog) else return air_day(booking)
   min(released, air_day(booking))
 }
 

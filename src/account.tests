@@ -1,10 +1,11 @@
-import ./samples { acme, day, promise }
+import ./samples { acme, crime, day, promise }
 
 // Where the sample promise stands, given its episode's release and its downloads by day.
 fn standing_on(today: Int, released: Int?, downloads: [(Int, Int)] = []) -> Standing {
+  episode = crime("1").episode_key()
   var catalog = Catalog.new()
-  if released is some(release) { catalog.release("crime", "1", release) }
-  for (on, count) in downloads { catalog.set_downloads("crime", "1", on, count) }
+  if released is some(release) { catalog.release(episode, release) }
+  for (on, count) in downloads { catalog.set_downloads(episode, on, count) }
   Account.new(acme(), promise()).standing(catalog, today)
 }
 

@@ -11,10 +11,19 @@ pub type Name = Text where not it.is_blank(), "can't be blank"
 // A place for one ad in an episode. Each spot in an episode gets all of the episode's downloads.
 pub data Spot is Json { show: Name, episode: Name, slot: Name }
 
+// Names an episode. Spots and events give its two parts as fields, as a book does, and each has an
+// `episode_key` that puts them together.
+pub data EpisodeKey { show: Text, episode: Text }
+
+internal fn Spot.episode_key(self) -> EpisodeKey { EpisodeKey { show: @show, episode: @episode } }
+
+// This copies no names, where comparing `episode_key()` would.
+internal fn Spot.is_in(self, key: EpisodeKey) -> Bool {
+  @episode == key.episode and @show == key.show
+}
+
 // A date as a number of days since 1970, which is easier to count with.
 pub type Day = time.DayNumber
-
-pub data EpisodeKey { show: Text, episode: Text }
 
 type Episode {
   released: Day,
@@ -61,22 +70,31 @@ pub fn Catalog.new() -> Catalog { Catalog {} }
 
 // The catalog has just the releases, figures and faults that these events give.
 pub spec fn Catalog.follows(self, events: [Event]) -> Bool {
+  @follows_episodes(events) and @follows_readings(events)
+}
+
+spec fn Catalog.follows_episodes(self, events: [Event]) -> Bool {
+  every key: EpisodeKey {
+    @release_day(key) == history.release_day(events, key) and every day: Day {
+      @figure(key, day) == history.figure(events, key, day)
+        and @has_figure(key, day) == history.has_figure(events, key, day)
+    }
+  }
+}
+
+spec fn Catalog.follows_readings(self, events: [Event]) -> Bool {
   every spot: Spot {
-    @release_day(spot) == history.release_day(events, spot)
-      and @is_faulty(spot) == history.is_faulty(events, spot)
+    @is_faulty(spot) == history.is_faulty(events, spot)
       and @has_had_fault(spot) == history.has_had_fault(events, spot)
       and every day: Day {
-        @figure(spot, day) == history.figure(events, spot, day)
-          and @has_figure(spot, day) == history.has_figure(events, spot, day)
-          and @is_read_properly(spot, day) == history.is_read_properly(events, spot, day)
+        @is_read_properly(spot, day) == history.is_read_properly(events, spot, day)
       }
   }
 }
 
-pub fn Catalog.release(edit self, show: Str, episode: Str, day: Day) {
+pub fn Catalog.release(edit self, take key: EpisodeKey, day: Day) {
   claim if fails { identical(self, old self) }
 
-  key = EpisodeKey { show, episode }
   if @episodes.has(key) { fail Problem.released_twice }
   @episodes[key] = Episode { released: day }
 }
@@ -84,15 +102,14 @@ pub fn Catalog.release(edit self, show: Str, episode: Str, day: Day) {
 // Records a day's downloads. Only a recount may replace a figure, so that none is lost unnoticed.
 pub fn Catalog.set_downloads(
   edit self,
-  show: Str,
-  episode: Str,
+  key: EpisodeKey,
   day: Day,
   count: Count,
   is_recount: Bool = false,
 ) {
   claim if fails { identical(self, old self) }
 
-  edit found = @episodes.get(EpisodeKey { show, episode }) else fail Problem.not_released
+  edit found = @episodes.get(key) else fail Problem.not_released
   if day < found.released { fail Problem.not_released }
   if found.daily.has(day) and not is_recount { fail Problem.counted_twice }
   other_days = found.total - (found.daily.get(day) else 0)
@@ -103,7 +120,7 @@ pub fn Catalog.set_downloads(
 pub fn Catalog.mark_faulty(edit self, spot: Spot, day: Day) {
   claim if fails { identical(self, old self) }
 
-  edit episode = @episodes.get(key_of(spot)) else fail Problem.not_released
+  edit episode = @episodes.get(spot.episode_key()) else fail Problem.not_released
   edit faults = episode.faults.get_or_insert(spot.slot, Faults {})
   if faults.is_fixed() { faults.add(Change { day, is_fix: false }) }
 }
@@ -111,44 +128,42 @@ pub fn Catalog.mark_faulty(edit self, spot: Spot, day: Day) {
 pub fn Catalog.mark_fixed(edit self, spot: Spot, day: Day) {
   claim if fails { identical(self, old self) }
 
-  edit episode = @episodes.get(key_of(spot)) else fail Problem.not_released
+  edit episode = @episodes.get(spot.episode_key()) else fail Problem.not_released
   edit faults = episode.faults.get(spot.slot) else fail Problem.not_faulty
   if faults.is_fixed() { fail Problem.not_faulty }
   faults.add(Change { day, is_fix: true })
 }
 
 pub fn Catalog.is_faulty(self, spot: Spot) -> Bool {
-  episode = @episodes.get(key_of(spot)) else return false
+  episode = @episodes.get(spot.episode_key()) else return false
   episode.faults.get(spot.slot) is some(faults) and not faults.is_fixed()
 }
 
 pub spec fn Catalog.has_had_fault(self, spot: Spot) -> Bool {
-  @episodes.get(key_of(spot)) is some(episode) and episode.faults.has(spot.slot)
+  @episodes.get(spot.episode_key()) is some(episode) and episode.faults.has(spot.slot)
 }
 
 pub spec fn Catalog.awaits_first_fix(self, spot: Spot) -> Bool {
-  episode = @episodes.get(key_of(spot)) else return false
+  episode = @episodes.get(spot.episode_key()) else return false
   episode.faults.get(spot.slot) is some(faults) and faults.changes.is_empty()
 }
 
-pub fn Catalog.release_day(self, spot: Spot) -> Day? { @episodes.get(key_of(spot))?.released }
+pub fn Catalog.release_day(self, key: EpisodeKey) -> Day? { @episodes.get(key)?.released }
 
-pub fn Catalog.is_out(self, episode: EpisodeKey) -> Bool { @episodes.has(episode) }
-
-// The downloads that the spot's episode had on that day.
-pub spec fn Catalog.figure(self, spot: Spot, day: Int) -> Int {
+// The downloads that the episode had on that day.
+pub spec fn Catalog.figure(self, key: EpisodeKey, day: Int) -> Int {
   claim result >= 0
 
-  episode = @episodes.get(key_of(spot)) else return 0
+  episode = @episodes.get(key) else return 0
   episode.daily.get(day) else 0
 }
 
-pub spec fn Catalog.has_figure(self, spot: Spot, day: Int) -> Bool {
-  @episodes.get(key_of(spot)) is some(episode) and episode.daily.has(day)
+pub spec fn Catalog.has_figure(self, key: EpisodeKey, day: Int) -> Bool {
+  @episodes.get(key) is some(episode) and episode.daily.has(day)
 }
 
 pub spec fn Catalog.is_read_properly(self, spot: Spot, day: Int) -> Bool {
-  episode = @episodes.get(key_of(spot)) else return true
+  episode = @episodes.get(spot.episode_key()) else return true
   faults = episode.faults.get(spot.slot) else return true
   is_fixed_by(faults.changes, day)
 }
@@ -156,7 +171,7 @@ pub spec fn Catalog.is_read_properly(self, spot: Spot, day: Int) -> Bool {
 // The downloads from day `first` through day `last` that had the ad read properly, day by day.
 pub spec fn Catalog.proper_downloads(self, spot: Spot, first: Int, last: Int) -> Int {
   range_list(first, last + 1).sum(day => {
-    if @is_read_properly(spot, day) { @figure(spot, day) } else { 0 }
+    if @is_read_properly(spot, day) { @figure(spot.episode_key(), day) } else { 0 }
   })
 }
 
@@ -166,7 +181,7 @@ pub fn Catalog.downloads(self, spot: Spot, first: Day, last: Day) -> Count {
   claim if @awaits_first_fix(spot) { result == 0 }
   claim never panics
 
-  episode = @episodes.get(key_of(spot)) else return 0
+  episode = @episodes.get(spot.episode_key()) else return 0
   faults = episode.faults.get(spot.slot)
   var sum = 0
   for day, count in episode.daily {
@@ -210,17 +225,17 @@ proof fn total_is_day_by_day(
 
 // How many days from `first` through `last` the episode was out on and has no figure for, day by
 // day.
-pub spec fn Catalog.missing_days(self, spot: Spot, first: Int, last: Int) -> Int {
-  released = @release_day(spot) else return 0
-  range_list(max(first, released), last + 1).count(day => not @has_figure(spot, day))
+pub spec fn Catalog.missing_days(self, key: EpisodeKey, first: Int, last: Int) -> Int {
+  released = @release_day(key) else return 0
+  range_list(max(first, released), last + 1).count(day => not @has_figure(key, day))
 }
 
 // This goes through the figures and not the days, since a window can be very long.
-pub fn Catalog.days_without_figure(self, spot: Spot, first: Day, last: Day) -> Count {
-  claim result == @missing_days(spot, first, last)
+pub fn Catalog.days_without_figure(self, key: EpisodeKey, first: Day, last: Day) -> Count {
+  claim result == @missing_days(key, first, last)
   claim never panics
 
-  episode = @episodes.get(key_of(spot)) else return 0
+  episode = @episodes.get(key) else return 0
   start = max(first, episode.released)
   proof days_have_a_figure_or_not(episode.daily, start, last)
   max(last + 1 - start, 0) - episode.daily.count((day, _) => start <= day <= last)
@@ -234,5 +249,3 @@ proof fn days_have_a_figure_or_not(daily: Map<Day, Count>, first: Int, last: Int
 
   if last >= first { days_have_a_figure_or_not(daily, first, last - 1) }
 }
-
-pub fn key_of(spot: Spot) -> EpisodeKey { EpisodeKey { show: spot.show, episode: spot.episode } }

@@ -2,7 +2,7 @@
 import json { Json }
 import time { Date }
 import ./balance { Count, Positive }
-import ./catalog { Name, Spot }
+import ./catalog { EpisodeKey, Name, Spot }
 
 pub type Event =
   | released(Release)
@@ -59,4 +59,20 @@ pub fn Event.date(self) -> Date {
     :accepted(answer) | :withdrawn(answer) => answer.date
     :refunded(write_off) | :waived(write_off) => write_off.date
   }
+}
+
+internal fn Release.episode_key(self) -> EpisodeKey {
+  EpisodeKey { show: @show, episode: @episode }
+}
+
+internal fn Postponement.episode_key(self) -> EpisodeKey {
+  EpisodeKey { show: @show, episode: @episode }
+}
+
+internal fn Downloads.episode_key(self) -> EpisodeKey {
+  EpisodeKey { show: @show, episode: @episode }
+}
+
+internal fn Recount.episode_key(self) -> EpisodeKey {
+  EpisodeKey { show: @show, episode: @episode }
 }

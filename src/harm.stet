@@ -2,11 +2,11 @@
 // windows or the order of events, so they'd catch a mistake in the rules themselves.
 import time { Date }
 import ./account { Booking }
-import ./catalog { Catalog, Day, Name, Spot }
+import ./catalog { Catalog, Day, EpisodeKey, Spot }
 import ./contract { Promise }
 import ./event { Event }
-import ./history
-import ./rules { Sale }
+import ./history { is_about }
+import ./rules { Sale, episode_of, share_episode }
 import ./standing { SpotStanding, Standing }
 
 pub spec fn is_harmless(standing: Standing, sold: Sale, events: [Event], date: Date) -> Bool {
@@ -26,16 +26,16 @@ pub spec fn is_harmless(standing: Standing, sold: Sale, events: [Event], date: D
 // No spot is credited with more than all the figures that were given for its episode.
 spec fn credits_only_real_downloads(standing: Standing, events: [Event]) -> Bool {
   every line in standing.spots {
-    line.credited <= events.sum(event => reported(event, line.spot))
+    line.credited <= events.sum(event => reported(event, episode_of(line.spot)))
   }
 }
 
-spec fn reported(event: Event, spot: Spot) -> Int {
+spec fn reported(event: Event, episode: EpisodeKey) -> Int {
   claim result >= 0
 
   match event {
-    :downloads(e) if e.show == spot.show and e.episode == spot.episode => e.count
-    :recount(e) if e.show == spot.show and e.episode == spot.episode => e.count
+    :downloads(e) if is_about(event, episode) => e.count
+    :recount(e) if is_about(event, episode) => e.count
     else => 0
   }
 }
@@ -52,7 +52,7 @@ spec fn credits_only_with_consent(standing: Standing, promise: Promise, events: 
 spec fn repeats_only_with_consent(standing: Standing, promise: Promise, events: [Event]) -> Bool {
   every at, line in standing.spots {
     every earlier in standing.spots[..at] {
-      is_repeat = line.spot.show == earlier.spot.show and line.spot.episode == earlier.spot.episode
+      is_repeat = share_episode(line.spot, earlier.spot)
       if is_repeat and line.credited > 0 { accepts(events, promise, line.spot) }
     }
   }
@@ -68,8 +68,7 @@ pub spec fn repeats_no_listeners(standings: [Standing], sales: [Sale], events: [
       every i, line in standing.spots {
         every j, other_line in other.spots {
           is_beside = sales[p].sponsor == sales[q].sponsor
-            and line.spot.show == other_line.spot.show
-            and line.spot.episode == other_line.spot.episode
+            and share_episode(line.spot, other_line.spot)
             and (p != q or i != j)
           if is_beside and is_free(i, sales[p]) and is_unasked(line, sales[p], events) {
             is_free(j, sales[q]) and not is_unasked(other_line, sales[q], events)
@@ -127,8 +126,8 @@ spec fn gives_no_false_hope(standing: Standing, events: [Event], date: Date) -> 
 
 spec fn has_aired_or_may(line: SpotStanding, events: [Event], date: Date) -> Bool {
   line.first_day > date
-    or releases(events, line.spot)
-    or postpones(events, line.spot, date.day_number() + 1, line.last_day.day_number())
+    or releases(events, episode_of(line.spot))
+    or postpones(events, episode_of(line.spot), date.day_number() + 1, line.last_day.day_number())
 }
 
 // What the paid spots lack of their minimums stays outstanding until replacements, refunds or
@@ -160,19 +159,14 @@ spec fn waits_for_paid_windows(standing: Standing, sold: Sale, date: Date) -> Bo
   }
 }
 
-spec fn releases(events: [Event], spot: Spot) -> Bool {
-  any event in events {
-    event is :released(e) and e.show == spot.show and e.episode == spot.episode
-  }
+spec fn releases(events: [Event], episode: EpisodeKey) -> Bool {
+  any event in events { event is :released(_) and is_about(event, episode) }
 }
 
-// The spot's episode was postponed to a day from `first` through `last`.
-spec fn postpones(events: [Event], spot: Spot, first: Int, last: Int) -> Bool {
+// The episode was postponed to a day from `first` through `last`.
+spec fn postpones(events: [Event], episode: EpisodeKey, first: Int, last: Int) -> Bool {
   any event in events {
-    event is :postponed(e)
-      and e.show == spot.show
-      and e.episode == spot.episode
-      and first <= e.airs_by.day_number() <= last
+    event is :postponed(e) and is_about(event, episode) and first <= e.airs_by.day_number() <= last
   }
 }
 
@@ -187,7 +181,7 @@ pub spec fn starts_windows_fairly(
   booked = history.bookings(events, sales, sold)
   standing.spots.size == booked.size and every at, line in standing.spots {
     first = line.first_day.day_number()
-    match history.release_day(events, line.spot) {
+    match history.release_day(events, episode_of(line.spot)) {
       none => booked[at].airs_by <= first
       some(released) => min(booked[at].airs_by, released) <= first <= released
     }
@@ -211,10 +205,12 @@ pub spec fn leaves_past_spots(
   opaque
   before.all(booking => {
     is_overdue = rules.has_consent(booking) and booking.airs_by < today
-    has_spot(after, booking.spot) or (catalog.release_day(booking.spot) is none and not is_overdue)
+    has_spot(after, booking.spot)
+      or (catalog.release_day(episode_of(booking.spot)) is none and not is_overdue)
   })
     and after.all(booking => {
-      has_spot(before, booking.spot) or (catalog.release_day(booking.spot) else today) >= today
+      has_spot(before, booking.spot)
+        or (catalog.release_day(episode_of(booking.spot)) else today) >= today
     })
 }
 
@@ -222,14 +218,11 @@ pub spec fn leaves_past_spots(
 // and a fix with no fault would spoil the days before it.
 pub spec fn overwrites_nothing(event: Event, catalog: Catalog) -> Bool {
   opaque
+  if event is :fixed(e) { return catalog.is_faulty(e.spot) }
+  episode = history.episode_named(event) else return true
   match event {
-    :released(e) => every slot: Name {
-      catalog.release_day(Spot { show: e.show, episode: e.episode, slot }) is none
-    }
-    :downloads(e) => every slot: Name {
-      catalog.figure(Spot { show: e.show, episode: e.episode, slot }, e.date.day_number()) == 0
-    }
-    :fixed(e) => catalog.is_faulty(e.spot)
+    :released(_) => catalog.release_day(episode) is none
+    :downloads(e) => catalog.figure(episode, e.date.day_number()) == 0
     else => true
   }
 }
@@ -280,7 +273,7 @@ pub proof fn right_is_harmless(
     and rules.has_right_windows(standing, sold)
   prove credits_only_real_downloads(standing, known) by {
     prove every line in standing.spots {
-      line.credited <= known.sum(event => reported(event, line.spot))
+      line.credited <= known.sum(event => reported(event, episode_of(line.spot)))
     } by {
       no_more_than_reported(
         taken,
@@ -354,33 +347,35 @@ proof fn hope_is_founded(
     prove every line in standing.spots {
       if rules.still_expected(line, today) > 0 { has_aired_or_may(line, events, date) }
     } by {
-      release_is_given(events, line.spot)
+      release_is_given(events, episode_of(line.spot))
       new_dates_are_given(events, sales, sold, today + 1, line.last_day.day_number())
     }
   }
 }
 
-proof fn release_is_given(events: [Event], spot: Spot) {
-  claim if history.release_day(events, spot) is not none { releases(events, spot) }
+proof fn release_is_given(events: [Event], episode: EpisodeKey) {
+  claim if history.release_day(events, episode) is not none { releases(events, episode) }
 }
 
-proof fn postponement_is_given(events: [Event], spot: Spot, first: Int, last: Int) {
-  claim if history.postponed_to(events, spot) is some(day) and first <= day <= last {
-    postpones(events, spot, first, last)
+proof fn postponement_is_given(events: [Event], episode: EpisodeKey, first: Int, last: Int) {
+  claim if history.postponed_to(events, episode) is some(day) and first <= day <= last {
+    postpones(events, episode, first, last)
   }
 }
 
 proof fn new_dates_are_given(events: [Event], sales: [Sale], sold: Sale, first: Int, last: Int) {
   claim every booking in history.bookings(events, sales, sold) {
     if booking.postponed_to is some(day) and first <= day <= last {
-      postpones(events, booking.spot, first, last)
+      postpones(events, episode_of(booking.spot), first, last)
     }
   }
 
   if events.last() is some(event) {
     earlier = events[..events.size - 1]
     new_dates_are_given(earlier, sales, sold, first, last)
-    if event is :offered(e) { postponement_is_given(earlier, e.spot, first, last) }
+    if event is :offered(e) {
+      postponement_is_given(earlier, episode_of(e.spot), first, last)
+    }
   }
 }
 
@@ -413,10 +408,7 @@ proof fn second_slots_are_marked(events: [Event], sales: [Sale], sold: Sale) {
 spec fn marks_second_slots(bookings: [Booking]) -> Bool {
   every j, later in bookings {
     every i in 0..j {
-      spot = bookings[i].spot
-      if spot.show == later.spot.show and spot.episode == later.spot.episode {
-        later.needs_acceptance
-      }
+      if share_episode(bookings[i].spot, later.spot) { later.needs_acceptance }
     }
   }
 }
@@ -501,7 +493,7 @@ proof fn shared_episodes_are_marked(events: [Event], sales: [Sale], one: Sale, o
 spec fn marks_shared_episodes(events: [Event], sales: [Sale], one: Sale, other: Sale) -> Bool {
   every a in history.bookings(events, sales, one) {
     every b in history.bookings(events, sales, other) {
-      if a.spot.show == b.spot.show and a.spot.episode == b.spot.episode {
+      if share_episode(a.spot, b.spot) {
         a.needs_acceptance
           or b.needs_acceptance
           or (rules.is_paid_spot(a.spot, one.promise) and rules.is_paid_spot(b.spot, other.promise))
@@ -512,25 +504,25 @@ spec fn marks_shared_episodes(events: [Event], sales: [Sale], one: Sale, other: 
 
 proof fn no_more_than_reported(events: [Event], spot: Spot, first: Int, last: Int) {
   claim history.proper_downloads(events, spot, first, last)
-    <= events.sum(event => reported(event, spot))
+    <= events.sum(event => reported(event, episode_of(spot)))
 
-  figures_are_reported(events, spot, first, last)
+  figures_are_reported(events, episode_of(spot), first, last)
 }
 
-proof fn figures_are_reported(events: [Event], spot: Spot, first: Int, last: Int) {
-  claim range_list(first, last + 1).sum(day => history.figure(events, spot, day))
-    <= events.sum(event => reported(event, spot))
+proof fn figures_are_reported(events: [Event], episode: EpisodeKey, first: Int, last: Int) {
+  claim range_list(first, last + 1).sum(day => history.figure(events, episode, day))
+    <= events.sum(event => reported(event, episode))
 
   if events.last() is some(event) {
     earlier = events[..events.size - 1]
-    figures_are_reported(earlier, spot, first, last)
+    figures_are_reported(earlier, episode, first, last)
     changed = if event is :recount(e) { e.day.day_number() } else { event.date().day_number() }
     if first <= changed <= last {
       sum_differs_at(
         range_list(first, last + 1),
         changed - first,
-        day => history.figure(events, spot, day),
-        day => history.figure(earlier, spot, day),
+        day => history.figure(events, episode, day),
+        day => history.figure(earlier, episode, day),
       )
     }
   }

@@ -4,55 +4,64 @@ import ./account { Booking }
 import ./catalog { Day, EpisodeKey, Spot }
 import ./contract { Promise }
 import ./event { Event, Offer, Postponement }
-import ./rules { Sale }
+import ./rules { Sale, episode_of }
 import ./standing { SpotStanding, Standing }
 
-spec fn is_in(spot: Spot, show: Str, episode: Str) -> Bool {
-  spot.show == show and spot.episode == episode
-}
-
-pub spec fn release_day(events: [Event], spot: Spot) -> Day? {
-  last = try events.last()
-  match last {
-    :released(e) if is_in(spot, e.show, e.episode) => e.date.day_number()
-    else => release_day(events[..events.size - 1], spot)
+// The episode that an event is about, if it's about a whole one.
+pub spec fn episode_named(event: Event) -> EpisodeKey? {
+  match event {
+    :released(e) => EpisodeKey { show: e.show, episode: e.episode }
+    :postponed(e) => EpisodeKey { show: e.show, episode: e.episode }
+    :downloads(e) => EpisodeKey { show: e.show, episode: e.episode }
+    :recount(e) => EpisodeKey { show: e.show, episode: e.episode }
+    else => none
   }
 }
 
-// The day that the latest postponement of the spot's episode gave.
-pub spec fn postponed_to(events: [Event], spot: Spot) -> Day? {
+pub spec fn is_about(event: Event, episode: EpisodeKey) -> Bool { episode_named(event) == episode }
+
+pub spec fn release_day(events: [Event], episode: EpisodeKey) -> Day? {
   last = try events.last()
   match last {
-    :postponed(e) if is_in(spot, e.show, e.episode) => e.airs_by.day_number()
-    else => postponed_to(events[..events.size - 1], spot)
+    :released(e) if is_about(last, episode) => e.date.day_number()
+    else => release_day(events[..events.size - 1], episode)
   }
 }
 
-// The latest figure that was given for the spot's episode on that day, or 0.
-pub spec fn figure(events: [Event], spot: Spot, day: Int) -> Int {
+// The day that the episode's latest postponement gave.
+pub spec fn postponed_to(events: [Event], episode: EpisodeKey) -> Day? {
+  last = try events.last()
+  match last {
+    :postponed(e) if is_about(last, episode) => e.airs_by.day_number()
+    else => postponed_to(events[..events.size - 1], episode)
+  }
+}
+
+// The latest figure that was given for the episode on that day, or 0.
+pub spec fn figure(events: [Event], episode: EpisodeKey, day: Int) -> Int {
   claim result >= 0
 
   last = events.last() else return 0
   match last {
-    :downloads(e) if is_in(spot, e.show, e.episode) and e.date.day_number() == day => e.count
-    :recount(e) if is_in(spot, e.show, e.episode) and e.day.day_number() == day => e.count
-    else => figure(events[..events.size - 1], spot, day)
+    :downloads(e) if is_about(last, episode) and e.date.day_number() == day => e.count
+    :recount(e) if is_about(last, episode) and e.day.day_number() == day => e.count
+    else => figure(events[..events.size - 1], episode, day)
   }
 }
 
-// A figure was given for the spot's episode on that day, even if it was 0.
-pub spec fn has_figure(events: [Event], spot: Spot, day: Int) -> Bool {
+// A figure was given for the episode on that day, even if it was 0.
+pub spec fn has_figure(events: [Event], episode: EpisodeKey, day: Int) -> Bool {
   events.any(event => match event {
-    :downloads(e) => is_in(spot, e.show, e.episode) and e.date.day_number() == day
-    :recount(e) => is_in(spot, e.show, e.episode) and e.day.day_number() == day
+    :downloads(e) => is_about(event, episode) and e.date.day_number() == day
+    :recount(e) => is_about(event, episode) and e.day.day_number() == day
     else => false
   })
 }
 
-// How many days from `first` through `last` the spot's episode was out on, and has no figure for.
-pub spec fn missing_days(events: [Event], spot: Spot, first: Int, last: Int) -> Int {
-  released = release_day(events, spot) else return 0
-  range_list(max(first, released), last + 1).count(day => not has_figure(events, spot, day))
+// How many days from `first` through `last` the episode was out on, and has no figure for.
+pub spec fn missing_days(events: [Event], episode: EpisodeKey, first: Int, last: Int) -> Int {
+  released = release_day(events, episode) else return 0
+  range_list(max(first, released), last + 1).count(day => not has_figure(events, episode, day))
 }
 
 // A first fault spoils every day, and one that follows a fix spoils the days from its own on. A fix
@@ -92,12 +101,12 @@ pub spec fn bookings(events: [Event], sales: [Sale], sold: Sale) -> [Booking] {
   match last {
     :postponed(e) => with_postponement(before, e, window_starts(earlier, before, sold), sold)
     :offered(e) if e.promise == promise.id => {
-      episode = EpisodeKey { show: e.spot.show, episode: e.spot.episode }
+      episode = episode_of(e.spot)
       is_second_slot = any other in sales {
         other.sponsor == sold.sponsor and has_spot_in(bookings(earlier, sales, other), episode)
       }
 
-      before + [booking_for(e, promise, is_second_slot, postponed_to(earlier, e.spot))]
+      before + [booking_for(e, promise, is_second_slot, postponed_to(earlier, episode))]
     }
     :accepted(e) if e.promise == promise.id => with_acceptance(before, e.spot)
     :withdrawn(e) if e.promise == promise.id => before.filter(booking => booking.spot != e.spot)
@@ -106,12 +115,13 @@ pub spec fn bookings(events: [Event], sales: [Sale], sold: Sale) -> [Booking] {
 }
 
 pub spec fn has_spot_in(booked: [Booking], episode: EpisodeKey) -> Bool {
-  booked.any(booking => is_in(booking.spot, episode.show, episode.episode))
+  booked.any(booking => episode_of(booking.spot) == episode)
 }
 
 pub spec fn window_starts(events: [Event], booked: [Booking], sold: Sale) -> [Int] {
   range_list(0, booked.size).map(at => {
-    rules.window_start(at, rules.air_day(booked[at]), release_day(events, booked[at].spot), sold)
+    released = release_day(events, episode_of(booked[at].spot))
+    rules.window_start(at, rules.air_day(booked[at]), released, sold)
   })
 }
 
@@ -123,7 +133,7 @@ pub spec fn with_postponement(
   sold: Sale,
 ) -> [Booking] {
   applies = rules.is_before_refund_date(e.date.day_number(), before, starts, sold)
-  before.map(booking => if applies and is_in(booking.spot, e.show, e.episode) {
+  before.map(booking => if applies and is_about(:postponed(e), episode_of(booking.spot)) {
     Booking { ..booking, postponed_to: e.airs_by.day_number() }
   } else {
     booking
@@ -166,7 +176,7 @@ pub spec fn waived_by(event: Event, promise: Str) -> Int {
 
 pub spec fn proper_downloads(events: [Event], spot: Spot, first: Int, last: Int) -> Int {
   range_list(first, last + 1).sum(day => {
-    if is_read_properly(events, spot, day) { figure(events, spot, day) } else { 0 }
+    if is_read_properly(events, spot, day) { figure(events, episode_of(spot), day) } else { 0 }
   })
 }
 
@@ -178,7 +188,12 @@ pub spec fn has_right_count(line: SpotStanding, events: [Event], today: Day) -> 
 }
 
 pub spec fn has_right_missing_days(line: SpotStanding, events: [Event]) -> Bool {
-  missing = missing_days(events, line.spot, line.first_day.day_number(), line.last_day.day_number())
+  missing = missing_days(
+    events,
+    episode_of(line.spot),
+    line.first_day.day_number(),
+    line.last_day.day_number(),
+  )
   rules.gives_missing_days(line, missing)
 }
 
@@ -197,7 +212,7 @@ pub spec fn is_standing_after(
     and standing.spots.size == booked.size
     and rules.books_paid_spots(booked, sold.promise)
     and every at, line in standing.spots {
-      released = release_day(events, line.spot)
+      released = release_day(events, episode_of(line.spot))
       airs_by = rules.air_day(booked[at])
       rules.is_line_of(line, booked[at], rules.window_start(at, airs_by, released, sold))
         and rules.has_right_state(

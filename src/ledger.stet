@@ -2,14 +2,14 @@
 import time { Date }
 import ./account { Account, Booking, stands_after_events }
 import ./balance { Settlement }
-import ./catalog { Catalog, Day, EpisodeKey, Name, Spot, key_of }
+import ./catalog { Catalog, Day, EpisodeKey, Spot }
 import ./contract { Contract, Promise }
 import ./event { Answer, Event, Offer, Postponement, WriteOff }
 import ./harm
 import ./history
 import ./lineups { Entry, Lineups }
 import ./problem { Problem, Refusal }
-import ./rules { Sale }
+import ./rules { Sale, episode_of }
 import ./standing { Standing }
 
 pub type Ledger {
@@ -60,8 +60,8 @@ internal spec fn Ledger.follows(self, events: [Event]) -> Bool {
 }
 
 spec fn Ledger.knows_new_dates(self, events: [Event]) -> Bool {
-  every spot: Spot {
-    @new_dates.get(key_of(spot)) == history.postponed_to(events, spot)
+  every episode: EpisodeKey {
+    @new_dates.get(episode) == history.postponed_to(events, episode)
   }
 }
 
@@ -80,7 +80,7 @@ spec fn Ledger.bookings_after(self, event: Event, account: Account) -> [Booking]
     :postponed(e) =>
       history.with_postponement(before, e, account.window_starts(@catalog), account.sale())
     :offered(e) if e.promise == id => {
-      episode = key_of(e.spot)
+      episode = episode_of(e.spot)
       is_second_slot = @sponsor_has_spot(account.sponsor, episode)
       before + [history.booking_for(e, account.promise, is_second_slot, @new_dates.get(episode))]
     }
@@ -171,7 +171,7 @@ fn Ledger.open_account(edit self, contract: Contract, promise: Promise) {
     }
 
     @holders[paid.spot] = @accounts.size
-    @lineups.add(key_of(paid.spot), contract.sponsor, @accounts.size)
+    @lineups.add(paid.spot.episode_key(), contract.sponsor, @accounts.size)
   }
 
   @accounts.push(account)
@@ -232,7 +232,7 @@ pub fn Ledger.record(edit self, event: Event) fails Problem {
   // A withdrawal is taken just if it's in order, and its offer can still be withdrawn on its date.
   claim if event is :withdrawn(answer) {
     day = answer.date.day_number()
-    released = (old @catalog).release_day(answer.spot)
+    released = (old @catalog).release_day(episode_of(answer.spot))
     succeeds
       == (day >= (old @latest else day) and any account in old @accounts {
         account.promise.id == answer.promise and account.bookings.any(booking => {
@@ -244,12 +244,10 @@ pub fn Ledger.record(edit self, event: Event) fails Problem {
 
   // A postponement is taken just if it's in order, isn't to an earlier day, and its episode isn't
   // out.
-  claim if event is :postponed(e) {
+  claim if event is :postponed(e) and history.episode_named(event) is some(episode) {
     day = e.date.day_number()
-    every slot: Name {
-      released = (old @catalog).release_day(Spot { show: e.show, episode: e.episode, slot })
-      succeeds == (day >= (old @latest else day) and e.airs_by >= e.date and released is none)
-    }
+    released = (old @catalog).release_day(episode)
+    succeeds == (day >= (old @latest else day) and e.airs_by >= e.date and released is none)
   }
 
   // No postponement takes back a refund.
@@ -300,13 +298,13 @@ pub fn Ledger.record(edit self, event: Event) fails Problem {
 
   today = @day_of(event.date())
   match event {
-    :released(release) => @catalog.release(release.show, release.episode, today)
+    :released(release) => @catalog.release(release.episode_key(), today)
     :postponed(postponement) => @postpone(postponement)
-    :downloads(figure) => @catalog.set_downloads(figure.show, figure.episode, today, figure.count)
+    :downloads(figure) => @catalog.set_downloads(figure.episode_key(), today, figure.count)
     :recount(figure) => {
       day = figure.day.day_number()
       if day > today { fail Problem.future_day }
-      @catalog.set_downloads(figure.show, figure.episode, day, figure.count, is_recount: true)
+      @catalog.set_downloads(figure.episode_key(), day, figure.count, is_recount: true)
     }
     :faulty(reading) => {
       // A misspelled slot would otherwise leave the faulty downloads counted.
@@ -352,8 +350,8 @@ pub fn Ledger.record(edit self, event: Event) fails Problem {
 }
 
 fn Ledger.postpone(edit self, postponement: Postponement) {
-  spec key = EpisodeKey { show: postponement.show, episode: postponement.episode }
-  claim fails == (postponement.airs_by < postponement.date or @catalog.is_out(key))
+  spec key = postponement.episode_key()
+  claim fails == (postponement.airs_by < postponement.date or @catalog.release_day(key) is not none)
   claim if fails { identical(self, old self) }
   claim @accounts.size == old @accounts.size
   claim if succeeds {
@@ -385,9 +383,9 @@ fn Ledger.postpone(edit self, postponement: Postponement) {
     }
   }
 
-  episode = EpisodeKey { show: postponement.show, episode: postponement.episode }
+  episode = postponement.episode_key()
   if postponement.airs_by < postponement.date { fail Problem.past_day }
-  if @catalog.is_out(episode) { fail Problem.already_released }
+  if @catalog.release_day(episode) is not none { fail Problem.already_released }
 
   @new_dates[episode] = postponement.airs_by.day_number()
   lineup = @lineups.promises_in(episode)
@@ -435,7 +433,7 @@ fn Ledger.book_replacement(edit self, offer: Offer, today: Day) {
   position = @position_of(offer.promise)
   if @holders.has(offer.spot) { fail Problem.spot_taken }
 
-  episode = key_of(offer.spot)
+  episode = offer.spot.episode_key()
   is_second_slot = @lineups.has_sponsor(episode, @accounts[position].sponsor)
   prove every at, account in @accounts {
     @lineups.has(Entry { episode, sponsor: account.sponsor, position: at })
@@ -457,7 +455,7 @@ fn Ledger.withdraw(edit self, answer: Answer, today: Day) {
         and rules.can_withdraw(
           booking,
           account.promise,
-          (old @catalog).release_day(answer.spot),
+          (old @catalog).release_day(episode_of(answer.spot)),
           today,
         )
     })
@@ -496,7 +494,7 @@ fn Ledger.withdraw(edit self, answer: Answer, today: Day) {
   }
 
   _ = @holders.swap_remove(answer.spot)
-  episode = key_of(answer.spot)
+  episode = answer.spot.episode_key()
   if not @accounts[position].has_spot_in(episode) {
     @lineups.remove(episode, @accounts[position].sponsor, position)
   }

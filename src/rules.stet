@@ -3,7 +3,7 @@
 import time { Date }
 import ./account { Booking }
 import ./balance { Balance, Money }
-import ./catalog { Day, Spot }
+import ./catalog { Day, EpisodeKey, Spot }
 import ./contract { Contract, PaidSpot, Promise, Terms }
 import ./owed { SponsorTotal }
 import ./standing { SpotStanding, Standing }
@@ -63,12 +63,16 @@ pub spec fn paid_spots(promise: Promise) -> [PaidSpot] {
 
 pub spec fn total(promise: Promise) -> Int { paid_spots(promise).sum(paid => paid.downloads) }
 
+pub spec fn episode_of(spot: Spot) -> EpisodeKey {
+  EpisodeKey { show: spot.show, episode: spot.episode }
+}
+
+pub spec fn share_episode(one: Spot, other: Spot) -> Bool { episode_of(one) == episode_of(other) }
+
 pub spec fn has_separate_episodes(promise: Promise) -> Bool {
   paid = paid_spots(promise)
   every j, later in paid {
-    every i in 0..j {
-      paid[i].spot.show != later.spot.show or paid[i].spot.episode != later.spot.episode
-    }
+    every i in 0..j { not share_episode(paid[i].spot, later.spot) }
   }
 }
 
