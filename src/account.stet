@@ -162,7 +162,7 @@ pub fn Account.offer(
   if booking.release_day(catalog) is some(day) and day < today { fail Problem.already_released }
 
   if booking.airs_by < today { fail Problem.air_date_passed }
-  if booking.airs_by >= @deadline(catalog) { fail Problem.airs_too_late }
+  if booking.airs_by >= @quick_deadline(catalog) { fail Problem.airs_too_late }
   @bookings.push(booking)
 }
 
@@ -173,13 +173,13 @@ pub fn Account.postpone(edit self, postponement: Postponement, catalog: Catalog)
   claim @bookings == history.with_postponement(
     old @bookings,
     postponement,
-    (old self).window_starts(catalog),
+    (old self).starts_by_rules(catalog),
     @sale(),
   )
   claim identical(self, Account { ..old self, bookings: @bookings })
   claim if not (old self).is_before_refund_date(day, catalog) { identical(self, old self) }
 
-  if postponement.date.day_number() >= @refund_day(@schedule(catalog), catalog) { return }
+  if postponement.date.day_number() >= @refund_due_day(@paid_dates(catalog), catalog) { return }
   episode = postponement.episode_key()
   for edit booking in @bookings {
     if booking.spot.is_in(episode) { booking.postponed_to = postponement.airs_by.day_number() }

@@ -78,7 +78,7 @@ spec fn Ledger.bookings_after(self, event: Event, account: Account) -> [Booking]
   id = account.promise.id
   match event {
     :postponed(e) =>
-      history.with_postponement(before, e, account.window_starts(@catalog), account.sale())
+      history.with_postponement(before, e, account.starts_by_rules(@catalog), account.sale())
     :offered(e) if e.promise == id => {
       episode = episode_of(e.spot)
       is_second_slot = @sponsor_has_spot(account.sponsor, episode)
@@ -104,7 +104,7 @@ proof fn books_as_history_does(ledger: Ledger, earlier: [Event], event: Event, p
 
   account = ledger.accounts[position]
   prove (earlier + [event])[..earlier.size] == earlier
-  prove account.window_starts(ledger.catalog)
+  prove account.starts_by_rules(ledger.catalog)
     == history.window_starts(earlier, account.bookings, account.sale())
   prove every at, other in ledger.sales() {
     other.sponsor == ledger.accounts[at].sponsor
@@ -414,8 +414,12 @@ fn Ledger.postpone(edit self, postponement: Postponement) {
 // The account differs from what it was just by that postponement, and not at all if that came too
 // late.
 spec fn is_postponed(account: Account, before: Account, e: Postponement, catalog: Catalog) -> Bool {
-  account.bookings
-      == history.with_postponement(before.bookings, e, before.window_starts(catalog), before.sale())
+  account.bookings == history.with_postponement(
+    before.bookings,
+    e,
+    before.starts_by_rules(catalog),
+    before.sale(),
+  )
     and account.sale() == before.sale()
     and account.refunded() == before.refunded()
     and account.waived() == before.waived()

@@ -21,7 +21,7 @@ pub fn Account.standing(self, catalog: Catalog, today: Day) -> Standing {
 
   // A spot counts exactly the downloads so far in its window that had the ad read properly.
   claim every at, booking in @bookings {
-    rules.is_line_of(result.spots[at], booking, @window_start(at, catalog))
+    rules.is_line_of(result.spots[at], booking, @start_by_rules(at, catalog))
   }
 
   claim rules.has_right_windows(result, @sale())
@@ -79,9 +79,9 @@ pub fn Account.standing(self, catalog: Catalog, today: Day) -> Standing {
   claim (result.refund is not none) == (result.balance.outstanding > 0)
   claim result.already_refunded + (result.refund?.amount else 0) <= @promise.price
 
-  schedule = @schedule(catalog)
+  dates = @paid_dates(catalog)
   var balance = copy @before_delivery
-  var spots = List.filled_by(@bookings.size, at => @measure(at, schedule.deadline, catalog, today))
+  var spots = List.filled_by(@bookings.size, at => @measure(at, dates.deadline, catalog, today))
 
   // The minimums add up to no more than the total, so there's never too much to hold back.
   prove spots[..@paid_count].map(line => line.minimum)
@@ -90,28 +90,23 @@ pub fn Account.standing(self, catalog: Catalog, today: Day) -> Standing {
 
   // The rules count every date and attempt from the lines, where the code uses the bookings.
   prove spots.size == @bookings.size
-  prove every at, line in spots { @is_measured(line, at, schedule.deadline, catalog, today) }
+  prove every at, line in spots { @is_measured(line, at, dates.deadline, catalog, today) }
 
-  spec opens = @bookings[..@paid_count].map(booking => window_opens(booking, catalog))
-  spec starts = spots[..@paid_count].map(line => line.first_day.day_number())
-  spec last_start = latest_deadline - @terms.window_days
-  prove every at, start in starts { start == min(opens[at], last_start) }
-  proof latest_of_limited(opens, starts, last_start)
+  prove spots[..@paid_count].map(line => line.first_day.day_number())
+    == @starts_by_rules(catalog)[..@paid_count]
   prove spots[@paid_count..].count(line => rules.is_agreed(line))
     == @bookings[@paid_count..].count(booking => booking.counts())
   prove rules.lists_paid_spots(spots, @promise)
   prove rules.paid_spots(@promise).size == @paid_count
   prove spots.all(line => line.credited <= line.counted)
-  prove spots.any(
-    line => rules.is_agreed(line) and line.last_day.day_number() + 1 == schedule.closes
-  )
+  prove spots.any(line => rules.is_agreed(line) and line.last_day.day_number() + 1 == dates.closes)
 
   prove spots[..@paid_count].sum(line => line.minimum) <= balance.promised
   anticipate_spots(edit balance, spots, @paid_count, today)
   values = balance.refund_values(@promise.price)
-  refund_day = @refund_day(schedule, catalog)
+  refund_day = @refund_due_day(dates, catalog)
   prove every at, line in spots {
-    line.last_day.day_number() + 1 == @window_close(at, schedule.deadline, catalog)
+    line.last_day.day_number() + 1 == @close_by_rules(at, dates.deadline, catalog)
       and rules.is_agreed(line) == @bookings[at].counts()
   }
 
@@ -121,7 +116,7 @@ pub fn Account.standing(self, catalog: Catalog, today: Day) -> Standing {
     promise: @promise.id,
     contract: @contract,
     sponsor: @sponsor,
-    status: status(balance.outstanding, schedule.closes, refund_day, today),
+    status: status(balance.outstanding, dates.closes, refund_day, today),
     balance,
     already_refunded: values.made,
     refund: if balance.outstanding > 0 { refund } else { none },
@@ -175,7 +170,7 @@ spec fn Account.is_measured(
   first = line.first_day.day_number()
   last = line.last_day.day_number()
   proper = catalog.proper_downloads(line.spot, first, min(last, today))
-  rules.is_line_of(line, booking, @window_start(at, catalog))
+  rules.is_line_of(line, booking, @start_by_rules(at, catalog))
     and last + 1 == min(first + @terms.window_days, deadline)
     and line.counted == (if rules.is_agreed(line) { proper } else { 0 })
     and (line.counted == 0 or (released is not none and not catalog.awaits_first_fix(line.spot)))
@@ -197,7 +192,7 @@ fn Account.measure(self, at: Size, deadline: Day, catalog: Catalog, today: Day) 
   claim @is_measured(result, at, deadline, catalog, today)
 
   booking = @bookings[at]
-  window = @window(at, deadline, catalog)
+  window = @capped_window(at, deadline, catalog)
   state = @spot_state(booking, window, catalog, today)
   counted = if booking.counts() {
     catalog.downloads(booking.spot, window.first, min(window.last, today))
@@ -247,6 +242,6 @@ fn Account.spot_state(
   if booking.release_day(catalog) is not none { return :running }
 
   // The deadline may come before it's to air, if it's postponed or a paid episode was early.
-  airs_by = air_day(booking)
+  airs_by = booking.air_day()
   if today >= airs_by or airs_by > window.last { :late } else { :upcoming }
 }

@@ -1,10 +1,10 @@
 // Lemmas for the proofs about an account.
 part of account
 
-proof fn latest_of_limited(days: [Int], limited: [Int], limit: Int) {
-  require limited.size == days.size > 0
-  require every at, day in limited { day == min(days[at], limit) }
-  claim rules.latest(limited) == min(rules.latest(days), limit)
+proof fn latest_of_capped(days: [Int], capped: [Int], cap: Int) {
+  require capped.size == days.size > 0
+  require every at, day in capped { day == min(days[at], cap) }
+  claim rules.latest(capped) == min(rules.latest(days), cap)
 }
 
 // The catalog and the account stand in for the events, so the standing is right for those too.
