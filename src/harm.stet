@@ -112,6 +112,26 @@ pub spec fn refunds_in_time(standing: Standing, sold: Sale) -> Bool {
   refund.due_on.day_number() <= rules.latest_deadline(sold.promise, sold.terms)
 }
 
+// From the deadline that the contract gives, whatever is outstanding is due.
+pub spec fn is_due_by_latest_deadline(standing: Standing, sold: Sale, today: Day) -> Bool {
+  standing.balance.outstanding == 0
+    or today < rules.latest_deadline(sold.promise, sold.terms)
+    or standing.status is :refund_due
+}
+
+pub spec fn refunds_at_most_the_price(standing: Standing, promise: Promise) -> Bool {
+  standing.already_refunded + (standing.refund?.amount else 0) <= promise.price
+}
+
+// Nobody pays for an ad that hasn't aired, or that has never been read properly.
+pub spec fn credits_only_aired_ads(standing: Standing, catalog: Catalog) -> Bool {
+  every line in standing.spots {
+    if catalog.release_day(episode_of(line.spot)) is none or catalog.awaits_first_fix(line.spot) {
+      line.credited == 0
+    }
+  }
+}
+
 // If a sponsor is told that downloads are on their way, there's a whole day left for them before
 // the refund is due, and a spot for them that has aired, or hasn't yet missed its date or a new
 // one.
