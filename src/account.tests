@@ -2,10 +2,9 @@ import ./samples { acme, crime, day, promise }
 
 // Where the sample promise stands, given its episode's release and its downloads by day.
 fn standing_on(today: Int, released: Int?, downloads: [(Int, Int)] = []) -> Standing {
-  episode = crime("1").episode_key()
   var catalog = Catalog.new()
-  if released is some(release) { catalog.release(episode, release) }
-  for (on, count) in downloads { catalog.set_downloads(episode, on, count) }
+  if released is some(on) { catalog.record(samples.released(on, crime("1")), on) }
+  for (on, count) in downloads { catalog.record(samples.downloads(on, crime("1"), count), on) }
   Account.new(acme(), promise()).standing(catalog, today)
 }
 

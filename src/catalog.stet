@@ -3,6 +3,7 @@ import json { Json }
 import time
 import ./balance { Count }
 import ./event { Event }
+import ./harm
 import ./history
 import ./problem { Problem }
 
@@ -70,6 +71,7 @@ pub fn Catalog.new() -> Catalog { Catalog {} }
 
 // The catalog has just the releases, figures and faults that these events give.
 pub spec fn Catalog.follows(self, events: [Event]) -> Bool {
+  opaque
   @follows_episodes(events) and @follows_readings(events)
 }
 
@@ -92,7 +94,57 @@ spec fn Catalog.follows_readings(self, events: [Event]) -> Bool {
   }
 }
 
-pub fn Catalog.release(edit self, take key: EpisodeKey, day: Day) {
+// Takes a release, a figure or a reading, which is dated today.
+pub fn Catalog.record(edit self, event: Event, today: Day) {
+  proved require is_for_catalog(event) and today == event.date().day_number()
+  claim if fails { identical(self, old self) }
+  claim if succeeds {
+    every earlier: List<Event> {
+      if (old self).follows(earlier) { @follows(earlier + [event]) }
+    }
+  }
+
+  claim if succeeds { harm.overwrites_nothing(event, old self) }
+  claim harm.spares_earlier_days(event, old self, self)
+
+  match event {
+    :released(release) => @release(release.episode_key(), today)
+    :downloads(figure) => @set_downloads(figure.episode_key(), today, figure.count)
+    :recount(figure) => {
+      day = figure.day.day_number()
+      if day > today { fail Problem.future_day }
+      @set_downloads(figure.episode_key(), day, figure.count, is_recount: true)
+    }
+    :faulty(reading) => @mark_faulty(reading.spot, today)
+    :fixed(reading) => @mark_fixed(reading.spot, today)
+    else => never
+  }
+
+  // Taking the episodes and the readings apart, one type of event at a time, keeps the proof short.
+  prove every earlier: List<Event> {
+    if (old self).follows_episodes(earlier) { @follows_episodes(earlier + [event]) }
+  } by {
+    cases event
+  }
+
+  prove every earlier: List<Event> {
+    if (old self).follows_readings(earlier) { @follows_readings(earlier + [event]) }
+  } by {
+    cases event
+  }
+}
+
+pub spec fn is_for_catalog(event: Event) -> Bool {
+  event is :released(_) | :downloads(_) | :recount(_) | :faulty(_) | :fixed(_)
+}
+
+pub proof fn other_events_change_nothing(catalog: Catalog, event: Event) {
+  claim every earlier: List<Event> {
+    if not is_for_catalog(event) and catalog.follows(earlier) { catalog.follows(earlier + [event]) }
+  }
+}
+
+fn Catalog.release(edit self, take key: EpisodeKey, day: Day) {
   claim if fails { identical(self, old self) }
 
   if @episodes.has(key) { fail Problem.released_twice }
@@ -100,7 +152,7 @@ pub fn Catalog.release(edit self, take key: EpisodeKey, day: Day) {
 }
 
 // Records a day's downloads. Only a recount may replace a figure, so that none is lost unnoticed.
-pub fn Catalog.set_downloads(
+fn Catalog.set_downloads(
   edit self,
   key: EpisodeKey,
   day: Day,
@@ -117,7 +169,7 @@ pub fn Catalog.set_downloads(
   found.daily[day] = count
 }
 
-pub fn Catalog.mark_faulty(edit self, spot: Spot, day: Day) {
+fn Catalog.mark_faulty(edit self, spot: Spot, day: Day) {
   claim if fails { identical(self, old self) }
 
   edit episode = @episodes.get(spot.episode_key()) else fail Problem.not_released
@@ -125,7 +177,7 @@ pub fn Catalog.mark_faulty(edit self, spot: Spot, day: Day) {
   if faults.is_fixed() { faults.add(Change { day, is_fix: false }) }
 }
 
-pub fn Catalog.mark_fixed(edit self, spot: Spot, day: Day) {
+fn Catalog.mark_fixed(edit self, spot: Spot, day: Day) {
   claim if fails { identical(self, old self) }
 
   edit episode = @episodes.get(spot.episode_key()) else fail Problem.not_released

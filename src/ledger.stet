@@ -2,7 +2,7 @@
 import time { Date }
 import ./account { Account, Booking, stands_after_events }
 import ./balance { Settlement }
-import ./catalog { Catalog, Day, EpisodeKey, Spot }
+import ./catalog { Catalog, Day, EpisodeKey, Spot, other_events_change_nothing }
 import ./contract { Contract, Promise }
 import ./event { Answer, Event, Offer, Postponement, WriteOff }
 import ./harm
@@ -298,20 +298,13 @@ pub fn Ledger.record(edit self, event: Event) fails Problem {
 
   today = @day_of(event.date())
   match event {
-    :released(release) => @catalog.release(release.episode_key(), today)
-    :postponed(postponement) => @postpone(postponement)
-    :downloads(figure) => @catalog.set_downloads(figure.episode_key(), today, figure.count)
-    :recount(figure) => {
-      day = figure.day.day_number()
-      if day > today { fail Problem.future_day }
-      @catalog.set_downloads(figure.episode_key(), day, figure.count, is_recount: true)
-    }
+    :released(_) | :downloads(_) | :recount(_) | :fixed(_) => @catalog.record(event, today)
     :faulty(reading) => {
       // A misspelled slot would otherwise leave the faulty downloads counted.
       if not @holders.has(reading.spot) { fail Problem.not_booked }
-      @catalog.mark_faulty(reading.spot, today)
+      @catalog.record(event, today)
     }
-    :fixed(reading) => @catalog.mark_fixed(reading.spot, today)
+    :postponed(postponement) => @postpone(postponement)
     :offered(offer) => @book_replacement(offer, today)
     :accepted(answer) => @accounts[@position_of(answer.promise)].accept(answer.spot)
     :withdrawn(answer) => @withdraw(answer, today)
@@ -321,7 +314,8 @@ pub fn Ledger.record(edit self, event: Event) fails Problem {
 
   @latest = today
 
-  // Taking the catalog by itself, one type of event at a time, keeps the proof short.
+  // Taking each field by itself, one type of event at a time, keeps the proof short.
+  proof other_events_change_nothing(old @catalog, event)
   prove every earlier: List<Event> {
     if (old @catalog).follows(earlier) { @catalog.follows(earlier + [event]) }
   } by {
