@@ -15,7 +15,6 @@ import ./standing { Standing }
 pub type Ledger {
   accounts: List<Account> = [],
   positions: Map<Text, Size> = Map(),  // Each promise's place in `accounts`, by its id.
-  holders: Map<Spot, Size> = Map(),    // The place of the promise that each spot is booked for.
   lineups: Lineups = Lineups.new(),
   new_dates: Map<EpisodeKey, Day> = Map(),  // For a spot that's booked after a postponement.
   write_offs: Set<(Settlement, WriteOff)> = Set(),  // The refunds and waivers that were taken.
@@ -31,7 +30,7 @@ pub type Ledger {
 
   // No spot is booked for two promises, since it has only one holder.
   claim every position, account in @accounts {
-    every booking in account.bookings { @holders.get(booking.spot) == position }
+    every booking in account.bookings { @lineups.holder(booking.spot) == position }
   }
 
   // Nor is it booked twice for the same promise.
@@ -152,16 +151,19 @@ fn Ledger.open_account(edit self, contract: Contract, promise: Promise) {
   claim if succeeds and (old self).follows([]) { @follows([]) }
 
   if @positions.has(promise.id) { fail Problem.duplicate_promise }
-  if promise.paid_spots().find_where(paid => @holders.has(paid.spot)) is some(at) {
+  if promise.paid_spots().find_where(paid => @lineups.is_booked(paid.spot)) is some(at) {
     fail Refusal { subject: promise.subject_at(at), problem: :spot_taken }
   }
 
   account = Account.new(contract, promise)
   @positions[promise.id] = @accounts.size
-  prove every paid in account.bookings { not @holders.has(paid.spot) }
+  prove every paid in account.bookings { not @lineups.is_booked(paid.spot) }
   for at, paid in account.bookings {
-    invariant every done in account.bookings[..at] { @holders.get(done.spot) == @accounts.size }
-    invariant every spot, position in old @holders { @holders.get(spot) == position }
+    invariant every done in account.bookings[..at] { @lineups.holder(done.spot) == @accounts.size }
+    invariant every spot: Spot {
+      if (old @lineups).holder(spot) is some(position) { @lineups.holder(spot) == position }
+    }
+
     invariant every entry: Entry {
       @lineups.has(entry)
         == ((old @lineups).has(entry)
@@ -170,8 +172,7 @@ fn Ledger.open_account(edit self, contract: Contract, promise: Promise) {
             and history.has_spot_in(account.bookings[..at], entry.episode)))
     }
 
-    @holders[paid.spot] = @accounts.size
-    @lineups.add(paid.spot.episode_key(), contract.sponsor, @accounts.size)
+    @lineups.add(paid.spot, account, @accounts.size)
   }
 
   @accounts.push(account)
@@ -301,7 +302,7 @@ pub fn Ledger.record(edit self, event: Event) fails Problem {
     :released(_) | :downloads(_) | :recount(_) | :fixed(_) => @catalog.record(event, today)
     :faulty(reading) => {
       // A misspelled slot would otherwise leave the faulty downloads counted.
-      if not @holders.has(reading.spot) { fail Problem.not_booked }
+      if not @lineups.is_booked(reading.spot) { fail Problem.not_booked }
       @catalog.record(event, today)
     }
     :postponed(postponement) => @postpone(postponement)
@@ -429,7 +430,7 @@ fn Ledger.book_replacement(edit self, offer: Offer, today: Day) {
   }
 
   position = @position_of(offer.promise)
-  if @holders.has(offer.spot) { fail Problem.spot_taken }
+  if @lineups.is_booked(offer.spot) { fail Problem.spot_taken }
 
   episode = offer.spot.episode_key()
   is_second_slot = @lineups.has_sponsor(episode, @accounts[position].sponsor)
@@ -442,8 +443,7 @@ fn Ledger.book_replacement(edit self, offer: Offer, today: Day) {
 
   // No offer is taken from the refund date on, so every postponement so far came in time for it.
   @accounts[position].offer(offer, is_second_slot, @new_dates.get(episode), @catalog, today)
-  @holders[offer.spot] = position
-  @lineups.add(episode, @accounts[position].sponsor, position)
+  @lineups.add(offer.spot, @accounts[position], position)
 }
 
 fn Ledger.withdraw(edit self, answer: Answer, today: Day) {
@@ -478,24 +478,20 @@ fn Ledger.withdraw(edit self, answer: Answer, today: Day) {
 
   position = @position_of(answer.promise)
   @accounts[position].withdraw(answer.spot, @catalog, today)
-  prove @holders.get(answer.spot) == position
+  prove @lineups.holder(answer.spot) == position
   prove every booking in @accounts[position].bookings {
-    booking.spot != answer.spot and @holders.get(booking.spot) == position
+    booking.spot != answer.spot and @lineups.holder(booking.spot) == position
   }
 
   prove every at, account in @accounts {
     every booking in account.bookings {
-      booking.spot != answer.spot and @holders.get(booking.spot) == at
+      booking.spot != answer.spot and @lineups.holder(booking.spot) == at
     }
   } by {
     cases at == position
   }
 
-  _ = @holders.swap_remove(answer.spot)
-  episode = answer.spot.episode_key()
-  if not @accounts[position].has_spot_in(episode) {
-    @lineups.remove(episode, @accounts[position].sponsor, position)
-  }
+  @lineups.remove(answer.spot, @accounts[position], position)
 }
 
 fn Ledger.settle(edit self, how: Settlement, write_off: WriteOff, today: Day) {
@@ -580,7 +576,7 @@ pub fn Ledger.standings(self, date: Date) -> List<Standing> fails Problem {
   prove every position, each in @accounts {
     standings[position].spots.size == each.bookings.size
       and every at, line in standings[position].spots {
-        line.spot == each.bookings[at].spot and @holders.get(line.spot) == position
+        line.spot == each.bookings[at].spot and @lineups.holder(line.spot) == position
       }
   }
 

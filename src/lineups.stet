@@ -1,8 +1,14 @@
-// The promises that have a spot in each episode, by their places in the ledger. With these, neither
-// a postponement nor an offer has to go through every promise.
-import ./catalog { EpisodeKey }
+// Which promise holds each spot, and which have a spot in each episode, by their places in the
+// ledger. With these, no event has to go through every promise.
+import ./account { Account }
+import ./catalog { EpisodeKey, Spot }
+import ./history
+import ./rules { episode_of }
 
-pub type Lineups { episodes: Map<EpisodeKey, Map<Text, Set<Size>>> = Map() }  // Then by sponsor.
+pub type Lineups {
+  holders: Map<Spot, Size> = Map(),
+  episodes: Map<EpisodeKey, Map<Text, Set<Size>>> = Map(),  // Then by sponsor.
+}
 
 pub fn Lineups.new() -> Lineups {
   claim every entry: Entry { not result.has(entry) }
@@ -19,21 +25,47 @@ pub spec fn Lineups.has(self, entry: Entry) -> Bool {
     and positions.has(entry.position)
 }
 
-pub fn Lineups.add(edit self, take episode: EpisodeKey, sponsor: Str, position: Size) {
-  claim every entry: Entry {
-    @has(entry) == ((old self).has(entry) or entry == Entry { episode, sponsor, position })
-  }
+pub spec fn Lineups.holder(self, spot: Spot) -> Size? { @holders.get(spot) }
 
-  @episodes.get_or_insert(episode, Map()).get_or_insert(sponsor, Set()).add(position)
+pub fn Lineups.is_booked(self, spot: Spot) -> Bool {
+  claim result == (@holder(spot) is not none)
+
+  @holders.has(spot)
 }
 
-pub fn Lineups.remove(edit self, episode: EpisodeKey, sponsor: Str, position: Size) {
-  claim every entry: Entry {
-    @has(entry) == ((old self).has(entry) and entry != Entry { episode, sponsor, position })
+// Notes that the account at that position has booked the spot.
+pub fn Lineups.add(edit self, spot: Spot, account: Account, position: Size) {
+  spec added = Entry { episode: episode_of(spot), sponsor: account.sponsor, position }
+  claim every other: Spot {
+    @holder(other) == if other == spot { position } else { (old self).holder(other) }
   }
 
+  claim every entry: Entry { @has(entry) == ((old self).has(entry) or entry == added) }
+
+  @holders[spot] = position
+  edit sponsors = @episodes.get_or_insert(spot.episode_key(), Map())
+  sponsors.get_or_insert(account.sponsor, Set()).add(position)
+}
+
+// Notes that the account at that position has given the spot up. It stays in the episode's lineup
+// if it has another spot there.
+pub fn Lineups.remove(edit self, spot: Spot, account: Account, position: Size) {
+  spec removed = Entry { episode: episode_of(spot), sponsor: account.sponsor, position }
+  spec stays = history.has_spot_in(account.bookings, episode_of(spot))
+  claim every other: Spot {
+    @holder(other) == if other == spot { none } else { (old self).holder(other) }
+  }
+
+  claim every entry: Entry {
+    @has(entry) == ((old self).has(entry) and (stays or entry != removed))
+  }
+
+  _ = @holders.swap_remove(spot)
+  episode = spot.episode_key()
+  if account.has_spot_in(episode) { return }
+
   edit sponsors = @episodes.get(episode) else return
-  edit positions = sponsors.get(sponsor) else return
+  edit positions = sponsors.get(account.sponsor) else return
   positions.swap_remove(position)
 }
 
