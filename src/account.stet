@@ -6,7 +6,7 @@ import ./balance { Balance, Count, Positive, Settlement }
 import ./catalog { Catalog, Day, EpisodeKey, Spot }
 import ./contract { Contract, Promise, Terms }
 import ./credit { anticipate_spots, credit_spots }
-import ./event { Event, Offer, Postponement }
+import ./event { Event, Postponement }
 import ./harm
 import ./history
 import ./problem { Problem, Refusal }
@@ -134,29 +134,10 @@ pub fn Account.new(contract: Contract, promise: Promise) -> Account {
   }
 }
 
-pub fn Account.offer(
-  edit self,
-  offer: Offer,
-  is_second_slot: Bool,
-  postponed_to: Day?,
-  catalog: Catalog,
-  today: Day,
-) {
-  proved require every booking in @bookings { booking.spot != offer.spot }
-  claim if fails {
-    identical(self, old self)
-  } else {
-    @bookings
-      == old @bookings + [history.booking_for(offer, @promise, is_second_slot, postponed_to)]
-  }
-
-  booking = Booking {
-    spot: offer.spot,
-    airs_by: offer.airs_by.day_number(),
-    postponed_to,
-    expected: offer.downloads,
-    needs_acceptance: @needs_acceptance(offer.spot, is_second_slot),
-  }
+pub fn Account.offer(edit self, take booking: Booking, catalog: Catalog, today: Day) {
+  proved require every other in @bookings { other.spot != booking.spot }
+  claim if fails { identical(self, old self) } else { @bookings == old @bookings + [old booking] }
+  claim harm.leaves_past_spots(old @bookings, @bookings, catalog, today)
 
   if not @has_attempts_left() { fail Problem.no_attempts_left }
   if booking.release_day(catalog) is some(day) and day < today { fail Problem.already_released }
@@ -224,6 +205,12 @@ pub fn Account.has_spot_in(self, episode: EpisodeKey) -> Bool {
   @bookings.any(booking => booking.spot.is_in(episode))
 }
 
+pub fn Account.has_paid_spot_on(self, show: Str) -> Bool {
+  claim result == rules.is_paid_show(show, @promise)
+
+  @bookings[..@paid_count].any(paid => paid.spot.show == show)
+}
+
 pub fn Account.settle(
   edit self,
   how: Settlement,
@@ -255,13 +242,6 @@ fn Account.find_replacement(self, spot: Spot) -> Size {
     @bookings.find_last_where(booking => booking.spot == spot) else fail Problem.not_offered
   if position < @paid_count { fail Problem.not_offered }
   position
-}
-
-// The sponsor bought the audiences of the paid spots' shows, so another show's takes its consent.
-// So does a second slot in an episode, under any of its promises, which gets the same listeners
-// again.
-fn Account.needs_acceptance(self, spot: Spot, is_second_slot: Bool) -> Bool {
-  is_second_slot or not @bookings[..@paid_count].any(paid => paid.spot.show == spot.show)
 }
 
 // An offer that doesn't count isn't an attempt.

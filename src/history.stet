@@ -102,11 +102,11 @@ pub spec fn bookings(events: [Event], sales: [Sale], sold: Sale) -> [Booking] {
     :postponed(e) => with_postponement(before, e, window_starts(earlier, before, sold), sold)
     :offered(e) if e.promise == promise.id => {
       episode = episode_of(e.spot)
-      is_second_slot = any other in sales {
+      is_sponsor_there = any other in sales {
         other.sponsor == sold.sponsor and has_spot_in(bookings(earlier, sales, other), episode)
       }
 
-      before + [booking_for(e, promise, is_second_slot, postponed_to(earlier, episode))]
+      before + [booking_for(e, promise, is_sponsor_there, postponed_to(earlier, episode))]
     }
     :accepted(e) if e.promise == promise.id => with_acceptance(before, e.spot)
     :withdrawn(e) if e.promise == promise.id => before.filter(booking => booking.spot != e.spot)
@@ -148,11 +148,11 @@ pub spec fn with_acceptance(before: [Booking], spot: Spot) -> [Booking] {
   })
 }
 
-// What an offer books. It's a second slot if the sponsor already has a spot in its episode.
+// What an offer books. `is_sponsor_there` says that the sponsor already has a spot in its episode.
 pub spec fn booking_for(
   offer: Offer,
   promise: Promise,
-  is_second_slot: Bool,
+  is_sponsor_there: Bool,
   new_date: Day?,
 ) -> Booking {
   is_on_paid_show = rules.is_paid_show(offer.spot.show, promise)
@@ -161,7 +161,7 @@ pub spec fn booking_for(
     airs_by: offer.airs_by.day_number(),
     postponed_to: new_date,
     expected: offer.downloads,
-    needs_acceptance: is_second_slot or not is_on_paid_show,
+    needs_acceptance: is_sponsor_there or not is_on_paid_show,
   }
 }
 

@@ -80,8 +80,8 @@ spec fn Ledger.bookings_after(self, event: Event, account: Account) -> [Booking]
       history.with_postponement(before, e, account.starts_by_rules(@catalog), account.sale())
     :offered(e) if e.promise == id => {
       episode = episode_of(e.spot)
-      is_second_slot = @sponsor_has_spot(account.sponsor, episode)
-      before + [history.booking_for(e, account.promise, is_second_slot, @new_dates.get(episode))]
+      is_sponsor_there = @sponsor_has_spot(account.sponsor, episode)
+      before + [history.booking_for(e, account.promise, is_sponsor_there, @new_dates.get(episode))]
     }
     :accepted(e) if e.promise == id => history.with_acceptance(before, e.spot)
     :withdrawn(e) if e.promise == id => before.filter(booking => booking.spot != e.spot)
@@ -429,21 +429,45 @@ fn Ledger.book_replacement(edit self, offer: Offer, today: Day) {
     }
   }
 
+  claim every at, account in @accounts {
+    harm.leaves_past_spots((old @accounts)[at].bookings, account.bookings, @catalog, today)
+  }
+
   position = @position_of(offer.promise)
   if @lineups.is_booked(offer.spot) { fail Problem.spot_taken }
 
-  episode = offer.spot.episode_key()
-  is_second_slot = @lineups.has_sponsor(episode, @accounts[position].sponsor)
-  prove every at, account in @accounts {
-    @lineups.has(Entry { episode, sponsor: account.sponsor, position: at })
-      == history.has_spot_in(account.bookings, episode)
+  // `new_dates` has an episode's latest postponement even if that came too late for this promise.
+  // Going by such a date could put off a refund that's already due. It's safe only because an
+  // account takes no offer from its refund date on, so every postponement so far came in time for
+  // it.
+  booking = Booking {
+    spot: offer.spot,
+    airs_by: offer.airs_by.day_number(),
+    postponed_to: @new_dates.get(offer.spot.episode_key()),
+    expected: offer.downloads,
+    needs_acceptance: @needs_acceptance(@accounts[position], offer.spot),
   }
 
-  prove is_second_slot == @sponsor_has_spot(@accounts[position].sponsor, episode)
-
-  // No offer is taken from the refund date on, so every postponement so far came in time for it.
-  @accounts[position].offer(offer, is_second_slot, @new_dates.get(episode), @catalog, today)
+  @accounts[position].offer(booking, @catalog, today)
   @lineups.add(offer.spot, @accounts[position], position)
+}
+
+// The sponsor bought the audiences of the paid spots' shows, so another show's takes its consent.
+// So does an episode where it already has a spot, under any of its promises, since that gets the
+// same listeners again.
+fn Ledger.needs_acceptance(self, account: Account, spot: Spot) -> Bool {
+  spec episode = episode_of(spot)
+  claim result
+    == (@sponsor_has_spot(account.sponsor, episode)
+      or not rules.is_paid_show(spot.show, account.promise))
+
+  prove every at, other in @accounts {
+    @lineups.has(Entry { episode, sponsor: other.sponsor, position: at })
+      == history.has_spot_in(other.bookings, episode)
+  }
+
+  @lineups.has_sponsor(spot.episode_key(), account.sponsor)
+    or not account.has_paid_spot_on(spot.show)
 }
 
 fn Ledger.withdraw(edit self, answer: Answer, today: Day) {
