@@ -234,6 +234,21 @@ pub spec fn leaves_past_spots(
     })
 }
 
+// A spot becomes accepted only by an acceptance that names both it and its promise.
+pub spec fn accepts_only_as_told(
+  event: Event,
+  promise: Promise,
+  before: [Booking],
+  after: [Booking],
+) -> Bool {
+  every booking in after {
+    was_accepted = before.any(earlier => earlier.spot == booking.spot and earlier.is_accepted)
+    if booking.is_accepted and not was_accepted {
+      event is :accepted(e) and e.spot == booking.spot and e.promise == promise.id
+    }
+  }
+}
+
 // A second release would move a window, a second figure would replace downloads that were given,
 // and a fix with no fault would spoil the days before it.
 pub spec fn overwrites_nothing(event: Event, catalog: Catalog) -> Bool {

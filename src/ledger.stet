@@ -1,4 +1,6 @@
 // Every promise, and the history so far. Events go in one at a time, in order of date.
+part ledger/specs, lemmas/ledger
+
 import time { Date }
 import ./account { Account, Booking, stands_after_events }
 import ./balance { Settlement }
@@ -41,75 +43,6 @@ pub type Ledger {
   }
 
   claim every entry: Entry { @lineups.has(entry) == is_entry_of(entry, @accounts) }
-
-spec fn is_entry_of(entry: Entry, accounts: [Account]) -> Bool {
-  entry.position < accounts.size
-    and accounts[entry.position].sponsor == entry.sponsor
-    and history.has_spot_in(accounts[entry.position].bookings, entry.episode)
-}
-
-internal spec fn Ledger.sales(self) -> [Sale] { @accounts.map(account => account.sale()) }
-
-// The ledger holds just what these events say.
-internal spec fn Ledger.follows(self, events: [Event]) -> Bool {
-  @catalog.follows(events)
-    and @knows_write_offs(events)
-    and @knows_new_dates(events)
-    and every account in @accounts { account.follows(events, @sales()) }
-}
-
-spec fn Ledger.knows_new_dates(self, events: [Event]) -> Bool {
-  every episode: EpisodeKey {
-    @new_dates.get(episode) == history.postponed_to(events, episode)
-  }
-}
-
-spec fn Ledger.knows_write_offs(self, events: [Event]) -> Bool {
-  every write_off: WriteOff {
-    @write_offs.has((:refund, write_off)) == events.has(:refunded(write_off))
-      and @write_offs.has((:waiver, write_off)) == events.has(:waived(write_off))
-  }
-}
-
-// The spots that one of its accounts is to have after the event, by what the ledger holds.
-spec fn Ledger.bookings_after(self, event: Event, account: Account) -> [Booking] {
-  before = account.bookings
-  id = account.promise.id
-  match event {
-    :postponed(e) =>
-      history.with_postponement(before, e, account.starts_by_rules(@catalog), account.sale())
-    :offered(e) if e.promise == id => {
-      episode = episode_of(e.spot)
-      is_sponsor_there = @sponsor_has_spot(account.sponsor, episode)
-      before + [history.booking_for(e, account.promise, is_sponsor_there, @new_dates.get(episode))]
-    }
-    :accepted(e) if e.promise == id => history.with_acceptance(before, e.spot)
-    :withdrawn(e) if e.promise == id => before.filter(booking => booking.spot != e.spot)
-    else => before
-  }
-}
-
-spec fn Ledger.sponsor_has_spot(self, sponsor: Str, episode: EpisodeKey) -> Bool {
-  any account in @accounts {
-    account.sponsor == sponsor and history.has_spot_in(account.bookings, episode)
-  }
-}
-
-// What the ledger holds stands in for the earlier events.
-proof fn books_as_history_does(ledger: Ledger, earlier: [Event], event: Event, position: Int) {
-  require ledger.follows(earlier), 0 <= position < ledger.accounts.size
-  claim ledger.bookings_after(event, ledger.accounts[position])
-    == history.bookings(earlier + [event], ledger.sales(), ledger.accounts[position].sale())
-
-  account = ledger.accounts[position]
-  prove (earlier + [event])[..earlier.size] == earlier
-  prove account.starts_by_rules(ledger.catalog)
-    == history.window_starts(earlier, account.bookings, account.sale())
-  prove every at, other in ledger.sales() {
-    other.sponsor == ledger.accounts[at].sponsor
-      and history.bookings(earlier, ledger.sales(), other) == ledger.accounts[at].bookings
-  }
-}
 
 pub fn Ledger.new(contracts: [Contract]) -> Ledger fails Refusal {
   // There's an account for each promise of each contract, and no other.
@@ -178,125 +111,62 @@ fn Ledger.open_account(edit self, contract: Contract, promise: Promise) {
   @accounts.push(account)
 }
 
+// Takes the event, or else refuses it and changes nothing.
 pub fn Ledger.record(edit self, event: Event) fails Problem {
   claim if fails { identical(self, old self) }
 
-  // Events are taken only in order of date.
-  claim if succeeds {
-    day = event.date().day_number()
-    @latest == day and day >= (old @latest else day)
+  // Which events are taken. Beyond their order, that's claimed only of these types.
+  spec day = event.date().day_number()
+  claim if succeeds { (old self).is_in_order(event.date()) and @latest == day }
+  claim if event is :postponed(e) {
+    succeeds == ((old self).is_in_order(e.date) and (old self).can_postpone(e))
   }
 
-  claim if succeeds {
-    every position, account in @accounts {
-      account.bookings == (old self).bookings_after(event, (old @accounts)[position])
+  claim if event is :withdrawn(e) {
+    succeeds == ((old self).is_in_order(e.date) and (old self).can_withdraw(e, e.date.day_number()))
+  }
+
+  claim if event is :refunded(e) | :waived(e) {
+    is_allowed =
+      (old self).is_in_order(e.date) and (old self).has_outstanding(e, e.date.day_number())
+    every earlier: List<Event> {
+      if (old self).follows(earlier) { succeeds == (is_allowed and not earlier.has(event)) }
     }
   }
 
-  // No event changes what was sold, to whom, or on what terms.
+  // What an event changes. It's kept, and what was sold, to whom and on what terms stays.
   claim @sales() == (old self).sales()
-
-  // A refund or a waiver is added in full, as that kind, to the promise that it names. Nothing else
-  // changes those amounts.
-  claim if succeeds {
-    every position, account in @accounts {
-      before = (old @accounts)[position]
-      account.refunded() == before.refunded() + history.refunded_by(event, account.promise.id)
-        and account.waived() == before.waived() + history.waived_by(event, account.promise.id)
-    }
-  }
-
-  // Each event that's taken is kept, and nothing else changes.
   claim if succeeds {
     every earlier: List<Event> {
       if (old self).follows(earlier) { @follows(earlier + [event]) }
     }
   }
 
-  // It's taken just if it's in order, isn't a repeat, and the promise has that many outstanding on
-  // its date.
-  claim if event is :refunded(write_off) | :waived(write_off) {
-    day = write_off.date.day_number()
-    every earlier: List<Event> {
-      if (old self).follows(earlier) {
-        succeeds
-          == (day >= (old @latest else day)
-            and not earlier.has(event)
-            and any account in old @accounts {
-              account.promise.id == write_off.promise
-                and write_off.downloads <= account.standing(old @catalog, day).balance.outstanding
-            })
-      }
+  claim if succeeds {
+    every at, account in @accounts {
+      before = (old @accounts)[at]
+      account.bookings == (old self).bookings_after(event, before)
+        and adds_only_its_write_off(event, before, account)
     }
   }
 
-  // A withdrawal is taken just if it's in order, and its offer can still be withdrawn on its date.
-  claim if event is :withdrawn(answer) {
-    day = answer.date.day_number()
-    released = (old @catalog).release_day(episode_of(answer.spot))
-    succeeds
-      == (day >= (old @latest else day) and any account in old @accounts {
-        account.promise.id == answer.promise and account.bookings.any(booking => {
-          booking.spot == answer.spot
-            and rules.can_withdraw(booking, account.promise, released, day)
-        })
-      })
-  }
-
-  // A postponement is taken just if it's in order, isn't to an earlier day, and its episode isn't
-  // out.
-  claim if event is :postponed(e) and history.episode_named(event) is some(episode) {
-    day = e.date.day_number()
-    released = (old @catalog).release_day(episode)
-    succeeds == (day >= (old @latest else day) and e.airs_by >= e.date and released is none)
-  }
-
-  // No postponement takes back a refund.
-  claim if event is :postponed(e) {
-    day = e.date.day_number()
-    every position, account in @accounts {
-      before = (old @accounts)[position].standing(old @catalog, day)
-      harm.keeps_due_refund(before, account.standing(@catalog, day))
-    }
-  }
-
-  // A spot becomes accepted only by an acceptance that names both it and its promise.
-  claim @accounts.size == old @accounts.size
-  claim every position, account in @accounts {
-    every booking in account.bookings {
-      was_accepted = (old @accounts)[position].bookings.any(before => {
-        before.spot == booking.spot and before.is_accepted
-      })
-
-      if booking.is_accepted and not was_accepted {
-        event is :accepted(answer)
-          and answer.spot == booking.spot
-          and answer.promise == account.promise.id
-      }
-    }
-  }
-
-  // Downloads can't be moved to another promise, or borrowed from before a spot was offered.
-  claim every position, account in @accounts {
-    before = (old @accounts)[position].bookings
-    day = event.date().day_number()
-    harm.leaves_past_spots(before, account.bookings, old @catalog, day)
-  }
-
+  // The harm that no event does.
   claim if succeeds { harm.overwrites_nothing(event, old @catalog) }
   claim harm.spares_earlier_days(event, old @catalog, @catalog)
-
-  prove every earlier: List<Event> {
-    every position, account in @accounts {
-      if @follows(earlier) {
-        @bookings_after(event, account)
-          == history.bookings(earlier + [event], @sales(), account.sale())
-      }
-    }
-  } by {
-    books_as_history_does(self, earlier, event, position)
+  claim every at, account in @accounts {
+    before = (old @accounts)[at].bookings
+    harm.leaves_past_spots(before, account.bookings, old @catalog, day)
+      and harm.accepts_only_as_told(event, account.promise, before, account.bookings)
   }
 
+  claim if event is :postponed(e) {
+    every at, account in @accounts {
+      before = (old @accounts)[at].standing(old @catalog, e.date.day_number())
+      harm.keeps_due_refund(before, account.standing(@catalog, e.date.day_number()))
+    }
+  }
+
+  proof books_as_history_does(self, event)
   today = @day_of(event.date())
   match event {
     :released(_) | :downloads(_) | :recount(_) | :fixed(_) => @catalog.record(event, today)
@@ -346,7 +216,7 @@ pub fn Ledger.record(edit self, event: Event) fails Problem {
 
 fn Ledger.postpone(edit self, postponement: Postponement) {
   spec key = postponement.episode_key()
-  claim fails == (postponement.airs_by < postponement.date or @catalog.release_day(key) is not none)
+  claim succeeds == (old self).can_postpone(postponement)
   claim if fails { identical(self, old self) }
   claim @accounts.size == old @accounts.size
   claim if succeeds {
@@ -406,21 +276,6 @@ fn Ledger.postpone(edit self, postponement: Postponement) {
   }
 }
 
-// The account differs from what it was just by that postponement, and not at all if that came too
-// late.
-spec fn is_postponed(account: Account, before: Account, e: Postponement, catalog: Catalog) -> Bool {
-  account.bookings == history.with_postponement(
-    before.bookings,
-    e,
-    before.starts_by_rules(catalog),
-    before.sale(),
-  )
-    and account.sale() == before.sale()
-    and account.refunded() == before.refunded()
-    and account.waived() == before.waived()
-    and (before.is_before_refund_date(e.date.day_number(), catalog) or identical(account, before))
-}
-
 fn Ledger.book_replacement(edit self, offer: Offer, today: Day) {
   claim @accounts.size == old @accounts.size
   claim if succeeds {
@@ -471,18 +326,7 @@ fn Ledger.needs_acceptance(self, account: Account, spot: Spot) -> Bool {
 }
 
 fn Ledger.withdraw(edit self, answer: Answer, today: Day) {
-  claim succeeds == any account in old @accounts {
-    account.promise.id == answer.promise and account.bookings.any(booking => {
-      booking.spot == answer.spot
-        and rules.can_withdraw(
-          booking,
-          account.promise,
-          (old @catalog).release_day(episode_of(answer.spot)),
-          today,
-        )
-    })
-  }
-
+  claim succeeds == (old self).can_withdraw(answer, today)
   claim @accounts.size == old @accounts.size
   claim every at, account in @accounts {
     harm.leaves_past_spots((old @accounts)[at].bookings, account.bookings, @catalog, today)
@@ -520,10 +364,8 @@ fn Ledger.withdraw(edit self, answer: Answer, today: Day) {
 
 fn Ledger.settle(edit self, how: Settlement, write_off: WriteOff, today: Day) {
   claim succeeds
-    == (not (old @write_offs).has((how, write_off)) and any account in old @accounts {
-      account.promise.id == write_off.promise
-        and write_off.downloads <= account.standing(old @catalog, today).balance.outstanding
-    })
+    == (not (old @write_offs).has((how, write_off))
+      and (old self).has_outstanding(write_off, today))
 
   claim @accounts.size == old @accounts.size
   claim if succeeds {
@@ -586,44 +428,7 @@ pub fn Ledger.standings(self, date: Date) -> List<Standing> fails Problem {
 
   today = @day_of(date)
   standings = @accounts.map(account => account.standing(@catalog, today))
-  prove every events: List<Event> {
-    every position, each in @accounts {
-      if @follows(events) {
-        history.is_standing_after(events, @sales(), standings[position], each.sale(), today)
-      }
-    }
-  } by {
-    stands_after_events(each, @catalog, today, events, @sales())
-  }
-
-  // Each line's spot has that promise as its one holder, so it isn't credited anywhere else.
-  prove every position, each in @accounts {
-    standings[position].spots.size == each.bookings.size
-      and every at, line in standings[position].spots {
-        line.spot == each.bookings[at].spot and @lineups.holder(line.spot) == position
-      }
-  }
-
-  prove rules.credits_each_spot_once(standings)
-
-  // The sales are the accounts', so each has its own id and its own standing.
-  spec sales = @sales()
-  prove every at, sold in sales {
-    sold == @accounts[at].sale() and @positions.get(sold.promise.id) == at
-  }
-
-  prove every events: List<Event> {
-    if @follows(events) { harm.repeats_no_listeners(standings, @sales(), events) }
-  } by {
-    if @follows(events) {
-      prove every at, sold in sales {
-        history.is_standing_after(events, sales, standings[at], sold, today)
-      }
-
-      harm.right_repeats_no_listeners(standings, sales, events, today)
-    }
-  }
-
+  proof standings_are_right(self, standings, today)
   standings
 }
 
