@@ -78,13 +78,13 @@ pub fn report(book: Book, date: Date) -> Report fails Refusal {
   }
 
   prove every at, sold in sales { harm.is_harmless(promises[at], sold, book.history, date) } by {
-    harm.right_is_harmless(promises[at], sales, sold, book.history, listed, date)
+    harm.rules_do_no_harm(promises[at], sales, sold, book.history, listed, date)
   }
 
   prove every at, sold in sales {
     harm.starts_windows_fairly(promises[at], sales, sold, events)
   } by {
-    harm.right_starts_fairly(promises[at], sales, sold, events, date.day_number())
+    harm.rules_start_windows_fairly(promises[at], sales, sold, events, date.day_number())
   }
 
   Report { date, sponsors: sponsor_totals(promises), promises }

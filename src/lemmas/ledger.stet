@@ -86,7 +86,7 @@ proof fn standings_are_right(ledger: Ledger, standings: [Standing], today: Day) 
         history.is_standing_after(events, sales, standings[at], sold, today)
       }
 
-      harm.right_repeats_no_listeners(standings, sales, events, today)
+      harm.rules_repeat_no_listeners(standings, sales, events, today)
     }
   }
 }
