@@ -7,7 +7,7 @@ import ./src/catalog
 import ./src/contract
 import ./src/event
 import ./src/ledger
-import ./src/owed as reports
+import ./src/reports
 import ./src/problem
 import ./src/standing
 

@@ -9,9 +9,15 @@ import ./rules
 pub data Contract is Json { id: Name, sponsor: Name, terms: Terms, promises: List<Promise> }
 
 pub data Terms is Json {
-  window_days: Positive,  // How long a spot is counted for, including the day of its release.
-  make_good_days: Count,  // How long after a shortfall opens its refund is due.
-  max_replacements: Count? = none,  // Once this many have closed, what's outstanding is due.
+  // How long a spot is counted for. That's from its release, or from the day that it's to air by if
+  // the episode is later. The deadline may start a paid window sooner, or cut a replacement's
+  // short.
+  window_days: Positive,
+  // How long after a promise's last paid window its deadline is. Postponements may use these up.
+  make_good_days: Count,
+  // How many replacements may count for each promise, or none for no limit. Once that many do, the
+  // refund is due as soon as they and all of the paid spots have closed.
+  max_replacements: Count? = none,
 }
 
 // Downloads that are guaranteed for a price. A promise has one paid spot, or else it's a campaign,

@@ -4,7 +4,7 @@ import io
 import json
 import system
 import time { Date }
-import ./owed { Book }
+import ./reports { Book }
 import ./statement
 
 // Reports the advertising that each sponsor is still owed at the end of a day.
@@ -22,7 +22,7 @@ fn main() -> u8 {
 
   // An unknown field is refused, since a misspelled term would otherwise be dropped unnoticed.
   book = json.decode_strict<Book>(input) catch e { return complain(1, "{e}") }
-  report = owed.report(book, options.date) catch e { return complain(1, e.text()) }
+  report = reports.report(book, options.date) catch e { return complain(1, e.text()) }
   output = if options.as_json { json.encode(report) + "\n" } else { statement.text(report) }
   io.write_stdout(output) catch e { return complain(3, "the output is incomplete: {e}") }
   0

@@ -250,7 +250,7 @@ test "a damaged book is reported on or refused, without a panic or a hang" (
   if new_byte is some(byte) { input[index] = byte } else { input.truncate(index) }
   tasks.isolated(limits: tasks.Limits { cpu: :total(1s), memory: 1 << 28 }, () => {
     book = json.decode_strict<Book>(input) catch _ { return }
-    report = owed.report(book, Date.from_day_number(30_000)) catch _ { return }
+    report = reports.report(book, Date.from_day_number(30_000)) catch _ { return }
     _ = statement.text(report)
   })
 }

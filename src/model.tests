@@ -7,7 +7,7 @@ import ./catalog { Spot }
 import ./contract { Contract, PaidSpot, Promise, Terms }
 import ./event { Event }
 import ./ledger { Ledger }
-import ./owed { Book, Report }
+import ./reports { Book, Report }
 import ./problem { Problem }
 import ./samples
 import ./standing { Campaign, Shortfall, SpotStanding, SpotState, Standing, Status }
@@ -514,7 +514,7 @@ fn Model.check_report(self, edit rng: random.Rng) {
 
   today = rng.below(@today + 10)
   date = samples.day(today)
-  report = owed.report(Book { contracts: @contracts, history }, date)
+  report = reports.report(Book { contracts: @contracts, history }, date)
   earlier = Model { ..self, log: @log.filter(event => event.date() <= date), today }
   expect report.date == date
   earlier.check_all(report.promises)

@@ -5,7 +5,7 @@ import ./account { Booking }
 import ./balance { Balance, Money }
 import ./catalog { Day, EpisodeKey, Spot }
 import ./contract { Contract, PaidSpot, Promise, Terms }
-import ./owed { SponsorTotal }
+import ./reports { SponsorTotal }
 import ./standing { SpotStanding, Standing }
 
 // A promise, with all that its contract says about it.

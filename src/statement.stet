@@ -3,7 +3,7 @@ import printf
 import unicode
 import ./balance { Money }
 import ./catalog { Spot }
-import ./owed { Report, SponsorTotal }
+import ./reports { Report, SponsorTotal }
 import ./standing { Campaign, SpotStanding, Standing }
 
 pub fn text(report: Report) -> Text {

@@ -1,4 +1,4 @@
-// Where a promise and each of its spots stand at the end of a day.
+// Works out where a promise and each of its spots stand at the end of a day.
 part of account
 
 pub fn Account.standing(self, catalog: Catalog, today: Day) -> Standing {

@@ -3,7 +3,7 @@
 import ../catalog { Spot }
 import ../contract { Contract, PaidSpot, Promise, Terms }
 import ../event { Event }
-import ../owed { Book, Report }
+import ../reports { Book, Report }
 import ../samples { acme, aired, crime, day, food, promise }
 import ../standing { SpotStanding, Standing }
 
@@ -45,7 +45,7 @@ pub fn paid(spot: Spot, airs_by: Int) -> PaidSpot {
 }
 
 pub fn report_on(today: Int, history: [Event], contracts: [Contract] = [single()]) -> Report {
-  owed.report(Book { contracts, history }, day(today))
+  reports.report(Book { contracts, history }, day(today))
 }
 
 pub fn standing_on(today: Int, history: [Event], contract: Contract = single()) -> Standing {

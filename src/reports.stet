@@ -1,4 +1,4 @@
-// The library's front door: contracts and a history go in, and a report comes out.
+// Puts a book's events through a ledger in order of date, and adds up each sponsor's promises.
 import json { Json }
 import time { Date }
 import ./balance { Balance, Money }
