@@ -125,6 +125,20 @@ date, and list it after the fix. A `Ledger` that has taken later events has to b
 
 NOTES.md has the smaller rules.
 
+## Limits to know
+- A release or a postponement that misspells its episode is taken with no warning. The real episode's
+  window doesn't move, so its downloads may count for nothing.
+- A paid episode that comes out very early brings the deadline forward, and can leave a replacement
+  that's already booked no time to count.
+- An offer that's postponed past the deadline can still hold the last attempt, though it can no longer
+  count. Once its own `airs_by` has passed, it can't be withdrawn to make room for another.
+- The report for the eve of the deadline still says "still to arrange", though no offer that's dated
+  after that day is taken.
+- An acceptance after the deadline makes its spot's window count, and so can cancel a refund that was
+  due.
+- An event that's dated after the report's day is left out with no warning, even if its year was
+  mistyped.
+
 ## The library
 To use it in a new project, beside a copy of this one that's in a folder named `owed`:
 
