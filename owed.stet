@@ -7,8 +7,8 @@ import ./src/catalog
 import ./src/contract
 import ./src/event
 import ./src/ledger
-import ./src/reports
 import ./src/problem
+import ./src/reports
 import ./src/standing
 
 // Reports on the end of `date`, as if nothing later had happened yet. The history may be in any

@@ -5,8 +5,10 @@ set -eu
 
 project=$(cd "$(dirname "$0")/.." && pwd)
 
-# Prints README.md's block of code in that language.
-block() { sed -n '/^```'"$1"'$/,/^```$/p' "$project/README.md" | sed '1d;$d'; }
+# Prints the block of code in that language from README.md's section on the library.
+block() {
+  sed -n '/^## The library$/,/^## /p' "$project/README.md" | sed -n '/^```'"$1"'$/,/^```$/p' | sed '1d;$d'
+}
 
 ln -s "$project" owed
 eval "$(block sh)"
