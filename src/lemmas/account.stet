@@ -17,10 +17,6 @@ proof fn minimums_fit_the_promise(
   require account.measures_each_spot(lines, catalog, today)
   claim rules.lists_paid_spots(lines, account.promise)
   claim lines[..account.paid_count].sum(line => line.minimum) <= rules.total(account.promise)
-
-  prove rules.lists_paid_spots(lines, account.promise)
-  prove lines[..account.paid_count].map(line => line.minimum)
-    == rules.paid_spots(account.promise).map(paid => paid.minimum)
 }
 
 // The rules count every date and attempt from the lines, where the code uses the bookings.
@@ -53,14 +49,12 @@ proof fn lines_give_the_same_dates(
   paid_count = account.paid_count
   prove lines[..paid_count].map(line => line.first_day.day_number())
     == account.starts_by_rules(catalog)[..paid_count]
-  prove rules.shortfall_opens(standing, account.sale()) == dates.closes
   prove every line in lines[..paid_count] {
     rules.is_agreed(line)
       and line.last_day.day_number() + 1 == line.first_day.day_number() + account.terms.window_days
   }
 
   prove any line in lines[..paid_count] { line.last_day.day_number() + 1 == dates.closes }
-  prove lines.any(line => rules.is_agreed(line) and line.last_day.day_number() + 1 == dates.closes)
   prove every at, line in lines { rules.is_agreed(line) == account.bookings[at].counts() }
   prove lines[paid_count..].count(line => rules.is_agreed(line))
     == account.bookings[paid_count..].count(booking => booking.counts())

@@ -82,10 +82,6 @@ proof fn standings_are_right(ledger: Ledger, standings: [Standing], today: Day) 
     if ledger.follows(events) { harm.repeats_no_listeners(standings, sales, events) }
   } by {
     if ledger.follows(events) {
-      prove every at, sold in sales {
-        history.is_standing_after(events, sales, standings[at], sold, today)
-      }
-
       harm.rules_repeat_no_listeners(standings, sales, events, today)
     }
   }
